@@ -1,0 +1,33 @@
+// The fairs that someone helps to run.
+import icons { Icon }
+import ../../src/fairs { Fair }
+import ./layout { Shell }
+import ./words
+
+view HomeScreen() at "/" in Shell {
+  live my_fairs = await Server.fairs.mine()
+
+  <main class="flow">
+    <header>
+      <h1>"Your fairs"</h1>
+      <a class="button primary" href="/new"><Icon name={icons.plus}/>"Plan a fair"</a>
+    </header>
+    if @my_fairs.is_empty() {
+      <div class="empty">
+        <Icon name={icons.tent}/>
+        <h2>"No fairs yet"</h2>
+        <p>"Plan one of your own, or ask your organizer for the link to join theirs."</p>
+      </div>
+    }
+    <div class="fair-cards">
+      for fair in @my_fairs { <FairCard fair={fair}/> }
+    </div>
+  </main>
+}
+
+view FairCard(fair: Fair) {
+  <div class="card fair-card">
+    <h2>{fair.details.name}</h2>
+    <p class="muted">{words.full_time(fair.details.opens)}</p>
+  </div>
+}
