@@ -6,10 +6,18 @@
 :root {
   --radius: 0.625rem;
   --font-heading: "Iowan Old Style", "Palatino Linotype", Charter, Georgia, serif;
+  --gutter: clamp(1rem, 4vw, 2rem);
+  --dry: light-dark(#d97c06, #f5b041);
+  --dry-text: light-dark(#8f4e00, #f8c471);
+  --dry-wash: light-dark(#fdf1d8, #33270f);
+  --wet: light-dark(#2b6fd0, #6aa9f4);
+  --wet-text: light-dark(#1c56a8, #9cc7fa);
+  --wet-wash: light-dark(#e1edfc, #14263d);
 }
 
 h1, h2, h3, p, li { overflow-wrap: anywhere }
-main.flow:not(.narrow) { max-width: 72rem }
+main.flow:not(.narrow) { max-width: 72rem; padding-inline: var(--gutter) }
+.columns { align-items: start }
 
 .top-bar {
   display: flex;

@@ -1,9 +1,69 @@
 // Who may see and do what. Queries and mutations get their rows from these functions, and don't
 // test the user themselves.
+import calls
+import sha256
 import server/backend { User }
-import ./state { Fair, State }
+import server/private_rows { Reader }
+import ./state { Fair, Member, State }
 
-// The user's fairs, each with its id.
-pub fn fairs_of(db: State, user: User) -> List<(Text, Fair)> {
-  db.fairs.all().to_list().filter(((_, fair)) => fair.organizer_id == user.id)
+// Someone on a fair's crew. Only this file can make one, so a query can't skip the test.
+pub check Viewer {
+  pub readonly id: Text,
+  pub readonly fair_id: Text,
+  pub readonly fair: Fair,
+  reader: Reader,
+}
+
+// A stranger gets the same answer whether or not the fair exists.
+pub fn viewer(db: State, user: User, fair_id: Str) -> Viewer {
+  claim succeeds == (db.fairs.has(fair_id) and db.crew.has((fair_id, user.id)))
+  claim if succeeds { result.id == user.id and result.reader.owner == fair_id }
+
+  if db.fairs.get(fair_id) is some(fair) and db.crew.has((fair_id, user.id)) {
+    return Viewer { id: user.id, fair_id, fair, reader: private_rows.read_as(fair_id) }
+  }
+
+  fail calls.not_found("That fair has been deleted, or you aren't on its crew.")
+}
+
+pub fn Viewer.is_organizer(self) -> Bool { @id == @fair.organizer_id }
+
+// `deed` finishes the sentence "Only the organizer can …".
+pub fn organizer(db: State, user: User, fair_id: Str, deed: Str) -> Viewer {
+  found = viewer(db, user, fair_id)
+  if not found.is_organizer() { fail calls.forbidden("Only the organizer can {deed}.") }
+  found
+}
+
+// The user, as each of their fairs knows them.
+pub fn viewers(db: State, user: User) -> List<Viewer> {
+  db.crew.all_with_key(it => it.person, user.id).keys().map(key => viewer(db, user, key.0))
+}
+
+// ## The crew
+
+// Each member comes with their account's id.
+pub fn crew(db: State, viewer: Viewer) -> List<(Text, Member)> {
+  db.crew.all().under(viewer.fair_id).map(row => (row.key().1, row.value()))
+}
+
+// The secret part of the link to join, which only the organizer gets.
+pub fn join_code(db: State, viewer: Viewer) -> Text? {
+  claim if result is not none { viewer.id == viewer.fair.organizer_id }
+
+  if not viewer.is_organizer() { return none }
+  stored = try db.join_codes.get(viewer.fair_id)
+  stored.read(viewer.reader)
+}
+
+// The fair that a link is to, for someone who may not be on its crew yet.
+pub fn linked_fair(db: State, fair_id: Str, code: Str) -> Fair {
+  if db.join_codes.get(fair_id) is some(stored)
+      and stored.read(private_rows.read_as(fair_id)) is some(right_code)
+      and sha256.constant_time_eq(right_code, code)
+      and db.fairs.get(fair_id) is some(fair) {
+    return fair
+  }
+
+  fail calls.not_found("This link doesn't work any more. Ask the organizer for a new one.")
 }

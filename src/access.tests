@@ -4,6 +4,9 @@ import server/two_worlds
 import ./account { joined, signed_in }
 import ./main { play }
 import ./people { invited }
+import ./fairs
+import ./scene { link_code, march }
+import ./crew
 
 // This fails if a user can see or change what's another's, or use what's only for staff. It finds
 // each export by itself, so keep it when you replace the example. If the app is meant to share
@@ -13,6 +16,11 @@ test "each route keeps users apart" with scenarios {
   access_test.run(play, set_up_users, [
     :shared("/_calls/account/join"),
     :shared("/_calls/reset/*"),
+    // A crew's link is meant to work for whoever has it. crew.tests tries wrong and old ones.
+    :shared("/_calls/crew/invitation"),
+    :shared_input("/_calls/crew/join", "fair_id"),
+    :shared_input("/_calls/crew/join", "code"),
+    :grants_access("/_calls/crew/join"),
   ])
 }
 
@@ -38,16 +46,24 @@ const only_for_admins = """
   /_calls/people/set_disabled
   """
 
-// This is called for each of two users, on one server. If the test can't make an export work, it
+// This is called for each of two crews, on one server. If the test can't make an export work, it
 // prints a line to add here, and a release waits for that.
 fn set_up_users(name: Str) -> Customer {
-  (user, signed_out, admin) = (joined(name), joined("old-{name}"), signed_in("admin"))
+  (organizer, signed_out, admin) = (joined(name), joined("old-{name}"), signed_in("admin"))
   expect signed_out.post("/_calls/sign_out", "").status() == 204
   ((clerk, _), (leaver, leaver_id)) =
     (invited("clerk-{name}", :staff), invited("left-{name}", :staff))
+  helper = joined("helper-{name}")
+
+  details = fairs.Details { name: "Fair of {name}", opens: march(6, 10) }
+  id = organizer.send(Server.fairs.start(details))
+  code = link_code(organizer, id)
+  _ = helper.send(Server.crew.invitation(id, code))
+  for person in [copy helper, copy leaver] { person.send(Server.crew.join(id, code, "For {name}")) }
+
   Customer {
-    people: [user],
-    staff: [copy admin, copy clerk],  // They may see every user's data.
+    people: [organizer, copy helper],
+    staff: [copy admin, copy clerk],
     staff_only: ["/_calls/people/*"],
     refused: [(signed_out, "/_calls/account/my_name"), (clerk, only_for_admins)],
     leavers: [(leaver, admin.new_call(Server.people.set_disabled(leaver_id, true)))],

@@ -1,20 +1,36 @@
 // Starting a fair, and finding one's own.
 import server/backend { Tx, User }
-import ./access
-import ./state { State }
+import ./access { Viewer }
+import ./account
+import ./crew
+import ./state { Member, State }
 
 pub type Details = state.FairDetails
 
-pub data Fair { key id: Text, details: Details }
+pub data Fair { key id: Text, details: Details, organizer: Text, is_organizer: Bool }
+
+fn shown(db: State, viewer: Viewer) -> Fair {
+  Fair {
+    id: viewer.fair_id,
+    details: viewer.fair.details,
+    organizer: account.name_of(db, viewer.fair.organizer_id),
+    is_organizer: viewer.is_organizer(),
+  }
+}
 
 // The soonest comes first.
 export query mine(user: User, db: State) -> List<Fair> {
-  fairs = access.fairs_of(db, user).map(((id, fair)) => Fair { id, details: fair.details })
-  fairs.sorted_by(fair => fair.details.opens)
+  access.viewers(db, user).map(viewer => shown(db, viewer)).sorted_by(fair => fair.details.opens)
+}
+
+export query one(user: User, db: State, fair_id: Text) -> Fair {
+  shown(db, access.viewer(db, user, fair_id))
 }
 
 export mutation start(user: User, edit db: State, edit tx: Tx, details: Details) -> Text {
   id = tx.new_id()
   db.fairs.insert(id, state.Fair { details, organizer_id: user.id })
+  db.crew.insert((id, user.id), Member { part: "Running the fair" })
+  crew.renew_join_code(edit db, edit tx, id)
   id
 }

@@ -14,6 +14,7 @@ test "someone starts a fair, which only they can see" {
     tab.type("Name of the fair", "Spring Fair")
     tab.type("Opens", "2027-03-06T10:00")
     tab.click("Start planning")
+    tab.click("The Rain Plan")
     expect tab.texts(css(".fair-card h2")) == ["Spring Fair"]
     expect joined("bo").send(Server.fairs.mine()).is_empty()
   })

@@ -1,10 +1,12 @@
 // What the server saves, and the rules that it follows. Rows are held in memory, and each change is
 // synced to a log on disk before the reply is sent.
 import server/members
+import server/private_rows { Private }
 import server/saved_state
 import server/store
 import ../share/values { Currency, Line, Title, When }
 import ./roles { Role }
+import ./rules
 
 // A form shows the message that follows each `where`.
 pub type UserName = Text
@@ -14,10 +16,24 @@ pub data FairDetails { name: Title, place: Line = "", opens: When, currency: Cur
 
 pub data Fair { details: FairDetails, organizer_id: Text }
 
+// Someone on a fair's crew. Their part is what they look after, such as the food stalls.
+pub data Member { part: Title }
+
+pub data CrewIndexes { person: store.Index<Text> }
+
+pub CrewIndexes is store.Indexes<(Text, Text), Member> {
+  fn add_keys(edit self, key: (Text, Text), _member: Member) { @person.add(key.1) }
+}
+
+// The owner of each private row is its fair.
 pub type State {
   // By user id. Show these to others, and not email addresses.
   pub names: store.Table<Text, UserName> = store.Table(),
-  pub fairs: store.Table<Text, Fair> = store.Table(),  // by id
+  pub fairs: store.Table<Text, Fair> = store.Table(),                // by id
+  pub join_codes: store.Table<Text, Private<Text>> = store.Table(),  // by fair
+
+  // By fair and user id.
+  pub crew: store.Table<(Text, Text), Member, store.InMemory, CrewIndexes> = store.Table(),
 }
 
 pub State is store.Tables
@@ -43,8 +59,8 @@ pub State is saved_state.Stored {
   // This runs after every change, whichever mutation, job or sign-up made it. If a rule is broken,
   // nothing is saved. To add a rule, copy one of these, and test it in state.tests.
   fn rules(before: State, after: State, edit tx: saved_state.Tx) {
-    // A new table won't compile until it's listed here. Give it a rule, or write `name: _`.
-    State { names, fairs } = after
+    // A new table won't compile until it's listed here. Give it a rule in rules.stet.
+    State { names, fairs: _, join_codes: _, crew: _ } = after
 
     only_own_name = names.all_changes(before.names, (member_id, _, _) => member_id == tx.user_id)
     tx.guard_rule(
@@ -52,15 +68,16 @@ pub State is saved_state.Stored {
       only_own_name or tx.role >= Role.staff.rank(),
     )
 
-    is_by_organizer = fairs.all_changes(before.fairs, (_, old_fair, new_fair) => {
-      if old_fair is some(fair) {
-        fair.organizer_id == tx.user_id
-      } else {
-        new_fair?.organizer_id == tx.user_id
-      }
-    })
-
-    kept_fairs = tx.keeps_rule("only its organizer changes a fair", is_by_organizer)
+    kept_fairs = tx.keeps_rule(
+      "only its organizer changes a fair",
+      rules.only_organizer_changes_fair(before, after, tx.user_id),
+    )
     proved require kept_fairs
+
+    kept_crew = tx.keeps_rule(
+      "people join by themselves, and only the organizer takes someone else off the crew",
+      rules.people_join_by_themselves(before, after, tx.user_id),
+    )
+    proved require kept_crew
   }
 }

@@ -8,10 +8,11 @@ fn fair_of(organizer_id: Str) -> Fair {
 }
 
 // Returns whether the rules let `user_id` make this edit, starting from a State in which Ann has
-// a fair.
+// a fair, with Bo and Cy on its crew.
 fn is_allowed(user_id: Str, role: Int = 0, make_edit: fn(edit State)) -> Bool {
   var before = State {}
   before.fairs.insert("fair", fair_of("ann"))
+  for id in ["ann", "bo", "cy"] { before.crew.insert(("fair", id), Member { part: "Stalls" }) }
   var after = copy before, tx = saved_state.fake_tx(user_id, Moment.epoch(), role)
   make_edit(edit after)
   saved_state.run_rules(before, after, edit tx)
@@ -29,4 +30,12 @@ test "only its organizer changes a fair" {
   expect not is_allowed("bo", db => db.fairs.put("other", fair_of("ann")))
   expect not is_allowed("bo", db => db.fairs.put("fair", fair_of("bo")))
   expect not is_allowed("bo", db => db.fairs.remove("fair"))
+  expect not is_allowed("bo", db => db.join_codes.put("fair", Private("fair", "known")))
+}
+
+test "people join by themselves, and only the organizer takes someone else off the crew" {
+  expect is_allowed("di", db => db.crew.put(("fair", "di"), Member { part: "Gates" }))
+  expect not is_allowed("ann", db => db.crew.put(("fair", "di"), Member { part: "Gates" }))
+  expect is_allowed(each("ann", "cy"), db => db.crew.remove(("fair", "cy")))
+  expect not is_allowed("bo", db => db.crew.remove(("fair", "cy")))
 }

@@ -4,7 +4,9 @@ import calls { CallError }
 import site
 import ./layout { NarrowLayout }
 import ./account_screen
+import ./crew_screen
 import ./home_screen
+import ./join_screen
 import ./new_fair_screen
 import ./people_screen
 import ./reset_screens

@@ -26,8 +26,8 @@ view HomeScreen() at "/" in Shell {
 }
 
 view FairCard(fair: Fair) {
-  <div class="card fair-card">
+  <a class="card fair-card" href="/fairs/{fair.id}/crew">
     <h2>{fair.details.name}</h2>
     <p class="muted">{words.full_time(fair.details.opens)}</p>
-  </div>
+  </a>
 }

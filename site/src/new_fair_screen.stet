@@ -19,8 +19,8 @@ view NewFairScreen() at "/new" in Shell {
       edits={edit @draft}
       key={1}
       on.submit={
-        _ = await Server.fairs.start(form)
-        router.push("/")
+        id = await Server.fairs.start(form)
+        router.push("/fairs/{id}/crew")
       }
     >
       <FairFields fair={edit @draft}/>

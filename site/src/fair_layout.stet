@@ -1,0 +1,36 @@
+// The heading and the links that go around each of a fair's screens.
+import icons { Icon }
+import router
+import ../../src/fairs
+import ./layout { Shell }
+import ./words
+
+pub view FairLayout(fair_id: Text, children: view()) at "/fairs/{fair_id}" in Shell {
+  live fair = await Server.fairs.one(fair_id)
+
+  <title>{@fair.details.name}</title>
+  <div class="fair-head">
+    <div>
+      <h1>{@fair.details.name}</h1>
+      <p class="muted">
+        {words.full_time(@fair.details.opens)}
+        if not @fair.details.place.is_blank() { " · {@fair.details.place}" }
+      </p>
+      <nav aria-label="This fair">
+        <SectionLink section="crew" href="/fairs/{fair_id}/crew">
+          <Icon name={icons.users}/>"Crew"
+        </SectionLink>
+      </nav>
+    </div>
+  </div>
+  <main class="flow">children()</main>
+}
+
+// `section` is the part of the address that follows the fair's id.
+view SectionLink(section: Str, children: view(), ...a) {
+  live is_current = (router.segments().get(2) else "") == section
+
+  <a aria-current={if @is_current { "page" }} ...>
+    children()
+  </a>
+}

@@ -1,0 +1,2 @@
+.person { display: flex; align-items: center; gap: 0.75rem }
+.person small { display: block; color: var(--muted-foreground) }
