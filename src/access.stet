@@ -3,8 +3,9 @@
 import calls
 import sha256
 import server/backend { User }
-import server/private_rows { Reader }
-import ./state { Fair, Member, State }
+import server/private_rows { Private, Reader }
+import ./account
+import ./state { Arrangement, Fair, Member, State }
 
 // Someone on a fair's crew. Only this file can make one, so a query can't skip the test.
 pub check Viewer {
@@ -66,4 +67,39 @@ pub fn linked_fair(db: State, fair_id: Str, code: Str) -> Fair {
   }
 
   fail calls.not_found("This link doesn't work any more. Ask the organizer for a new one.")
+}
+
+// ## Arrangements
+
+// All of the fair's arrangements, each with its id.
+pub fn arrangements(db: State, viewer: Viewer) -> List<(Text, Arrangement)> {
+  db.arrangements.all().under(viewer.fair_id).map(row => (row.key().1, viewer.open(row.value())))
+}
+
+fn Viewer.open(self, stored: Private<Arrangement>) -> Arrangement {
+  stored.read(@reader) else panic("an arrangement belongs to the fair in its key")
+}
+
+pub fn Viewer.may_act_for(self, owner_id: Str) -> Bool { owner_id == @id or @is_organizer() }
+
+pub fn arrangement_to_change(db: State, viewer: Viewer, id: Str) -> Arrangement {
+  stored = db.arrangements.get((viewer.fair_id, id))
+    else fail calls.not_found("That arrangement has been removed.")
+  saved = viewer.open(stored)
+  if not viewer.may_act_for(saved.details.owner_id) {
+    owner = account.name_of(db, saved.details.owner_id)
+    fail calls.forbidden("Only {owner} or the organizer can change that.")
+  }
+
+  saved
+}
+
+pub fn check_may_assign(db: State, viewer: Viewer, owner_id: Str) {
+  if not viewer.may_act_for(owner_id) {
+    fail calls.forbidden("Only the organizer can give an arrangement to someone else.")
+  }
+
+  if not db.crew.has((viewer.fair_id, owner_id)) {
+    fail calls.invalid("That person isn't on the crew.")
+  }
 }

@@ -5,7 +5,7 @@ import ./account { joined, signed_in }
 import ./main { play }
 import ./people { invited }
 import ./fairs
-import ./scene { link_code, march }
+import ./scene { arrange, link_code, march }
 import ./crew
 
 // This fails if a user can see or change what's another's, or use what's only for staff. It finds
@@ -60,6 +60,7 @@ fn set_up_users(name: Str) -> Customer {
   code = link_code(organizer, id)
   _ = helper.send(Server.crew.invitation(id, code))
   for person in [copy helper, copy leaver] { person.send(Server.crew.join(id, code, "For {name}")) }
+  arrange(helper, id, "Marquee of {name}", :wet, 600, march(2, 17))
 
   Customer {
     people: [organizer, copy helper],

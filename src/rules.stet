@@ -1,6 +1,12 @@
 // The rules that `State.rules` holds every change to. Each compares the State before a change with
 // the State after it, and `user_id` is whoever made the change.
-import ./state { State }
+import server/private_rows { Private }
+import ./state { Arrangement, State }
+
+fn opened(stored: Private<Arrangement>?) -> Arrangement? {
+  row = try stored
+  row.read(private_rows.read_as(row.owner))
+}
 
 fn is_organizer(db: State, fair_id: Str, user_id: Str) -> Bool {
   db.fairs.get(fair_id)?.organizer_id == user_id
@@ -25,5 +31,24 @@ pub fn only_organizer_changes_fair(before: State, after: State, user_id: Str) ->
 pub fn people_join_by_themselves(before: State, after: State, user_id: Str) -> Bool {
   after.crew.all_changes(before.crew, ((fair_id, person_id), _, member) => {
     person_id == user_id or (member is none and is_organizer(before, fair_id, user_id))
+  })
+}
+
+pub fn only_owner_or_organizer_changes_arrangement(
+  before: State,
+  after: State,
+  user_id: Str,
+) -> Bool {
+  after.arrangements.all_changes(before.arrangements, ((fair_id, _), old_row, new_row) => {
+    was_theirs = old_row is none or opened(old_row)?.details.owner_id == user_id
+    is_theirs = new_row is none or opened(new_row)?.details.owner_id == user_id
+    (was_theirs and is_theirs) or is_organizer(before, fair_id, user_id)
+  })
+}
+
+pub fn owners_are_on_crew(before: State, after: State) -> Bool {
+  after.arrangements.all_changes(before.arrangements, ((fair_id, _), _, new_row) => {
+    saved = opened(new_row) else return true
+    new_row?.owner == fair_id and after.crew.has((fair_id, saved.details.owner_id))
   })
 }

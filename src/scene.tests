@@ -2,8 +2,11 @@
 // UTC, and the fair opens that Saturday.
 import time
 import server/scenarios { TestClient }
-import ../share/values { When }
+import ../share/values { Amount, Title, When }
+import ../share/weather { Need }
 import ./account { joined }
+import ./arrangements { Arrangement }
+import ./costs { Terms }
 import ./crew
 import ./fairs
 
@@ -24,4 +27,55 @@ pub fn empty_fair() -> Scene {
 
 pub fn link_code(organizer: TestClient, fair_id: Str) -> Text {
   organizer.send(Server.crew.list(fair_id)).join_code else panic("the organizer gets the code")
+}
+
+// By hand, its staircase is:
+//
+//   after            call dry   call wet
+//   Tuesday 17:00    $600       $0
+//   Wednesday 12:00  $600       $150
+//   Thursday 12:00   $850       $1,050
+//   Friday 18:00     $890.50    $1,050
+pub fn spring_fair() -> Scene {
+  fair = empty_fair()
+  arrange(fair.ann, fair.id, "Toilets", :both, 320, march(2, 9))
+  arrange(fair.bo, fair.id, "Soup urns", :wet, 40.50, march(5, 18))
+  arrange(fair.bo, fair.id, "Marquee", :wet, 600, march(2, 17))
+  arrange(fair.bo, fair.id, "Ice cream van", :dry, 150, march(3, 12))
+  arrange(fair.cy, fair.id, "Outdoor stage", :dry, 900, march(4, 12))
+  arrange(fair.cy, fair.id, "Village hall", :wet, 250, march(4, 12))
+  fair
+}
+
+pub fn arrange(
+  person: TestClient,
+  fair_id: Str,
+  title: Title,
+  need: Need,
+  cost: Amount,
+  until: When,
+) {
+  details = entry(own_id(person, fair_id), title, need, cost, until)
+  person.send(Server.arrangements.add(fair_id, details))
+}
+
+pub fn entry(
+  owner_id: Str,
+  title: Title,
+  need: Need,
+  cost: Amount,
+  until: When,
+) -> arrangements.Details {
+  arrangements.Details { title, terms: Terms { need, cost, free_until: until }, owner_id }
+}
+
+pub fn own_id(person: TestClient, fair_id: Str) -> Text {
+  people = person.send(Server.crew.list(fair_id)).people
+  people.first_where(it => it.is_me)?.id else panic("they aren't on the crew")
+}
+
+// The arrangement as this person would see it now.
+pub fn find(person: TestClient, fair_id: Str, title: Str) -> Arrangement {
+  rows = person.send(Server.arrangements.list(fair_id))
+  rows.first_where(row => row.item.details.title == title)?.item else panic("it isn't listed")
 }

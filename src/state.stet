@@ -5,6 +5,7 @@ import server/private_rows { Private }
 import server/saved_state
 import server/store
 import ../share/values { Currency, Line, Title, When }
+import ./costs { Terms }
 import ./roles { Role }
 import ./rules
 
@@ -25,6 +26,11 @@ pub CrewIndexes is store.Indexes<(Text, Text), Member> {
   fn add_keys(edit self, key: (Text, Text), _member: Member) { @person.add(key.1) }
 }
 
+// `owner_id` is the member of the crew who looks after it.
+pub data ArrangementDetails { title: Title, contact: Line = "", terms: Terms, owner_id: Text }
+
+pub data Arrangement { details: ArrangementDetails }
+
 // The owner of each private row is its fair.
 pub type State {
   // By user id. Show these to others, and not email addresses.
@@ -34,6 +40,9 @@ pub type State {
 
   // By fair and user id.
   pub crew: store.Table<(Text, Text), Member, store.InMemory, CrewIndexes> = store.Table(),
+
+  // By fair and id.
+  pub arrangements: store.Table<(Text, Text), Private<Arrangement>> = store.Table(),
 }
 
 pub State is store.Tables
@@ -60,7 +69,7 @@ pub State is saved_state.Stored {
   // nothing is saved. To add a rule, copy one of these, and test it in state.tests.
   fn rules(before: State, after: State, edit tx: saved_state.Tx) {
     // A new table won't compile until it's listed here. Give it a rule in rules.stet.
-    State { names, fairs: _, join_codes: _, crew: _ } = after
+    State { names, fairs: _, join_codes: _, crew: _, arrangements: _ } = after
 
     only_own_name = names.all_changes(before.names, (member_id, _, _) => member_id == tx.user_id)
     tx.guard_rule(
@@ -79,5 +88,17 @@ pub State is saved_state.Stored {
       rules.people_join_by_themselves(before, after, tx.user_id),
     )
     proved require kept_crew
+
+    kept_owners = tx.keeps_rule(
+      "an arrangement is only changed by its owner or the organizer",
+      rules.only_owner_or_organizer_changes_arrangement(before, after, tx.user_id),
+    )
+    proved require kept_owners
+
+    kept_lists = tx.keeps_rule(
+      "an arrangement is only given to someone on its fair's crew",
+      rules.owners_are_on_crew(before, after),
+    )
+    proved require kept_lists
   }
 }

@@ -1,0 +1,69 @@
+// What the crew has arranged for each plan.
+import calls { Edit, Seen }
+import server/backend { Now, Tx, User }
+import server/private_rows { Private }
+import ./access { Viewer }
+import ./account
+import ./state { State }
+
+const max_arrangements = 500
+
+pub type Details = state.ArrangementDetails
+
+// An arrangement as someone saw it. A mutation that acts on one refuses if it has changed since.
+pub data Arrangement { key id: Text, details: Details }
+
+// An arrangement, with the rest of what's shown for it.
+pub data Listed { item: Arrangement, owner: Text, is_free_to_cancel: Bool, may_change: Bool }
+
+pub fn shown(id: Str, saved: state.Arrangement) -> Arrangement {
+  Arrangement { id, details: saved.details }
+}
+
+// The one whose free cancellation ends soonest comes first.
+pub fn listed(db: State, viewer: Viewer, now: Moment) -> List<Listed> {
+  rows = access.arrangements(db, viewer).map(((id, saved)) => Listed {
+    item: shown(id, saved),
+    owner: account.name_of(db, saved.details.owner_id),
+    is_free_to_cancel: saved.details.terms.is_free_at(now),
+    may_change: viewer.may_act_for(saved.details.owner_id),
+  })
+
+  rows.sorted_by(row => row.item.details.terms.free_until)
+}
+
+export query list(user: User, db: State, now: Now, fair_id: Text) -> List<Listed> {
+  listed(db, access.viewer(db, user, fair_id), now)
+}
+
+export mutation add(user: User, edit db: State, edit tx: Tx, fair_id: Text, details: Details) {
+  viewer = access.viewer(db, user, fair_id)
+  access.check_may_assign(db, viewer, details.owner_id)
+  if db.arrangements.count_under(fair_id) >= max_arrangements {
+    fail calls.invalid("A fair can have up to {max_arrangements} arrangements.")
+  }
+
+  db.arrangements.insert((fair_id, tx.new_id()), Private(fair_id, state.Arrangement { details }))
+}
+
+export mutation update(
+  user: User,
+  edit db: State,
+  fair_id: Text,
+  id: Text,
+  change: Edit<Details>,
+) -> Details {
+  viewer = access.viewer(db, user, fair_id)
+  saved = access.arrangement_to_change(db, viewer, id)
+  details = change.over(saved.details)
+  access.check_may_assign(db, viewer, details.owner_id)
+  db.arrangements.put((fair_id, id), Private(fair_id, state.Arrangement { ..saved, details }))
+  details
+}
+
+export mutation remove(user: User, edit db: State, fair_id: Text, seen: Seen<Arrangement>) {
+  (viewer, id) = (access.viewer(db, user, fair_id), seen.value.id)
+  saved = access.arrangement_to_change(db, viewer, id)
+  seen.check_unchanged(shown(id, saved))
+  db.arrangements.remove((fair_id, id))
+}
