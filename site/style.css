@@ -15,6 +15,11 @@
   --wet-wash: light-dark(#e1edfc, #14263d);
 }
 
+/* These classes choose the colors for whatever is inside them. */
+.dry { --weather: var(--dry); --weather-text: var(--dry-text); --weather-wash: var(--dry-wash) }
+.wet { --weather: var(--wet); --weather-text: var(--wet-text); --weather-wash: var(--wet-wash) }
+.both { --weather: var(--muted-foreground); --weather-text: var(--foreground); --weather-wash: var(--muted) }
+
 h1, h2, h3, p, li { overflow-wrap: anywhere }
 main.flow:not(.narrow) { max-width: 72rem; padding-inline: var(--gutter) }
 .columns { align-items: start }

@@ -4,6 +4,7 @@ import calls { CallError }
 import site
 import ./layout { NarrowLayout }
 import ./account_screen
+import ./arrangements_screen
 import ./crew_screen
 import ./home_screen
 import ./join_screen

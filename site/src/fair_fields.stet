@@ -3,12 +3,19 @@ import editing { Draft }
 import ../../share/values { Currency }
 import ../../src/fairs { Details }
 import ./layout { Field }
+import ./words
 
 pub view FairFields(edit fair: Draft<Details>) {
   <Field label="Name of the fair" value={edit @fair.name} required/>
   <Field label="Place" value={edit @fair.place} placeholder="The village green"/>
   <div class="pair">
-    <Field label="Opens" type="datetime-local" value={edit @fair.opens} required/>
+    <Field
+      label="Opens"
+      hint={words.zone_hint()}
+      type="datetime-local"
+      value={edit @fair.opens}
+      required
+    />
     <label>
       "Currency"
       <select value={edit @fair.currency}>

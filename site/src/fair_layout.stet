@@ -17,6 +17,9 @@ pub view FairLayout(fair_id: Text, children: view()) at "/fairs/{fair_id}" in Sh
         if not @fair.details.place.is_blank() { " · {@fair.details.place}" }
       </p>
       <nav aria-label="This fair">
+        <SectionLink section="arrangements" href="/fairs/{fair_id}/arrangements">
+          <Icon name={icons.tent}/>"Arrangements"
+        </SectionLink>
         <SectionLink section="crew" href="/fairs/{fair_id}/crew">
           <Icon name={icons.users}/>"Crew"
         </SectionLink>

@@ -1,5 +1,6 @@
 // How the page writes times and money.
 import locale
+import ../../share/values { Currency, Money }
 
 // As in "Sat, Mar 6".
 pub fn day(at: Moment) -> Text {
@@ -9,4 +10,19 @@ pub fn day(at: Moment) -> Text {
 // As in "Saturday, March 6, 2027 at 10:00 AM".
 pub fn full_time(at: Moment) -> Text {
   "{locale.moment_date(at, :full)} at {locale.moment_time(at)}"
+}
+
+// As in "Sat, Mar 6, 10:00 AM".
+pub fn time(at: Moment) -> Text { "{day(at)}, {locale.moment_time(at)}" }
+
+// Times are typed and shown in the device's zone, which may not be the fair's.
+pub fn zone_hint() -> Text {
+  zone = locale.zone_name() else return "In your own time zone."
+  city = zone.cut_last('/').1 else zone
+  "In {city.replace("_", " ")} time."
+}
+
+// As in "$1,200" or "$40.50".
+pub fn money(cents: Int, currency: Currency) -> Text {
+  locale.money(Money.units(cents), currency.code, decimals: if cents % 100 == 0 { 0 } else { 2 })
 }

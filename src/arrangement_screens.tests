@@ -1,0 +1,97 @@
+import test_tabs { BrowserTab, css, open_blank_tab, role }
+import server/scenarios { becomes_true, wait }
+import ./account { sign_in_by_form }
+import ./arrangements
+import ./main { play }
+import ./scene { Scene, empty_fair, find, march, spring_fair }
+
+with scenarios, test_tabs
+
+fn fill_in(tab: BrowserTab, cost: Str) {
+  tab.click("Add an arrangement")
+  tab.type("What is it?", "Marquee")
+  tab.click(role(:radio, "Wet only"))
+  tab.type("Cost", cost)
+  tab.type("Free to cancel until", "2027-03-02T17:00")
+}
+
+test "the table has every arrangement, and each plan's total includes the shared ones" {
+  play(() => {
+    Scene { id, bo, .. } = spring_fair()
+    wait(25h)
+    tab = bo.open_tab("/fairs/{id}/arrangements")
+    expect tab.texts(css(".plan-totals dd"))
+      == ["$1,370", "3 arrangements", "$1,210.50", "4 arrangements"]
+    expect tab.texts(css("tbody strong"))
+      == ["Toilets", "Marquee", "Ice cream van", "Outdoor stage", "Village hall", "Soup urns"]
+    cells = tab.texts(css("tbody td"))
+    expect cells[..5] == ["Toilets", "Both plans", "Ann", "Tue, Mar 2, 9:00 AM (passed)", "$320"]
+    expect cells[6..11] == ["Marquee", "Wet only", "Bo", "Tue, Mar 2, 5:00 PM", "$600"]
+    expect tab.is_visible("Edit Marquee") and not tab.is_visible("Edit Toilets")
+  })
+}
+
+test "someone adds, edits and removes an arrangement, while the organizer watches" {
+  play(() => {
+    Scene { id, ann, bo, .. } = empty_fair()
+    (tab, office) =
+      (bo.open_tab("/fairs/{id}/arrangements"), ann.open_tab("/fairs/{id}/arrangements"))
+    expect tab.has_text(css("main"), "Nothing yet.")
+    fill_in(tab, "-5")
+    tab.click("Add")
+    expect tab.is_visible("Enter an amount from 0 to 10,000,000.")
+    tab.type("Cost", "600")
+    tab.click("Add")
+    expect becomes_true(3s, () => office.texts(css(".total")) == ["$0", "$600"])
+
+    tab.click("Edit Marquee")
+    tab.click(role(:radio, "Dry only"))
+    tab.click("Save")
+    expect tab.texts(css(".total")) == ["$600", "$0"]
+    tab.click("Remove Marquee")
+    tab.click("Remove it")
+    expect bo.send(Server.arrangements.list(id)).is_empty()
+  })
+}
+
+test "a time is typed in the device's own zone" {
+  play(() => {
+    Scene { id, bo, .. } = empty_fair()
+    tab = open_blank_tab()
+    tab.set_time_zone("America/New_York")
+    tab.visit("/fairs/{id}/arrangements")
+    sign_in_by_form(tab, "Bo", "a-password")
+    fill_in(tab, "600")
+    expect tab.is_visible("In New York time.")
+    tab.click("Add")
+    expect find(bo, id, "Marquee").details.terms.free_until == march(2, 22)
+  })
+}
+
+test "an arrangement is added once, whatever the network does" {
+  play(() => {
+    Scene { id, bo, .. } = empty_fair()
+    tab = bo.open_tab("/fairs/{id}/arrangements")
+    fill_in(tab, "600")
+    tab.set_network(each(:lost_request(1), :lost_reply(1), :repeat(5s)))
+    tab.click("Add")
+    wait(45s)
+    expect bo.send(Server.arrangements.list(id)).size == 1
+  })
+}
+
+test "of two people who change a cost at once, the second is asked which to keep" {
+  play(() => {
+    Scene { id, ann, bo, .. } = spring_fair()
+    (first, second) =
+      (bo.open_tab("/fairs/{id}/arrangements"), ann.open_tab("/fairs/{id}/arrangements"))
+    first.click("Edit Marquee")
+    second.click("Edit Marquee")
+    first.type("Cost", "650")
+    second.type("Cost", "700")
+    first.click("Save")
+    second.click("Save")
+    expect second.is_visible("Keep mine")
+    expect find(ann, id, "Marquee").details.terms.cost == 650
+  })
+}
