@@ -4,6 +4,7 @@ pub type Title = Text
   where not it.is_blank() and it.char_count() <= 80, "Fill this in, with up to 80 characters."
 
 pub type Line = Text where it.char_count() <= 120, "Keep this to 120 characters."
+pub type Message = Text where it.char_count() <= 500, "Keep this to 500 characters."
 
 pub type Money = Decimal(2)
 

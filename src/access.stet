@@ -5,6 +5,7 @@ import sha256
 import server/backend { User }
 import server/private_rows { Private, Reader }
 import ./account
+import ./costs { Terms }
 import ./state { Arrangement, Fair, Member, State }
 
 // Someone on a fair's crew. Only this file can make one, so a query can't skip the test.
@@ -74,6 +75,10 @@ pub fn linked_fair(db: State, fair_id: Str, code: Str) -> Fair {
 // All of the fair's arrangements, each with its id.
 pub fn arrangements(db: State, viewer: Viewer) -> List<(Text, Arrangement)> {
   db.arrangements.all().under(viewer.fair_id).map(row => (row.key().1, viewer.open(row.value())))
+}
+
+pub fn plan(db: State, viewer: Viewer) -> List<Terms> {
+  arrangements(db, viewer).map(((_, saved)) => saved.details.terms)
 }
 
 fn Viewer.open(self, stored: Private<Arrangement>) -> Arrangement {

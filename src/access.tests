@@ -5,7 +5,7 @@ import ./account { joined, signed_in }
 import ./main { play }
 import ./people { invited }
 import ./fairs
-import ./scene { arrange, link_code, march }
+import ./scene { arrange, calling, link_code, march }
 import ./crew
 
 // This fails if a user can see or change what's another's, or use what's only for staff. It finds
@@ -61,6 +61,9 @@ fn set_up_users(name: Str) -> Customer {
   _ = helper.send(Server.crew.invitation(id, code))
   for person in [copy helper, copy leaver] { person.send(Server.crew.join(id, code, "For {name}")) }
   arrange(helper, id, "Marquee of {name}", :wet, 600, march(2, 17))
+
+  called_id = organizer.send(Server.fairs.start(details))
+  organizer.send(calling(called_id, :dry, 0))
 
   Customer {
     people: [organizer, copy helper],

@@ -2,6 +2,7 @@
 import calls { Edit, Seen }
 import server/backend { Now, Tx, User }
 import server/private_rows { Private }
+import ../share/weather { Need }
 import ./access { Viewer }
 import ./account
 import ./state { State }
@@ -39,6 +40,7 @@ export query list(user: User, db: State, now: Now, fair_id: Text) -> List<Listed
 export mutation add(user: User, edit db: State, edit tx: Tx, fair_id: Text, details: Details) {
   viewer = access.viewer(db, user, fair_id)
   access.check_may_assign(db, viewer, details.owner_id)
+  check_plan_is_open(viewer.fair, details.terms.need)
   if db.arrangements.count_under(fair_id) >= max_arrangements {
     fail calls.invalid("A fair can have up to {max_arrangements} arrangements.")
   }
@@ -57,6 +59,11 @@ export mutation update(
   saved = access.arrangement_to_change(db, viewer, id)
   details = change.over(saved.details)
   access.check_may_assign(db, viewer, details.owner_id)
+  if details.terms != saved.details.terms {
+    check_plan_is_open(viewer.fair, saved.details.terms.need)
+    check_plan_is_open(viewer.fair, details.terms.need)
+  }
+
   db.arrangements.put((fair_id, id), Private(fair_id, state.Arrangement { ..saved, details }))
   details
 }
@@ -64,6 +71,15 @@ export mutation update(
 export mutation remove(user: User, edit db: State, fair_id: Text, seen: Seen<Arrangement>) {
   (viewer, id) = (access.viewer(db, user, fair_id), seen.value.id)
   saved = access.arrangement_to_change(db, viewer, id)
+  check_plan_is_open(viewer.fair, saved.details.terms.need)
   seen.check_unchanged(shown(id, saved))
   db.arrangements.remove((fair_id, id))
+}
+
+fn check_plan_is_open(fair: state.Fair, need: Need) {
+  if fair.has_lost(need) {
+    fail calls.invalid(
+      "The weather has been called, and the {need.name} plan is closed. Nothing can join it or leave it, and its costs and times stay as they were."
+    )
+  }
 }

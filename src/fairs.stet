@@ -6,13 +6,21 @@ import ./crew
 import ./state { Member, State }
 
 pub type Details = state.FairDetails
+pub type WeatherCall = state.WeatherCall
 
-pub data Fair { key id: Text, details: Details, organizer: Text, is_organizer: Bool }
+pub data Fair {
+  key id: Text,
+  details: Details,
+  call: WeatherCall?,
+  organizer: Text,
+  is_organizer: Bool,
+}
 
 fn shown(db: State, viewer: Viewer) -> Fair {
   Fair {
     id: viewer.fair_id,
     details: viewer.fair.details,
+    call: viewer.fair.call,
     organizer: account.name_of(db, viewer.fair.organizer_id),
     is_organizer: viewer.is_organizer(),
   }

@@ -4,6 +4,7 @@ import server/http
 import ./account
 import ./account_mail
 import ./arrangements
+import ./call
 import ./crew
 import ./fairs
 import ./people
@@ -21,6 +22,7 @@ pub fn config() -> http.Config {
 pub fn add(edit router: backend.Router) {
   account.add_routes(edit router)
   arrangements.add_routes(edit router)
+  call.add_routes(edit router)
   crew.add_routes(edit router)
   fairs.add_routes(edit router)
   people.add_routes(edit router)

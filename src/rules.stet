@@ -1,6 +1,7 @@
 // The rules that `State.rules` holds every change to. Each compares the State before a change with
 // the State after it, and `user_id` is whoever made the change.
 import server/private_rows { Private }
+import ./costs { Terms }
 import ./state { Arrangement, State }
 
 fn opened(stored: Private<Arrangement>?) -> Arrangement? {
@@ -50,5 +51,31 @@ pub fn owners_are_on_crew(before: State, after: State) -> Bool {
   after.arrangements.all_changes(before.arrangements, ((fair_id, _), _, new_row) => {
     saved = opened(new_row) else return true
     new_row?.owner == fair_id and after.crew.has((fair_id, saved.details.owner_id))
+  })
+}
+
+// ## The call
+
+pub fn call_is_final(before: State, after: State, now: Moment) -> Bool {
+  after.fairs.all_changes(before.fairs, (_, old_fair, new_fair) => {
+    fair = new_fair else return true
+    if old_fair?.call is some(made) {
+      fair.call == made
+    } else {
+      fair.call is none or fair.call?.at == now
+    }
+  })
+}
+
+// The row's terms, if it's from the losing plan.
+fn losing_terms(db: State, fair_id: Str, row: Private<Arrangement>?) -> Terms? {
+  terms = (try opened(row)).details.terms
+  if (try db.fairs.get(fair_id)).has_lost(terms.need) { terms } else { none }
+}
+
+// This is what keeps the cost of a call from changing once it's made.
+pub fn losing_plan_is_closed(before: State, after: State) -> Bool {
+  after.arrangements.all_changes(before.arrangements, ((fair_id, _), old_row, new_row) => {
+    losing_terms(after, fair_id, old_row) == losing_terms(after, fair_id, new_row)
   })
 }

@@ -1,11 +1,13 @@
 // The fair that most scenes start from. A scene begins on Monday, March 1, 2027, just after 09:00
 // UTC, and the fair opens that Saturday.
+import calls { ExportCall, Seen }
 import time
 import server/scenarios { TestClient }
 import ../share/values { Amount, Title, When }
-import ../share/weather { Need }
+import ../share/weather { Need, Weather }
 import ./account { joined }
 import ./arrangements { Arrangement }
+import ./call
 import ./costs { Terms }
 import ./crew
 import ./fairs
@@ -78,4 +80,9 @@ pub fn own_id(person: TestClient, fair_id: Str) -> Text {
 pub fn find(person: TestClient, fair_id: Str, title: Str) -> Arrangement {
   rows = person.send(Server.arrangements.list(fair_id))
   rows.first_where(row => row.item.details.title == title)?.item else panic("it isn't listed")
+}
+
+// The call, from a screen that showed it as costing `cost`.
+pub fn calling(fair_id: Str, weather: Weather, cost: Amount) -> ExportCall<()> {
+  Server.call.make(fair_id, Seen.of(call.Quote { weather, cost: cost.units }), "")
 }

@@ -4,7 +4,8 @@ import server/members
 import server/private_rows { Private }
 import server/saved_state
 import server/store
-import ../share/values { Currency, Line, Title, When }
+import ../share/values { Currency, Line, Message, Title, When }
+import ../share/weather { Need, Weather }
 import ./costs { Terms }
 import ./roles { Role }
 import ./rules
@@ -15,7 +16,19 @@ pub type UserName = Text
 
 pub data FairDetails { name: Title, place: Line = "", opens: When, currency: Currency = :usd }
 
-pub data Fair { details: FairDetails, organizer_id: Text }
+// `message` is what the organizer had to say to the crew.
+pub data WeatherCall { weather: Weather, at: Moment, message: Message = "" }
+
+pub data Fair { details: FairDetails, organizer_id: Text, call: WeatherCall? = none }
+
+// Whether the call has gone against arrangements of this kind.
+pub fn Fair.has_lost(self, need: Need) -> Bool {
+  // The rules and the mutations both call this, so only this claim would notice a mistake in it.
+  claim result
+    == ((need == :dry and @call?.weather == :wet) or (need == :wet and @call?.weather == :dry))
+
+  @call is some(call) and not need.is_needed_in(call.weather)
+}
 
 // Someone on a fair's crew. Their part is what they look after, such as the food stalls.
 pub data Member { part: Title }
@@ -78,7 +91,7 @@ pub State is saved_state.Stored {
     )
 
     kept_fairs = tx.keeps_rule(
-      "only its organizer changes a fair",
+      "only its organizer changes a fair or makes its call",
       rules.only_organizer_changes_fair(before, after, tx.user_id),
     )
     proved require kept_fairs
@@ -100,5 +113,17 @@ pub State is saved_state.Stored {
       rules.owners_are_on_crew(before, after),
     )
     proved require kept_lists
+
+    kept_call = tx.keeps_rule(
+      "a call is made once, and can't be changed or backdated",
+      rules.call_is_final(before, after, tx.now),
+    )
+    proved require kept_call
+
+    kept_losing_plan = tx.keeps_rule(
+      "nothing joins the losing plan, leaves it or changes its terms",
+      rules.losing_plan_is_closed(before, after),
+    )
+    proved require kept_losing_plan
   }
 }

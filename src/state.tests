@@ -1,22 +1,50 @@
 // These tests break each rule in `State.rules` on purpose. The mutations never do, so nothing else
-// would notice if a rule were weakened or removed. The same works for a rule that you add.
+// would notice if a rule were weakened or removed.
 
 const noon = Moment.from_seconds(1_803_902_400)
 
-fn fair_of(organizer_id: Str) -> Fair {
-  Fair { details: FairDetails { name: "Spring Fair", opens: noon }, organizer_id }
+fn fair_of(organizer_id: Str, call: WeatherCall? = none) -> Fair {
+  Fair { details: FairDetails { name: "Spring Fair", opens: noon }, organizer_id, call }
 }
 
-// Returns whether the rules let `user_id` make this edit, starting from a State in which Ann has
-// a fair, with Bo and Cy on its crew.
-fn is_allowed(user_id: Str, role: Int = 0, make_edit: fn(edit State)) -> Bool {
-  var before = State {}
-  before.fairs.insert("fair", fair_of("ann"))
-  for id in ["ann", "bo", "cy"] { before.crew.insert(("fair", id), Member { part: "Stalls" }) }
-  var after = copy before, tx = saved_state.fake_tx(user_id, Moment.epoch(), role)
+fn booking(owner_id: Str, need: Need) -> Arrangement {
+  terms = Terms { need, cost: 10, free_until: noon }
+  Arrangement { details: ArrangementDetails { title: "Something", terms, owner_id } }
+}
+
+fn put(edit db: State, id: Str, take arrangement: Arrangement) {
+  db.arrangements.put(("fair", id), Private("fair", arrangement))
+}
+
+// Ann has a fair, with Bo and Cy on its crew. Bo has a van for dry weather and a marquee for wet.
+fn open_fair() -> State {
+  var db = State {}
+  db.fairs.insert("fair", fair_of("ann"))
+  for id in ["ann", "bo", "cy"] { db.crew.insert(("fair", id), Member { part: "Stalls" }) }
+  put(edit db, "van", booking("bo", :dry))
+  put(edit db, "marquee", booking("bo", :wet))
+  db
+}
+
+fn call(edit db: State, weather: Weather, at: Moment) {
+  db.fairs.put("fair", fair_of("ann", WeatherCall { weather, at }))
+}
+
+fn passes(before: State, user_id: Str, role: Int, make_edit: fn(edit State)) -> Bool {
+  var after = copy before, tx = saved_state.fake_tx(user_id, noon, role)
   make_edit(edit after)
   saved_state.run_rules(before, after, edit tx)
-  tx.broken_rule is none  // It's an Error, whose text() is the rule's message, or else its name.
+  tx.broken_rule is none
+}
+
+fn is_allowed(user_id: Str, role: Int = 0, make_edit: fn(edit State)) -> Bool {
+  passes(open_fair(), user_id, role, make_edit)
+}
+
+fn is_allowed_once_wet(user_id: Str, make_edit: fn(edit State)) -> Bool {
+  var before = open_fair()
+  call(edit before, :wet, noon)
+  passes(before, user_id, 0, make_edit)
 }
 
 test "only staff can set someone else's name" {
@@ -38,4 +66,40 @@ test "people join by themselves, and only the organizer takes someone else off t
   expect not is_allowed("ann", db => db.crew.put(("fair", "di"), Member { part: "Gates" }))
   expect is_allowed(each("ann", "cy"), db => db.crew.remove(("fair", "cy")))
   expect not is_allowed("bo", db => db.crew.remove(("fair", "cy")))
+}
+
+test "an arrangement is only changed by its owner or the organizer" {
+  expect is_allowed(each("ann", "bo"), db => put(edit db, "van", booking("bo", :both)))
+  expect not is_allowed("cy", db => put(edit db, "van", booking(each("bo", "cy"), :both)))
+  expect not is_allowed("cy", db => db.arrangements.remove(("fair", "van")))
+  expect not is_allowed("bo", db => put(edit db, each("van", "new"), booking("cy", :dry)))
+}
+
+test "an arrangement is only given to someone on its fair's crew" {
+  expect is_allowed("ann", db => put(edit db, "van", booking("cy", :dry)))
+  expect not is_allowed(each("ann", "di"), db => put(edit db, "new", booking("di", :dry)))
+  expect not is_allowed("bo", db => {
+    db.arrangements.put(("fair", "van"), Private("other", booking("bo", :dry)))
+  })
+}
+
+test "only the organizer makes the call, once, and it can't be backdated" {
+  expect is_allowed("ann", db => call(edit db, :wet, noon))
+  expect not is_allowed("bo", each(0, Role.admin.rank()), db => call(edit db, :wet, noon))
+  expect not is_allowed("ann", db => call(edit db, :wet, noon - 1s))
+  expect not is_allowed_once_wet("ann", db => call(edit db, :dry, noon))
+  expect not is_allowed_once_wet("ann", db => db.fairs.put("fair", fair_of("ann")))
+}
+
+test "nothing joins the losing plan, leaves it or changes its terms" {
+  var cheaper = booking("bo", :dry)
+  cheaper.details.terms.cost = 1
+  expect not is_allowed_once_wet("bo", db => put(edit db, "van", cheaper))
+  expect not is_allowed_once_wet("bo", db => put(edit db, "van", booking("bo", :both)))
+  expect not is_allowed_once_wet(
+    "bo",
+    db => put(edit db, each("new", "marquee"), booking("bo", :dry)),
+  )
+  expect not is_allowed_once_wet("bo", db => db.arrangements.remove(("fair", "van")))
+  expect is_allowed_once_wet("bo", db => put(edit db, each("new", "marquee"), booking("bo", :both)))
 }

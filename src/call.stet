@@ -1,0 +1,39 @@
+// The organizer's call, which chooses one plan for good.
+import calls { Seen }
+import server/backend { Tx, User }
+import ../share/values { Message }
+import ../share/weather { Weather }
+import ./access
+import ./costs
+import ./state { State, WeatherCall }
+
+// What a call would cost at this moment, in cents.
+pub data Quote { weather: Weather, cost: Int }
+
+// `seen` is the quote that the organizer was shown. A free cancellation may have ended since, or
+// someone may have changed an arrangement.
+export mutation make(
+  user: User,
+  edit db: State,
+  edit tx: Tx,
+  fair_id: Text,
+  seen: Seen<Quote>,
+  message: Message,
+) {
+  viewer = access.organizer(db, user, fair_id, "call the weather")
+  if viewer.fair.call is some(made) {
+    fail calls.invalid(
+      "The weather has already been called {made.weather.name}, and a call is final."
+    )
+  }
+
+  weather = seen.value.weather
+  cost = costs.cost_of_call(access.plan(db, viewer), weather, tx.now)
+  seen.check_unchanged(
+    Quote { weather, cost },
+    message: "The cost has changed since you saw it, so no call was made. Check it, and call again.",
+  )
+
+  call = WeatherCall { weather, at: tx.now, message }
+  db.fairs.put(fair_id, state.Fair { ..viewer.fair, call })
+}
