@@ -10,15 +10,22 @@ import ./state { State }
 const max_arrangements = 500
 
 pub type Details = state.ArrangementDetails
+pub type Status = state.Status
 
 // An arrangement as someone saw it. A mutation that acts on one refuses if it has changed since.
-pub data Arrangement { key id: Text, details: Details }
+pub data Arrangement { key id: Text, details: Details, status: Status }
 
 // An arrangement, with the rest of what's shown for it.
-pub data Listed { item: Arrangement, owner: Text, is_free_to_cancel: Bool, may_change: Bool }
+pub data Listed {
+  item: Arrangement,
+  owner: Text,
+  has_lost: Bool,
+  is_free_to_cancel: Bool,
+  may_change: Bool,
+}
 
 pub fn shown(id: Str, saved: state.Arrangement) -> Arrangement {
-  Arrangement { id, details: saved.details }
+  Arrangement { id, details: saved.details, status: saved.status }
 }
 
 // The one whose free cancellation ends soonest comes first.
@@ -26,6 +33,7 @@ pub fn listed(db: State, viewer: Viewer, now: Moment) -> List<Listed> {
   rows = access.arrangements(db, viewer).map(((id, saved)) => Listed {
     item: shown(id, saved),
     owner: account.name_of(db, saved.details.owner_id),
+    has_lost: viewer.fair.has_lost(saved.details.terms.need),
     is_free_to_cancel: saved.details.terms.is_free_at(now),
     may_change: viewer.may_act_for(saved.details.owner_id),
   })

@@ -7,6 +7,7 @@ import ./arrangements
 import ./call
 import ./crew
 import ./fairs
+import ./lists
 import ./people
 import ./reset
 import ./state { database }
@@ -25,6 +26,7 @@ pub fn add(edit router: backend.Router) {
   call.add_routes(edit router)
   crew.add_routes(edit router)
   fairs.add_routes(edit router)
+  lists.add_routes(edit router)
   people.add_routes(edit router)
   reset.add_routes(edit router)
   backend.add_sign_out(edit router, database)

@@ -2,7 +2,7 @@
 // the State after it, and `user_id` is whoever made the change.
 import server/private_rows { Private }
 import ./costs { Terms }
-import ./state { Arrangement, State }
+import ./state { Arrangement, State, Status }
 
 fn opened(stored: Private<Arrangement>?) -> Arrangement? {
   row = try stored
@@ -77,5 +77,21 @@ fn losing_terms(db: State, fair_id: Str, row: Private<Arrangement>?) -> Terms? {
 pub fn losing_plan_is_closed(before: State, after: State) -> Bool {
   after.arrangements.all_changes(before.arrangements, ((fair_id, _), old_row, new_row) => {
     losing_terms(after, fair_id, old_row) == losing_terms(after, fair_id, new_row)
+  })
+}
+
+fn becomes(status: Status, old_row: Private<Arrangement>?, new_row: Private<Arrangement>?) -> Bool {
+  opened(new_row)?.status == status and opened(old_row)?.status != status
+}
+
+pub fn losers_are_not_confirmed(before: State, after: State) -> Bool {
+  after.arrangements.all_changes(before.arrangements, ((fair_id, _), old_row, new_row) => {
+    not becomes(:confirmed, old_row, new_row) or losing_terms(after, fair_id, new_row) is none
+  })
+}
+
+pub fn only_losers_are_canceled(before: State, after: State) -> Bool {
+  after.arrangements.all_changes(before.arrangements, ((fair_id, _), old_row, new_row) => {
+    not becomes(:canceled, old_row, new_row) or losing_terms(after, fair_id, new_row) is not none
   })
 }

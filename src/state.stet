@@ -42,7 +42,10 @@ pub CrewIndexes is store.Indexes<(Text, Text), Member> {
 // `owner_id` is the member of the crew who looks after it.
 pub data ArrangementDetails { title: Title, contact: Line = "", terms: Terms, owner_id: Text }
 
-pub data Arrangement { details: ArrangementDetails }
+// What the supplier was last told.
+pub type Status = held | confirmed | canceled
+
+pub data Arrangement { details: ArrangementDetails, status: Status = :held }
 
 // The owner of each private row is its fair.
 pub type State {
@@ -125,5 +128,17 @@ pub State is saved_state.Stored {
       rules.losing_plan_is_closed(before, after),
     )
     proved require kept_losing_plan
+
+    kept_confirming = tx.keeps_rule(
+      "nobody confirms an arrangement from the losing plan",
+      rules.losers_are_not_confirmed(before, after),
+    )
+    proved require kept_confirming
+
+    kept_canceling = tx.keeps_rule(
+      "nothing that the fair may need is canceled",
+      rules.only_losers_are_canceled(before, after),
+    )
+    proved require kept_canceling
   }
 }

@@ -7,9 +7,9 @@ fn fair_of(organizer_id: Str, call: WeatherCall? = none) -> Fair {
   Fair { details: FairDetails { name: "Spring Fair", opens: noon }, organizer_id, call }
 }
 
-fn booking(owner_id: Str, need: Need) -> Arrangement {
+fn booking(owner_id: Str, need: Need, status: Status = :held) -> Arrangement {
   terms = Terms { need, cost: 10, free_until: noon }
-  Arrangement { details: ArrangementDetails { title: "Something", terms, owner_id } }
+  Arrangement { details: ArrangementDetails { title: "Something", terms, owner_id }, status }
 }
 
 fn put(edit db: State, id: Str, take arrangement: Arrangement) {
@@ -102,4 +102,18 @@ test "nothing joins the losing plan, leaves it or changes its terms" {
   )
   expect not is_allowed_once_wet("bo", db => db.arrangements.remove(("fair", "van")))
   expect is_allowed_once_wet("bo", db => put(edit db, each("new", "marquee"), booking("bo", :both)))
+}
+
+test "nobody confirms an arrangement from the losing plan" {
+  confirmed_van = booking("bo", :dry, :confirmed)
+  expect is_allowed("bo", db => put(edit db, "van", confirmed_van))
+  expect not is_allowed_once_wet(each("ann", "bo"), db => put(edit db, "van", confirmed_van))
+  expect is_allowed_once_wet("bo", db => put(edit db, "marquee", booking("bo", :wet, :confirmed)))
+}
+
+test "nothing that the fair may need is canceled" {
+  canceled_marquee = booking("bo", :wet, :canceled)
+  expect not is_allowed("bo", db => put(edit db, "marquee", canceled_marquee))
+  expect not is_allowed_once_wet("bo", db => put(edit db, "marquee", canceled_marquee))
+  expect is_allowed_once_wet("bo", db => put(edit db, "van", booking("bo", :dry, :canceled)))
 }
