@@ -48,9 +48,10 @@ pub fn only_owner_or_organizer_changes_arrangement(
 }
 
 pub fn owners_are_on_crew(before: State, after: State) -> Bool {
-  after.arrangements.all_changes(before.arrangements, ((fair_id, _), _, new_row) => {
-    saved = opened(new_row) else return true
-    new_row?.owner == fair_id and after.crew.has((fair_id, saved.details.owner_id))
+  after.arrangements.all_changes(before.arrangements, ((fair_id, _), old_row, new_row) => {
+    owner_id = opened(new_row)?.details.owner_id else return true
+    has_same_owner = opened(old_row)?.details.owner_id == owner_id
+    new_row?.owner == fair_id and (has_same_owner or after.crew.has((fair_id, owner_id)))
   })
 }
 
