@@ -44,6 +44,8 @@ main.flow:not(.narrow) { max-width: 72rem; padding-inline: var(--gutter) }
 
 .wordmark svg { width: 1.4em; height: 1.4em }
 
+@media print { .top-bar, button { display: none } }
+
 /* Forms */
 .hint { display: block; margin-top: 0.25rem; color: var(--muted-foreground) }
 .pair { display: grid; grid-template-columns: repeat(auto-fit, minmax(13rem, 1fr)); gap: 1rem; align-items: start }

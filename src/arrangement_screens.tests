@@ -25,8 +25,9 @@ test "the table has every arrangement, and each plan's total includes the shared
     expect tab.texts(css("tbody strong"))
       == ["Toilets", "Marquee", "Ice cream van", "Outdoor stage", "Village hall", "Soup urns"]
     cells = tab.texts(css("tbody td"))
-    expect cells[..5] == ["Toilets", "Both plans", "Ann", "Tue, Mar 2, 9:00 AM (passed)", "$320"]
-    expect cells[6..11] == ["Marquee", "Wet only", "Bo", "Tue, Mar 2, 5:00 PM", "$600"]
+    expect cells[..6]
+      == ["Toilets", "Both plans", "Ann", "Tue, Mar 2, 9:00 AM (passed)", "On hold", "$320"]
+    expect cells[7..13] == ["Marquee", "Wet only", "Bo", "Tue, Mar 2, 5:00 PM", "On hold", "$600"]
     expect tab.is_visible("Edit Marquee") and not tab.is_visible("Edit Toilets")
   })
 }

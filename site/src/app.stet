@@ -8,6 +8,7 @@ import ./arrangements_screen
 import ./crew_screen
 import ./home_screen
 import ./join_screen
+import ./list_screen
 import ./new_fair_screen
 import ./people_screen
 import ./reset_screens

@@ -6,12 +6,12 @@ import extra/data_table
 import widgets/dialog
 import ../../share/values { Currency, Money }
 import ../../share/weather { Need, Weather }
-import ../../src/arrangements { Arrangement, Listed }
+import ../../src/arrangements { Listed, Status }
 import ../../src/crew
 import ../../src/fairs
 import ./arrangement_form { ArrangementEditor, NewArrangement }
 import ./fair_layout { FairLayout }
-import ./pieces { NeedBadge, WeatherIcon }
+import ./pieces { NeedBadge, StatusLabel, WeatherIcon }
 import ./words
 
 view ArrangementsScreen(fair_id: Text) at "/fairs/{fair_id}/arrangements" in FairLayout {
@@ -67,6 +67,7 @@ data Row {
   owner: Text,
   cost: Money,
   free_until: Moment,
+  status: Status,
 }
 
 Row is fields.Fields
@@ -81,6 +82,7 @@ fn Row.new(listed: Listed) -> Row {
     owner: listed.owner,
     cost: details.terms.cost,
     free_until: details.terms.free_until,
+    status: listed.item.status,
   }
 }
 
@@ -91,7 +93,8 @@ fn columns() -> List<data_table.Column> {
     data_table.column("need", "Plan", options: plans),
     data_table.column("owner", "Person", filter: true),
     data_table.column("free_until", "Last free cancellation"),
-    data_table.column("cost", "Price"),
+    data_table.column("status", "Status"),
+    data_table.column("cost", "Cost"),
     data_table.actions_column("Changes", width: 96),
   ]
 }
@@ -117,9 +120,14 @@ view ArrangementTable(fair: fairs.Fair, listed: List<Listed>, on.edit: Text) {
         "need" => <NeedBadge need={row.need}/>
         "owner" => "{row.owner}"
         "free_until" => <Deadline listed={whole}/>
+        "status" => if whole.has_lost and row.status != :canceled {
+          <span class="status warning">"To cancel"</span>
+        } else {
+          <StatusLabel status={row.status}/>
+        }
         "cost" => "{words.money(row.cost.units, fair.details.currency)}"
         else => if whole.may_change {
-          <RowButtons fair_id={fair.id} item={whole.item} on.edit={on.edit(row.id)}/>
+          <RowButtons fair_id={fair.id} listed={whole} on.edit={on.edit(row.id)}/>
         }
       }
     }
@@ -133,9 +141,9 @@ view Deadline(listed: Listed) {
   </span>
 }
 
-view RowButtons(fair_id: Text, item: Arrangement, on.edit) {
-  live decision = calls.deciding_on(item)
-  live title = item.details.title
+view RowButtons(fair_id: Text, listed: Listed, on.edit) {
+  live decision = calls.deciding_on(listed.item)
+  live title = listed.item.details.title
 
   fn remove() {
     detail = "It will no longer count in any cost, or be on anyone's list. If it's booked, cancel it with the supplier first."
@@ -158,13 +166,15 @@ view RowButtons(fair_id: Text, item: Arrangement, on.edit) {
     >
       <Icon name={icons.pencil}/>
     </button>
-    <button
-      class="ghost icon small"
-      aria-label="Remove {@title}"
-      data-tip="Remove"
-      on.click={await remove()}
-    >
-      <Icon name={icons.trash}/>
-    </button>
+    if not listed.has_lost {
+      <button
+        class="ghost icon small"
+        aria-label="Remove {@title}"
+        data-tip="Remove"
+        on.click={await remove()}
+      >
+        <Icon name={icons.trash}/>
+      </button>
+    }
   </div>
 }

@@ -32,6 +32,15 @@ view PersonRow(fair_id: Text, person: Person) {
     if person.is_me {
       <button class="small" on.click={@is_editing = true}>"Change my part"</button>
     }
+    if not person.is_me {
+      <a
+        class="button small"
+        aria-label="{person.name}'s list"
+        href="/fairs/{fair_id}/crew/{person.id}"
+      >
+        "List"
+      </a>
+    }
     if @is_editing {
       <PartEditor fair_id={fair_id} person={person} on.close={@is_editing = false}/>
     }

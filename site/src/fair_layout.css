@@ -23,7 +23,19 @@ nav a {
 nav a:hover { color: var(--foreground) }
 nav a[aria-current] { border-color: var(--primary); color: var(--foreground) }
 
+.count {
+  min-width: 1.25rem;
+  padding: 0 0.3rem;
+  border-radius: 1rem;
+  background: var(--primary);
+  color: var(--primary-foreground);
+  font-size: 0.75rem;
+  line-height: 1.25rem;
+  text-align: center;
+}
+
 @media (max-width: 40rem) {
+  .count { position: absolute; top: 0.1rem; right: -0.6rem }
   h1 { font-size: 1.5rem }
   nav { justify-content: space-between; gap: 0.25rem }
   nav a { flex-direction: column; gap: 0.1rem; font-size: 0.8rem }

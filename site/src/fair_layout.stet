@@ -2,11 +2,15 @@
 import icons { Icon }
 import router
 import ../../src/fairs
+import ../../src/lists
 import ./layout { Shell }
+import ./progress
 import ./words
 
 pub view FairLayout(fair_id: Text, children: view()) at "/fairs/{fair_id}" in Shell {
   live fair = await Server.fairs.one(fair_id)
+  live checklists = await Server.lists.all(fair_id)
+  live tasks_left = @checklists.filter(it => it.person.is_me).sum(progress.left)
 
   <title>{@fair.details.name}</title>
   <div class="fair-head">
@@ -19,6 +23,10 @@ pub view FairLayout(fair_id: Text, children: view()) at "/fairs/{fair_id}" in Sh
       <nav aria-label="This fair">
         <SectionLink section="arrangements" href="/fairs/{fair_id}/arrangements">
           <Icon name={icons.tent}/>"Arrangements"
+        </SectionLink>
+        <SectionLink section="list" href="/fairs/{fair_id}/list">
+          <Icon name={icons.list_checks}/>"My list"
+          if @tasks_left > 0 { <span class="count">"{@tasks_left}"</span> }
         </SectionLink>
         <SectionLink section="crew" href="/fairs/{fair_id}/crew">
           <Icon name={icons.users}/>"Crew"

@@ -2,7 +2,10 @@
 import avatar { Avatar }
 import icons { Icon }
 import ../../share/weather { Need, Weather }
+import ../../src/arrangements { Status }
 import ../../src/crew { Person }
+import ../../src/fairs { WeatherCall }
+import ./words
 
 pub view PersonLabel(person: Person) {
   <div class="person">
@@ -25,4 +28,23 @@ pub view NeedIcon(need: Need) {
 
 pub view NeedBadge(need: Need) {
   <span class="badge need {need.name}"><NeedIcon need={need}/>{need.label}</span>
+}
+
+pub view StatusLabel(status: Status) {
+  match status {
+    :held => <span class="status">"On hold"</span>
+    :confirmed => <span class="status success">"Confirmed"</span>
+    :canceled => <span class="status">"Canceled"</span>
+  }
+}
+
+pub view CallBanner(call: WeatherCall) {
+  <div class="call-banner {call.weather.name}" role="status">
+    <WeatherIcon weather={call.weather}/>
+    <div>
+      <h2>"It's the {call.weather.name} plan"</h2>
+      <p>"The weather was called on {words.time(call.at)}."</p>
+      if not call.message.is_blank() { <p class="message">"“{call.message.trim()}”"</p> }
+    </div>
+  </div>
 }

@@ -1,0 +1,5 @@
+li { flex-wrap: wrap }
+.what { display: grid; flex: 1 1 16rem; gap: 0.15rem }
+.contact, .stakes { font-size: 0.875rem }
+.stakes, .done .what { color: var(--muted-foreground) }
+.urgent { color: var(--destructive); font-weight: 600 }

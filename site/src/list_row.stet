@@ -1,0 +1,55 @@
+// One arrangement on a list, with the button that ticks it off.
+import calls
+import icons { Icon }
+import ../../share/values { Currency }
+import ../../src/arrangements { Listed, Status }
+import ../../src/fairs { Fair }
+import ../../src/lists
+import ./pieces { NeedBadge, StatusLabel }
+import ./words
+
+pub view ListRow(fair: Fair, row: Listed, goal: Status) {
+  live decision = calls.deciding_on(row.item)
+  live details = row.item.details
+  live is_done = row.item.status == goal
+
+  <li class.done={@is_done}>
+    <div class="what">
+      <p class="row"><strong>{@details.title}</strong><NeedBadge need={@details.terms.need}/></p>
+      if not @details.contact.is_blank() { <p class="contact">{@details.contact}</p> }
+      <Stakes row={row} currency={fair.details.currency}/>
+    </div>
+    if @is_done { <StatusLabel status={goal}/> }
+    if row.may_change and @is_done {
+      <button
+        class="ghost small"
+        aria-label="Undo {@details.title}"
+        on.click={await Server.lists.mark(fair.id, @decision.seen, :held)}
+      >
+        "Undo"
+      </button>
+    } else if row.may_change {
+      <button
+        aria-label="Mark {goal.name}: {@details.title}"
+        on.click={await Server.lists.mark(fair.id, @decision.seen, goal)}
+      >
+        <Icon name={if goal is :confirmed { icons.check } else { icons.x }}/>
+        "Mark {goal.name}"
+      </button>
+    }
+  </li>
+}
+
+view Stakes(row: Listed, currency: Currency) {
+  live terms = row.item.details.terms
+  live is_to_cancel = row.has_lost and row.item.status != :canceled
+
+  <p class="stakes" class.urgent={@is_to_cancel and row.is_free_to_cancel}>
+    {words.money(@terms.cost.units, currency)}
+    if row.item.status != :canceled {
+      if row.is_free_to_cancel { " · Free to cancel until " } else { " · Free cancellation ended " }
+      {words.time(@terms.free_until)}
+    }
+    if @is_to_cancel and row.item.status is :confirmed { " · It was confirmed before the call" }
+  </p>
+}
