@@ -8,6 +8,7 @@ import ./call
 import ./crew
 import ./fairs
 import ./lists
+import ./outlook
 import ./people
 import ./reset
 import ./state { database }
@@ -27,6 +28,7 @@ pub fn add(edit router: backend.Router) {
   crew.add_routes(edit router)
   fairs.add_routes(edit router)
   lists.add_routes(edit router)
+  outlook.add_routes(edit router)
   people.add_routes(edit router)
   reset.add_routes(edit router)
   backend.add_sign_out(edit router, database)

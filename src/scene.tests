@@ -21,7 +21,8 @@ pub fn march(day: Int, hour: Int) -> When {
 
 pub fn empty_fair() -> Scene {
   (ann, bo, cy) = (joined("Ann"), joined("Bo"), joined("Cy"))
-  id = ann.send(Server.fairs.start(fairs.Details { name: "Spring Fair", opens: march(6, 10) }))
+  details = fairs.Details { name: "Spring Fair", opens: march(6, 10), loss_limit: 700 }
+  id = ann.send(Server.fairs.start(details))
   bo.send(Server.crew.join(id, link_code(ann, id), "Food"))
   cy.send(Server.crew.join(id, link_code(ann, id), "Stage"))
   Scene { id, ann, bo, cy }

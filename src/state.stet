@@ -4,7 +4,7 @@ import server/members
 import server/private_rows { Private }
 import server/saved_state
 import server/store
-import ../share/values { Currency, Line, Message, Title, When }
+import ../share/values { Amount, Currency, Line, Message, Title, When }
 import ../share/weather { Need, Weather }
 import ./costs { Terms }
 import ./roles { Role }
@@ -14,7 +14,14 @@ import ./rules
 pub type UserName = Text
   where not it.is_blank() and it.char_count() <= 100, "Enter a name of up to 100 characters."
 
-pub data FairDetails { name: Title, place: Line = "", opens: When, currency: Currency = :usd }
+// `loss_limit` is the most that the organizer is willing to lose by waiting. It's only advice.
+pub data FairDetails {
+  name: Title,
+  place: Line = "",
+  opens: When,
+  currency: Currency = :usd,
+  loss_limit: Amount? = none,
+}
 
 // `message` is what the organizer had to say to the crew.
 pub data WeatherCall { weather: Weather, at: Moment, message: Message = "" }

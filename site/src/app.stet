@@ -10,6 +10,7 @@ import ./home_screen
 import ./join_screen
 import ./list_screen
 import ./new_fair_screen
+import ./outlook_screen
 import ./people_screen
 import ./reset_screens
 import ./sign_in { SignInForm }

@@ -23,4 +23,10 @@ pub view FairFields(edit fair: Draft<Details>) {
       </select>
     </label>
   </div>
+  <Field
+    label="The most you're willing to lose by waiting (optional)"
+    hint="The outlook then shows the last time to call within this limit."
+    inputmode="decimal"
+    value={edit @fair.loss_limit}
+  />
 }

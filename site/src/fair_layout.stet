@@ -21,6 +21,9 @@ pub view FairLayout(fair_id: Text, children: view()) at "/fairs/{fair_id}" in Sh
         if not @fair.details.place.is_blank() { " · {@fair.details.place}" }
       </p>
       <nav aria-label="This fair">
+        <SectionLink section="" href="/fairs/{fair_id}">
+          <Icon name={icons.chart_no_axes_column_increasing}/>"Outlook"
+        </SectionLink>
         <SectionLink section="arrangements" href="/fairs/{fair_id}/arrangements">
           <Icon name={icons.tent}/>"Arrangements"
         </SectionLink>

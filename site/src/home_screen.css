@@ -2,3 +2,14 @@
 .fair-card { display: grid; gap: 0.5rem; align-content: start; color: inherit; text-decoration: none }
 .fair-card:hover { border-color: var(--primary) }
 .fair-card h2 { font-size: 1.35rem }
+
+.standing {
+  display: flex;
+  align-items: center;
+  gap: 0.5rem;
+  padding: 0.6rem 0.75rem;
+  border-radius: var(--radius);
+  background: var(--weather-wash);
+  color: var(--weather-text);
+  font-weight: 600;
+}

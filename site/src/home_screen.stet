@@ -1,7 +1,10 @@
 // The fairs that someone helps to run.
 import icons { Icon }
 import ../../src/fairs { Fair }
+import ../../src/outlook
+import ./advice
 import ./layout { Shell }
+import ./pieces { WeatherIcon }
 import ./words
 
 view HomeScreen() at "/" in Shell {
@@ -26,8 +29,32 @@ view HomeScreen() at "/" in Shell {
 }
 
 view FairCard(fair: Fair) {
-  <a class="card fair-card" href="/fairs/{fair.id}/crew">
+  <a class="card fair-card" href="/fairs/{fair.id}">
     <h2>{fair.details.name}</h2>
-    <p class="muted">{words.full_time(fair.details.opens)}</p>
+    <p class="muted">
+      {words.full_time(fair.details.opens)}
+      <br/>
+      if fair.is_organizer { "You're the organizer" } else { "Organized by {fair.organizer}" }
+    </p>
+    if fair.call is some(call) {
+      <p class="standing {call.weather.name}">
+        <WeatherIcon weather={call.weather}/>"It's the {call.weather.name} plan"
+      </p>
+    } else {
+      <Standing fair={fair}/>
+    }
   </a>
+}
+
+view Standing(fair: Fair) {
+  live ahead = Server.outlook.of(fair.id)
+
+  <p class="standing both">
+    <Icon name={icons.hourglass}/>
+    if @ahead is some(ahead) {
+      "{advice.headline(fair.details, ahead)}"
+    } else {
+      "Both plans are alive"
+    }
+  </p>
 }

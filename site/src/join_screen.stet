@@ -27,12 +27,12 @@ view JoinForm(fair_id: Text, invitation: Invitation) {
     class="card"
     on.submit={
       await Server.crew.join(fair_id, router.fragment(), form)
-      router.push("/fairs/{fair_id}/crew")
+      router.push("/fairs/{fair_id}/arrangements")
     }
   >
     if invitation.has_joined {
       <p>"You're on this crew."</p>
-      <a class="button primary" href="/fairs/{fair_id}/crew">"Open the fair"</a>
+      <a class="button primary" href="/fairs/{fair_id}">"Open the fair"</a>
     } else {
       <Field
         label="Your part"

@@ -20,7 +20,7 @@ view NewFairScreen() at "/new" in Shell {
       key={1}
       on.submit={
         id = await Server.fairs.start(form)
-        router.push("/fairs/{id}/crew")
+        router.push("/fairs/{id}")
       }
     >
       <FairFields fair={edit @draft}/>

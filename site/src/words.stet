@@ -26,3 +26,20 @@ pub fn zone_hint() -> Text {
 pub fn money(cents: Int, currency: Currency) -> Text {
   locale.money(Money.units(cents), currency.code, decimals: if cents % 100 == 0 { 0 } else { 2 })
 }
+
+// As in "1 day and 8 hours".
+pub fn span(length: Duration) -> Text {
+  minutes = length.ms() / 60_000
+  if minutes < 1 { return "under a minute" }
+  units: List<(Int, Text)> = if minutes >= 24 * 60 {
+    [(minutes / (24 * 60), "day"), (minutes / 60 % 24, "hour")]
+  } else {
+    [(minutes / 60, "hour"), (minutes % 60, "minute")]
+  }
+
+  used = units.filter(((count, _)) => count > 0)
+  used.map(((count, unit)) => count.with_noun(unit, "{unit}s")).join(" and ")
+}
+
+expect span(59s) == "under a minute" and span(61m) == "1 hour and 1 minute"
+expect span(48h + 59m) == "2 days"

@@ -1,0 +1,63 @@
+// How long the organizer can wait, and what waiting costs. Amounts are in cents.
+import server/backend { Now, User }
+import ../share/weather { Weather }
+import ./access
+import ./call { Quote }
+import ./costs { Terms }
+import ./state { State }
+
+// An arrangement that a call could waste.
+pub data Stake { key id: Text, title: Text, terms: Terms }
+
+// A step of the staircase, with the arrangements whose free cancellation ends there.
+pub data Stair { step: costs.Step, is_past: Bool, ending: List<Stake> }
+
+// What one of the two calls comes to. `wasted` has the arrangements that make up its cost.
+pub data Choice { quote: Quote, wasted: List<Stake>, to_confirm: Int, to_cancel: Int }
+
+// How waiting stands against the most that the organizer is willing to lose.
+pub type Limit = never_reached | call_by(Moment) | passed(Moment)
+
+// Once the call is made, all of this is as it was at that moment.
+pub data Outlook { as_of: Moment, choices: List<Choice>, stairs: List<Stair>, limit: Limit? }
+
+export query of(user: User, db: State, now: Now, fair_id: Text) -> Outlook {
+  viewer = access.viewer(db, user, fair_id)
+  at = viewer.fair.call?.at else now
+  stakes = access.arrangements(db, viewer)
+    .map(((id, saved)) => Stake { id, title: saved.details.title, terms: saved.details.terms })
+
+  Outlook {
+    as_of: at.round_down(1m),  // An exact time would have every open page drawn again and again.
+    choices: Weather.all.map(weather => choice(stakes, weather, at)),
+    stairs: stairs(stakes, at),
+    limit: viewer.fair.details.loss_limit.map(most => limit(plan_of(stakes), most.units, at)),
+  }
+}
+
+fn plan_of(stakes: [Stake]) -> List<Terms> { stakes.map(stake => stake.terms) }
+
+fn choice(stakes: [Stake], weather: Weather, at: Moment) -> Choice {
+  to_confirm = stakes.count(stake => stake.terms.need.is_needed_in(weather))
+  Choice {
+    quote: Quote { weather, cost: costs.cost_of_call(plan_of(stakes), weather, at) },
+    wasted: stakes.filter(stake => stake.terms.loss(weather, at) > 0),
+    to_confirm,
+    to_cancel: stakes.size - to_confirm,
+  }
+}
+
+fn stairs(stakes: [Stake], at: Moment) -> List<Stair> {
+  costs.staircase(plan_of(stakes)).map(step => Stair {
+    step,
+    is_past: step.after < at,
+    ending: stakes.filter(
+      stake => stake.terms.is_at_stake() and stake.terms.free_until == step.after
+    ),
+  })
+}
+
+fn limit(plan: [Terms], most: Int, at: Moment) -> Limit {
+  last = costs.last_time_within(plan, most) else return :never_reached
+  if at <= last { :call_by(last) } else { :passed(last) }
+}

@@ -1,0 +1,111 @@
+import test_tabs { BrowserTab, css }
+import server/scenarios { wait }
+import ./fairs
+import ./main { play }
+import ./scene { Scene, arrange, calling, empty_fair, march, spring_fair }
+
+with scenarios, test_tabs
+
+// A tab that's hidden doesn't follow changes, so a long wait is cheap.
+fn come_back_in(tab: BrowserTab, time: Duration) {
+  tab.hide()
+  wait(time)
+  tab.show()
+  wait(3s)
+}
+
+fn advice(tab: BrowserTab) -> List<Text> { tab.texts(css(".advice h2, .point")) }
+
+test "the advice and both prices follow the week" {
+  play(() => {
+    Scene { id, ann, .. } = spring_fair()
+    tab = ann.open_tab("/fairs/{id}")
+    expect tab.texts(css(".price")) == ["$0", "$0"]
+    expect advice(tab) == [
+      "Waiting is free until Tue, Mar 2, 5:00 PM",
+      "In 1 day and 8 hours, a dry call goes up to $600.",
+      "To be sure of losing no more than $700, call by Thu, Mar 4, 12:00 PM.",
+    ]
+
+    come_back_in(tab, 52h)  // Wednesday at 13:00
+    expect tab.texts(css(".price")) == ["$600", "$150"]
+    expect advice(tab)[..2] == [
+      "The cost next goes up after Thu, Mar 4, 12:00 PM",
+      "In 23 hours, a dry call goes up to $850 and a wet call goes up to $1,050.",
+    ]
+
+    come_back_in(tab, 54h)  // Friday at 19:00
+    expect tab.texts(css(".price")) == ["$890.50", "$1,050"]
+    expect tab.texts(css(".reason")) == ["Lost on 3 arrangements", "Lost on 2 arrangements"]
+    expect advice(tab) == [
+      "The cost won't go up again before the fair opens",
+      "Since Thu, Mar 4, 12:00 PM, a call can cost more than the limit of $700.",
+    ]
+
+    come_back_in(tab, 16h)
+    expect advice(tab)[0] == "The fair has opened, and there's been no call"
+  })
+}
+
+test "the crew sees the prices but no buttons, and a fair with nothing at stake says so" {
+  play(() => {
+    Scene { id, bo, .. } = empty_fair()
+    tab = bo.open_tab("/fairs/{id}")
+    expect advice(tab) == [
+      "Waiting costs nothing so far",
+      "Neither call ever costs more than the limit of $700.",
+      "Ann will make the call.",
+    ]
+    expect tab.texts(css(".price")) == ["$0", "$0"] and not tab.is_visible("Call it dry")
+
+    arrange(bo, id, "Fireworks", :dry, 80, march(6, 16))
+    wait(3s)
+    expect advice(tab)[0] == "Waiting is free until the fair opens"
+  })
+}
+
+test "the organizer reads the bill and makes the call, once, even if the reply is lost" {
+  play(() => {
+    Scene { id, ann, .. } = spring_fair()
+    wait(76h)  // Thursday at 13:00
+    tab = ann.open_tab("/fairs/{id}")
+    tab.click("Call it dry")
+    expect tab.texts(css(".bill dt, .bill dd"))
+      == ["Marquee", "$600", "Village hall", "$250", "Cost of the call", "$850"]
+    tab.click("Keep waiting")
+    tab.click("Call it wet")
+    expect tab.has_text(css("dialog"), "4 to confirm and 2 to cancel")
+    tab.type("A word to the crew (optional)", "Bring boots.")
+    tab.set_network(each(:ok, :lost_reply(1)))
+    tab.click("Call it wet for $1,050")
+    wait(45s)
+    expect tab.is_visible("It's the wet plan") and tab.is_visible("“Bring boots.”")
+    expect not tab.has_text(css("body"), "already been called")
+  })
+}
+
+test "if the cost goes up while the organizer is deciding, their next press is stopped" {
+  play(() => {
+    Scene { id, ann, .. } = spring_fair()
+    wait(31h + 59m)
+    tab = ann.open_tab("/fairs/{id}")
+    tab.click("Call it dry")
+    expect tab.is_visible("Call it dry for $0")
+    wait(70s)
+    tab.click("Call it dry for $600")
+    expect tab.has_text(css("dialog"), "changed") and ann.send(Server.fairs.one(id)).call is none
+    tab.click("Call it dry for $600")
+    expect tab.is_visible("It's the dry plan")
+  })
+}
+
+test "the first screen says where each fair stands" {
+  play(() => {
+    Scene { id, ann, bo, .. } = spring_fair()
+    tab = bo.open_tab("/")
+    expect tab.texts(css(".standing")) == ["Waiting is free until Tue, Mar 2, 5:00 PM"]
+    ann.send(calling(id, :wet, 0))
+    wait(3s)
+    expect tab.texts(css(".standing")) == ["It's the wet plan"]
+  })
+}
