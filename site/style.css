@@ -7,6 +7,7 @@
   --radius: 0.625rem;
   --font-heading: "Iowan Old Style", "Palatino Linotype", Charter, Georgia, serif;
   --gutter: clamp(1rem, 4vw, 2rem);
+  --shade: light-dark(#27496d1c, #c8dcf024);
   --dry: light-dark(#d97c06, #f5b041);
   --dry-text: light-dark(#8f4e00, #f8c471);
   --dry-wash: light-dark(#fdf1d8, #33270f);
@@ -20,7 +21,10 @@
 .wet { --weather: var(--wet); --weather-text: var(--wet-text); --weather-wash: var(--wet-wash) }
 .both { --weather: var(--muted-foreground); --weather-text: var(--foreground); --weather-wash: var(--muted) }
 
-h1, h2, h3, p, li { overflow-wrap: anywhere }
+h1, h2, h3, p, dl { margin-block: 0; overflow-wrap: anywhere }
+h2, h3 { font-family: var(--font-heading) }
+h2 { font-size: 1.35rem }
+h3 { font-size: 1.2rem }
 main.flow:not(.narrow) { max-width: 72rem; padding-inline: var(--gutter) }
 .columns { align-items: start }
 

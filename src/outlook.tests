@@ -1,25 +1,26 @@
 import test_tabs { BrowserTab, css }
-import server/scenarios { wait }
+import server/scenarios { TestClient, wait }
 import ./fairs
 import ./main { play }
 import ./scene { Scene, arrange, calling, empty_fair, march, spring_fair }
 
 with scenarios, test_tabs
 
-// A tab that's hidden doesn't follow changes, so a long wait is cheap.
-fn come_back_in(tab: BrowserTab, time: Duration) {
-  tab.hide()
+// The tab is closed meanwhile, since a long wait with one open is slow to simulate.
+fn come_back_in(edit tab: BrowserTab, person: TestClient, time: Duration) {
+  address = tab.address()
+  tab.close()
   wait(time)
-  tab.show()
-  wait(3s)
+  tab = person.open_tab(address)
 }
 
 fn advice(tab: BrowserTab) -> List<Text> { tab.texts(css(".advice h2, .point")) }
 
 test "the advice and both prices follow the week" {
+  set_time_limit(120s)
   play(() => {
     Scene { id, ann, .. } = spring_fair()
-    tab = ann.open_tab("/fairs/{id}")
+    var tab = ann.open_tab("/fairs/{id}")
     expect tab.texts(css(".price")) == ["$0", "$0"]
     expect advice(tab) == [
       "Waiting is free until Tue, Mar 2, 5:00 PM",
@@ -27,14 +28,14 @@ test "the advice and both prices follow the week" {
       "To be sure of losing no more than $700, call by Thu, Mar 4, 12:00 PM.",
     ]
 
-    come_back_in(tab, 52h)  // Wednesday at 13:00
+    come_back_in(edit tab, ann, 52h)  // Wednesday at 13:00
     expect tab.texts(css(".price")) == ["$600", "$150"]
     expect advice(tab)[..2] == [
       "The cost next goes up after Thu, Mar 4, 12:00 PM",
       "In 23 hours, a dry call goes up to $850 and a wet call goes up to $1,050.",
     ]
 
-    come_back_in(tab, 54h)  // Friday at 19:00
+    come_back_in(edit tab, ann, 54h)  // Friday at 19:00
     expect tab.texts(css(".price")) == ["$890.50", "$1,050"]
     expect tab.texts(css(".reason")) == ["Lost on 3 arrangements", "Lost on 2 arrangements"]
     expect advice(tab) == [
@@ -42,7 +43,7 @@ test "the advice and both prices follow the week" {
       "Since Thu, Mar 4, 12:00 PM, a call can cost more than the limit of $700.",
     ]
 
-    come_back_in(tab, 16h)
+    come_back_in(edit tab, ann, 16h)
     expect advice(tab)[0] == "The fair has opened, and there's been no call"
   })
 }

@@ -1,12 +1,15 @@
 // What the outlook comes to, in a sentence or two.
 import locale
+import ../../share/weather { Weather }
 import ../../src/fairs { Details }
 import ../../src/outlook { Outlook, Stair }
 import ./words
 
-pub fn next_stair(outlook: Outlook) -> Stair? {
-  outlook.stairs.first_where(stair => not stair.is_past)
+pub fn cost_after(stair: Stair, weather: Weather) -> Int {
+  if weather is :dry { stair.step.if_dry } else { stair.step.if_wet }
 }
+
+fn next_stair(outlook: Outlook) -> Stair? { outlook.stairs.first_where(stair => not stair.is_past) }
 
 pub fn headline(fair: Details, outlook: Outlook) -> Text {
   if outlook.as_of >= fair.opens { return "The fair has opened, and there's been no call" }
@@ -34,7 +37,7 @@ pub fn next_rise(fair: Details, outlook: Outlook) -> Text? {
   next = try next_stair(outlook)
   var rises = List<Text>()
   for choice in outlook.choices {
-    cost = if choice.quote.weather is :dry { next.step.if_dry } else { next.step.if_wet }
+    cost = cost_after(next, choice.quote.weather)
     if cost > choice.quote.cost {
       rises.push("a {choice.quote.weather.name} call goes up to {words.money(cost, fair.currency)}")
     }

@@ -6,6 +6,8 @@ import ./advice
 import ./call_card { CallCard }
 import ./fair_layout { FairLayout }
 import ./pieces { CallBanner }
+import ./staircase { Legend, Staircase }
+import ./step_table { StepTable }
 
 view OutlookScreen(fair_id: Text) at "/fairs/{fair_id}" in FairLayout {
   live fair = await Server.fairs.one(fair_id)
@@ -16,6 +18,7 @@ view OutlookScreen(fair_id: Text) at "/fairs/{fair_id}" in FairLayout {
   } else {
     <Undecided fair={@fair} ahead={@ahead}/>
   }
+  <CostOfWaiting fair={@fair} ahead={@ahead}/>
 }
 
 view Undecided(fair: Fair, ahead: Outlook) {
@@ -37,4 +40,28 @@ view Undecided(fair: Fair, ahead: Outlook) {
     </div>
     for choice in ahead.choices key choice.quote.weather { <CallCard fair={fair} choice={choice}/> }
   </div>
+}
+
+view CostOfWaiting(fair: Fair, ahead: Outlook) {
+  if not ahead.stairs.is_empty() {
+    <section class="card stack">
+      <header><h2>"The cost of keeping both plans alive"</h2><Legend/></header>
+      <Staircase fair={fair} ahead={ahead}/>
+      <StepTable stairs={ahead.stairs} currency={fair.details.currency}/>
+    </section>
+  } else if fair.call is none {
+    <div class="empty">
+      <Icon name={icons.chart_no_axes_column_increasing}/>
+      <h2>"No steps yet"</h2>
+      <p>
+        "Each arrangement that's for only one plan adds a step to the staircase, when its free cancellation ends."
+      </p>
+      <div class="row">
+        <a class="button primary" href="/fairs/{fair.id}/arrangements">"Add arrangements"</a>
+        if fair.is_organizer {
+          <a class="button" href="/fairs/{fair.id}/crew">"Invite your crew"</a>
+        }
+      </div>
+    </div>
+  }
 }

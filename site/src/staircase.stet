@@ -1,0 +1,118 @@
+// The drawing of what each call costs as the day approaches. Its lines stretch to fill the space,
+// so the words and dots are laid over them as ordinary elements, which keep their size.
+import locale
+import ../../share/weather { Weather }
+import ../../src/fairs { Fair }
+import ../../src/outlook { Outlook, Stair }
+import ./advice { cost_after }
+import ./axes { Column }
+import ./words
+
+pub view Staircase(fair: Fair, ahead: Outlook) {
+  live times = ahead.stairs.map(stair => stair.step.after) + [ahead.as_of, fair.details.opens]
+  live columns = axes.columns_for(@times.map(at => axes.local_day(at)))
+  live levels = axes.levels(ahead.stairs.map(worst).max() else 0)
+  live top = @levels.last() else panic("there are always levels")
+  live now_x = axes.x(@columns, ahead.as_of)
+
+  <div
+    class="scroller"
+    tabindex="0"
+    role="img"
+    aria-label="The staircase of costs, which the table below lists"
+  >
+    <div class="drawing" style.min-width="{@columns.size * 28 + 70}px">
+      <div class="plot">
+        <div class="gone" style.width="{@now_x}%"></div>
+        for level in @levels {
+          <div class="level" style.top="{axes.y(@top, level)}%">
+            <span>{words.money(level, fair.details.currency)}</span>
+          </div>
+        }
+        <Lines stairs={ahead.stairs} columns={@columns} top={@top}/>
+        if fair.details.loss_limit is some(limit) and limit.units <= @top {
+          <div class="limit" style.top="{axes.y(@top, limit.units)}%">
+            <span>"Limit {words.money(limit.units, fair.details.currency)}"</span>
+          </div>
+        }
+        <div class="marker opening" style.left="{axes.x(@columns, fair.details.opens)}%">
+          <span>"Fair opens"</span>
+        </div>
+        <div class="marker now" style.left="{@now_x}%">
+          <span>
+            if fair.call is none { "Now" } else { "Called" }
+          </span>
+        </div>
+        <Dots fair={fair} stairs={ahead.stairs} columns={@columns} top={@top}/>
+      </div>
+      <div class="days">
+        for i, column in @columns {
+          <DayLabel column={column} has_month={i == 0 or @columns[i - 1].days > 1}/>
+        }
+      </div>
+    </div>
+  </div>
+}
+
+fn worst(stair: Stair) -> Int { max(stair.step.if_dry, stair.step.if_wet) }
+
+// A path that runs level to each step, and then straight up.
+fn path(stairs: [Stair], columns: [Column], top: Int, height: fn(Stair) -> Int) -> Text {
+  risers = stairs.map(stair => {
+    Text(
+      "H{axes.x(columns, stair.step.after).to_fixed(2)} V{axes.y(top, height(stair)).to_fixed(2)}"
+    )
+  })
+
+  "M0 100 {risers.join(" ")} H100"
+}
+
+view Lines(stairs: List<Stair>, columns: List<Column>, top: Int) {
+  <svg viewBox="0 0 100 100" preserveAspectRatio="none">
+    <path class="at-stake" d="{path(stairs, columns, top, worst)} V100 Z"/>
+    for weather in Weather.all {
+      <path
+        class="line {weather.name}"
+        d={path(stairs, columns, top, stair => cost_after(stair, weather))}
+      />
+    }
+  </svg>
+}
+
+// Each step has its number on whichever lines rise there.
+view Dots(fair: Fair, stairs: List<Stair>, columns: List<Column>, top: Int) {
+  for i, stair in stairs key i {
+    for weather in Weather.all {
+      lost = stair.ending.filter(stake => not stake.terms.need.is_needed_in(weather))
+      if lost.is_empty() { continue }
+      cost = cost_after(stair, weather)
+      <span
+        class="dot {weather.name}"
+        style.left="{axes.x(columns, stair.step.after)}%"
+        style.top="{axes.y(top, cost)}%"
+        data-tip="{locale.list(lost.map(stake => stake.title))}: after {words.time(stair.step.after)}, a {weather.name} call costs {words.money(cost, fair.details.currency)}"
+      >
+        "{i + 1}"
+      </span>
+    }
+  }
+}
+
+view DayLabel(column: Column, has_month: Bool) {
+  if column.days > 1 {
+    <div class="day fold"><b>"{column.days}"</b>" days"</div>
+  } else {
+    <div class="day">
+      "{locale.date(column.first, :short_weekday)} "
+      <b>"{column.first.day}"</b>
+      if has_month or column.first.day == 1 { " {locale.date(column.first, :short_month)}" }
+    </div>
+  }
+}
+
+pub view Legend() {
+  <ul class="legend">
+    for weather in Weather.all { <li class="{weather.name}">"A {weather.name} call"</li> }
+    <li class="shaded">"The most you could lose"</li>
+  </ul>
+}

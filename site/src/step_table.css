@@ -1,0 +1,13 @@
+b {
+  display: inline-block;
+  min-width: 1.4rem;
+  margin-inline-end: 0.35rem;
+  border-radius: 1rem;
+  background: var(--secondary);
+  font-size: 0.75rem;
+  line-height: 1.4rem;
+  text-align: center;
+}
+
+.stake { display: flex; align-items: center; gap: 0.4rem; margin-block: 0.3rem }
+.stake :global(svg) { flex: none; color: var(--weather) }

@@ -1,0 +1,52 @@
+// The staircase's steps, in figures.
+import fields
+import extra/data_table
+import ../../share/values { Currency }
+import ../../src/outlook { Stair }
+import ./pieces { NeedIcon }
+import ./words
+
+data Row { number: Int }
+
+Row is fields.Fields
+
+// The order is the point, so no column sorts.
+const columns = [
+  data_table.column("after", "After", has_data: false),
+  data_table.column("ending", "No longer free", cell_class: "wrap", has_data: false),
+  data_table.column("dry", "A dry call costs", numeric: true, has_data: false),
+  data_table.column("wet", "A wet call costs", numeric: true, has_data: false),
+]
+
+pub view StepTable(stairs: List<Stair>, currency: Currency) {
+  live rows = List.filled_by(stairs.size, i => Row { number: i + 1 })
+  live table = data_table.table(@rows, row => "{row.number}", columns)
+
+  <data_table.Table table={@table} label="Steps">
+    view cell(row, field) {
+      stair = stairs.get(row.number - 1) else return
+      match field {
+        "after" => <span class.muted={stair.is_past}>
+          <b>"{row.number}"</b>
+          " {words.time(stair.step.after)}"
+          if stair.is_past { " (passed)" }
+        </span>
+        "ending" => <Ending stair={stair} currency={currency}/>
+        "dry" => "{words.money(stair.step.if_dry, currency)}"
+        else => "{words.money(stair.step.if_wet, currency)}"
+      }
+    }
+  </data_table.Table>
+  if @table.page_count > 1 { <data_table.Footer table={@table}/> }
+}
+
+view Ending(stair: Stair, currency: Currency) {
+  <div>
+    for stake in stair.ending {
+      <p class="stake {stake.terms.need.name}">
+        <NeedIcon need={stake.terms.need}/>
+        "{stake.title}, {words.money(stake.terms.cost.units, currency)}"
+      </p>
+    }
+  </div>
+}

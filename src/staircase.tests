@@ -1,0 +1,81 @@
+import test_tabs { BrowserTab, css, open_blank_tab }
+import server/scenarios { wait }
+import ./account { sign_in_by_form }
+import ./main { play }
+import ./scene { Scene, arrange, empty_fair, march, spring_fair }
+
+with scenarios, test_tabs
+
+fn style_of(tab: BrowserTab, selector: Str) -> Text {
+  (tab.attribute(css(selector), "style") else "").replace(" ", "")
+}
+
+// The drawing is six days wide and $1,500 high. So Tuesday at 17:00 is (1 + 17/24) / 6 of the way
+// across, which is 28.47%, and $600 is 60% of the way down.
+test "each line rises at the right times, to the right heights" {
+  play(() => {
+    Scene { id, bo, .. } = spring_fair()
+    tab = bo.open_tab("/fairs/{id}")
+    expect tab.texts(css(".day")) == ["Mon 1 Mar", "Tue 2", "Wed 3", "Thu 4", "Fri 5", "Sat 6"]
+    expect tab.texts(css(".level")) == ["$0", "$500", "$1,000", "$1,500"]
+    expect tab.attribute(css(".line.dry"), "d")
+      == "M0 100 H28.47 V60.00 H41.67 V60.00 H58.33 V43.33 H79.17 V40.63 H100"
+    expect tab.attribute(css(".line.wet"), "d")
+      == "M0 100 H28.47 V100.00 H41.67 V90.00 H58.33 V30.00 H79.17 V30.00 H100"
+    expect tab.attribute(css(".at-stake"), "d")
+      == "M0 100 H28.47 V60.00 H41.67 V60.00 H58.33 V30.00 H79.17 V30.00 H100 V100 Z"
+    expect tab.texts(css(".dot.dry")) == ["1", "3", "4"]
+      and tab.texts(css(".dot.wet")) == ["2", "3"]
+    expect style_of(tab, ".now").contains("left:6.25%")
+    expect style_of(tab, ".opening").contains("left:90.27")
+    expect style_of(tab, ".limit").contains("top:53.33")
+  })
+}
+
+test "the table gives each step's time, what ends there, and both costs" {
+  play(() => {
+    Scene { id, bo, .. } = spring_fair()
+    wait(33h)
+    tab = bo.open_tab("/fairs/{id}")
+    expect tab.texts(css("td:nth-child(1)")) == [
+      "1 Tue, Mar 2, 5:00 PM (passed)",
+      "2 Wed, Mar 3, 12:00 PM",
+      "3 Thu, Mar 4, 12:00 PM",
+      "4 Fri, Mar 5, 6:00 PM",
+    ]
+    expect tab.texts(css(".stake")) == [
+      "Marquee, $600",
+      "Ice cream van, $150",
+      "Outdoor stage, $900",
+      "Village hall, $250",
+      "Soup urns, $40.50",
+    ]
+    expect tab.texts(css("td:nth-child(3)")) == ["$600", "$600", "$850", "$890.50"]
+    expect tab.texts(css("td:nth-child(4)")) == ["$0", "$150", "$1,050", "$1,050"]
+  })
+}
+
+test "an old deposit doesn't squeeze the last week" {
+  play(() => {
+    Scene { id, bo, .. } = empty_fair()
+    tab = bo.open_tab("/fairs/{id}")
+    expect tab.is_visible("No steps yet")
+    arrange(bo, id, "Deposit", :wet, 100, march(1, 12) - 24h * 90)
+    wait(3s)
+    expect tab.texts(css(".day")) == ["Tue 1 Dec", "89 days", "Mon 1 Mar", "4 days", "Sat 6 Mar"]
+    expect tab.attribute(css(".line.dry"), "d") == "M0 100 H10.00 V33.33 H100"
+  })
+}
+
+test "the days are the reader's own" {
+  play(() => {
+    (id, tab) = (spring_fair().id, open_blank_tab())
+    tab.set_time_zone("Asia/Tokyo")
+    tab.visit("/fairs/{id}")
+    sign_in_by_form(tab, "Bo", "a-password")
+
+    // The marquee's time is 02:00 on Wednesday there, which is (2 + 2/24) / 6 of the way across.
+    expect tab.attribute(css(".line.dry"), "d")?.starts_with("M0 100 H34.72 V60.00") == true
+    expect tab.is_visible("Waiting is free until Wed, Mar 3, 2:00 AM")
+  })
+}
