@@ -1,8 +1,10 @@
+import calls { Seen }
 import test_tabs { BrowserTab, css }
 import server/scenarios { TestClient, wait }
 import ./fairs
+import ./lists
 import ./main { play }
-import ./scene { Scene, arrange, calling, empty_fair, march, spring_fair }
+import ./scene { Scene, arrange, calling, empty_fair, find, march, spring_fair }
 
 with scenarios, test_tabs
 
@@ -108,5 +110,32 @@ test "the first screen says where each fair stands" {
     ann.send(calling(id, :wet, 0))
     wait(3s)
     expect tab.texts(css(".standing")) == ["It's the wet plan"]
+  })
+}
+
+test "the cost of a call stays as it was made, while the crew's progress moves on" {
+  play(() => {
+    Scene { id, ann, bo, cy } = spring_fair()
+    wait(33h)
+    ann.send(calling(id, :dry, 600))
+    cy.send(Server.lists.mark(id, Seen.of(find(cy, id, "Outdoor stage")), :confirmed))
+    wait(43h)  // Thursday at 13:00, when the hall is no longer free to cancel
+    tab = ann.open_tab("/fairs/{id}")
+    expect tab.texts(css(".bill dt, .bill dd")) == ["Marquee", "$600", "Cost of the call", "$600"]
+    expect tab.texts(css(".so-far a"))
+      == ["1 to confirm", "2 to cancel, 1 to confirm", "1 to cancel"]
+    expect tab.texts(css(".alert")) == [
+      "Canceling in time will save another $40.50. The next free cancellation ends on Fri, Mar 5, 6:00 PM.",
+    ]
+
+    for title in ["Marquee", "Soup urns"] {
+      bo.send(Server.lists.mark(id, Seen.of(find(bo, id, title)), :canceled))
+    }
+
+    wait(3s)
+    expect tab.texts(css(".so-far a"))[1] == "1 to confirm" and tab.count(css(".alert")) == 0
+    bos_bar = css("li:nth-child(2) progress")
+    expect tab.attribute(bos_bar, "value") == "2" and tab.attribute(bos_bar, "max") == "3"
+    expect tab.texts(css(".sum dd")) == ["$600"]
   })
 }

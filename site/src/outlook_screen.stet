@@ -1,20 +1,22 @@
 // A fair's first screen: how long the call can wait, and what waiting costs.
 import icons { Icon }
 import ../../src/fairs { Fair }
+import ../../src/lists
 import ../../src/outlook { Outlook }
 import ./advice
+import ./aftermath { Aftermath }
 import ./call_card { CallCard }
 import ./fair_layout { FairLayout }
-import ./pieces { CallBanner }
 import ./staircase { Legend, Staircase }
 import ./step_table { StepTable }
 
 view OutlookScreen(fair_id: Text) at "/fairs/{fair_id}" in FairLayout {
   live fair = await Server.fairs.one(fair_id)
   live ahead = await Server.outlook.of(fair_id)
+  live checklists = await Server.lists.all(fair_id)
 
   if @fair.call is some(call) {
-    <CallBanner call={call}/>
+    <Aftermath fair={@fair} call={call} ahead={@ahead} checklists={@checklists}/>
   } else {
     <Undecided fair={@fair} ahead={@ahead}/>
   }
