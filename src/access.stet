@@ -16,16 +16,22 @@ pub check Viewer {
   reader: Reader,
 }
 
+// This takes anyone's id, so main.stet limits it to `viewer` and to the job that sends mail.
+pub fn viewer_by_id(db: State, id: Str, fair_id: Str) -> Viewer? {
+  claim (result is not none) == (db.fairs.has(fair_id) and db.crew.has((fair_id, id)))
+  claim if result is some(found) { found.id == id and found.reader.owner == fair_id }
+
+  fair = try db.fairs.get(fair_id)
+  if not db.crew.has((fair_id, id)) { return none }
+  Viewer { id, fair_id, fair, reader: private_rows.read_as(fair_id) }
+}
+
 // A stranger gets the same answer whether or not the fair exists.
 pub fn viewer(db: State, user: User, fair_id: Str) -> Viewer {
-  claim succeeds == (db.fairs.has(fair_id) and db.crew.has((fair_id, user.id)))
-  claim if succeeds { result.id == user.id and result.reader.owner == fair_id }
+  claim if succeeds { db.crew.has((result.reader.owner, user.id)) }
 
-  if db.fairs.get(fair_id) is some(fair) and db.crew.has((fair_id, user.id)) {
-    return Viewer { id: user.id, fair_id, fair, reader: private_rows.read_as(fair_id) }
-  }
-
-  fail calls.not_found("That fair has been deleted, or you aren't on its crew.")
+  viewer_by_id(db, user.id, fair_id)
+    else fail calls.not_found("That fair has been deleted, or you aren't on its crew.")
 }
 
 pub fn Viewer.is_organizer(self) -> Bool { @id == @fair.organizer_id }

@@ -56,13 +56,13 @@ fn set_up_users(name: Str) -> Customer {
   helper = joined("helper-{name}")
 
   details = fairs.Details { name: "Fair of {name}", opens: march(6, 10) }
-  id = organizer.send(Server.fairs.start(details))
+  id = organizer.send(Server.fairs.start("UTC", details))
   code = link_code(organizer, id)
   _ = helper.send(Server.crew.invitation(id, code))
   for person in [copy helper, copy leaver] { person.send(Server.crew.join(id, code, "For {name}")) }
   arrange(helper, id, "Marquee of {name}", :wet, 600, march(2, 17))
 
-  called_id = organizer.send(Server.fairs.start(details))
+  called_id = organizer.send(Server.fairs.start("UTC", details))
   organizer.send(calling(called_id, :dry, 0))
 
   Customer {

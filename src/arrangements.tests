@@ -52,7 +52,8 @@ test "only the organizer gives an arrangement to someone else, who has to be on 
 test "organizing one fair gives no hold on another's arrangements" {
   play(() => {
     Scene { id, bo, cy, .. } = spring_fair()
-    own_fair = cy.send(Server.fairs.start(fairs.Details { name: "Cy's", opens: march(7, 10) }))
+    own_fair =
+      cy.send(Server.fairs.start("UTC", fairs.Details { name: "Cy's", opens: march(7, 10) }))
     marquee = Seen.of(find(bo, id, "Marquee"))
     expect cy.send(Server.arrangements.remove(own_fair, marquee)) fails e and e.kind is :not_found
     expect cy.send(Server.arrangements.list(own_fair)).is_empty()

@@ -4,6 +4,7 @@ import server/backend { Tx, User }
 import ../share/values { Message }
 import ../share/weather { Weather }
 import ./access
+import ./call_mail
 import ./costs
 import ./state { State, WeatherCall }
 
@@ -36,4 +37,5 @@ export mutation make(
 
   call = WeatherCall { weather, at: tx.now, message }
   db.fairs.put(fair_id, state.Fair { ..viewer.fair, call })
+  call_mail.queue_for_crew(db, edit tx, viewer)
 }

@@ -1,5 +1,6 @@
 // Starting a fair, and finding one's own.
 import server/backend { Tx, User }
+import ../share/values { Line }
 import ./access { Viewer }
 import ./account
 import ./crew
@@ -35,9 +36,15 @@ export query one(user: User, db: State, fair_id: Text) -> Fair {
   shown(db, access.viewer(db, user, fair_id))
 }
 
-export mutation start(user: User, edit db: State, edit tx: Tx, details: Details) -> Text {
+export mutation start(
+  user: User,
+  edit db: State,
+  edit tx: Tx,
+  zone: Line,
+  details: Details,
+) -> Text {
   id = tx.new_id()
-  db.fairs.insert(id, state.Fair { details, organizer_id: user.id })
+  db.fairs.insert(id, state.Fair { details, organizer_id: user.id, zone })
   db.crew.insert((id, user.id), Member { part: "Running the fair" })
   crew.renew_join_code(edit db, edit tx, id)
   id

@@ -13,12 +13,19 @@ import server/http
 import server/private_rows
 import server/saved_state
 import ./access
+import ./call_mail
 import ./people
 import ./routes
 import ./state { database }
 
 // Only these can open a private row. That doesn't cover a copy of what's in one.
-claim never uses private_rows.read_as except [access.viewer, access.linked_fair, state.State.rules]
+claim never uses private_rows.read_as except [
+  access.viewer_by_id,
+  access.linked_fair,
+  state.State.rules,
+]
+
+claim never uses access.viewer_by_id except [access.viewer, call_mail.send_queued]
 
 fn main() {
   system.private_file_modes()  // so that this machine's other users can't read what it saves

@@ -22,7 +22,7 @@ pub fn march(day: Int, hour: Int) -> When {
 pub fn empty_fair() -> Scene {
   (ann, bo, cy) = (joined("Ann"), joined("Bo"), joined("Cy"))
   details = fairs.Details { name: "Spring Fair", opens: march(6, 10), loss_limit: 700 }
-  id = ann.send(Server.fairs.start(details))
+  id = ann.send(Server.fairs.start("America/New_York", details))
   bo.send(Server.crew.join(id, link_code(ann, id), "Food"))
   cy.send(Server.crew.join(id, link_code(ann, id), "Stage"))
   Scene { id, ann, bo, cy }

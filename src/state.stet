@@ -26,7 +26,13 @@ pub data FairDetails {
 // `message` is what the organizer had to say to the crew.
 pub data WeatherCall { weather: Weather, at: Moment, message: Message = "" }
 
-pub data Fair { details: FairDetails, organizer_id: Text, call: WeatherCall? = none }
+// `zone` is the time zone that the fair was started in. Its emails give times in that.
+pub data Fair {
+  details: FairDetails,
+  organizer_id: Text,
+  zone: Line = "UTC",
+  call: WeatherCall? = none,
+}
 
 // Whether the call has gone against arrangements of this kind.
 pub fn Fair.has_lost(self, need: Need) -> Bool {

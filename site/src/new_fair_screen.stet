@@ -1,6 +1,8 @@
 // Starting a fair.
 import editing { Draft }
+import locale
 import router
+import ../../share/values { Line }
 import ../../src/fairs { Details }
 import ./fair_fields { FairFields }
 import ./layout { Shell }
@@ -19,7 +21,7 @@ view NewFairScreen() at "/new" in Shell {
       edits={edit @draft}
       key={1}
       on.submit={
-        id = await Server.fairs.start(form)
+        id = await Server.fairs.start(Line.of(locale.zone_name() else "") else "", form)
         router.push("/fairs/{id}")
       }
     >

@@ -1,0 +1,106 @@
+// The email that brings each person their list when the call is made. It's queued in the same
+// change as the call, so a crash can't lose it.
+import error
+import json { Json }
+import logging
+import smtp
+import tzdata
+import zone { Zone }
+import server/backend { Tx }
+import server/jobs
+import server/mail
+import ./access { Viewer }
+import ./arrangements { Listed }
+import ./lists { Checklist }
+import ./mail_settings { Mailer }
+import ./state { database, Fair, State, Status, WeatherCall }
+
+data Letter { fair_id: Text, person_id: Text }
+
+Letter is Json { is_saved = true }
+
+data Letters {}
+
+Letters is jobs.Queue {
+  name = "call-mail"
+  Value = Letter
+}
+
+pub fn queue_for_crew(db: State, edit tx: Tx, viewer: Viewer) {
+  for (person_id, _) in access.crew(db, viewer) {
+    Letters {}.add(edit tx, viewer.fair_id, Letter { fair_id: viewer.fair_id, person_id })
+  }
+}
+
+// Runs until the server stops.
+pub fn send_queued() {
+  (mailer, site_url) = (mail_settings.mailer(), mail_settings.site_url()) catch e {
+    logging.warn("no crew will be emailed its lists, since mail can't be sent: {e}")
+    return
+  }
+
+  Letters {}.run_calls(database, :one_peer, job => send(mailer, site_url, job.value))
+}
+
+// If this fails, it's called again later. By then the person may have left, and gets nothing.
+fn send(mailer: Mailer, site_url: Href, letter: Letter) {
+  Letter { fair_id, person_id } = letter
+  member = database.members().get(person_id) else return
+  if member.disabled { return }
+  address =
+    smtp.Address.parse_international(member.name) else fail jobs.give_up(error.other("bad address"))
+
+  link: Href = "{site_url}/fairs/{fair_id}/list"
+  (subject, text) = letter_for(database.state(), fair_id, person_id, link, Clock.now()) else return
+  message = smtp.Mail {
+    sender: smtp.Mailbox { name: "The Rain Plan", address: mailer.sender },
+    to: [smtp.Mailbox { name: "", address }],
+    subject,
+    text,
+  }
+
+  with mail.Transport = mailer.relay { jobs.require_sent(mail.try_send("", message)) }
+}
+
+// Returns the subject and the text.
+fn letter_for(db: State, fair_id: Str, person_id: Str, link: Href, now: Moment) -> (Text, Text)? {
+  viewer = try access.viewer_by_id(db, person_id, fair_id)
+  call = try viewer.fair.call
+  checklists = lists.checklists(db, viewer, now)
+  list = try checklists.first_where(it => it.person.is_me)
+  ("It's the {call.weather.name} plan", body(viewer.fair, call, list, link))
+}
+
+fn body(fair: Fair, call: WeatherCall, list: Checklist, link: Href) -> Text {
+  var text = "{fair.details.name} is going ahead with the {call.weather.name} plan.\n\n"
+  if not call.message.is_blank() { text.add("The organizer says: {call.message.trim()}\n\n") }
+  text.add("To cancel:\n{lines(fair, list.to_cancel, :canceled)}\n")
+  text.add("To confirm:\n{lines(fair, list.to_confirm, :confirmed)}\n")
+  text.add("Tick them off at {link}\n")
+  text
+}
+
+// A line for each row that hasn't reached `goal`.
+fn lines(fair: Fair, rows: [Listed], goal: Status) -> Text {
+  local_zone = tzdata.load(fair.zone) else Zone.new_utc()
+  var text = ""
+  for row in rows {
+    if row.item.status == goal { continue }
+    details = row.item.details
+    text.add("- {details.title}, {details.terms.cost} {fair.details.currency.code}\n")
+    if not details.contact.is_blank() { text.add("  {details.contact}\n") }
+    if goal is :canceled {
+      standing = if row.is_free_to_cancel {
+        "Free to cancel until"
+      } else {
+        "Free cancellation ended"
+      }
+
+      text.add(
+        "  {standing} {local_zone.format("%a, %b %-d, %-I:%M %p %Z", details.terms.free_until)}\n"
+      )
+    }
+  }
+
+  if text.is_empty() { "Nothing.\n" } else { text }
+}

@@ -1,0 +1,52 @@
+import calls { Seen }
+import server/scenarios { Checkpoint, becomes_true, checkpoint, kill, last_as_reply, start }
+import ./call { Quote }
+import ./main { play }
+import ./scene { Scene, calling, find, spring_fair }
+
+with scenarios
+
+fn mail_to(name: Str, since: Checkpoint) -> List<Text> {
+  to_them: Text = "MAIL {name}@example.com"
+  expect becomes_true(2m, () => not since.outgoing_calls(to_them).is_empty())
+  last_as_reply(since.outgoing_calls(to_them)).body.lines().map(line => Text(line))
+}
+
+test "each person is emailed what they still have to do, in the fair's own time zone" {
+  play(() => {
+    Scene { id, ann, .. } = spring_fair()
+    ann.send(Server.lists.mark(id, Seen.of(find(ann, id, "Toilets")), :confirmed))
+    scenarios.wait(33h)
+    since = checkpoint()
+    ann.send(Server.call.make(id, Seen.of(Quote { weather: :dry, cost: 60_000 }), "Bring hats."))
+    expect mail_to("Bo", since) == [
+      "Spring Fair is going ahead with the dry plan.",
+      "",
+      "The organizer says: Bring hats.",
+      "",
+      "To cancel:",
+      "- Marquee, 600.00 USD",
+      "  Free cancellation ended Tue, Mar 2, 12:00 PM EST",
+      "- Soup urns, 40.50 USD",
+      "  Free to cancel until Fri, Mar 5, 1:00 PM EST",
+      "",
+      "To confirm:",
+      "- Ice cream van, 150.00 USD",
+      "",
+      "Tick them off at https://app.example/fairs/{id}/list",
+    ]
+    expect mail_to("Cy", since)[5] == "- Village hall, 250.00 USD"
+    expect mail_to("Ann", since).count(line => line == "Nothing.") == 2
+  })
+}
+
+test "the emails go out even if the server is killed as the call is made" {
+  play(() => {
+    Scene { id, ann, .. } = spring_fair()
+    since = checkpoint()
+    ann.send(calling(id, :wet, 0))
+    kill()
+    start([])
+    for name in ["Ann", "Bo", "Cy"] { expect mail_to(name, since)[0].contains("the wet plan") }
+  })
+}
