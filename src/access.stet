@@ -110,7 +110,11 @@ pub fn check_may_assign(db: State, viewer: Viewer, owner_id: Str) {
     fail calls.forbidden("Only the organizer can give an arrangement to someone else.")
   }
 
-  if not db.crew.has((viewer.fair_id, owner_id)) {
+  check_is_on_crew(db, viewer, owner_id)
+}
+
+pub fn check_is_on_crew(db: State, viewer: Viewer, person_id: Str) {
+  if not db.crew.has((viewer.fair_id, person_id)) {
     fail calls.invalid("That person isn't on the crew.")
   }
 }

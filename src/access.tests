@@ -1,11 +1,14 @@
 import server/access_test { Customer }
-import server/scenarios { anonymous }
+import server/scenarios { TestClient, anonymous }
 import server/two_worlds
 import ./account { joined, signed_in }
 import ./main { play }
 import ./people { invited }
 import ./fairs
-import ./scene { arrange, calling, link_code, march }
+import ./turnover
+import ./arrangements
+import ./lists
+import ./scene { arrange, calling, find, link_code, march }
 import ./crew
 
 // This fails if a user can see or change what's another's, or use what's only for staff. It finds
@@ -55,15 +58,7 @@ fn set_up_users(name: Str) -> Customer {
     (invited("clerk-{name}", :staff), invited("left-{name}", :staff))
   helper = joined("helper-{name}")
 
-  details = fairs.Details { name: "Fair of {name}", opens: march(6, 10) }
-  id = organizer.send(Server.fairs.start("UTC", details))
-  code = link_code(organizer, id)
-  _ = helper.send(Server.crew.invitation(id, code))
-  for person in [copy helper, copy leaver] { person.send(Server.crew.join(id, code, "For {name}")) }
-  arrange(helper, id, "Marquee of {name}", :wet, 600, march(2, 17))
-
-  called_id = organizer.send(Server.fairs.start("UTC", details))
-  organizer.send(calling(called_id, :dry, 0))
+  run_fairs(name, organizer, helper, leaver)
 
   Customer {
     people: [organizer, copy helper],
@@ -71,5 +66,31 @@ fn set_up_users(name: Str) -> Customer {
     staff_only: ["/_calls/people/*"],
     refused: [(signed_out, "/_calls/account/my_name"), (clerk, only_for_admins)],
     leavers: [(leaver, admin.new_call(Server.people.set_disabled(leaver_id, true)))],
+  }
+}
+
+// Leaves one fair undecided and one called, and sends the calls that the test can't make up.
+fn run_fairs(name: Str, organizer: TestClient, helper: TestClient, spare: TestClient) {
+  details = fairs.Details { name: "Fair of {name}", opens: march(6, 10) }
+  for is_called in [false, true] {
+    id = organizer.send(Server.fairs.start("UTC", details))
+    code = link_code(organizer, id)
+    _ = helper.send(Server.crew.invitation(id, code))
+    helper.send(Server.crew.join(id, code, "Food for {name}"))
+    spare.send(Server.crew.join(id, code, "Gates for {name}"))
+    arrange(helper, id, "Marquee of {name}", :wet, 600, march(2, 17))
+
+    marquee = find(helper, id, "Marquee of {name}")
+    if is_called {
+      organizer.send(calling(id, :dry, 0))
+      helper.send(Server.lists.mark(id, calls.Seen.of(marquee), :canceled))
+      spare.send(Server.turnover.leave(id))
+    } else {
+      var changed = arrangements.Details { ..marquee.details, contact: "Supplier of {name}" }
+      changed.terms.need = :both
+      _ = helper.send(
+        Server.arrangements.update(id, marquee.id, calls.Edit.of(marquee.details, changed))
+      )
+    }
   }
 }

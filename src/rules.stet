@@ -55,6 +55,18 @@ pub fn owners_are_on_crew(before: State, after: State) -> Bool {
   })
 }
 
+pub fn nobody_needed_leaves(before: State, after: State) -> Bool {
+  leavers_are_free = after.crew.all_changes(before.crew, ((fair_id, person_id), _, member) => {
+    member is not none
+      or not (is_organizer(after, fair_id, person_id) or after.looks_after_any(fair_id, person_id))
+  })
+
+  leavers_are_free and after.fairs.all_changes(before.fairs, (id, _, new_fair) => {
+    fair = new_fair else return true
+    after.crew.has((id, fair.organizer_id))
+  })
+}
+
 // ## The call
 
 pub fn call_is_final(before: State, after: State, now: Moment) -> Bool {

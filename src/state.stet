@@ -60,6 +60,15 @@ pub type Status = held | confirmed | canceled
 
 pub data Arrangement { details: ArrangementDetails, status: Status = :held }
 
+// By fair and user id.
+pub data ArrangementIndexes { owner: store.Index<(Text, Text)> }
+
+pub ArrangementIndexes is store.Indexes<(Text, Text), Private<Arrangement>> {
+  fn add_keys(edit self, key: (Text, Text), stored: Private<Arrangement>) {
+    @owner.add((key.0, stored.read_for_index(@owner).details.owner_id))
+  }
+}
+
 // The owner of each private row is its fair.
 pub type State {
   // By user id. Show these to others, and not email addresses.
@@ -71,10 +80,17 @@ pub type State {
   pub crew: store.Table<(Text, Text), Member, store.InMemory, CrewIndexes> = store.Table(),
 
   // By fair and id.
-  pub arrangements: store.Table<(Text, Text), Private<Arrangement>> = store.Table(),
+  pub arrangements: store.Table<(
+    Text,
+    Text,
+  ), Private<Arrangement>, store.InMemory, ArrangementIndexes> = store.Table(),
 }
 
 pub State is store.Tables
+
+pub fn State.looks_after_any(self, fair_id: Str, person_id: Str) -> Bool {
+  @arrangements.count_by(it => it.owner, (fair_id, person_id)) > 0
+}
 
 pub const database = saved_state.Database<State>.new()
 
@@ -129,6 +145,11 @@ pub State is saved_state.Stored {
       rules.owners_are_on_crew(before, after),
     )
     proved require kept_lists
+
+    tx.guard_rule(
+      "the organizer, and anyone who looks after an arrangement, is on the crew",
+      rules.nobody_needed_leaves(before, after),
+    )
 
     kept_call = tx.keeps_rule(
       "a call is made once, and can't be changed or backdated",

@@ -26,6 +26,11 @@ fn open_fair() -> State {
   db
 }
 
+fn start_fair(edit db: State, organizer_id: Str) {
+  db.fairs.put("other", fair_of(organizer_id))
+  db.crew.put(("other", organizer_id), Member { part: "Everything" })
+}
+
 fn call(edit db: State, weather: Weather, at: Moment) {
   db.fairs.put("fair", fair_of("ann", WeatherCall { weather, at }))
 }
@@ -54,8 +59,8 @@ test "only staff can set someone else's name" {
 }
 
 test "only its organizer changes a fair" {
-  expect is_allowed("bo", db => db.fairs.put("other", fair_of("bo")))
-  expect not is_allowed("bo", db => db.fairs.put("other", fair_of("ann")))
+  expect is_allowed("bo", db => start_fair(edit db, "bo"))
+  expect not is_allowed("bo", db => start_fair(edit db, "ann"))
   expect not is_allowed("bo", db => db.fairs.put("fair", fair_of("bo")))
   expect not is_allowed("bo", db => db.fairs.remove("fair"))
   expect not is_allowed("bo", db => db.join_codes.put("fair", Private("fair", "known")))
@@ -116,4 +121,10 @@ test "nothing that the fair may need is canceled" {
   expect not is_allowed("bo", db => put(edit db, "marquee", canceled_marquee))
   expect not is_allowed_once_wet("bo", db => put(edit db, "marquee", canceled_marquee))
   expect is_allowed_once_wet("bo", db => put(edit db, "van", booking("bo", :dry, :canceled)))
+}
+
+test "the organizer, and anyone who looks after an arrangement, is on the crew" {
+  expect not is_allowed("ann", db => db.crew.remove(("fair", each("ann", "bo"))))
+  expect not is_allowed("ann", db => db.fairs.put("fair", fair_of("di")))
+  expect is_allowed("ann", db => db.fairs.put("fair", fair_of("bo")))
 }

@@ -5,25 +5,30 @@ import icons { Icon }
 import widgets/dialog
 import widgets/toasts
 import ../../src/crew { Person }
+import ../../src/fairs
 import ./fair_layout { FairLayout }
 import ./layout { Field }
 import ./pieces { PersonLabel }
+import ./turnover_buttons { LeaveButton, OrganizerMenu }
 
 view CrewScreen(fair_id: Text) at "/fairs/{fair_id}/crew" in FairLayout {
+  live fair = await Server.fairs.one(fair_id)
   live everyone = await Server.crew.list(fair_id)
 
   <div class="columns">
     <section class="card stack wide">
       <h2>"The crew"</h2>
       <ul class="list">
-        for person in @everyone.people { <PersonRow fair_id={fair_id} person={person}/> }
+        for person in @everyone.people {
+          <PersonRow fair_id={fair_id} person={person} may_manage={@fair.is_organizer}/>
+        }
       </ul>
     </section>
     if @everyone.join_code is some(code) { <LinkCard fair_id={fair_id} code={code}/> }
   </div>
 }
 
-view PersonRow(fair_id: Text, person: Person) {
+view PersonRow(fair_id: Text, person: Person, may_manage: Bool) {
   var is_editing = false
 
   <li>
@@ -31,8 +36,8 @@ view PersonRow(fair_id: Text, person: Person) {
     if person.is_organizer { <span class="badge">"Organizer"</span> }
     if person.is_me {
       <button class="small" on.click={@is_editing = true}>"Change my part"</button>
-    }
-    if not person.is_me {
+      if not person.is_organizer { <LeaveButton fair_id={fair_id}/> }
+    } else {
       <a
         class="button small"
         aria-label="{person.name}'s list"
@@ -40,6 +45,7 @@ view PersonRow(fair_id: Text, person: Person) {
       >
         "List"
       </a>
+      if may_manage { <OrganizerMenu fair_id={fair_id} person={person}/> }
     }
     if @is_editing {
       <PartEditor fair_id={fair_id} person={person} on.close={@is_editing = false}/>
