@@ -118,3 +118,31 @@ pub fn check_is_on_crew(db: State, viewer: Viewer, person_id: Str) {
     fail calls.invalid("That person isn't on the crew.")
   }
 }
+
+// Gives the viewer all that someone else looks after.
+pub fn take_over(edit table: state.Arrangements, viewer: Viewer, person_id: Str) {
+  claim if succeeds { only_owners_differ(old table, table, viewer) }
+
+  for key in table.keys_in(:under(viewer.fair_id)) {
+    invariant only_owners_differ(old table, table, viewer)
+
+    saved = viewer.open(table.get(key) else continue)
+    if saved.details.owner_id != person_id { continue }
+    table.put(key, Private(viewer.fair_id, saved.given_to(viewer.id)))
+  }
+}
+
+spec fn only_owners_differ(
+  before: state.Arrangements,
+  after: state.Arrangements,
+  viewer: Viewer,
+) -> Bool {
+  every key: (Text, Text) {
+    identical(after.row(key), before.row(key))
+      or (key.0 == viewer.fair_id
+        and before.row(key) is some(old_row)
+        and old_row.read(viewer.reader) is some(was)
+        and after.row(key) is some(new_row)
+        and identical(new_row, Private(viewer.fair_id, was.given_to(viewer.id))))
+  }
+}

@@ -60,6 +60,10 @@ pub type Status = held | confirmed | canceled
 
 pub data Arrangement { details: ArrangementDetails, status: Status = :held }
 
+pub fn Arrangement.given_to(self, owner_id: Str) -> Arrangement {
+  Arrangement { ..self, details: ArrangementDetails { ..@details, owner_id } }
+}
+
 // By fair and user id.
 pub data ArrangementIndexes { owner: store.Index<(Text, Text)> }
 
@@ -68,6 +72,9 @@ pub ArrangementIndexes is store.Indexes<(Text, Text), Private<Arrangement>> {
     @owner.add((key.0, stored.read_for_index(@owner).details.owner_id))
   }
 }
+
+pub type Arrangements =
+  store.Table<(Text, Text), Private<Arrangement>, store.InMemory, ArrangementIndexes>
 
 // The owner of each private row is its fair.
 pub type State {
@@ -80,10 +87,7 @@ pub type State {
   pub crew: store.Table<(Text, Text), Member, store.InMemory, CrewIndexes> = store.Table(),
 
   // By fair and id.
-  pub arrangements: store.Table<(
-    Text,
-    Text,
-  ), Private<Arrangement>, store.InMemory, ArrangementIndexes> = store.Table(),
+  pub arrangements: Arrangements = store.Table(),
 }
 
 pub State is store.Tables

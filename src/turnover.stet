@@ -2,7 +2,6 @@
 // cancel it, and no fair without someone to make its call.
 import calls
 import server/backend { Tx, User }
-import server/private_rows { Private }
 import ./access
 import ./crew
 import ./state { State }
@@ -24,12 +23,7 @@ export mutation remove(user: User, edit db: State, edit tx: Tx, fair_id: Text, p
   if person_id == viewer.id { fail organizer_has_to_stay() }
   access.check_is_on_crew(db, viewer, person_id)
 
-  for key in db.arrangements.all_with_key(it => it.owner, (fair_id, person_id)).keys() {
-    var saved = access.arrangement_to_change(db, viewer, key.1)
-    saved.details.owner_id = viewer.id
-    db.arrangements.put((fair_id, key.1), Private(fair_id, saved))
-  }
-
+  access.take_over(edit db.arrangements, viewer, person_id)
   db.crew.remove((fair_id, person_id))
   crew.renew_join_code(edit db, edit tx, fair_id)
 }
