@@ -1,4 +1,5 @@
-// Starting a fair, and finding one's own.
+// Starting, finding, changing and deleting fairs.
+import calls { Edit, Seen }
 import server/backend { Tx, User }
 import ../share/values { Line }
 import ./access { Viewer }
@@ -48,4 +49,24 @@ export mutation start(
   db.crew.insert((id, user.id), Member { part: "Running the fair" })
   crew.renew_join_code(edit db, edit tx, id)
   id
+}
+
+export mutation update(
+  user: User,
+  edit db: State,
+  fair_id: Text,
+  change: Edit<Details>,
+) -> Details {
+  fair = access.organizer(db, user, fair_id, "change the fair").fair
+  details = change.over(fair.details)
+  db.fairs.put(fair_id, state.Fair { ..fair, details })
+  details
+}
+
+export mutation delete(user: User, edit db: State, fair_id: Text, seen: Seen<Details>) {
+  seen.check_unchanged(access.organizer(db, user, fair_id, "delete the fair").fair.details)
+  _ = db.arrangements.remove_range(:under(fair_id))
+  _ = db.crew.remove_range(:under(fair_id))
+  db.join_codes.remove(fair_id)
+  db.fairs.remove(fair_id)
 }

@@ -2,6 +2,8 @@ import test_tabs { css, open_tab }
 import server/scenarios
 import ./account { join_by_form, joined }
 import ./main { play }
+import ./crew
+import ./scene { Scene, calling, link_code, spring_fair }
 
 with scenarios, test_tabs
 
@@ -28,5 +30,44 @@ test "a sign-out clears every tab" {
     other.click("Your account")
     other.click("Sign out")
     expect tab.is_visible("Sign in") and not tab.is_visible("Plan a fair")
+  })
+}
+
+test "a new limit changes the advice" {
+  play(() => {
+    Scene { id, ann, .. } = spring_fair()
+    tab = ann.open_tab("/fairs/{id}/settings")
+    tab.type("The most you're willing to lose by waiting (optional)", "599.99")
+    tab.click("Save")
+    tab.click("Outlook")
+    expect tab.is_visible("To be sure of losing no more than $599.99, call by Tue, Mar 2, 5:00 PM.")
+  })
+}
+
+test "only the organizer changes or deletes a fair, and a change leaves the call alone" {
+  play(() => {
+    Scene { id, ann, bo, .. } = spring_fair()
+    details = bo.send(Server.fairs.one(id)).details
+    moving = Server.fairs.update(id, Edit.of(details, Details { ..details, place: "The barn" }))
+    expect bo.send(moving) fails e and e.kind is :forbidden
+    expect bo.send(Server.fairs.delete(id, Seen.of(details))) fails e and e.kind is :forbidden
+    expect bo.open_tab("/fairs/{id}/settings")
+      .is_visible("Only Ann, the organizer, can change this fair.")
+
+    ann.send(calling(id, :wet, 0))
+    _ = ann.send(moving)
+    expect bo.send(Server.fairs.one(id)).call?.weather == :wet
+  })
+}
+
+test "deleting a fair takes it from the whole crew, and ends its link" {
+  play(() => {
+    Scene { id, ann, bo, .. } = spring_fair()
+    if each(false, true) { ann.send(calling(id, :wet, 0)) }
+    (code, tab) = (link_code(ann, id), ann.open_tab("/fairs/{id}/settings"))
+    tab.click("Delete this fair")
+    tab.click("Delete it")
+    expect tab.is_visible("No fairs yet") and bo.send(Server.fairs.mine()).is_empty()
+    expect bo.send(Server.crew.join(id, code, "Food")) fails e and e.kind is :not_found
   })
 }

@@ -13,6 +13,7 @@ import ./new_fair_screen
 import ./outlook_screen
 import ./people_screen
 import ./reset_screens
+import ./settings_screen
 import ./sign_in { SignInForm }
 
 // The page's settings, which an ordinary app leaves as they are.

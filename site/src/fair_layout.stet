@@ -34,6 +34,11 @@ pub view FairLayout(fair_id: Text, children: view()) at "/fairs/{fair_id}" in Sh
         <SectionLink section="crew" href="/fairs/{fair_id}/crew">
           <Icon name={icons.users}/>"Crew"
         </SectionLink>
+        if @fair.is_organizer {
+          <SectionLink section="settings" href="/fairs/{fair_id}/settings">
+            <Icon name={icons.settings}/>"Settings"
+          </SectionLink>
+        }
       </nav>
     </div>
   </div>
