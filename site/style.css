@@ -25,8 +25,18 @@ h1, h2, h3, p, dl { margin-block: 0; overflow-wrap: anywhere }
 h2, h3 { font-family: var(--font-heading) }
 h2 { font-size: 1.35rem }
 h3 { font-size: 1.2rem }
-main.flow:not(.narrow) { max-width: 72rem; padding-inline: var(--gutter) }
-.columns { align-items: start }
+.alert { max-width: none }
+.columns { --column-width: 19rem; gap: 1.5rem; align-items: start }
+
+main.flow:not(.narrow) {
+  display: grid;
+  grid-template-columns: minmax(0, 1fr);
+  gap: 1.5rem;
+  max-width: 72rem;
+  padding-inline: var(--gutter);
+}
+
+main.flow:not(.narrow) > * { margin-block: 0 }
 
 .top-bar {
   display: flex;

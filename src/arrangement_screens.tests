@@ -3,7 +3,7 @@ import server/scenarios { becomes_true, wait }
 import ./account { sign_in_by_form }
 import ./arrangements
 import ./main { play }
-import ./scene { Scene, empty_fair, find, march, spring_fair }
+import ./scene { Scene, calling, empty_fair, find, march, spring_fair }
 
 with scenarios, test_tabs
 
@@ -26,7 +26,7 @@ test "the table has every arrangement, and each plan's total includes the shared
       == ["Toilets", "Marquee", "Ice cream van", "Outdoor stage", "Village hall", "Soup urns"]
     cells = tab.texts(css("tbody td"))
     expect cells[..6]
-      == ["Toilets", "Both plans", "Ann", "Tue, Mar 2, 9:00 AM (passed)", "On hold", "$320"]
+      == ["Toilets", "Both plans", "Ann", "Tue, Mar 2, 9:00 AM (passed)", "To confirm", "$320"]
     expect cells[7..13] == ["Marquee", "Wet only", "Bo", "Tue, Mar 2, 5:00 PM", "On hold", "$600"]
     expect tab.is_visible("Edit Marquee") and not tab.is_visible("Edit Toilets")
   })
@@ -94,5 +94,34 @@ test "of two people who change a cost at once, the second is asked which to keep
     second.click("Save")
     expect second.is_visible("Keep mine")
     expect find(ann, id, "Marquee").details.terms.cost == 650
+  })
+}
+
+test "the form points out a time that has passed, or is after the fair opens" {
+  play(() => {
+    Scene { id, bo, .. } = empty_fair()
+    tab = bo.open_tab("/fairs/{id}/arrangements")
+    fill_in(tab, "600")
+    expect tab.count(css(".alert")) == 0
+    tab.type("Free to cancel until", "2026-03-02T17:00")
+    expect tab.has_text(css(".alert"), "That time has passed")
+    tab.type("Free to cancel until", "2028-03-02T17:00")
+    expect tab.has_text(css(".alert"), "That's after the fair opens")
+  })
+}
+
+test "a form that was open during the call can't add to the losing plan, and the table follows" {
+  play(() => {
+    Scene { id, ann, bo, .. } = spring_fair()
+    tab = bo.open_tab("/fairs/{id}/arrangements")
+    fill_in(tab, "600")
+    ann.send(calling(id, :dry, 0))
+    wait(3s)
+    tab.click("Add")
+    expect tab.has_text(css("dialog"), "the wet plan is closed")
+    tab.click("Close")
+    expect tab.texts(css("tbody .status"))
+      == ["To confirm", "To cancel", "To confirm", "To confirm", "To cancel", "To cancel"]
+    expect tab.is_visible("Remove Ice cream van") and not tab.is_visible("Remove Marquee")
   })
 }

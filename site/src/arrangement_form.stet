@@ -57,6 +57,8 @@ pub view ArrangementEditor(fair: Fair, people: List<Person>, item: Arrangement, 
 }
 
 view Fields(edit details: Draft<Details>, fair: Fair, people: List<Person>) {
+  var opened_at = Clock.now()
+
   <Field
     label="What is it?"
     value={edit @details.title}
@@ -90,8 +92,14 @@ view Fields(edit details: Draft<Details>, fair: Fair, people: List<Person>) {
       required
     />
   </div>
-  if @details.terms.free_until.value() is some(until) and until > fair.details.opens {
-    <p class="alert warning">"That's after the fair opens, on {words.time(fair.details.opens)}."</p>
+  if @details.terms.free_until.value() is some(until) {
+    if until < @opened_at {
+      <p class="alert warning">"That time has passed, so this can't be canceled free."</p>
+    } else if until > fair.details.opens {
+      <p class="alert warning">
+        "That's after the fair opens, on {words.full_time(fair.details.opens)}."
+      </p>
+    }
   }
   <Field
     label="Who to contact"

@@ -122,6 +122,8 @@ view ArrangementTable(fair: fairs.Fair, listed: List<Listed>, on.edit: Text) {
         "free_until" => <Deadline listed={whole}/>
         "status" => if whole.has_lost and row.status != :canceled {
           <span class="status warning">"To cancel"</span>
+        } else if row.status is :held and (fair.call is not none or row.need is :both) {
+          <span class="status warning">"To confirm"</span>
         } else {
           <StatusLabel status={row.status}/>
         }

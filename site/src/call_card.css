@@ -15,7 +15,7 @@ h3 { display: flex; align-items: center; gap: 0.4rem; color: var(--weather-text)
 
 .bill { display: grid; grid-template-columns: 1fr; gap: 0 }
 .bill > div { display: flex; justify-content: space-between; gap: 1rem; padding: 0.35rem 0 }
-.bill dt { color: inherit }
+.bill dt { color: inherit; font: inherit }
 .bill dd { font-variant-numeric: tabular-nums; white-space: nowrap }
 .bill .sum { font-size: 1.1rem; font-weight: 700 }
 .bill div + .sum { margin-top: 0.25rem; border-top: 2px solid var(--foreground) }

@@ -45,25 +45,33 @@ view WholeList(fair: Fair, list: Checklist) {
   if progress.total(list) + list.on_hold.size == 0 {
     <p class="empty">"There are no arrangements on this list."</p>
   }
-  <Group fair={fair} rows={list.to_cancel} goal={:canceled} heading="To cancel" id="to-cancel">
-    "Start with the ones that are still free to cancel."
-  </Group>
-  <Group fair={fair} rows={list.to_confirm} goal={:confirmed} heading="To confirm" id="to-confirm">
-    if fair.call is none {
-      "These are needed whatever the weather."
-    } else {
-      "These are going ahead."
-    }
-  </Group>
-  <Group
-    fair={fair}
-    rows={list.on_hold}
-    goal={:confirmed}
-    heading="Waiting for the call"
-    id="on-hold"
-  >
-    "Keep these alive until {fair.organizer} calls the weather. One that's confirmed early may still have to be canceled."
-  </Group>
+  <div class="columns">
+    <Group fair={fair} rows={list.to_cancel} goal={:canceled} heading="To cancel" id="to-cancel">
+      "Start with the ones that are still free to cancel."
+    </Group>
+    <Group
+      fair={fair}
+      rows={list.to_confirm}
+      goal={:confirmed}
+      heading="To confirm"
+      id="to-confirm"
+    >
+      if fair.call is none {
+        "These are needed whatever the weather."
+      } else {
+        "These are going ahead."
+      }
+    </Group>
+    <Group
+      fair={fair}
+      rows={list.on_hold}
+      goal={:confirmed}
+      heading="Waiting for the call"
+      id="on-hold"
+    >
+      "Keep these alive until {fair.organizer} calls the weather. One that's confirmed early may still have to be canceled."
+    </Group>
+  </div>
 }
 
 // `goal` is the status that ticks a row off.
