@@ -36,7 +36,8 @@ main.flow:not(.narrow) {
   padding-inline: var(--gutter);
 }
 
-main.flow:not(.narrow) > * { margin-block: 0 }
+main.flow:not(.narrow) > :not(dialog) { margin-block: 0 }
+dialog:has(.pair) { width: 34rem }
 
 .top-bar {
   display: flex;

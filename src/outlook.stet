@@ -13,7 +13,7 @@ pub data Stake { key id: Text, title: Text, terms: Terms }
 pub data Stair { step: costs.Step, is_past: Bool, ending: List<Stake> }
 
 // What one of the two calls comes to. `wasted` has the arrangements that make up its cost.
-pub data Choice { quote: Quote, wasted: List<Stake>, to_confirm: Int, to_cancel: Int }
+pub data Choice { quote: Quote, wasted: List<Stake>, needed: Int, unneeded: Int }
 
 // How waiting stands against the most that the organizer is willing to lose.
 pub type Limit = never_reached | call_by(Moment) | passed(Moment)
@@ -38,12 +38,12 @@ export query of(user: User, db: State, now: Now, fair_id: Text) -> Outlook {
 fn plan_of(stakes: [Stake]) -> List<Terms> { stakes.map(stake => stake.terms) }
 
 fn choice(stakes: [Stake], weather: Weather, at: Moment) -> Choice {
-  to_confirm = stakes.count(stake => stake.terms.need.is_needed_in(weather))
+  needed = stakes.count(stake => stake.terms.need.is_needed_in(weather))
   Choice {
     quote: Quote { weather, cost: costs.cost_of_call(plan_of(stakes), weather, at) },
     wasted: stakes.filter(stake => stake.terms.loss(weather, at) > 0),
-    to_confirm,
-    to_cancel: stakes.size - to_confirm,
+    needed,
+    unneeded: stakes.size - needed,
   }
 }
 

@@ -77,7 +77,7 @@ test "the organizer reads the bill and makes the call, once, even if the reply i
       == ["Marquee", "$600", "Village hall", "$250", "Cost of the call", "$850"]
     tab.click("Keep waiting")
     tab.click("Call it wet")
-    expect tab.has_text(css("dialog"), "4 to confirm and 2 to cancel")
+    expect tab.has_text(css("dialog"), "keep 4 arrangements and cancel 2.")
     tab.type("A word to the crew (optional)", "Bring boots.")
     tab.set_network(each(:ok, :lost_reply(1)))
     tab.click("Call it wet for $1,050")

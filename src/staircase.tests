@@ -37,7 +37,7 @@ test "the table gives each step's time, what ends there, and both costs" {
     Scene { id, bo, .. } = spring_fair()
     wait(33h)
     tab = bo.open_tab("/fairs/{id}")
-    expect tab.texts(css("td:nth-child(1)")) == [
+    expect tab.texts(css(".when")) == [
       "1 Tue, Mar 2, 5:00 PM (passed)",
       "2 Wed, Mar 3, 12:00 PM",
       "3 Thu, Mar 4, 12:00 PM",
@@ -50,8 +50,8 @@ test "the table gives each step's time, what ends there, and both costs" {
       "Village hall, $250",
       "Soup urns, $40.50",
     ]
-    expect tab.texts(css("td:nth-child(3)")) == ["$600", "$600", "$850", "$890.50"]
-    expect tab.texts(css("td:nth-child(4)")) == ["$0", "$150", "$1,050", "$1,050"]
+    expect tab.texts(css("td:nth-child(2)")) == ["$600", "$600", "$850", "$890.50"]
+    expect tab.texts(css("td:nth-child(3)")) == ["$0", "$150", "$1,050", "$1,050"]
   })
 }
 

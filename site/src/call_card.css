@@ -1,6 +1,6 @@
 .call-card {
   display: grid;
-  align-content: center;
+  grid-template-rows: auto auto 1fr;
   gap: 0.15rem;
   padding: 1rem;
   border-radius: var(--radius);
@@ -14,7 +14,7 @@ h3 { display: flex; align-items: center; gap: 0.4rem; color: var(--weather-text)
 .call-card > button:hover { filter: brightness(1.12) }
 
 .bill { display: grid; grid-template-columns: 1fr; gap: 0 }
-.bill > div { display: flex; justify-content: space-between; gap: 1rem; padding: 0.35rem 0 }
+.bill > div { display: flex; align-items: baseline; justify-content: space-between; gap: 1rem; padding: 0.35rem 0 }
 .bill dt { color: inherit; font: inherit }
 .bill dd { font-variant-numeric: tabular-nums; white-space: nowrap }
 .bill .sum { font-size: 1.1rem; font-weight: 700 }

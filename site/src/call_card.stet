@@ -32,7 +32,7 @@ pub view CallCard(fair: Fair, choice: Choice) {
         <form on.submit={await Server.call.make(fair.id, @decision.seen, form)}>
           <h2>"Go with the {@weather.name} plan?"</h2>
           <p>
-            "The crew will have {choice.to_confirm} to confirm and {choice.to_cancel} to cancel. "
+            "The crew will keep {choice.needed.with_noun("arrangement", "arrangements")} and cancel {choice.unneeded}. "
             <strong>"A call can't be taken back."</strong>
           </p>
           <Bill choice={choice} currency={fair.details.currency}/>

@@ -33,7 +33,7 @@ view PersonRow(fair_id: Text, person: Person, may_manage: Bool) {
 
   <li>
     <PersonLabel person={person}/>
-    if person.is_organizer { <span class="badge">"Organizer"</span> }
+    if person.is_organizer { <span class="badge primary">"Organizer"</span> }
     if person.is_me {
       <button class="small" on.click={@is_editing = true}>"Change my part"</button>
       if not person.is_organizer { <LeaveButton fair_id={fair_id}/> }

@@ -40,7 +40,9 @@ view WholeList(fair: Fair, list: Checklist) {
       </h2>
       <p>"{list.person.part} · {progress.summary(list)}"</p>
     </hgroup>
-    <button class="ghost" on.click={Window.print()}><Icon name={icons.printer}/>"Print"</button>
+    <button class="ghost wide-only" on.click={Window.print()}>
+      <Icon name={icons.printer}/>"Print"
+    </button>
   </header>
   if progress.total(list) + list.on_hold.size == 0 {
     <p class="empty">"There are no arrangements on this list."</p>

@@ -48,6 +48,9 @@ view CostOfWaiting(fair: Fair, ahead: Outlook) {
   if not ahead.stairs.is_empty() {
     <section class="card stack">
       <header><h2>"The cost of keeping both plans alive"</h2><Legend/></header>
+      if fair.call is none {
+        <p class="muted">"Call a little before a step, so that the crew has time to cancel."</p>
+      }
       <Staircase fair={fair} ahead={ahead}/>
       <StepTable stairs={ahead.stairs} currency={fair.details.currency}/>
     </section>

@@ -1,5 +1,5 @@
 .scroller { overflow-x: auto }
-.drawing { padding: 2.9rem 0.5rem 0 3.75rem; font-size: 0.75rem }
+.drawing { padding: 2.9rem 0.75rem 0; font-size: 0.75rem }
 .plot { position: relative; height: clamp(13rem, 30vw, 18rem) }
 .plot > *, .plot span { position: absolute; white-space: nowrap }
 
@@ -39,6 +39,8 @@ svg { inset: 0; width: 100%; height: 100%; overflow: visible }
 }
 
 .dot:hover { z-index: 1; scale: 1.2 }
+
+@media (max-width: 40rem) { .dot { width: 1.05rem; height: 1.05rem; border-width: 1px } }
 
 .days { display: grid; grid-auto-columns: minmax(0, 1fr); grid-auto-flow: column; color: var(--muted-foreground) }
 .day { padding-top: 0.5rem; border-left: 1px solid var(--border); font-size: 0.7rem; line-height: 1.25; text-align: center }

@@ -13,6 +13,7 @@ pub view Staircase(fair: Fair, ahead: Outlook) {
   live columns = axes.columns_for(@times.map(at => axes.local_day(at)))
   live levels = axes.levels(ahead.stairs.map(worst).max() else 0)
   live top = @levels.last() else panic("there are always levels")
+  live label_room = words.money(@top, fair.details.currency).char_count() * 8 + 8  // in pixels
   live now_x = axes.x(@columns, ahead.as_of)
 
   <div
@@ -21,7 +22,11 @@ pub view Staircase(fair: Fair, ahead: Outlook) {
     role="img"
     aria-label="The staircase of costs, which the table below lists"
   >
-    <div class="drawing" style.min-width="{@columns.size * 28 + 70}px">
+    <div
+      class="drawing"
+      style.min-width="{@columns.size * 25 + @label_room}px"
+      style.padding-left="{@label_room}px"
+    >
       <div class="plot">
         <div class="gone" style.width="{@now_x}%"></div>
         for level in @levels {

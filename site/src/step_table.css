@@ -1,3 +1,6 @@
+.step { display: flex; flex-wrap: wrap; align-items: center; gap: 0 1rem }
+.when { flex: 0 1 19rem }
+
 b {
   display: inline-block;
   min-width: 1.4rem;
@@ -9,5 +12,5 @@ b {
   text-align: center;
 }
 
-.stake { display: flex; align-items: center; gap: 0.4rem; margin-block: 0.3rem }
+.stake { display: flex; align-items: center; gap: 0.4rem; margin-block: 0.3rem; font-weight: 400 }
 .stake :global(svg) { flex: none; color: var(--weather) }

@@ -12,8 +12,7 @@ Row is fields.Fields
 
 // The order is the point, so no column sorts.
 const columns = [
-  data_table.column("after", "After", has_data: false),
-  data_table.column("ending", "No longer free", cell_class: "wrap", has_data: false),
+  data_table.column("step", "After free cancellation ends", cell_class: "wrap", has_data: false),
   data_table.column("dry", "A dry call costs", numeric: true, has_data: false),
   data_table.column("wet", "A wet call costs", numeric: true, has_data: false),
 ]
@@ -26,12 +25,7 @@ pub view StepTable(stairs: List<Stair>, currency: Currency) {
     view cell(row, field) {
       stair = stairs.get(row.number - 1) else return
       match field {
-        "after" => <span class.muted={stair.is_past}>
-          <b>"{row.number}"</b>
-          " {words.time(stair.step.after)}"
-          if stair.is_past { " (passed)" }
-        </span>
-        "ending" => <Ending stair={stair} currency={currency}/>
+        "step" => <StepCell number={row.number} stair={stair} currency={currency}/>
         "dry" => "{words.money(stair.step.if_dry, currency)}"
         else => "{words.money(stair.step.if_wet, currency)}"
       }
@@ -40,13 +34,20 @@ pub view StepTable(stairs: List<Stair>, currency: Currency) {
   if @table.page_count > 1 { <data_table.Footer table={@table}/> }
 }
 
-view Ending(stair: Stair, currency: Currency) {
-  <div>
-    for stake in stair.ending {
-      <p class="stake {stake.terms.need.name}">
-        <NeedIcon need={stake.terms.need}/>
-        "{stake.title}, {words.money(stake.terms.cost.units, currency)}"
-      </p>
-    }
+view StepCell(number: Int, stair: Stair, currency: Currency) {
+  <div class="step">
+    <p class="when" class.muted={stair.is_past}>
+      <b>"{number}"</b>
+      " {words.time(stair.step.after)}"
+      if stair.is_past { " (passed)" }
+    </p>
+    <div>
+      for stake in stair.ending {
+        <p class="stake {stake.terms.need.name}">
+          <NeedIcon need={stake.terms.need}/>
+          "{stake.title}, {words.money(stake.terms.cost.units, currency)}"
+        </p>
+      }
+    </div>
   </div>
 }

@@ -1,4 +1,4 @@
-.welcome { display: grid; gap: 0.75rem; width: 100%; max-width: 24rem; margin: 1rem auto 0.5rem }
+.welcome { display: grid; gap: 0.75rem; width: 100%; max-width: 24rem; margin: 3rem auto 1.5rem }
 h1 { font-size: 2.5rem }
 p { font-size: 1.05rem }
 
