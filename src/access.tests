@@ -2,18 +2,18 @@ import server/access_test { Customer }
 import server/scenarios { TestClient, anonymous }
 import server/two_worlds
 import ./account { joined, signed_in }
+import ./arrangements
+import ./crew
+import ./fairs
+import ./lists
 import ./main { play }
 import ./people { invited }
-import ./fairs
+import ./reset
+import ./scene { arrange, calling, entry, find, link_code, march, own_id, spring_fair }
 import ./turnover
-import ./arrangements
-import ./lists
-import ./scene { arrange, calling, find, link_code, march }
-import ./crew
 
-// This fails if a user can see or change what's another's, or use what's only for staff. It finds
-// each export by itself, so keep it when you replace the example. If the app is meant to share
-// something, list that here.
+// This fails if one crew can see or change what's another's, or use what's only for staff. It finds
+// each export by itself.
 test "each route keeps users apart" with scenarios {
   set_time_limit(5m)
   access_test.run(play, set_up_users, [
@@ -27,9 +27,24 @@ test "each route keeps users apart" with scenarios {
   ])
 }
 
-// The test above lets a `:shared` route send anything. This one plays a scene twice, changing only
-// a secret, and fails if any route then sends an outsider something different. Copy it for each
-// thing that your app hides, such as a private title or a bid.
+// These play a scene twice, changing only a secret, and fail if any route then sends an outsider
+// something different.
+test "nobody outside the crew, even an admin, can tell what's been arranged" with scenarios {
+  set_time_limit(5m)
+  two_worlds.run(play, worlds => {
+    (fair, outsiders) = (spring_fair(), [joined("Mal"), signed_in("admin"), anonymous()])
+    adding = Server.arrangements.add(
+      fair.id,
+      entry(own_id(fair.bo, fair.id), "Fireworks", :dry, 800, march(3, 9)),
+    )
+    _ = worlds.secretly(owner: fair.bo, outsiders: outsiders, () => fair.bo.post_call(adding))
+    for outsider in outsiders {
+      expect outsider.send(adding) fails e and e.kind is :not_found | :signed_out
+      expect outsider.send(Server.reset.set_password("a-guess", "a-password")) fails _
+    }
+  })
+}
+
 test "only staff can tell what a member's email address is" with scenarios {
   set_time_limit(5m)
   two_worlds.run(play, worlds => {
@@ -40,6 +55,11 @@ test "only staff can tell what a member's email address is" with scenarios {
       () => admin.post_call(Server.people.invite("Ann", "ann@example.com", :member)),
       () => admin.post_call(Server.people.invite("Ann", "amy@example.com", :member)),
     )
+
+    // The test can't make up this call by itself.
+    for_ann = entry("ann@example.com", "Marquee", :wet, 600, march(2, 17))
+    expect bo.send(Server.arrangements.add("", for_ann)) fails e and e.kind is :not_found
+    expect anonymous().send(Server.arrangements.add("", for_ann)) fails e and e.kind is :signed_out
   })
 }
 
@@ -76,15 +96,17 @@ fn run_fairs(name: Str, organizer: TestClient, helper: TestClient, spare: TestCl
     id = organizer.send(Server.fairs.start("UTC", details))
     code = link_code(organizer, id)
     _ = helper.send(Server.crew.invitation(id, code))
+    helper.send(Server.crew.join(id, code, "Food"))
+    helper.send(Server.turnover.leave(id))
     helper.send(Server.crew.join(id, code, "Food for {name}"))
     spare.send(Server.crew.join(id, code, "Gates for {name}"))
     arrange(helper, id, "Marquee of {name}", :wet, 600, march(2, 17))
+    arrange(organizer, id, "Stage of {name}", :dry, 900, march(4, 12))
 
     marquee = find(helper, id, "Marquee of {name}")
     if is_called {
       organizer.send(calling(id, :dry, 0))
       helper.send(Server.lists.mark(id, calls.Seen.of(marquee), :canceled))
-      spare.send(Server.turnover.leave(id))
     } else {
       var changed = arrangements.Details { ..marquee.details, contact: "Supplier of {name}" }
       changed.terms.need = :both

@@ -125,3 +125,19 @@ test "a form that was open during the call can't add to the losing plan, and the
     expect tab.is_visible("Remove Ice cream van") and not tab.is_visible("Remove Marquee")
   })
 }
+
+test "the form won't guess which plan something is for" {
+  play(() => {
+    Scene { id, bo, .. } = empty_fair()
+    tab = bo.open_tab("/fairs/{id}/arrangements")
+    tab.click("Add an arrangement")
+    tab.type("What is it?", "Marquee")
+    tab.type("Cost", "1,200")
+    tab.type("Free to cancel until", "2027-03-02T17:00")
+    tab.click("Add")
+    expect tab.count(css(".field-error")) == 1 and bo.send(Server.arrangements.list(id)).is_empty()
+    tab.click(role(:radio, "Both plans"))
+    tab.click("Add")
+    expect tab.texts(css(".total")) == ["$1,200", "$1,200"]
+  })
+}

@@ -88,3 +88,14 @@ test "after the call, nothing joins the losing plan, leaves it or changes its te
     _ = bo.send(Server.arrangements.update(id, van.id, Edit.of(van.details, with_number)))
   })
 }
+
+test "a call is made once, even if the server crashes or its disk fails" {
+  set_time_limit(120s)
+  play(() => {
+    Scene { id, ann, bo, .. } = spring_fair()
+    same_call = ann.with_header("idempotency-key", "the-call")
+    _ = simulate(() => same_call.post_call(calling(id, :wet, 0)))
+    same_call.send(calling(id, :wet, 0))
+    expect bo.send(Server.fairs.one(id)).call?.weather == :wet
+  })
+}

@@ -47,10 +47,15 @@ view Undecided(fair: Fair, ahead: Outlook) {
 view CostOfWaiting(fair: Fair, ahead: Outlook) {
   if not ahead.stairs.is_empty() {
     <section class="card stack">
-      <header><h2>"The cost of keeping both plans alive"</h2><Legend/></header>
-      if fair.call is none {
-        <p class="muted">"Call a little before a step, so that the crew has time to cancel."</p>
-      }
+      <header>
+        <hgroup>
+          <h2>"The cost of keeping both plans alive"</h2>
+          if fair.call is none {
+            <p>"It's best to call a little before a step, so that the crew has time to cancel."</p>
+          }
+        </hgroup>
+        <Legend/>
+      </header>
       <Staircase fair={fair} ahead={ahead}/>
       <StepTable stairs={ahead.stairs} currency={fair.details.currency}/>
     </section>
