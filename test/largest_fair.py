@@ -1,0 +1,90 @@
+#!/usr/bin/env python3
+"""Fills a fair to its limit on the built server, and checks its staircase, its call and its list."""
+import datetime
+import json
+import os
+import subprocess
+import tempfile
+import time
+import urllib.error
+import urllib.request
+import uuid
+
+URL = os.environ["URL"].rstrip("/")
+LIMIT = 500
+NOW = datetime.datetime.now(datetime.timezone.utc)
+browser = urllib.request.build_opener(urllib.request.ProxyHandler({}))
+headers = {"Content-Type": "application/json", "Origin": URL}
+
+
+def call(path, **arguments):
+    request = urllib.request.Request(
+        f"{URL}/_calls/{path}",
+        json.dumps(arguments).encode(),
+        {**headers, "Idempotency-Key": str(uuid.uuid4())},
+    )
+    try:
+        with browser.open(request, timeout=30) as reply:
+            if cookies := reply.headers.get_all("Set-Cookie"):
+                headers["Cookie"] = "; ".join(cookie.split(";")[0] for cookie in cookies)
+            return json.loads(reply.read() or "null")
+    except urllib.error.HTTPError as refusal:
+        raise RuntimeError(f"{path}: {refusal.read().decode()}") from None
+
+
+def wait_for_server():
+    for _ in range(300):
+        try:
+            return browser.open(f"{URL}/healthz", timeout=5).close()
+        except OSError:
+            time.sleep(0.1)
+    raise RuntimeError("the server didn't start")
+
+
+def in_hours(hours):
+    return (NOW + datetime.timedelta(hours=hours)).isoformat(timespec="seconds")
+
+
+def add(fair_id, owner_id, number):
+    """Odd numbers are for the wet plan, and the first hundred are no longer free to cancel."""
+    terms = {
+        "need": "wet" if number % 2 else "dry",
+        "cost": 10_000_000,
+        "free_until": in_hours(number - 99.5),
+    }
+    details = {"title": f"{number} ".ljust(80, "x"), "terms": terms, "owner_id": owner_id}
+    call("arrangements/add", fair_id=fair_id, details=details)
+
+
+def run_fair():
+    call("account/sign_in", email="ann@example.com", password="a-long-password")
+    details = {"name": "County Fair", "opens": in_hours(LIMIT), "loss_limit": 5}
+    fair_id = call("fairs/start", zone="UTC", details=details)
+    my_id = call("crew/list", fair_id=fair_id)["people"][0]["id"]
+    for number in range(LIMIT):
+        add(fair_id, my_id, number)
+    try:
+        add(fair_id, my_id, LIMIT)
+        raise AssertionError("one too many was accepted")
+    except RuntimeError as refusal:
+        assert "up to 500 arrangements" in str(refusal), refusal
+
+    began = time.monotonic()
+    stairs = call("outlook/of", fair_id=fair_id)["stairs"]
+    print(f"The outlook took {(time.monotonic() - began) * 1000:.0f} ms.")
+    assert len(stairs) == LIMIT and stairs[-1]["step"]["if_dry"] == 250 * 10**9
+
+    call("call/make", fair_id=fair_id, seen={"weather": "wet", "cost": 50 * 10**9}, message="")
+    [checklist] = call("lists/all", fair_id=fair_id)
+    assert len(checklist["to_cancel"]) == len(checklist["to_confirm"]) == 250
+
+
+with tempfile.TemporaryDirectory() as folder:
+    settings = {"DATA": folder, "ADMIN_EMAIL": "ann@example.com", "ADMIN_PASSWORD": "a-long-password"}
+    server = subprocess.Popen([os.environ["PROGRAM"]], env={**os.environ, **settings})
+    try:
+        wait_for_server()
+        run_fair()
+    finally:
+        server.terminate()
+        server.wait()
