@@ -1,6 +1,6 @@
 // Starting, finding, changing and deleting fairs.
 import calls { Edit, Seen }
-import server/backend { Tx, User }
+import server/backend { Now, Tx, User }
 import ../share/values { Line }
 import ./access { Viewer }
 import ./account
@@ -28,9 +28,10 @@ fn shown(db: State, viewer: Viewer) -> Fair {
   }
 }
 
-// The soonest comes first.
-export query mine(user: User, db: State) -> List<Fair> {
-  access.viewers(db, user).map(viewer => shown(db, viewer)).sorted_by(fair => fair.details.opens)
+// The soonest comes first, and those that opened over a day ago come last.
+export query mine(user: User, db: State, now: Now) -> List<Fair> {
+  fairs = access.viewers(db, user).map(viewer => shown(db, viewer))
+  fairs.sorted_by(fair => (fair.details.opens + 24h < now, fair.details.opens))
 }
 
 export query one(user: User, db: State, fair_id: Text) -> Fair {

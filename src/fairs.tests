@@ -3,7 +3,7 @@ import server/scenarios
 import ./account { join_by_form, joined }
 import ./main { play }
 import ./crew
-import ./scene { Scene, calling, link_code, spring_fair }
+import ./scene { Scene, calling, link_code, march, spring_fair }
 
 with scenarios, test_tabs
 
@@ -69,5 +69,18 @@ test "deleting a fair takes it from the whole crew, and ends its link" {
     tab.click("Delete it")
     expect tab.is_visible("No fairs yet") and bo.send(Server.fairs.mine()).is_empty()
     expect bo.send(Server.crew.join(id, code, "Food")) fails e and e.kind is :not_found
+  })
+}
+
+test "fairs that are over are listed after those to come" {
+  play(() => {
+    ann = joined("ann")
+    for day in [20, 2, 6] {
+      _ = ann.send(Server.fairs.start("UTC", Details { name: "Fair", opens: march(day, 10) }))
+    }
+
+    scenarios.wait(72h)
+    expect ann.send(Server.fairs.mine()).map(fair => fair.details.opens)
+      == [march(6, 10), march(20, 10), march(2, 10)]
   })
 }
