@@ -34,3 +34,18 @@ The call:
 
 ## Other rules
 - At the very moment of its last free time, an arrangement is still free to cancel. The server's clock decides.
+- Times are typed and shown in the device's time zone. Emails use the zone that the fair was started in, and name it.
+- A last free time may be in the past, or after the fair opens. The form points that out, and accepts it.
+- The weather can still be called after the fair has opened.
+- The organizer's limit on losses is only advice. It never stops or makes a call.
+- Before the call, an arrangement can be edited or removed even if its free time has passed, so that mistakes can be put right.
+- After the call, the winning plan can still be added to and edited. In the losing plan, only names, contacts and who looks after an arrangement can be edited.
+- Marking something confirmed or canceled only records it, and can be undone. The app never contacts a supplier.
+- The call's email goes to whoever is on the crew at that moment, and leaves out what they've already ticked off.
+- Only the organizer gives an arrangement to someone else.
+- Someone who still looks after an arrangement can't leave. If the organizer takes them off the crew, the organizer gets their arrangements, and the link to join is replaced.
+- The organizer can hand over to anyone on the crew whose account isn't disabled, and has to before leaving.
+- The organizer can delete a fair, before or after the call.
+- A fair has one currency. Changing it doesn't convert any cost.
+- A fair has up to 100 people and 500 arrangements. A cost is from 0 to 10,000,000, and a year from 2000 to 2099.
+- The staircase folds three or more days on which nothing happens into one column.
