@@ -7,7 +7,8 @@
   background: var(--weather-wash);
 }
 
-h3 { display: flex; align-items: center; gap: 0.4rem; color: var(--weather-text); font: 600 0.95rem var(--font-sans) }
+.call-card:not(:has(> button)) { grid-template-rows: 1fr auto auto }
+h3 { align-self: start; display: flex; align-items: center; gap: 0.4rem; color: var(--weather-text); font: 600 0.95rem var(--font-sans) }
 .price { font-size: clamp(1.5rem, 5vw, 2rem); font-weight: 700; line-height: 1.2 }
 .reason { color: var(--muted-foreground); font-size: 0.85rem }
 .call-card > button { margin-top: 0.6rem; border-color: transparent; background: var(--weather-text); color: var(--background) }

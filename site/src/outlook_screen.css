@@ -6,6 +6,7 @@
 .point :global(svg) { flex: none; margin-top: 0.2em; color: var(--muted-foreground) }
 section { grid-template-columns: minmax(0, 1fr) }
 section > header { display: flex; flex-wrap: wrap; align-items: baseline; justify-content: space-between; gap: 0.5rem }
+.empty .row { margin-top: 0.75rem }
 
 @media (max-width: 56rem) {
   .undecided { grid-template-columns: 1fr 1fr }
