@@ -72,3 +72,15 @@ test "an empty list says so" {
     expect bo.open_tab("/fairs/{id}/list").is_visible("There are no arrangements on this list.")
   })
 }
+
+test "a list points out what was confirmed early and then lost" {
+  play(() => {
+    Scene { id, ann, cy, .. } = spring_fair()
+    tab = cy.open_tab("/fairs/{id}/list")
+    tab.click("Mark confirmed: Outdoor stage")
+    ann.send(calling(id, :wet, 0))
+    wait(3s)
+    expect tab.texts(css("#to-cancel .stakes"))
+      == ["$900 · Free to cancel until Thu, Mar 4, 12:00 PM · It was confirmed before the call"]
+  })
+}

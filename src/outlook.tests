@@ -139,3 +139,13 @@ test "the cost of a call stays as it was made, while the crew's progress moves o
     expect tab.texts(css(".sum dd")) == ["$600"]
   })
 }
+
+test "after the call, the outlook adds up what can still be saved, and gives the soonest time" {
+  play(() => {
+    Scene { id, ann, .. } = spring_fair()
+    ann.send(calling(id, :dry, 0))
+    expect ann.open_tab("/fairs/{id}").texts(css(".alert")) == [
+      "Canceling in time will save another $890.50. The next free cancellation ends on Tue, Mar 2, 5:00 PM.",
+    ]
+  })
+}

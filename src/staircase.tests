@@ -26,6 +26,8 @@ test "each line rises at the right times, to the right heights" {
       == "M0 100 H28.47 V60.00 H41.67 V60.00 H58.33 V30.00 H79.17 V30.00 H100 V100 Z"
     expect tab.texts(css(".dot.dry")) == ["1", "3", "4"]
       and tab.texts(css(".dot.wet")) == ["2", "3"]
+    vans_dot = style_of(tab, ".dot[data-tip^='Ice cream van']")
+    expect vans_dot.contains("left:41.66") and vans_dot.contains("top:90%")
     expect style_of(tab, ".now").contains("left:6.25%")
     expect style_of(tab, ".opening").contains("left:90.27")
     expect style_of(tab, ".limit").contains("top:53.33")
@@ -35,6 +37,7 @@ test "each line rises at the right times, to the right heights" {
 test "the table gives each step's time, what ends there, and both costs" {
   play(() => {
     Scene { id, bo, .. } = spring_fair()
+    arrange(bo, id, "Bunting", :both, 30, march(3, 12))  // It shares a time with a step.
     wait(33h)
     tab = bo.open_tab("/fairs/{id}")
     expect tab.texts(css(".when")) == [
