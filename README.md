@@ -33,8 +33,6 @@ Arrangements are private rows. A query can only open one with a `Viewer`, and it
 - Old screens, people acting at once, lost replies, crashes and restarts.
 - The organizer, and anyone who looks after an arrangement, stays on the crew. The server also checks this on every change.
 
-The limit on a crew's size is neither proved nor tested.
-
 ## Reading the code
 NOTES.md has the rules and the open questions. Start at src/state.stet, which has the saved data, and then read rules, access and costs beside it. The other files in src/ export what the screens in site/src/ call. Most tests start from the fair in src/scene.tests.
 

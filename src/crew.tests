@@ -58,3 +58,17 @@ test "neither a stranger nor the site's admin can see a fair, or join it without
     }
   })
 }
+
+test "a crew is full at 100 people" {
+  set_time_limit(120s)
+  play(() => {
+    Scene { id, ann, .. } = empty_fair()
+    joining = Server.crew.join(id, link_code(ann, id), "Stewarding")
+    for number in 4..=100 {
+      scenarios.wait(10m)  // The server limits how fast one address makes accounts.
+      joined("steward{number}").send(joining)
+    }
+
+    expect joined("late").send(joining) fails e and e.message.contains("This crew is full")
+  })
+}
