@@ -12,12 +12,18 @@ pub fn Terms.loss(self, weather: Weather, at: Moment) -> Int {
   if @need.is_needed_in(weather) or @is_free_at(at) { 0 } else { @cost.units }
 }
 
+// These two are the brief's rule, written without the helpers that the code uses.
+pub spec fn Terms.is_wasted(self, weather: Weather, at: Moment) -> Bool {
+  is_unneeded = (@need == :dry and weather == :wet) or (@need == :wet and weather == :dry)
+  is_unneeded and @free_until < at
+}
+
+pub spec fn real_cost(plan: [Terms], weather: Weather, at: Moment) -> Int {
+  plan.sum(it => if it.is_wasted(weather, at) { it.cost.units } else { 0 })
+}
+
 pub fn cost_of_call(plan: [Terms], weather: Weather, at: Moment) -> Int {
-  // This is the brief's rule, written without the helpers that the code uses.
-  claim result == plan.sum(it => {
-    is_unneeded = (it.need == :dry and weather == :wet) or (it.need == :wet and weather == :dry)
-    if is_unneeded and it.free_until < at { it.cost.units } else { 0 }
-  })
+  claim result == real_cost(plan, weather, at)
 
   plan.sum(it => it.loss(weather, at))
 }
@@ -40,8 +46,8 @@ pub fn Terms.is_at_stake(self) -> Bool { @need != :both and @cost.units > 0 }
 // There's a step at each time that a call gets dearer, earliest first.
 pub fn staircase(plan: [Terms]) -> List<Step> {
   claim every step in result {
-    step.if_dry == cost_of_call(plan, :dry, step.after + 1us)
-      and step.if_wet == cost_of_call(plan, :wet, step.after + 1us)
+    step.if_dry == real_cost(plan, :dry, step.after + 1us)
+      and step.if_wet == real_cost(plan, :wet, step.after + 1us)
   }
 
   claim every it in plan {
@@ -91,7 +97,7 @@ pub proof fn waiting_never_saves_money(
   later: Moment,
 ) {
   require sooner <= later
-  claim 0 <= cost_of_call(plan, weather, sooner) <= cost_of_call(plan, weather, later)
+  claim 0 <= real_cost(plan, weather, sooner) <= real_cost(plan, weather, later)
 }
 
 pub proof fn nothing_changes_between_steps(
@@ -102,14 +108,14 @@ pub proof fn nothing_changes_between_steps(
 ) {
   require sooner <= later
   require every step in staircase(plan) { not (sooner <= step.after < later) }
-  claim cost_of_call(plan, weather, sooner) == cost_of_call(plan, weather, later)
+  claim real_cost(plan, weather, sooner) == real_cost(plan, weather, later)
 }
 
 // An organizer who calls by the time that they're given stays within their limit, and they aren't
 // hurried, since at any later time they might not.
 pub proof fn the_time_to_call_by_is_exact(plan: [Terms], limit: Int, at: Moment) {
   require limit >= 0
-  claim (cost_of_call(plan, :dry, at) <= limit and cost_of_call(plan, :wet, at) <= limit)
+  claim (real_cost(plan, :dry, at) <= limit and real_cost(plan, :wet, at) <= limit)
     == (at <= (last_time_within(plan, limit) else at))
 
   if last_time_within(plan, limit) is some(last) and last < at {
@@ -120,7 +126,7 @@ pub proof fn the_time_to_call_by_is_exact(plan: [Terms], limit: Int, at: Moment)
   // A call costs what it did just after the latest free cancellation to have ended.
   if plan.map(it => it.free_until).filter(time => time < at).max() is some(latest) {
     prove every it in plan { (it.free_until < at) == (it.free_until < just_after(latest)) }
-    prove cost_of_call(plan, :dry, at) == cost_of_call(plan, :dry, just_after(latest))
-    prove cost_of_call(plan, :wet, at) == cost_of_call(plan, :wet, just_after(latest))
+    prove real_cost(plan, :dry, at) == real_cost(plan, :dry, just_after(latest))
+    prove real_cost(plan, :wet, at) == real_cost(plan, :wet, just_after(latest))
   }
 }

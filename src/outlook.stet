@@ -48,6 +48,16 @@ fn choice(stakes: [Stake], weather: Weather, at: Moment) -> Choice {
 }
 
 fn stairs(stakes: [Stake], at: Moment) -> List<Stair> {
+  claim result.map(stair => stair.step) == costs.staircase(plan_of(stakes))
+
+  // At the very moment of a last free time, its step is still to come.
+  claim every stair in result { stair.is_past == (stair.step.after < at) }
+
+  // A step is shown as passed just when what ends there can no longer be canceled free.
+  claim every stair in result {
+    every stake in stair.ending { stair.is_past != stake.terms.is_free_at(at) }
+  }
+
   costs.staircase(plan_of(stakes)).map(step => Stair {
     step,
     is_past: step.after < at,
@@ -58,6 +68,18 @@ fn stairs(stakes: [Stake], at: Moment) -> List<Stair> {
 }
 
 fn limit(plan: [Terms], most: Int, at: Moment) -> Limit {
+  require most >= 0
+
+  // The organizer is told that it's too late just when some call would cost more than their limit.
+  claim (result is :passed(_))
+    == (costs.real_cost(plan, :dry, at) > most or costs.real_cost(plan, :wet, at) > most)
+
+  claim match result {
+    :never_reached => costs.last_time_within(plan, most) is none
+    :call_by(time) | :passed(time) => costs.last_time_within(plan, most) == time
+  }
+
+  proof costs.the_time_to_call_by_is_exact(plan, most, at)
   last = costs.last_time_within(plan, most) else return :never_reached
   if at <= last { :call_by(last) } else { :passed(last) }
 }
