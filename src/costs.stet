@@ -43,7 +43,7 @@ fn just_after(at: When) -> Moment { at + 1us }
 // Whether some call gets dearer when its free cancellation ends.
 pub fn Terms.is_at_stake(self) -> Bool { @need != :both and @cost.units > 0 }
 
-// There's a step at each time that a call gets dearer, earliest first.
+// There's one step at each time that a call gets dearer, and none at any other, earliest first.
 pub fn staircase(plan: [Terms]) -> List<Step> {
   claim every step in result {
     step.if_dry == real_cost(plan, :dry, step.after + 1us)
@@ -56,7 +56,12 @@ pub fn staircase(plan: [Terms]) -> List<Step> {
     }
   }
 
-  claim every i in 1..result.size { result[i - 1].after <= result[i].after }
+  claim every i in 1..result.size { result[i - 1].after < result[i].after }
+
+  claim every step in result {
+    step.if_dry > real_cost(plan, :dry, step.after)
+      or step.if_wet > real_cost(plan, :wet, step.after)
+  }
 
   step_times(plan).map(after => Step {
     after,
@@ -70,11 +75,23 @@ fn step_times(plan: [Terms]) -> List<When> {
     if it.is_at_stake() { result.has(it.free_until) }
   }
 
+  claim every time in result {
+    any it in plan { it.is_at_stake() and it.free_until == time }
+  }
+
+  claim every i in 1..result.size { result[i - 1] < result[i] }
+
   var times = List<When>()
   for done, it in plan {
     invariant every seen in plan[..done] {
       if seen.is_at_stake() { times.has(seen.free_until) }
     }
+
+    invariant every time in times {
+      any seen in plan { seen.is_at_stake() and seen.free_until == time }
+    }
+
+    invariant times.all_distinct(time => time)
 
     if it.is_at_stake() and not times.has(it.free_until) { times.push(it.free_until) }
   }
