@@ -20,6 +20,9 @@ pub check Viewer {
 pub fn viewer_by_id(db: State, id: Str, fair_id: Str) -> Viewer? {
   claim (result is not none) == (db.fairs.has(fair_id) and db.crew.has((fair_id, id)))
   claim if result is some(found) { found.id == id and found.reader.owner == fair_id }
+  claim if result is some(found) {
+    found.fair_id == fair_id and identical(db.fairs.row(fair_id), some(found.fair))
+  }
 
   fair = try db.fairs.get(fair_id)
   if not db.crew.has((fair_id, id)) { return none }
@@ -122,9 +125,14 @@ pub fn check_is_on_crew(db: State, viewer: Viewer, person_id: Str) {
 // Gives the viewer all that someone else looks after.
 pub fn take_over(edit table: state.Arrangements, viewer: Viewer, person_id: Str) {
   claim if succeeds { only_owners_differ(old table, table, viewer) }
+  claim if succeeds and person_id != viewer.id {
+    every key: (Text, Text) { key.0 != viewer.fair_id or owner_of(table, key) != person_id }
+  }
 
-  for key in table.keys_in(:under(viewer.fair_id)) {
+  keys = table.keys_in(:under(viewer.fair_id))
+  for done, key in keys {
     invariant only_owners_differ(old table, table, viewer)
+    invariant person_id == viewer.id or every i in 0..done { owner_of(table, keys[i]) != person_id }
 
     saved = viewer.open(table.get(key) else continue)
     if saved.details.owner_id != person_id { continue }
@@ -145,4 +153,9 @@ spec fn only_owners_differ(
         and after.row(key) is some(new_row)
         and identical(new_row, Private(viewer.fair_id, was.given_to(viewer.id))))
   }
+}
+
+spec fn owner_of(table: state.Arrangements, key: (Text, Text)) -> Text? {
+  stored = try table.row(key)
+  stored.read(private_rows.read_as(stored.owner))?.details.owner_id
 }

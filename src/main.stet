@@ -23,6 +23,7 @@ claim never uses private_rows.read_as except [
   access.viewer_by_id,
   access.linked_fair,
   state.State.rules,
+  state.State.invariants,
 ]
 
 claim never uses access.viewer_by_id except [access.viewer, call_mail.send_queued]

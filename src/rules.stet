@@ -47,26 +47,6 @@ pub fn only_owner_or_organizer_changes_arrangement(
   })
 }
 
-pub fn owners_are_on_crew(before: State, after: State) -> Bool {
-  after.arrangements.all_changes(before.arrangements, ((fair_id, _), old_row, new_row) => {
-    owner_id = opened(new_row)?.details.owner_id else return true
-    has_same_owner = opened(old_row)?.details.owner_id == owner_id
-    new_row?.owner == fair_id and (has_same_owner or after.crew.has((fair_id, owner_id)))
-  })
-}
-
-pub fn nobody_needed_leaves(before: State, after: State) -> Bool {
-  leavers_are_free = after.crew.all_changes(before.crew, ((fair_id, person_id), _, member) => {
-    member is not none
-      or not (is_organizer(after, fair_id, person_id) or after.looks_after_any(fair_id, person_id))
-  })
-
-  leavers_are_free and after.fairs.all_changes(before.fairs, (id, _, new_fair) => {
-    fair = new_fair else return true
-    after.crew.has((id, fair.organizer_id))
-  })
-}
-
 // ## The call
 
 pub fn call_is_final(before: State, after: State, now: Moment) -> Bool {

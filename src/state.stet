@@ -7,6 +7,7 @@ import server/store
 import ../share/values { Amount, Currency, Line, Message, Title, When }
 import ../share/weather { Need, Weather }
 import ./costs { Terms }
+import ./invariants
 import ./roles { Role }
 import ./rules
 
@@ -93,6 +94,12 @@ pub type State {
 pub State is store.Tables
 
 pub fn State.looks_after_any(self, fair_id: Str, person_id: Str) -> Bool {
+  claim result == any key: (Text, Text) {
+    key.0 == fair_id
+      and @arrangements.row(key) is some(stored)
+      and stored.read(private_rows.read_as(stored.owner))?.details.owner_id == person_id
+  }
+
   @arrangements.count_by(it => it.owner, (fair_id, person_id)) > 0
 }
 
@@ -144,17 +151,6 @@ pub State is saved_state.Stored {
     )
     proved require kept_owners
 
-    kept_lists = tx.keeps_rule(
-      "an arrangement is only given to someone on its fair's crew",
-      rules.owners_are_on_crew(before, after),
-    )
-    proved require kept_lists
-
-    tx.guard_rule(
-      "the organizer, and anyone who looks after an arrangement, is on the crew",
-      rules.nobody_needed_leaves(before, after),
-    )
-
     kept_call = tx.keeps_rule(
       "a call is made once, and can't be changed or backdated",
       rules.call_is_final(before, after, tx.now),
@@ -178,5 +174,43 @@ pub State is saved_state.Stored {
       rules.only_losers_are_canceled(before, after),
     )
     proved require kept_canceling
+  }
+
+  // This runs after the rules. A start runs it too, on all the rows that an upgrade has converted
+  // or another release has saved, and the server doesn't start if one is broken.
+  fn invariants(before: State, after: State, edit checks: saved_state.Checks) {
+    organizers_pass = invariants.keeps_organizers_on_crew(before, after)
+    kept_organizers = checks.keeps_rule("a fair's organizer is on its crew", organizers_pass)
+    proved require kept_organizers
+
+    owners_pass = invariants.keeps_owners_on_crew(before, after)
+    kept_owners = checks.keeps_rule(
+      "an arrangement belongs to its fair, and to someone on that crew",
+      owners_pass,
+    )
+    proved require kept_owners
+
+    crews_pass = invariants.keeps_crews_with_fairs(before, after)
+    kept_crews = checks.keeps_rule("a crew's fair exists", crews_pass)
+    proved require kept_crews
+
+    codes_pass = invariants.keeps_codes_with_fairs(before, after)
+    kept_codes =
+      checks.keeps_rule("each fair has its own link to join, and there are no others", codes_pass)
+    proved require kept_codes
+
+    statuses_pass = invariants.keeps_canceled_rows_lost(before, after)
+    kept_statuses =
+      checks.keeps_rule("a canceled arrangement is from the losing plan", statuses_pass)
+    proved require kept_statuses
+
+    prove if checks.have_passed() {
+      organizers_pass and owners_pass and crews_pass and codes_pass and statuses_pass
+    }
+
+    // So the saved rows are always valid, and other proofs may rest on that.
+    proved require if invariants.is_valid(before) and checks.have_passed() {
+      invariants.is_valid(after)
+    }
   }
 }

@@ -1,5 +1,5 @@
-// These tests break each rule in `State.rules` on purpose. The mutations never do, so nothing else
-// would notice if a rule were weakened or removed.
+// These tests break each rule in `State.rules` and `State.invariants` on purpose. The mutations
+// never do, so nothing else would notice if a rule were weakened or removed.
 
 const noon = Moment.from_seconds(1_803_902_400)
 
@@ -20,6 +20,7 @@ fn put(edit db: State, id: Str, take arrangement: Arrangement) {
 fn open_fair() -> State {
   var db = State {}
   db.fairs.insert("fair", fair_of("ann"))
+  db.join_codes.insert("fair", Private("fair", "secret"))
   for id in ["ann", "bo", "cy"] { db.crew.insert(("fair", id), Member { part: "Stalls" }) }
   put(edit db, "van", booking("bo", :dry))
   put(edit db, "marquee", booking("bo", :wet))
@@ -28,6 +29,7 @@ fn open_fair() -> State {
 
 fn start_fair(edit db: State, organizer_id: Str) {
   db.fairs.put("other", fair_of(organizer_id))
+  db.join_codes.put("other", Private("other", "secret"))
   db.crew.put(("other", organizer_id), Member { part: "Everything" })
 }
 
@@ -35,21 +37,21 @@ fn call(edit db: State, weather: Weather, at: Moment) {
   db.fairs.put("fair", fair_of("ann", WeatherCall { weather, at }))
 }
 
-fn passes(before: State, user_id: Str, role: Int, make_edit: fn(edit State)) -> Bool {
+fn first_broken(before: State, user_id: Str, role: Int, make_edit: fn(edit State)) -> Text? {
   var after = copy before, tx = saved_state.fake_tx(user_id, noon, role)
   make_edit(edit after)
   saved_state.run_rules(before, after, edit tx)
-  tx.broken_rule is none
+  tx.broken_rule.map(rule => "{rule.text()}")
 }
 
 fn is_allowed(user_id: Str, role: Int = 0, make_edit: fn(edit State)) -> Bool {
-  passes(open_fair(), user_id, role, make_edit)
+  first_broken(open_fair(), user_id, role, make_edit) is none
 }
 
 fn is_allowed_once_wet(user_id: Str, make_edit: fn(edit State)) -> Bool {
   var before = open_fair()
   call(edit before, :wet, noon)
-  passes(before, user_id, 0, make_edit)
+  first_broken(before, user_id, 0, make_edit) is none
 }
 
 test "only staff can set someone else's name" {
@@ -127,4 +129,40 @@ test "the organizer, and anyone who looks after an arrangement, is on the crew" 
   expect not is_allowed("ann", db => db.crew.remove(("fair", each("ann", "bo"))))
   expect not is_allowed("ann", db => db.fairs.put("fair", fair_of("di")))
   expect is_allowed("ann", db => db.fairs.put("fair", fair_of("bo")))
+}
+
+test "a fair is only deleted along with its crew, its link and its arrangements" {
+  left = each("nothing", "crew", "link", "arrangement")
+  is_deleted = is_allowed("ann", db => {
+    db.fairs.remove("fair")
+    for id in ["ann", "bo"] { db.crew.remove(("fair", id)) }
+    db.arrangements.remove(("fair", "van"))
+    if left != "crew" { db.crew.remove(("fair", "cy")) }
+    if left != "link" { db.join_codes.remove("fair") }
+    if left != "arrangement" { db.arrangements.remove(("fair", "marquee")) }
+  })
+
+  expect is_deleted == (left == "nothing")
+}
+
+test "nobody joins a fair that doesn't exist" {
+  expect not is_allowed("di", db => db.crew.put(("other", "di"), Member { part: "Gates" }))
+}
+
+test "each fair has its own link to join" {
+  expect is_allowed("ann", db => db.join_codes.put("fair", Private("fair", "new")))
+  expect not is_allowed("ann", db => db.join_codes.put("fair", Private("other", "new")))
+  expect not is_allowed("ann", db => db.join_codes.remove("fair"))
+}
+
+// An invariant refuses these too, which would hide the loss of the rule.
+test "the rules themselves stop someone else's delete and an early cancellation" {
+  expect first_broken(open_fair(), "bo", 0, db => db.fairs.remove("fair"))
+    == "only its organizer changes a fair or makes its call"
+  expect first_broken(
+    open_fair(),
+    "bo",
+    0,
+    db => put(edit db, "van", booking("bo", :dry, :canceled)),
+  ) == "nothing that the fair may need is canceled"
 }

@@ -4,6 +4,7 @@ import calls
 import server/backend { Tx, User }
 import ./access
 import ./crew
+import ./invariants
 import ./state { State }
 
 export mutation leave(user: User, edit db: State, fair_id: Text) {
@@ -26,6 +27,10 @@ export mutation remove(user: User, edit db: State, edit tx: Tx, fair_id: Text, p
   access.take_over(edit db.arrangements, viewer, person_id)
   db.crew.remove((fair_id, person_id))
   crew.renew_join_code(edit db, edit tx, fair_id)
+
+  // Nothing of theirs is left without an owner on the crew.
+  prove not db.looks_after_any(fair_id, person_id)
+  prove if invariants.is_valid(old db) { invariants.is_valid(db) }
 }
 
 export mutation hand_over(user: User, edit db: State, edit tx: Tx, fair_id: Text, person_id: Text) {
