@@ -6,6 +6,7 @@ import server/backend { User }
 import server/private_rows { Private, Reader }
 import ./account
 import ./costs { Terms }
+import ./saved_rows
 import ./state { Arrangement, Fair, Member, State }
 
 // Someone on a fair's crew. Only this file can make one, so a query can't skip the test.
@@ -83,10 +84,16 @@ pub fn linked_fair(db: State, fair_id: Str, code: Str) -> Fair {
 
 // All of the fair's arrangements, each with its id.
 pub fn arrangements(db: State, viewer: Viewer) -> List<(Text, Arrangement)> {
-  db.arrangements.all().under(viewer.fair_id).map(row => (row.key().1, viewer.open(row.value())))
+  claim result == saved_rows.arrangements(db, viewer.fair_id)
+
+  rows = db.arrangements.all().under(viewer.fair_id).to_list()
+  proof saved_rows.are_all_found(rows, db, viewer.fair_id)
+  rows.map(((key, stored)) => (key.1, viewer.open(stored)))
 }
 
 pub fn plan(db: State, viewer: Viewer) -> List<Terms> {
+  claim result == saved_rows.plan(db, viewer.fair_id)
+
   arrangements(db, viewer).map(((_, saved)) => saved.details.terms)
 }
 

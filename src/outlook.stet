@@ -4,6 +4,7 @@ import ../share/weather { Weather }
 import ./access
 import ./call { Quote }
 import ./costs { Terms }
+import ./saved_rows
 import ./state { State }
 
 // An arrangement that a call could waste.
@@ -22,10 +23,44 @@ pub type Limit = never_reached | call_by(Moment) | passed(Moment)
 pub data Outlook { as_of: Moment, choices: List<Choice>, stairs: List<Stair>, limit: Limit? }
 
 export query of(user: User, db: State, now: Now, fair_id: Text) -> Outlook {
+  spec plan = saved_rows.plan(db, fair_id)
+  spec moment = db.fairs.row(fair_id)?.call?.at else now
+  claim succeeds == (db.fairs.has(fair_id) and db.crew.has((fair_id, user.id)))
+
+  claim if succeeds {
+    result.choices.map(it => it.quote.weather) == [Weather.dry, Weather.wet]
+  }
+
+  // A quote covers all of this fair's arrangements, and no others.
+  claim if succeeds {
+    every it in result.choices {
+      it.quote.cost == costs.real_cost(plan, it.quote.weather, moment)
+    }
+  }
+
+  // The bill names just what's wasted, and its lines add up to the quote.
+  claim if succeeds {
+    every it in result.choices {
+      it.wasted == bill(saved_stakes(db, fair_id), it.quote.weather, moment)
+        and it.wasted.sum(line => line.terms.cost.units) == it.quote.cost
+    }
+  }
+
+  // The staircase and the limit are given the same rows and time. Each has claims of its own.
+  claim if succeeds { result.stairs == stairs(saved_stakes(db, fair_id), moment) }
+  claim if succeeds {
+    if db.fairs.row(fair_id)?.details.loss_limit is some(most) {
+      result.limit == limit(plan, most.units, moment)
+    } else {
+      result.limit is none
+    }
+  }
+
   viewer = access.viewer(db, user, fair_id)
   at = viewer.fair.call?.at else now
   stakes = access.arrangements(db, viewer)
     .map(((id, saved)) => Stake { id, title: saved.details.title, terms: saved.details.terms })
+  prove stakes == saved_stakes(db, fair_id)
 
   Outlook {
     as_of: at.round_down(1m),  // An exact time would have every open page drawn again and again.
@@ -35,9 +70,23 @@ export query of(user: User, db: State, now: Now, fair_id: Text) -> Outlook {
   }
 }
 
+spec fn saved_stakes(db: State, fair_id: Str) -> [Stake] {
+  saved_rows.arrangements(db, fair_id)
+    .map(((id, saved)) => Stake { id, title: saved.details.title, terms: saved.details.terms })
+}
+
+spec fn bill(stakes: [Stake], weather: Weather, at: Moment) -> [Stake] {
+  stakes.filter(line => line.terms.is_wasted(weather, at) and line.terms.cost.units > 0)
+}
+
 fn plan_of(stakes: [Stake]) -> List<Terms> { stakes.map(stake => stake.terms) }
 
 fn choice(stakes: [Stake], weather: Weather, at: Moment) -> Choice {
+  claim result.quote.weather == weather
+  claim result.quote.cost == costs.real_cost(stakes.map(stake => stake.terms), weather, at)
+  claim result.quote.cost == result.wasted.sum(line => line.terms.cost.units)
+  claim result.wasted == bill(stakes, weather, at)
+
   needed = stakes.count(stake => stake.terms.need.is_needed_in(weather))
   Choice {
     quote: Quote { weather, cost: costs.cost_of_call(plan_of(stakes), weather, at) },
@@ -48,10 +97,18 @@ fn choice(stakes: [Stake], weather: Weather, at: Moment) -> Choice {
 }
 
 fn stairs(stakes: [Stake], at: Moment) -> List<Stair> {
-  claim result.map(stair => stair.step) == costs.staircase(plan_of(stakes))
+  claim result.map(stair => stair.step) == costs.staircase(stakes.map(stake => stake.terms))
 
   // At the very moment of a last free time, its step is still to come.
   claim every stair in result { stair.is_past == (stair.step.after < at) }
+
+  claim every stair in result {
+    stair.ending == stakes.filter(
+      it => it.terms.free_until == stair.step.after
+        and it.terms.need != :both
+        and it.terms.cost.units > 0
+    )
+  }
 
   // A step is shown as passed just when what ends there can no longer be canceled free.
   claim every stair in result {

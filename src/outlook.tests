@@ -68,6 +68,19 @@ test "at the very moment of a last free time, nothing is lost and nothing has pa
   expect limit(plan_of(stakes), 60_000, late) == :never_reached
 }
 
+test "a quote and its bill leave out the organizer's other fair" {
+  play(() => {
+    Scene { id, ann, .. } = spring_fair()
+    other = ann.send(Server.fairs.start("UTC", fairs.Details { name: "Fete", opens: march(9, 10) }))
+    arrange(ann, other, "Gazebo", :wet, 70, march(1, 8))
+    wait(33h)
+    for (fair_id, title, cents) in [(id, "Marquee", 60_000), (other, "Gazebo", 7_000)] {
+      if_dry = copy ann.send(Server.outlook.of(fair_id)).choices[0]
+      expect if_dry.quote.cost == cents and if_dry.wasted.map(line => line.title) == [title]
+    }
+  })
+}
+
 test "the crew sees the prices but no buttons, and a fair with nothing at stake says so" {
   play(() => {
     Scene { id, bo, .. } = empty_fair()
