@@ -6,6 +6,7 @@ import ../share/weather { Weather }
 import ./access
 import ./call_mail
 import ./costs
+import ./saved_rows
 import ./state { State, WeatherCall }
 
 // What a call would cost at this moment, in cents.
@@ -21,6 +22,23 @@ export mutation make(
   seen: Seen<Quote>,
   message: Message,
 ) {
+  spec quote = seen.value
+  spec may_call = (old db).fairs.row(fair_id) is some(fair)
+    and fair.call is none
+    and fair.organizer_id == user.id
+    and (old db).crew.has((fair_id, user.id))
+  spec real_cost = costs.real_cost(saved_rows.plan(old db, fair_id), quote.weather, old tx.now)
+
+  // The organizer's first call is accepted at just the cost that the outlook would quote now.
+  claim succeeds == (may_call and quote.cost == real_cost)
+
+  // The organizer is held to the weather and the cost that they saw.
+  claim if succeeds {
+    db.fairs.row(fair_id)?.call is some(made)
+      and made.weather == quote.weather
+      and costs.real_cost(saved_rows.plan(db, fair_id), made.weather, made.at) == quote.cost
+  }
+
   viewer = access.organizer(db, user, fair_id, "call the weather")
   if viewer.fair.call is some(made) {
     fail calls.invalid(

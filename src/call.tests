@@ -52,6 +52,8 @@ test "a call isn't made at a cost that the organizer hasn't seen" {
     expect ann.send(calling(id, :dry, 0)) fails e and e.message.contains("The cost has changed")
     arrange(bo, id, "Duckboards", :wet, 75, march(1, 8))
     expect ann.send(calling(id, :dry, 600)) fails e and e.message.contains("The cost has changed")
+    expect ann.send(calling(id, :dry, 675.01)) fails e
+      and e.message.contains("The cost has changed")
     ann.send(calling(id, :dry, 675))
   })
 }
