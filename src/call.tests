@@ -5,7 +5,9 @@ import ./account { joined, signed_in }
 import ./arrangements
 import ./fairs
 import ./main { play }
-import ./scene { Scene, arrange, calling, find, march, spring_fair }
+import ./outlook
+import ./scene { Scene, arrange, calling, find, march, own_id, spring_fair }
+import ./turnover
 
 with scenarios
 
@@ -88,6 +90,22 @@ test "after the call, nothing joins the losing plan, leaves it or changes its te
     arrange(bo, id, "Duckboards", :wet, 75, march(5, 8))
     with_number = arrangements.Details { ..van.details, contact: "555 0100" }
     _ = bo.send(Server.arrangements.update(id, van.id, Edit.of(van.details, with_number)))
+  })
+}
+
+test "the bill stays as it was, though time passes and the plan and the crew change" {
+  play(() => {
+    Scene { id, ann, bo, cy } = spring_fair()
+    wait(33h)
+    ann.send(calling(id, :dry, 600))
+    arrange(bo, id, "Parasols", :dry, 75, march(1, 8))
+    cy.send(Server.arrangements.remove(id, Seen.of(find(cy, id, "Outdoor stage"))))
+    ann.send(Server.turnover.remove(id, own_id(bo, id)))
+    ann.send(Server.turnover.hand_over(id, own_id(cy, id)))
+    wait(96h)
+
+    if_dry = copy cy.send(Server.outlook.of(id)).choices[0]
+    expect if_dry.quote.cost == 60_000 and if_dry.wasted.map(line => line.title) == ["Marquee"]
   })
 }
 

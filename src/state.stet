@@ -7,6 +7,7 @@ import server/store
 import ../share/values { Amount, Currency, Line, Message, Title, When }
 import ../share/weather { Need, Weather }
 import ./costs { Terms }
+import ./fixed_cost
 import ./invariants
 import ./roles { Role }
 import ./rules
@@ -174,6 +175,11 @@ pub State is saved_state.Stored {
       rules.only_losers_are_canceled(before, after),
     )
     proved require kept_canceling
+
+    // So the cost of a call never changes, as fixed_cost.stet goes on to prove.
+    if not tx.skips_proof {
+      proved require fixed_cost.calls_and_losses_are_kept(before, after)
+    }
   }
 
   // This runs after the rules. A start runs it too, on all the rows that an upgrade has converted
