@@ -27,7 +27,28 @@ fn task_for(row: Listed, called: Weather?) -> Task {
   }
 }
 
+// Whether this person has to do that with the arrangement. It's written without the code's helpers.
+spec fn is_due(
+  details: arrangements.Details,
+  person_id: Str,
+  called: Weather?,
+  task: Task,
+) -> Bool {
+  details.owner_id == person_id and match (details.terms.need, called) {
+    (:both, _) | (:dry, some(:dry)) | (:wet, some(:wet)) => task == :confirm
+    (:dry, some(:wet)) | (:wet, some(:dry)) => task == :cancel
+    (_, none) => task == :hold
+  }
+}
+
 pub fn checklist(person: Person, rows: [Listed], called: Weather?) -> Checklist {
+  // Each part has just this person's rows of its kind, in their order, with none repeated.
+  claim result.person == person
+  claim result.to_confirm
+    == rows.filter(row => is_due(row.item.details, person.id, called, :confirm))
+  claim result.to_cancel == rows.filter(row => is_due(row.item.details, person.id, called, :cancel))
+  claim result.on_hold == rows.filter(row => is_due(row.item.details, person.id, called, :hold))
+
   // Nobody is told to cancel what the fair needs, or to confirm what it doesn't.
   claim every row in result.to_cancel {
     called is some(weather) and not row.item.details.terms.need.is_needed_in(weather)
@@ -45,11 +66,29 @@ pub fn checklist(person: Person, rows: [Listed], called: Weather?) -> Checklist 
   }
 
   theirs = rows.filter(row => row.item.details.owner_id == person.id)
+  prove every task: Task {
+    theirs.filter(row => task_for(row, called) == task)
+      == rows.filter(row => is_due(row.item.details, person.id, called, task))
+  } by {
+    two_filters_are_one(rows, person.id, called, task)
+  }
+
   Checklist {
     person,
-    to_confirm: theirs.filter(row => task_for(row, called) is :confirm),
-    to_cancel: theirs.filter(row => task_for(row, called) is :cancel),
-    on_hold: theirs.filter(row => task_for(row, called) is :hold),
+    to_confirm: theirs.filter(row => task_for(row, called) == :confirm),
+    to_cancel: theirs.filter(row => task_for(row, called) == :cancel),
+    on_hold: theirs.filter(row => task_for(row, called) == :hold),
+  }
+}
+
+proof fn two_filters_are_one(rows: [Listed], person_id: Str, called: Weather?, task: Task) {
+  claim rows
+      .filter(row => row.item.details.owner_id == person_id)
+      .filter(row => task_for(row, called) == task)
+    == rows.filter(row => is_due(row.item.details, person_id, called, task))
+
+  if rows.size > 0 {
+    two_filters_are_one(rows[..rows.size - 1], person_id, called, task)
   }
 }
 

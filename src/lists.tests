@@ -8,6 +8,19 @@ with scenarios
 
 fn titles(rows: [Listed]) -> Text { rows.map(row => Text(row.item.details.title)).join(", ") }
 
+test "before the call, what both plans need is to confirm, and the rest is on hold" {
+  play(() => {
+    Scene { id, cy, .. } = spring_fair()
+    found = cy.send(Server.lists.all(id))
+      .map(it => "{titles(it.to_confirm)} / {titles(it.to_cancel)} / {titles(it.on_hold)}")
+    expect found == [
+      "Toilets /  / ",
+      " /  / Marquee, Ice cream van, Soup urns",
+      " /  / Outdoor stage, Village hall",
+    ]
+  })
+}
+
 test "each call gives each person the right things to confirm and to cancel" {
   play(() => {
     Scene { id, ann, cy, .. } = spring_fair()
