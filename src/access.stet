@@ -56,7 +56,15 @@ pub fn viewers(db: State, user: User) -> List<Viewer> {
 
 // Each member comes with their account's id.
 pub fn crew(db: State, viewer: Viewer) -> List<(Text, Member)> {
-  db.crew.all().under(viewer.fair_id).map(row => (row.key().1, row.value()))
+  claim result.all_distinct(it => it.0)
+  claim every it in result { db.crew.has((viewer.fair_id, it.0)) }
+  claim every id: Text {
+    if db.crew.has((viewer.fair_id, id)) {
+      any it in result { it.0 == id }
+    }
+  }
+
+  db.crew.all().under(viewer.fair_id).to_list().map(((key, member)) => (key.1, member))
 }
 
 // The secret part of the link to join, which only the organizer gets.

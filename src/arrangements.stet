@@ -5,6 +5,7 @@ import server/private_rows { Private }
 import ../share/weather { Need }
 import ./access { Viewer }
 import ./account
+import ./saved_rows
 import ./state { State }
 
 const max_arrangements = 500
@@ -28,8 +29,27 @@ pub fn shown(id: Str, saved: state.Arrangement) -> Arrangement {
   Arrangement { id, details: saved.details, status: saved.status }
 }
 
+// Whether the fair has this arrangement, with these details and this status.
+pub spec fn Arrangement.is_saved(self, db: State, fair_id: Text) -> Bool {
+  stored = db.arrangements.row((fair_id, @id)) else return false
+  saved = saved_rows.opened(stored)
+  saved.details == @details and saved.status == @status
+}
+
 // The one whose free cancellation ends soonest comes first.
 pub fn listed(db: State, viewer: Viewer, now: Moment) -> List<Listed> {
+  claim result.all_distinct(row => row.item.id)
+  claim every row in result { row.item.is_saved(db, viewer.fair_id) }
+  claim every item: Arrangement {
+    if item.is_saved(db, viewer.fair_id) {
+      any row in result { row.item == item }
+    }
+  }
+
+  claim every row in result {
+    row.is_free_to_cancel == (now <= row.item.details.terms.free_until)
+  }
+
   rows = access.arrangements(db, viewer).map(((id, saved)) => Listed {
     item: shown(id, saved),
     owner: account.name_of(db, saved.details.owner_id),

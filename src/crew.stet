@@ -20,6 +20,17 @@ pub data Invitation { fair_name: Text, opens: Moment, organizer: Text, has_joine
 
 // The organizer comes first, and the rest are in order of their names.
 pub fn people(db: State, viewer: access.Viewer) -> List<Person> {
+  claim result.all_distinct(it => it.id)
+  claim every it in result {
+    db.crew.has((viewer.fair_id, it.id)) and it.is_me == (it.id == viewer.id)
+  }
+
+  claim every id: Text {
+    if db.crew.has((viewer.fair_id, id)) {
+      any it in result { it.id == id }
+    }
+  }
+
   everyone = access.crew(db, viewer).map(((id, member)) => Person {
     id,
     name: account.name_of(db, id),

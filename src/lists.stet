@@ -1,4 +1,6 @@
 // What each person has to confirm and cancel, and ticking those off.
+part list_proofs
+
 import calls { Seen }
 import server/backend { Now, User }
 import server/private_rows { Private }
@@ -6,6 +8,7 @@ import ../share/weather { Weather }
 import ./access
 import ./arrangements { Arrangement, Listed, Status }
 import ./crew { Person }
+import ./invariants
 import ./state { State }
 
 // `on_hold` has what depends on a call that hasn't been made.
@@ -81,23 +84,86 @@ pub fn checklist(person: Person, rows: [Listed], called: Weather?) -> Checklist 
   }
 }
 
-proof fn two_filters_are_one(rows: [Listed], person_id: Str, called: Weather?, task: Task) {
-  claim rows
-      .filter(row => row.item.details.owner_id == person_id)
-      .filter(row => task_for(row, called) == task)
-    == rows.filter(row => is_due(row.item.details, person_id, called, task))
-
-  if rows.size > 0 {
-    two_filters_are_one(rows[..rows.size - 1], person_id, called, task)
+spec fn Checklist.section(self, task: Task) -> [Listed] {
+  match task {
+    :confirm => @to_confirm
+    :cancel => @to_cancel
+    :hold => @on_hold
   }
 }
 
+// Whether each of its parts has just the saved arrangements that belong there, once each.
+spec fn Checklist.is_right(self, db: State, fair_id: Text) -> Bool {
+  called = db.fairs.row(fair_id)?.call?.weather
+  every item: Arrangement {
+    every task: Task {
+      @section(task).count(row => row.item == item)
+        == if item.is_saved(db, fair_id) and is_due(item.details, @person.id, called, task) {
+          1
+        } else {
+          0
+        }
+    }
+  }
+}
+
+// Whether each member of the crew has one list, nobody else has any, and each list is right.
+spec fn are_right(lists: [Checklist], db: State, fair_id: Text) -> Bool {
+  one_each = every id: Text {
+    lists.count(list => list.person.id == id) == if db.crew.has((fair_id, id)) { 1 } else { 0 }
+  }
+
+  one_each and every list in lists { list.is_right(db, fair_id) }
+}
+
+spec fn Checklist.times_listed(self, item: Arrangement) -> Int {
+  (@to_confirm + @to_cancel + @on_hold).count(row => row.item == item)
+}
+
+// No arrangement is forgotten, or left to two people. Saved rows are always valid (state.stet).
+pub proof fn each_arrangement_is_listed_once(
+  lists: [Checklist],
+  db: State,
+  fair_id: Text,
+  item: Arrangement,
+) {
+  require invariants.is_valid(db) and are_right(lists, db, fair_id) and item.is_saved(db, fair_id)
+  claim lists.sum(list => list.times_listed(item)) == 1
+
+  owner_id = item.details.owner_id
+  prove db.crew.has((fair_id, owner_id))
+  prove every list in lists {
+    list.times_listed(item) == if list.person.id == owner_id { 1 } else { 0 }
+  } by {
+    only_its_owner_lists_it(list, db, fair_id, item)
+  }
+
+  prove lists.sum(list => list.times_listed(item))
+    == lists.count(list => list.person.id == owner_id)
+}
+
 pub fn checklists(db: State, viewer: access.Viewer, now: Moment) -> List<Checklist> {
+  proved require db.fairs.row(viewer.fair_id) == viewer.fair
+  claim are_right(result, db, viewer.fair_id)
+  claim every list in result { list.person.is_me == (list.person.id == viewer.id) }
+
   rows = arrangements.listed(db, viewer, now)
-  crew.people(db, viewer).map(person => checklist(person, rows, viewer.fair.call?.weather))
+  called = viewer.fair.call?.weather
+  lists = crew.people(db, viewer).map(person => checklist(person, rows, called))
+  prove every list in lists { list.is_right(db, viewer.fair_id) } by {
+    right_rows_make_a_right_list(list, rows, db, viewer.fair_id, called)
+  }
+
+  lists
 }
 
 export query all(user: User, db: State, now: Now, fair_id: Text) -> List<Checklist> {
+  claim succeeds == (db.fairs.has(fair_id) and db.crew.has((fair_id, user.id)))
+  claim if succeeds { are_right(result, db, fair_id) }
+  claim if succeeds {
+    every list in result { list.person.is_me == (list.person.id == user.id) }
+  }
+
   checklists(db, access.viewer(db, user, fair_id), now)
 }
 
