@@ -1,7 +1,7 @@
 import server/access_test { Customer }
-import server/scenarios { TestClient, anonymous }
+import server/scenarios { TestClient, anonymous, checkpoint }
 import server/two_worlds
-import ./account { joined, signed_in }
+import ./account { joined, mailed_code, signed_in }
 import ./arrangements
 import ./crew
 import ./fairs
@@ -32,17 +32,35 @@ test "each route keeps users apart" with scenarios {
 test "nobody outside the crew, even an admin, can tell what's been arranged" with scenarios {
   set_time_limit(5m)
   two_worlds.run(play, worlds => {
-    (fair, outsiders) = (spring_fair(), [joined("Mal"), signed_in("admin"), anonymous()])
+    (fair, admin) = (spring_fair(), signed_in("admin"))
+    outsiders = [joined("Mal"), copy admin, anonymous()]
+    reading_link = Server.crew.invitation(fair.id, link_code(fair.ann, fair.id))
     adding = Server.arrangements.add(
       fair.id,
       entry(own_id(fair.bo, fair.id), "Fireworks", :dry, 800, march(3, 9)),
     )
     _ = worlds.secretly(owner: fair.bo, outsiders: outsiders, () => fair.bo.post_call(adding))
-    for outsider in outsiders {
+
+    // The test can't make up the rest of these calls by itself.
+    for i, outsider in outsiders {
       expect outsider.send(adding) fails e and e.kind is :not_found | :signed_out
+      _ = outsider.post_call(reading_link)
       expect outsider.send(Server.reset.set_password("a-guess", "a-password")) fails _
+
+      // The code is for a new account, since using their own would sign them out.
+      outsider.send(Server.reset.set_password(invitation_code(admin, "guest-{i}"), "a-password"))
     }
+
+    _ = invitation_code(admin, "unwanted")
+    unwanted = admin.send(Server.people.list()).first_where(it => it.is_invited)?.id
+    admin.send(Server.people.withdraw(unwanted else panic("they've been invited")))
   })
+}
+
+fn invitation_code(admin: TestClient, name: Str) -> Text {
+  since = checkpoint()
+  admin.send(Server.people.invite(name, "{name}@example.com", :member))
+  mailed_code(name, since)
 }
 
 test "only staff can tell what a member's email address is" with scenarios {
