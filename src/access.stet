@@ -30,12 +30,13 @@ pub fn viewer_by_id(db: State, id: Str, fair_id: Str) -> Viewer? {
   Viewer { id, fair_id, fair, reader: private_rows.read_as(fair_id) }
 }
 
+pub const no_such_fair = "That fair has been deleted, or you aren't on its crew."
+
 // A stranger gets the same answer whether or not the fair exists.
 pub fn viewer(db: State, user: User, fair_id: Str) -> Viewer {
   claim if succeeds { db.crew.has((result.reader.owner, user.id)) }
 
-  viewer_by_id(db, user.id, fair_id)
-    else fail calls.not_found("That fair has been deleted, or you aren't on its crew.")
+  viewer_by_id(db, user.id, fair_id) else fail calls.not_found(no_such_fair)
 }
 
 pub fn Viewer.is_organizer(self) -> Bool { @id == @fair.organizer_id }
@@ -74,6 +75,10 @@ pub fn join_code(db: State, viewer: Viewer) -> Text? {
   if not viewer.is_organizer() { return none }
   stored = try db.join_codes.get(viewer.fair_id)
   stored.read(viewer.reader)
+}
+
+pub spec fn is_current_link(db: State, fair_id: Text, code: Text) -> Bool {
+  db.fairs.has(fair_id) and db.join_codes.row(fair_id)?.read(private_rows.read_as(fair_id)) == code
 }
 
 // The fair that a link is to, for someone who may not be on its crew yet.

@@ -43,6 +43,10 @@ pub fn people(db: State, viewer: access.Viewer) -> List<Person> {
 }
 
 export query list(user: User, db: State, fair_id: Text) -> Crew {
+  claim if succeeds and result.join_code is not none {
+    db.fairs.row(fair_id)?.organizer_id == user.id
+  }
+
   viewer = access.viewer(db, user, fair_id)
   Crew { people: people(db, viewer), join_code: access.join_code(db, viewer) }
 }
@@ -58,6 +62,8 @@ export mutation set_part(user: User, edit db: State, fair_id: Text, part: Edit<T
 // ## Joining
 
 export query invitation(user: User, db: State, fair_id: Text, code: Text) -> Invitation {
+  claim succeeds == access.is_current_link(db, fair_id, code)
+
   fair = access.linked_fair(db, fair_id, code)
   Invitation {
     fair_name: fair.details.name,
@@ -68,6 +74,10 @@ export query invitation(user: User, db: State, fair_id: Text, code: Text) -> Inv
 }
 
 export mutation join(user: User, edit db: State, fair_id: Text, code: Text, part: Title) {
+  spec has_room = (old db).crew.has((fair_id, user.id)) or (old db).crew.count_under(fair_id) < 100
+  claim succeeds == (access.is_current_link(old db, fair_id, code) and has_room)
+  claim if succeeds { db.crew.has((fair_id, user.id)) }
+
   _ = access.linked_fair(db, fair_id, code)
   if db.crew.has((fair_id, user.id)) { return }
   if db.crew.count_under(fair_id) >= max_crew {
