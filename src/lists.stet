@@ -175,6 +175,14 @@ export mutation mark(
   seen: Seen<Arrangement>,
   status: Status,
 ) {
+  spec item = seen.value
+  spec is_allowed = (old db).fairs.row(fair_id) is some(fair)
+    and (old db).crew.has((fair_id, user.id))
+    and (user.id == item.details.owner_id or user.id == fair.organizer_id)
+    and (status == :held or (status == :canceled) == fair.has_lost(item.details.terms.need))
+  claim succeeds == (is_allowed and item.is_saved(old db, fair_id))
+  claim if succeeds { Arrangement { ..item, status }.is_saved(db, fair_id) }
+
   (viewer, id) = (access.viewer(db, user, fair_id), seen.value.id)
   saved = access.arrangement_to_change(db, viewer, id)
   check_fits_call(viewer.fair, saved.details, status)
