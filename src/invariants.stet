@@ -27,7 +27,7 @@ spec fn is_start(before: State, after: State) -> Bool {
 
 // ## A fair's organizer is on its crew
 
-pub spec fn organizers_are_on_crew(db: State) -> Bool {
+spec fn organizers_are_on_crew(db: State) -> Bool {
   every id: Text {
     if db.fairs.row(id) is some(fair) { db.crew.row((id, fair.organizer_id)) is not none }
   }
@@ -47,7 +47,7 @@ pub fn keeps_organizers_on_crew(before: State, after: State) -> Bool {
 
 // ## An arrangement belongs to its fair, and to someone on that crew
 
-pub spec fn owners_are_on_crew(db: State) -> Bool {
+spec fn owners_are_on_crew(db: State) -> Bool {
   every key: (Text, Text) {
     if db.arrangements.row(key) is some(stored) {
       stored.read(private_rows.read_as(key.0)) is some(saved)
@@ -71,7 +71,7 @@ pub fn keeps_owners_on_crew(before: State, after: State) -> Bool {
 
 // ## A crew's fair exists
 
-pub spec fn crews_have_fairs(db: State) -> Bool {
+spec fn crews_have_fairs(db: State) -> Bool {
   every key: (Text, Text) {
     if db.crew.row(key) is not none { db.fairs.row(key.0) is not none }
   }
@@ -90,7 +90,7 @@ pub fn keeps_crews_with_fairs(before: State, after: State) -> Bool {
 
 // ## Each fair has its own link to join, and there are no others
 
-pub spec fn codes_match_fairs(db: State) -> Bool {
+spec fn codes_match_fairs(db: State) -> Bool {
   every id: Text {
     if db.fairs.row(id) is none {
       db.join_codes.row(id) is none
@@ -116,7 +116,7 @@ fn has_right_code(db: State, fair_id: Str) -> Bool {
 
 // ## A canceled arrangement is from the losing plan
 
-pub spec fn canceled_rows_have_lost(db: State) -> Bool {
+spec fn canceled_rows_have_lost(db: State) -> Bool {
   every key: (Text, Text) {
     if db.arrangements.row(key)?.read(private_rows.read_as(key.0)) is some(saved)
         and saved.status == :canceled

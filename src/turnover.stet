@@ -28,7 +28,7 @@ export mutation remove(user: User, edit db: State, edit tx: Tx, fair_id: Text, p
   db.crew.remove((fair_id, person_id))
   crew.renew_join_code(edit db, edit tx, fair_id)
 
-  // Nothing of theirs is left without an owner on the crew.
+  // The proof of `State.invariants` needs these steps.
   prove not db.looks_after_any(fair_id, person_id)
   prove if invariants.is_valid(old db) { invariants.is_valid(db) }
 }
