@@ -25,12 +25,19 @@ The call:
 - Only the organizer makes the call.
 - A call is made once. It can't be changed or backdated.
 - The cost of a call is the sum of the unneeded arrangements whose free cancellation time has passed.
+- The cost of a call stays as it was when the call was made, and its bill adds up to it.
 - Waiting never makes a call cheaper, and the staircase shows what a call would really cost.
 - The organizer is never held to a cost that they weren't shown.
 - After the call, nobody can confirm an arrangement from the losing plan, even from an old screen.
 - After the call, nothing joins or leaves the losing plan, and its costs and times stay as they were.
 - Nothing that the fair needs, or may still need, is marked as canceled.
 - Every arrangement is on the list of exactly one person, who is on the crew.
+
+The saved data. The server doesn't start on rows from an upgrade that break one of these:
+
+- The organizer, and anyone who looks after an arrangement, is on the fair's crew.
+- Each fair has its own link to join, and no crew, link or arrangement outlives its fair.
+- Every canceled arrangement is from the losing plan.
 
 ## Other rules
 - At the very moment of its last free time, an arrangement is still free to cancel. The server's clock decides.

@@ -9,32 +9,52 @@ A web app for the people who run an outdoor fair. Each enters their part's arran
 It needs no settings. Create an account with the code that's printed, plan a fair, and send your crew the link from its Crew screen. Those commands need Node 22.15 or later, and the tests also need Chromium and Python 3.
 
 ## What's proved
-For every mutation, including any that's added later (src/rules.stet):
+Every proof is about calls that return, and takes the word of Stet's store and its sign-in.
+
+For every mutation, including any that's added later (src/rules.stet and src/fixed_cost.stet):
 - Only the organizer makes the call, or changes the fair. A call can't be changed or backdated.
-- After the call, nobody confirms an arrangement from the losing plan. Nothing joins that plan, leaves it, or has its cost or time changed, unless the whole fair is deleted.
+- After the call, nobody confirms an arrangement from the losing plan. Nothing joins that plan, leaves it, or has its cost or time changed, and the cost of the call stays the same, unless the whole fair is deleted.
 - Only an arrangement from the losing plan can be marked as canceled.
-- An arrangement is only changed by the person who looks after it or by the organizer, and is only given to someone on the crew.
+- An arrangement is only changed by the person who looks after it or by the organizer.
 - Nobody is put on a crew by someone else, and only the organizer takes someone else off.
 
-For the functions that work out costs and lists (src/costs.stet and src/lists.stet):
-- The cost of a call is the sum of the unneeded arrangements whose free cancellation time has passed. Waiting never lowers it.
-- Each step of the staircase has the real cost of both calls, and neither cost changes between steps.
+Of the saved rows, after any mutation (src/invariants.stet):
+- The organizer, and anyone who looks after an arrangement, is on the fair's crew.
+- Each fair has its own link to join. No crew, link or arrangement outlives its fair, or is private to a different one.
+- Every canceled arrangement is from the losing plan.
+
+For what the outlook sends to the page (src/outlook.stet and src/costs.stet):
+- Each call's quote is the sum of the unneeded arrangements whose free cancellation time has passed, out of all of that fair's arrangements and no others. Waiting never lowers it. After the call, it's as of the call's moment.
+- The bill lists just those arrangements, less any that cost nothing, and its lines add up to the quote.
+- The staircase has one step at each time that a call gets dearer, in order, and no others. Each step has the real cost of both calls.
 - The time to call by is exactly the last one at which both calls are within the organizer's limit.
-- After the call, each of a person's arrangements is on their list: to confirm if it's needed, and otherwise to cancel.
+- At the very moment of a last free time, its step hasn't passed, and nor has a time to call by that falls there.
 
-Handing those functions the right rows and time, and showing their answers, is only tested.
+For the call and the lists (src/call.stet and src/lists.stet):
+- The organizer's first call is accepted if the cost that they saw is its real cost at that moment, and every other call is refused.
+- Each member of the crew has one list, and each arrangement is listed exactly once, for the person who looks after it.
+- Before the call, an arrangement is to confirm if both plans need it, and otherwise on hold. Afterward, it's to confirm if it's needed, and otherwise to cancel.
+- Ticking one off is accepted just if it's by that person or the organizer, fits the call, and the arrangement is as they saw it.
 
-Arrangements are private rows. A query can only open one with a `Viewer`, and it's proved that only someone on the fair's crew gets that (src/access.stet).
+For who sees what (src/access.stet, src/crew.stet and src/privacy.stet):
+- Arrangements are private rows. A query can only open one with a `Viewer`, and only someone on the fair's crew gets that.
+- The five queries for a fair, its crew, arrangements, outlook and lists answer its crew. Anyone else who is signed in gets one fixed refusal, whether or not the fair exists.
+- Joining takes the current link, which works unless the crew is full. The crew's query shows it only to the organizer.
+
+## What's checked at run time
+- A server that starts on rows from an upgrade or another release tests them for the three points on saved rows above, and doesn't start if one is false. It's proved that this test misses nothing. It can't tell whether an upgrade changed a call or a cost, since it sees only the new rows.
+- Only staff can set someone else's name. That's checked on every change.
 
 ## What's only tested
-- Everything on the page, including the drawing, and the emails. The tests read back figures and lines that were worked out by hand.
-- A call is refused if its cost has changed since the organizer saw it.
-- Joining takes the current link, and no reply tells an outsider what's been arranged.
-- Old screens, people acting at once, lost replies, crashes and restarts.
-- The organizer, and anyone who looks after an arrangement, stays on the crew. The server also checks this on every change.
+- Everything on the page, including the drawing and which quote it sends with a call. The tests read back figures and lines that were worked out by hand.
+- The emails: who gets which list, and its wording.
+- That adding, editing and removing arrangements, and changing a fair or its crew, accept a valid request and save what was asked for. The limit of 500 arrangements too.
+- The names, the counts and the order of rows in a reply.
+- No other reply tells an outsider what's been arranged, and only staff can tell what someone's email address is.
+- Accounts, people acting at once, lost replies, crashes and restarts.
 
 ## Reading the code
-NOTES.md has the rules and the open questions. Start at src/state.stet, which has the saved data, and then read rules, access and costs beside it. The other files in src/ export what the screens in site/src/ call. Most tests start from the fair in src/scene.tests.
+NOTES.md has the rules and the open questions. Start at src/state.stet, which has the saved data, and then read rules, invariants, access and costs beside it. Only proofs use saved_rows, fixed_cost, list_proofs and privacy. Most other files in src/ export what the screens in site/src/ call. Most tests start from the fair in src/scene.tests.
 
 The page uses Stet's look, data tables, dialogs, menus, toasts and tooltips. It leaves out tabs, since each of a fair's sections has its own address and so is a link, and the combobox, since its two choices are short enough for a select. It leaves out relative_time, since the time that's left has to go by the server's clock. Stet has no part for charts, so the staircase is drawn by hand.
 
