@@ -6,7 +6,7 @@ import ./arrangements
 import ./fairs
 import ./main { play }
 import ./outlook
-import ./scene { Scene, arrange, calling, find, march, own_id, spring_fair }
+import ./scene { Scene, arrange, calling, find, march, own_id, set_currency, spring_fair }
 import ./turnover
 
 with scenarios
@@ -106,6 +106,16 @@ test "the bill stays as it was, though time passes and the plan and the crew cha
 
     if_dry = copy cy.send(Server.outlook.of(id)).choices[0]
     expect if_dry.quote.cost == 60_000 and if_dry.wasted.map(line => line.title) == ["Marquee"]
+  })
+}
+
+test "after the call, the currency can't be changed" {
+  play(() => {
+    Scene { id, ann, bo, .. } = spring_fair()
+    wait(33h)
+    ann.send(calling(id, :dry, 600))
+    expect set_currency(ann, id, :inr) fails e and e.message.contains("currency can't be changed")
+    expect bo.send(Server.fairs.one(id)).details.currency is :usd
   })
 }
 

@@ -4,7 +4,7 @@ import server/scenarios { TestClient, wait }
 import ./fairs
 import ./lists
 import ./main { play }
-import ./scene { Scene, arrange, calling, empty_fair, find, march, spring_fair }
+import ./scene { Scene, arrange, calling, empty_fair, find, march, set_currency, spring_fair }
 
 with scenarios, test_tabs
 
@@ -130,6 +130,22 @@ test "if the cost goes up while the organizer is deciding, their next press is s
     expect tab.has_text(css("dialog"), "changed") and ann.send(Server.fairs.one(id)).call is none
     tab.click("Call it dry for $600")
     expect tab.is_visible("It's the dry plan")
+  })
+}
+
+test "a call that was quoted in dollars isn't made in pounds" {
+  play(() => {
+    Scene { id, ann, .. } = spring_fair()
+    wait(33h)
+    tab = ann.open_tab("/fairs/{id}")
+    tab.click("Call it dry")
+    tab.set_network(:late_request(5s))
+    tab.click("Call it dry for $600")
+    set_currency(ann, id, :gbp)
+    tab.set_network(:ok)
+    wait(20s)
+    expect ann.send(Server.fairs.one(id)).call is none and tab.has_text(css("dialog"), "changed")
+    expect tab.is_visible("Call it dry for £600")
   })
 }
 

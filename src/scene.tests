@@ -1,9 +1,9 @@
 // The fair that most scenes start from. A scene begins on Monday, March 1, 2027, just after 09:00
 // UTC, and the fair opens that Saturday.
-import calls { ExportCall, Seen }
+import calls { Edit, ExportCall, Seen }
 import time
 import server/scenarios { TestClient }
-import ../share/values { Amount, Title, When }
+import ../share/values { Amount, Currency, Title, When }
 import ../share/weather { Need, Weather }
 import ./account { joined }
 import ./arrangements { Arrangement }
@@ -81,6 +81,11 @@ pub fn own_id(person: TestClient, fair_id: Str) -> Text {
 pub fn find(person: TestClient, fair_id: Str, title: Str) -> Arrangement {
   rows = person.send(Server.arrangements.list(fair_id))
   rows.first_where(row => row.item.details.title == title)?.item else panic("it isn't listed")
+}
+
+pub fn set_currency(organizer: TestClient, fair_id: Str, currency: Currency) {
+  was = organizer.send(Server.fairs.one(fair_id)).details
+  _ = organizer.send(Server.fairs.update(fair_id, Edit.of(was, fairs.Details { ..was, currency })))
 }
 
 // The call, from a screen that showed it as costing `cost`.
