@@ -1,7 +1,7 @@
 // The organizer's call, which chooses one plan for good.
 import calls { Seen }
 import server/backend { Tx, User }
-import ../share/values { Message }
+import ../share/values { Currency, Message }
 import ../share/weather { Weather }
 import ./access
 import ./call_mail
@@ -10,7 +10,7 @@ import ./saved_rows
 import ./state { State, WeatherCall }
 
 // What a call would cost at this moment, in cents.
-pub data Quote { weather: Weather, cost: Int }
+pub data Quote { weather: Weather, cost: Int, currency: Currency }
 
 // `seen` is the quote that the organizer was shown. A free cancellation may have ended since, or
 // someone may have changed an arrangement.
@@ -28,15 +28,17 @@ export mutation make(
     and fair.organizer_id == user.id
     and (old db).crew.has((fair_id, user.id))
   spec real_cost = costs.real_cost(saved_rows.plan(old db, fair_id), quote.weather, old tx.now)
+  spec real_currency = (old db).fairs.row(fair_id)?.details.currency
 
   // The organizer's first call is accepted at just the cost that the outlook would quote now.
-  claim succeeds == (may_call and quote.cost == real_cost)
+  claim succeeds == (may_call and quote.cost == real_cost and real_currency == quote.currency)
 
   // The organizer is held to the weather and the cost that they saw.
   claim if succeeds {
     db.fairs.row(fair_id)?.call is some(made)
       and made.weather == quote.weather
       and costs.real_cost(saved_rows.plan(db, fair_id), made.weather, made.at) == quote.cost
+      and db.fairs.row(fair_id)?.details.currency == quote.currency
   }
 
   viewer = access.organizer(db, user, fair_id, "call the weather")
@@ -49,7 +51,7 @@ export mutation make(
   weather = seen.value.weather
   cost = costs.cost_of_call(access.plan(db, viewer), weather, tx.now)
   seen.check_unchanged(
-    Quote { weather, cost },
+    Quote { ..seen.value, cost },
     message: "The cost has changed since you saw it, so no call was made. Check it, and call again.",
   )
 

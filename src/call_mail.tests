@@ -18,7 +18,8 @@ test "each person is emailed what they still have to do, in the fair's own time 
     ann.send(Server.lists.mark(id, Seen.of(find(ann, id, "Toilets")), :confirmed))
     scenarios.wait(33h)
     since = checkpoint()
-    ann.send(Server.call.make(id, Seen.of(Quote { weather: :dry, cost: 60_000 }), "Bring hats."))
+    quote = Quote { weather: :dry, cost: 60_000, currency: :usd }
+    ann.send(Server.call.make(id, Seen.of(quote), "Bring hats."))
     expect mail_to("Bo", since) == [
       "Spring Fair is going ahead with the dry plan.",
       "",

@@ -16,7 +16,7 @@ spec fn loss(row: Private<Arrangement>?, weather: Weather, at: Moment) -> Int {
 pub spec fn calls_and_losses_are_kept(before: State, after: State) -> Bool {
   calls_are_kept = every id: Text {
     if before.fairs.row(id)?.call is some(made) and after.fairs.row(id) is some(fair) {
-      fair.call == made
+      fair.call == made and before.fairs.row(id)?.details.currency == fair.details.currency
     }
   }
 
@@ -37,6 +37,7 @@ pub proof fn a_made_call_keeps_its_cost(
   require calls_and_losses_are_kept(before, after)
   require before.fairs.row(fair_id)?.call == made and after.fairs.row(fair_id) is not none
   claim after.fairs.row(fair_id)?.call == made
+  claim after.fairs.row(fair_id)?.details.currency == before.fairs.row(fair_id)?.details.currency
   claim costs.real_cost(saved_rows.plan(after, fair_id), made.weather, made.at)
     == costs.real_cost(saved_rows.plan(before, fair_id), made.weather, made.at)
 

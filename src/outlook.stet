@@ -1,5 +1,6 @@
 // How long the organizer can wait, and what waiting costs. Amounts are in cents.
 import server/backend { Now, User }
+import ../share/values { Currency }
 import ../share/weather { Weather }
 import ./access
 import ./call { Quote }
@@ -35,6 +36,7 @@ export query of(user: User, db: State, now: Now, fair_id: Text) -> Outlook {
   claim if succeeds {
     every it in result.choices {
       it.quote.cost == costs.real_cost(plan, it.quote.weather, moment)
+        and db.fairs.row(fair_id)?.details.currency == it.quote.currency
     }
   }
 
@@ -64,7 +66,7 @@ export query of(user: User, db: State, now: Now, fair_id: Text) -> Outlook {
 
   Outlook {
     as_of: at.round_down(1m),  // An exact time would have every open page drawn again and again.
-    choices: Weather.all.map(weather => choice(stakes, weather, at)),
+    choices: Weather.all.map(weather => choice(stakes, viewer.fair.details.currency, weather, at)),
     stairs: stairs(stakes, at),
     limit: viewer.fair.details.loss_limit.map(most => limit(plan_of(stakes), most.units, at)),
   }
@@ -81,15 +83,15 @@ spec fn bill(stakes: [Stake], weather: Weather, at: Moment) -> [Stake] {
 
 fn plan_of(stakes: [Stake]) -> List<Terms> { stakes.map(stake => stake.terms) }
 
-fn choice(stakes: [Stake], weather: Weather, at: Moment) -> Choice {
-  claim result.quote.weather == weather
+fn choice(stakes: [Stake], currency: Currency, weather: Weather, at: Moment) -> Choice {
+  claim result.quote.weather == weather and result.quote.currency == currency
   claim result.quote.cost == costs.real_cost(stakes.map(stake => stake.terms), weather, at)
   claim result.quote.cost == result.wasted.sum(line => line.terms.cost.units)
   claim result.wasted == bill(stakes, weather, at)
 
   needed = stakes.count(stake => stake.terms.need.is_needed_in(weather))
   Choice {
-    quote: Quote { weather, cost: costs.cost_of_call(plan_of(stakes), weather, at) },
+    quote: Quote { weather, cost: costs.cost_of_call(plan_of(stakes), weather, at), currency },
     wasted: stakes.filter(stake => stake.terms.loss(weather, at) > 0),
     needed,
     unneeded: stakes.size - needed,

@@ -56,13 +56,14 @@ test "at the very moment of a last free time, nothing is lost and nothing has pa
     Stake { id: "1", title: "Marquee", terms: Terms { need: :wet, cost: 600, free_until: last } },
   ]
 
-  expect choice(stakes, :dry, last).quote.cost == 0 and choice(stakes, :dry, last).wasted.is_empty()
+  expect choice(stakes, :usd, :dry, last).quote.cost == 0
+    and choice(stakes, :usd, :dry, last).wasted.is_empty()
   expect stairs(stakes, last).map(stair => stair.is_past) == [false]
   expect limit(plan_of(stakes), 59_999, last) == :call_by(last)
 
   late = last + 1us
-  expect choice(stakes, :dry, late).quote.cost == 60_000
-  expect choice(stakes, :dry, late).wasted == stakes
+  expect choice(stakes, :usd, :dry, late).quote.cost == 60_000
+  expect choice(stakes, :usd, :dry, late).wasted == stakes
   expect stairs(stakes, late).map(stair => stair.is_past) == [true]
   expect limit(plan_of(stakes), 59_999, late) == :passed(last)
   expect limit(plan_of(stakes), 60_000, late) == :never_reached

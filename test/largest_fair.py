@@ -74,7 +74,8 @@ def run_fair():
     print(f"The outlook took {(time.monotonic() - began) * 1000:.0f} ms.")
     assert len(stairs) == LIMIT and stairs[-1]["step"]["if_dry"] == 250 * 10**9
 
-    call("call/make", fair_id=fair_id, seen={"weather": "wet", "cost": 50 * 10**9}, message="")
+    quote = {"weather": "wet", "cost": 50 * 10**9, "currency": "usd"}
+    call("call/make", fair_id=fair_id, seen=quote, message="")
     [checklist] = call("lists/all", fair_id=fair_id)
     assert len(checklist["to_cancel"]) == len(checklist["to_confirm"]) == 250
 

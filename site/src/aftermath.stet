@@ -20,7 +20,7 @@ pub view Aftermath(fair: Fair, call: WeatherCall, ahead: Outlook, checklists: Li
     <section class="card stack">
       <h2>"What waiting cost"</h2>
       if ahead.choices.first_where(it => it.quote.weather == call.weather) is some(choice) {
-        <Bill choice={choice} currency={fair.details.currency}/>
+        <Bill choice={choice}/>
       }
     </section>
   </div>

@@ -1,7 +1,6 @@
 // What one call would cost now, with the organizer's button for making it.
 import calls
 import widgets/dialog
-import ../../share/values { Currency }
 import ../../src/call
 import ../../src/fairs { Fair }
 import ../../src/outlook { Choice }
@@ -10,7 +9,7 @@ import ./words
 
 pub view CallCard(fair: Fair, choice: Choice) {
   live weather = choice.quote.weather
-  live cost = words.money(choice.quote.cost, fair.details.currency)
+  live cost = words.money(choice.quote.cost, choice.quote.currency)
   live decision = calls.deciding_on(choice.quote)
   var is_asking = false
 
@@ -35,7 +34,7 @@ pub view CallCard(fair: Fair, choice: Choice) {
             "The crew will keep {choice.needed.with_noun("arrangement", "arrangements")} and cancel {choice.unneeded}. "
             <strong>"A call can't be taken back."</strong>
           </p>
-          <Bill choice={choice} currency={fair.details.currency}/>
+          <Bill choice={choice}/>
           <label>"A word to the crew (optional)" <textarea name="message"></textarea></label>
           <footer>
             <button type="button" on.click={@is_asking = false}>"Keep waiting"</button>
@@ -48,13 +47,15 @@ pub view CallCard(fair: Fair, choice: Choice) {
 }
 
 // The arrangements that make up the cost of a call.
-pub view Bill(choice: Choice, currency: Currency) {
+pub view Bill(choice: Choice) {
+  live currency = choice.quote.currency
+
   <dl class="bill">
     for stake in choice.wasted {
-      <div><dt>{stake.title}</dt><dd>{words.money(stake.terms.cost.units, currency)}</dd></div>
+      <div><dt>{stake.title}</dt><dd>{words.money(stake.terms.cost.units, @currency)}</dd></div>
     }
     <div class="sum">
-      <dt>"Cost of the call"</dt><dd>{words.money(choice.quote.cost, currency)}</dd>
+      <dt>"Cost of the call"</dt><dd>{words.money(choice.quote.cost, @currency)}</dd>
     </div>
   </dl>
 }
