@@ -53,6 +53,6 @@ The saved data. The server doesn't start on rows from an upgrade that break one 
 - Someone who still looks after an arrangement can't leave. If the organizer takes them off the crew, the organizer gets their arrangements, and the link to join is replaced.
 - The organizer can hand over to anyone on the crew whose account isn't disabled, and has to before leaving.
 - The organizer can delete a fair, before or after the call.
-- A fair has one currency. Changing it doesn't convert any cost.
+- A fair has one currency. Changing it doesn't convert any cost, and after the call it can't be changed.
 - A fair has up to 100 people and 500 arrangements. A cost is from 0 to 10,000,000, and a year from 2000 to 2099.
 - The staircase folds three or more days on which nothing happens into one column.

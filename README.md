@@ -13,7 +13,7 @@ Every proof is about calls that return, and takes the word of Stet's store and i
 
 For every mutation, including any that's added later (src/rules.stet and src/fixed_cost.stet):
 - Only the organizer makes the call, or changes the fair. A call can't be changed or backdated.
-- After the call, nobody confirms an arrangement from the losing plan. Nothing joins that plan, leaves it, or has its cost or time changed, and the cost of the call stays the same, unless the whole fair is deleted.
+- After the call, nobody confirms an arrangement from the losing plan. Nothing joins that plan, leaves it, or has its cost or time changed, and the cost of the call stays the same, in the same currency, unless the whole fair is deleted.
 - Only an arrangement from the losing plan can be marked as canceled.
 - An arrangement is only changed by the person who looks after it or by the organizer.
 - Nobody is put on a crew by someone else, and only the organizer takes someone else off.
@@ -31,7 +31,7 @@ For what the outlook sends to the page (src/outlook.stet and src/costs.stet):
 - At the very moment of a last free time, its step hasn't passed, and nor has a time to call by that falls there.
 
 For the call and the lists (src/call.stet and src/lists.stet):
-- The organizer's first call is accepted if the cost that they saw is its real cost at that moment, and every other call is refused.
+- The organizer's first call is accepted if the cost that they saw is its real cost at that moment, in the fair's currency, and every other call is refused.
 - Each member of the crew has one list, and each arrangement is listed exactly once, for the person who looks after it.
 - Before the call, an arrangement is to confirm if both plans need it, and otherwise on hold. Afterward, it's to confirm if it's needed, and otherwise to cancel.
 - Ticking one off is accepted just if it's by that person or the organizer, fits the call, and the arrangement is as they saw it.

@@ -51,7 +51,7 @@ export mutation make(
   weather = seen.value.weather
   cost = costs.cost_of_call(access.plan(db, viewer), weather, tx.now)
   seen.check_unchanged(
-    Quote { ..seen.value, cost },
+    Quote { weather, cost, currency: viewer.fair.details.currency },
     message: "The cost has changed since you saw it, so no call was made. Check it, and call again.",
   )
 

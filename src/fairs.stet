@@ -60,6 +60,10 @@ export mutation update(
 ) -> Details {
   fair = access.organizer(db, user, fair_id, "change the fair").fair
   details = change.over(fair.details)
+  if fair.call is not none and details.currency != fair.details.currency {
+    fail calls.invalid("The weather has been called, so the currency can't be changed.")
+  }
+
   db.fairs.put(fair_id, state.Fair { ..fair, details })
   details
 }

@@ -60,6 +60,19 @@ test "only the organizer changes or deletes a fair, and a change leaves the call
   })
 }
 
+test "the settings warn about a new currency, and only save it before the call" {
+  play(() => {
+    Scene { id, ann, .. } = spring_fair()
+    is_called = each(false, true)
+    if is_called { ann.send(calling(id, :wet, 0)) }
+    tab = ann.open_tab("/fairs/{id}/settings")
+    tab.type("Currency", "Euros")
+    expect tab.has_text(css("form"), if is_called { "was made in USD" } else { "aren't converted" })
+    tab.click("Save")
+    expect (ann.send(Server.fairs.one(id)).details.currency is :usd) == is_called
+  })
+}
+
 test "deleting a fair takes it from the whole crew, and ends its link" {
   play(() => {
     Scene { id, ann, bo, .. } = spring_fair()

@@ -53,7 +53,7 @@ pub fn call_is_final(before: State, after: State, now: Moment) -> Bool {
   after.fairs.all_changes(before.fairs, (_, old_fair, new_fair) => {
     fair = new_fair else return true
     if old_fair?.call is some(made) {
-      fair.call == made
+      fair.call == made and old_fair?.details.currency == fair.details.currency
     } else {
       fair.call is none or fair.call?.at == now
     }

@@ -37,6 +37,10 @@ fn call(edit db: State, weather: Weather, at: Moment) {
   db.fairs.put("fair", fair_of("ann", WeatherCall { weather, at }))
 }
 
+fn switch_to_euros(edit db: State) {
+  _ = db.fairs.update("fair", fair => { fair.details.currency = :eur })
+}
+
 fn first_broken(before: State, user_id: Str, role: Int, make_edit: fn(edit State)) -> Text? {
   var after = copy before, tx = saved_state.fake_tx(user_id, noon, role)
   make_edit(edit after)
@@ -96,6 +100,11 @@ test "only the organizer makes the call, once, and it can't be backdated" {
   expect not is_allowed("ann", db => call(edit db, :wet, noon - 1s))
   expect not is_allowed_once_wet("ann", db => call(edit db, :dry, noon))
   expect not is_allowed_once_wet("ann", db => db.fairs.put("fair", fair_of("ann")))
+}
+
+test "a call keeps its currency" {
+  expect is_allowed("ann", db => switch_to_euros(edit db))
+  expect not is_allowed_once_wet("ann", db => switch_to_euros(edit db))
 }
 
 test "nothing joins the losing plan, leaves it or changes its terms" {

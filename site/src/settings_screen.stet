@@ -36,7 +36,13 @@ view FairEditor(fair: Fair) {
     <h2>"About the fair"</h2>
     <FairFields fair={edit @draft}/>
     if @draft.currency.value() != fair.details.currency {
-      <p class="alert warning">"Costs keep their numbers, and aren't converted."</p>
+      <p class="alert warning">
+        if fair.call is none {
+          "Costs keep their numbers, and aren't converted."
+        } else {
+          "The call was made in {fair.details.currency.code}, so the currency has to stay."
+        }
+      </p>
     }
     <footer><button class="primary">"Save"</button></footer>
   </form>
