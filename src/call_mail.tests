@@ -1,5 +1,7 @@
 import calls { Seen }
-import server/scenarios { Checkpoint, becomes_true, checkpoint, kill, last_as_reply, start }
+import server/scenarios {
+  Checkpoint, becomes_true, checkpoint, kill, last_as_reply, set_peer, start, wait,
+}
 import ./call { Quote }
 import ./main { play }
 import ./scene { Scene, calling, find, spring_fair }
@@ -16,7 +18,7 @@ test "each person is emailed what they still have to do, in the fair's own time 
   play(() => {
     Scene { id, ann, .. } = spring_fair()
     ann.send(Server.lists.mark(id, Seen.of(find(ann, id, "Toilets")), :confirmed))
-    scenarios.wait(33h)
+    wait(33h)
     since = checkpoint()
     quote = Quote { weather: :dry, cost: 60_000, currency: :usd }
     ann.send(Server.call.make(id, Seen.of(quote), "Bring hats."))
@@ -48,6 +50,19 @@ test "the emails go out even if the server is killed as the call is made" {
     ann.send(calling(id, :wet, 0))
     kill()
     start([])
+    for name in ["Ann", "Bo", "Cy"] { expect mail_to(name, since)[0].contains("the wet plan") }
+  })
+}
+
+test "a list that the mail relay refuses for a while is still sent" {
+  play(() => {
+    Scene { id, ann, .. } = spring_fair()
+    set_peer("smtp", :status(550))
+    ann.send(calling(id, :wet, 0))
+    wait(1h)
+    since = checkpoint()
+    set_peer("smtp", :ok)
+    wait(15m)
     for name in ["Ann", "Bo", "Cy"] { expect mail_to(name, since)[0].contains("the wet plan") }
   })
 }
