@@ -1,6 +1,6 @@
 import calls { Seen }
 import server/scenarios {
-  Checkpoint, becomes_true, checkpoint, kill, last_as_reply, set_peer, start, wait,
+  Checkpoint, PeerResponse, becomes_true, checkpoint, kill, last_as_reply, set_peer, start, wait,
 }
 import ./call { Quote }
 import ./main { play }
@@ -54,12 +54,13 @@ test "the emails go out even if the server is killed as the call is made" {
   })
 }
 
-test "a list that the mail relay refuses for a while is still sent" {
+test "however the mail relay fails, everyone gets their list once it works again" {
   play(() => {
     Scene { id, ann, .. } = spring_fair()
-    set_peer("smtp", :status(550))
+    refusals = [421, 450, 452, 550, 552, 553, 554].map(code => PeerResponse.status(code))
+    set_peer("smtp", each(refusals + [:down, :drop, :stall]), optional: true)
     ann.send(calling(id, :wet, 0))
-    wait(1h)
+    wait(each(1m, 6h))
     since = checkpoint()
     set_peer("smtp", :ok)
     wait(15m)
