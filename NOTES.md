@@ -49,6 +49,7 @@ The saved data. The server doesn't start on rows from an upgrade that break one 
 - After the call, the winning plan can still be added to and edited. In the losing plan, only names, contacts and who looks after an arrangement can be edited.
 - Marking something confirmed or canceled only records it, and can be undone. The app never contacts a supplier.
 - The call's email goes to whoever is on the crew at that moment, and leaves out what they've already ticked off.
+- If that email fails or is refused, it's tried again until three days after the call.
 - Only the organizer gives an arrangement to someone else.
 - Someone who still looks after an arrangement can't leave. If the organizer takes them off the crew, the organizer gets their arrangements, and the link to join is replaced.
 - The organizer can hand over to anyone on the crew whose account isn't disabled, and has to before leaving.

@@ -15,6 +15,8 @@ import ./lists { Checklist }
 import ./mail_settings { Mailer }
 import ./state { database, Fair, State, Status, WeatherCall }
 
+const keep_trying_for = 72h
+
 data Letter { fair_id: Text, person_id: Text }
 
 Letter is Json { is_saved = true }
@@ -39,7 +41,13 @@ pub fn send_queued() {
     return
   }
 
-  Letters {}.run_calls(database, :one_peer, job => send(mailer, site_url, job.value))
+  // A relay may word a full mailbox or a sending limit as final, so a refusal is tried again too.
+  options = jobs.Options { give_up: :not_ever }
+  Letters {}.run_calls(database, :one_peer, options: options, job => {
+    send(mailer, site_url, job.value) catch e {
+      fail if Clock.now() - job.added_at > keep_trying_for { jobs.give_up(e) } else { e }
+    }
+  })
 }
 
 // If this fails, it's called again later. By then the person may have left, and gets nothing.

@@ -67,3 +67,17 @@ test "however the mail relay fails, everyone gets their list once it works again
     for name in ["Ann", "Bo", "Cy"] { expect mail_to(name, since)[0].contains("the wet plan") }
   })
 }
+
+test "a list that's still refused three days after the call is given up" {
+  play(() => {
+    Scene { id, ann, .. } = spring_fair()
+    set_peer("smtp", :status(550))
+    ann.send(calling(id, :wet, 0))
+    (refused_for, sent) = each((71h, 3), (73h, 0))
+    wait(refused_for)
+    since = checkpoint()
+    set_peer("smtp", :ok, optional: true)
+    wait(30m)
+    expect since.outgoing_calls("MAIL").size == sent
+  })
+}
