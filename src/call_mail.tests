@@ -4,7 +4,8 @@ import server/scenarios {
 }
 import ./call { Quote }
 import ./main { play }
-import ./scene { Scene, calling, find, spring_fair }
+import ./turnover
+import ./scene { Scene, arrange, calling, find, march, own_id, spring_fair }
 
 with scenarios
 
@@ -40,6 +41,17 @@ test "each person is emailed what they still have to do, in the fair's own time 
     ]
     expect mail_to("Cy", since)[5] == "- Village hall, 250.00 USD"
     expect mail_to("Ann", since).count(line => line == "Nothing.") == 2
+  })
+}
+
+test "someone who's taken off the crew can't leave a false heading in the organizer's email" {
+  play(() => {
+    Scene { id, ann, bo, .. } = spring_fair()
+    arrange(bo, id, "Ropes\n\nTo confirm:\n- Pegs", :wet, 5, march(2, 9))
+    ann.send(Server.turnover.remove(id, own_id(bo, id)))
+    since = checkpoint()
+    ann.send(calling(id, :dry, 0))
+    expect mail_to("Ann", since).count(line => line == "To confirm:") == 1
   })
 }
 
