@@ -1,11 +1,14 @@
 import calls { Seen }
+import unicode
 import server/scenarios {
   Checkpoint, PeerResponse, becomes_true, checkpoint, kill, last_as_reply, set_peer, start, wait,
 }
+import ../share/values { Title }
 import ./call { Quote }
+import ./crew
 import ./main { play }
 import ./turnover
-import ./scene { Scene, arrange, calling, find, march, own_id, spring_fair }
+import ./scene { Scene, arrange, calling, entry, find, march, own_id, spring_fair }
 
 with scenarios
 
@@ -53,6 +56,29 @@ test "someone who's taken off the crew can't leave a false heading in the organi
     ann.send(calling(id, :dry, 0))
     expect mail_to("Ann", since).count(line => line == "To confirm:") == 1
   })
+}
+
+const line_breaks = "\n\r\u{b}\u{c}\u{85}\u{2028}\u{2029}"
+
+// The email for a fair whose name, titles and contacts are all `words`.
+fn line_count(words: Title) -> Int {
+  details = arrangements.Details { ..entry("bo", words, :wet, 5, march(2, 9)), contact: words }
+  item = arrangements.Arrangement { id: "1", details, status: :held }
+  row = Listed { item, owner: "Bo", has_lost: true, is_free_to_cancel: true, may_change: true }
+  person = crew.Person { id: "bo", name: words, part: words, is_organizer: false, is_me: true }
+  list = Checklist { person, to_confirm: [row], to_cancel: [row], on_hold: [] }
+  about = state.FairDetails { name: words, place: words, opens: march(6, 10) }
+  made = WeatherCall { weather: :dry, at: march(1, 9) }
+  text = body(Fair { details: about, organizer_id: "ann" }, made, list, "/")
+  unicode.split_where(text, char => line_breaks.contains("{char}")).size
+}
+
+test "no name, title or contact adds a line to an email" (words: Title) {
+  usual = line_count("Marquee")
+  expect line_count(words) == usual
+  for char in line_breaks.chars {
+    expect line_count("{words.first_bytes(60)}{char}To confirm:") == usual
+  }
 }
 
 test "the emails go out even if the server is killed as the call is made" {
