@@ -5,6 +5,7 @@ import json { Json }
 import logging
 import smtp
 import tzdata
+import unicode
 import zone { Zone }
 import server/backend { Tx }
 import server/jobs
@@ -80,7 +81,7 @@ fn letter_for(db: State, fair_id: Str, person_id: Str, link: Href, now: Moment) 
 }
 
 fn body(fair: Fair, call: WeatherCall, list: Checklist, link: Href) -> Text {
-  var text = "{fair.details.name} is going ahead with the {call.weather.name} plan.\n\n"
+  var text = "{one_line(fair.details.name)} is going ahead with the {call.weather.name} plan.\n\n"
   if not call.message.is_blank() { text.add("The organizer says: {call.message.trim()}\n\n") }
   text.add("To cancel:\n{lines(fair, list.to_cancel, :canceled)}\n")
   text.add("To confirm:\n{lines(fair, list.to_confirm, :confirmed)}\n")
@@ -95,8 +96,8 @@ fn lines(fair: Fair, rows: [Listed], goal: Status) -> Text {
   for row in rows {
     if row.item.status == goal { continue }
     details = row.item.details
-    text.add("- {details.title}, {details.terms.cost} {fair.details.currency.code}\n")
-    if not details.contact.is_blank() { text.add("  {details.contact}\n") }
+    text.add("- {one_line(details.title)}, {details.terms.cost} {fair.details.currency.code}\n")
+    if not details.contact.is_blank() { text.add("  {one_line(details.contact)}\n") }
     if goal is :canceled {
       standing = if row.is_free_to_cancel {
         "Free to cancel until"
@@ -112,3 +113,6 @@ fn lines(fair: Fair, rows: [Listed], goal: Status) -> Text {
 
   if text.is_empty() { "Nothing.\n" } else { text }
 }
+
+// What follows a line break in a title could pass for a heading of the list.
+fn one_line(typed: Str) -> Text { unicode.words(typed).join(" ") }
