@@ -1,7 +1,9 @@
+import calls { Seen }
 import test_tabs { BrowserTab, css, open_blank_tab, role }
 import server/scenarios { becomes_true, wait }
 import ./account { sign_in_by_form }
 import ./arrangements
+import ./lists
 import ./main { play }
 import ./scene { Scene, calling, empty_fair, find, march, spring_fair }
 
@@ -29,6 +31,24 @@ test "the table has every arrangement, and each plan's total includes the shared
       == ["Toilets", "Both plans", "Ann", "Tue, Mar 2, 9:00 AM (passed)", "To confirm", "$320"]
     expect cells[7..13] == ["Marquee", "Wet only", "Bo", "Tue, Mar 2, 5:00 PM", "On hold", "$600"]
     expect tab.is_visible("Edit Marquee") and not tab.is_visible("Edit Toilets")
+  })
+}
+
+// The titles of the rows that are found.
+fn search(tab: BrowserTab, words: Str) -> List<Text> {
+  tab.type("Search", words)
+  wait(1s)
+  tab.texts(css("tbody strong"))
+}
+
+test "a search finds what's to cancel, and doesn't pass it off as confirmed" {
+  play(() => {
+    Scene { id, ann, bo, .. } = spring_fair()
+    bo.send(Server.lists.mark(id, Seen.of(find(bo, id, "Marquee")), :confirmed))
+    ann.send(calling(id, :dry, 0))
+    tab = ann.open_tab("/fairs/{id}/arrangements")
+    expect search(tab, "confirmed").is_empty()
+    expect search(tab, "cancel") == ["Marquee", "Village hall", "Soup urns"]
   })
 }
 
