@@ -52,6 +52,34 @@ test "a search finds what's to cancel, and doesn't pass it off as confirmed" {
   })
 }
 
+test "the table is searched and sorted by what its cells say" {
+  play(() => {
+    Scene { id, ann, .. } = spring_fair()
+    for title in ["Marquee", "Outdoor stage"] {
+      ann.send(Server.lists.mark(id, Seen.of(find(ann, id, title)), :confirmed))
+    }
+
+    if each(false, true) {
+      ann.send(calling(id, :dry, 0))
+      ann.send(Server.lists.mark(id, Seen.of(find(ann, id, "Village hall")), :canceled))
+    }
+
+    wait(33h)
+    tab = ann.open_tab("/fairs/{id}/arrangements")
+    (titles, cells) = (tab.texts(css("tbody strong")), tab.texts(css("tbody td")))
+    statuses = tab.texts(css("tbody .status"))
+    expect titles.size == 6 and cells.size == 6 * 7
+    for i, cell in cells { expect search(tab, cell).has(titles[i / 7]) }
+    for status in statuses {
+      expect search(tab, status).size == statuses.count(it => it == status)
+    }
+
+    _ = search(tab, "")
+    tab.click("Status")
+    expect tab.texts(css("tbody .status")) == statuses.sorted()
+  })
+}
+
 test "someone adds, edits and removes an arrangement, while the organizer watches" {
   play(() => {
     Scene { id, ann, bo, .. } = empty_fair()
