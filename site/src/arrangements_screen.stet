@@ -6,12 +6,12 @@ import extra/data_table
 import widgets/dialog
 import ../../share/values { Currency, Money }
 import ../../share/weather { Need, Weather }
-import ../../src/arrangements { Listed, Status }
+import ../../src/arrangements { Listed }
 import ../../src/crew
 import ../../src/fairs
 import ./arrangement_form { ArrangementEditor, NewArrangement }
 import ./fair_layout { FairLayout }
-import ./pieces { NeedBadge, StatusLabel, WeatherIcon }
+import ./pieces { NeedBadge, WeatherIcon }
 import ./words
 
 view ArrangementsScreen(fair_id: Text) at "/fairs/{fair_id}/arrangements" in FairLayout {
@@ -58,7 +58,25 @@ view PlanTotal(weather: Weather, listed: List<Listed>, currency: Currency) {
   </div>
 }
 
-// What the table sorts, filters and searches by.
+table Standing | label: Str   | tone: Literal {
+  on_hold      | "On hold"    | ""
+  to_confirm   | "To confirm" | "warning"
+  confirmed    | "Confirmed"  | "success"
+  to_cancel    | "To cancel"  | "warning"
+  canceled     | "Canceled"   | ""
+}
+
+fn standing_of(fair: fairs.Fair, listed: Listed) -> Standing {
+  match listed.item.status {
+    :canceled => :canceled
+    _ if listed.has_lost => :to_cancel
+    :confirmed => :confirmed
+    :held if fair.call is none and listed.item.details.terms.need != :both => :on_hold
+    :held => :to_confirm
+  }
+}
+
+// What the table sorts, filters and searches by. It has every cell's text, so a search finds it.
 data Row {
   id: Text,
   title: Text,
@@ -66,14 +84,17 @@ data Row {
   need: Need,
   owner: Text,
   cost: Money,
+  cost_text: Text,
   free_until: Moment,
-  status: Status,
+  free_until_text: Text,
+  status: Text,
 }
 
 Row is fields.Fields
 
-fn Row.new(listed: Listed) -> Row {
+fn Row.new(fair: fairs.Fair, listed: Listed) -> Row {
   details = listed.item.details
+  time = words.time(details.terms.free_until)
   Row {
     id: listed.item.id,
     title: details.title,
@@ -81,8 +102,10 @@ fn Row.new(listed: Listed) -> Row {
     need: details.terms.need,
     owner: listed.owner,
     cost: details.terms.cost,
+    cost_text: words.money(details.terms.cost.units, fair.details.currency),
     free_until: details.terms.free_until,
-    status: listed.item.status,
+    free_until_text: if listed.is_free_to_cancel { time } else { "{time} (passed)" },
+    status: standing_of(fair, listed).label,
   }
 }
 
@@ -92,16 +115,16 @@ fn columns() -> List<data_table.Column> {
     data_table.column("title", "Arrangement", cell_class: "wrap", also_shows: ["contact"]),
     data_table.column("need", "Plan", options: plans),
     data_table.column("owner", "Person", filter: true),
-    data_table.column("free_until", "Last free cancellation"),
+    data_table.column("free_until", "Last free cancellation", also_shows: ["free_until_text"]),
     data_table.column("status", "Status"),
-    data_table.column("cost", "Cost"),
+    data_table.column("cost", "Cost", also_shows: ["cost_text"]),
     data_table.actions_column("Changes", width: 96),
   ]
 }
 
 view ArrangementTable(fair: fairs.Fair, listed: List<Listed>, on.edit: Text) {
   live table = data_table.table(
-    listed.map(it => Row(it)),
+    listed.map(it => Row(fair, it)),
     row => row.id,
     columns(),
     default_sort: "free_until",
@@ -119,28 +142,15 @@ view ArrangementTable(fair: fairs.Fair, listed: List<Listed>, on.edit: Text) {
         "title" => <div><strong>{row.title}</strong><small>{row.contact}</small></div>
         "need" => <NeedBadge need={row.need}/>
         "owner" => "{row.owner}"
-        "free_until" => <Deadline listed={whole}/>
-        "status" => if whole.has_lost and row.status != :canceled {
-          <span class="status warning">"To cancel"</span>
-        } else if row.status is :held and (fair.call is not none or row.need is :both) {
-          <span class="status warning">"To confirm"</span>
-        } else {
-          <StatusLabel status={row.status}/>
-        }
-        "cost" => "{words.money(row.cost.units, fair.details.currency)}"
+        "free_until" => <span class.muted={not whole.is_free_to_cancel}>{row.free_until_text}</span>
+        "status" => <span class="status {standing_of(fair, whole).tone}">{row.status}</span>
+        "cost" => "{row.cost_text}"
         else => if whole.may_change {
           <RowButtons fair_id={fair.id} listed={whole} on.edit={on.edit(row.id)}/>
         }
       }
     }
   </data_table.DataTable>
-}
-
-view Deadline(listed: Listed) {
-  <span class.muted={not listed.is_free_to_cancel}>
-    {words.time(listed.item.details.terms.free_until)}
-    if not listed.is_free_to_cancel { " (passed)" }
-  </span>
 }
 
 view RowButtons(fair_id: Text, listed: Listed, on.edit) {
