@@ -3,7 +3,8 @@ import server/scenarios
 import ./account { join_by_form, joined }
 import ./main { play }
 import ./crew
-import ./scene { Scene, calling, link_code, march, spring_fair }
+import ./scene { Scene, calling, link_code, march, own_id, spring_fair }
+import ./turnover
 
 with scenarios, test_tabs
 
@@ -95,5 +96,37 @@ test "fairs that are over are listed after those to come" {
     scenarios.wait(72h)
     expect ann.send(Server.fairs.mine()).map(fair => fair.details.opens)
       == [march(6, 10), march(20, 10), march(2, 10)]
+  })
+}
+
+test "one person organizes up to 100 fairs, whether they start them or are handed them" {
+  play(() => {
+    Scene { id, ann, bo, .. } = spring_fair()
+    details = Details { name: "Market", opens: march(6, 10) }
+    starting = Server.fairs.start("UTC", details)
+    handing_over = Server.turnover.hand_over(id, own_id(bo, id))
+    markets = List.filled_by(100, _ => bo.send(starting))
+    expect bo.send(starting) fails e and e.message.contains("up to 100 fairs")
+    expect ann.send(handing_over) fails e and e.message.contains("up to 100 fairs")
+
+    // The limit stops nobody else, and no call. Deleting a fair makes room.
+    _ = ann.send(starting)
+    bo.send(calling(markets[0], :wet, 0))
+    bo.send(Server.fairs.delete(markets[0], Seen.of(details)))
+    ann.send(handing_over)
+  })
+}
+
+test "one account makes up to 5,000 changes in a day" {
+  set_time_limit(5m)
+  play(() => {
+    (ann, mal) = (joined("Ann"), joined("Mal"))
+    starting = Server.fairs.start("UTC", Details { name: "Fair", opens: march(6, 10) })
+    changing = Server.crew.replace_link(mal.send(starting))
+    for _ in 1..5_000 { mal.send(changing) }
+    expect mal.post_call(changing).status() == 429
+    _ = ann.send(starting)
+    scenarios.wait(25h)
+    mal.send(changing)
   })
 }
