@@ -29,6 +29,15 @@ pub fn only_organizer_changes_fair(before: State, after: State, user_id: Str) ->
     })
 }
 
+// Anyone may create an account, and all the fairs share the server's memory.
+pub fn organizers_stay_within_quota(before: State, after: State) -> Bool {
+  after.fairs.all_new_values(
+    before.fairs,
+    fair => fair.organizer_id,
+    person_id => { after.fairs.count_by(it => it.organizer, person_id) <= 100 },
+  )
+}
+
 pub fn people_join_by_themselves(before: State, after: State, user_id: Str) -> Bool {
   after.crew.all_changes(before.crew, ((fair_id, person_id), _, member) => {
     person_id == user_id or (member is none and is_organizer(before, fair_id, user_id))

@@ -45,6 +45,12 @@ pub fn Fair.has_lost(self, need: Need) -> Bool {
   @call is some(call) and not need.is_needed_in(call.weather)
 }
 
+pub data FairIndexes { organizer: store.Index<Text> }
+
+pub FairIndexes is store.Indexes<Text, Fair> {
+  fn add_keys(edit self, _id: Text, fair: Fair) { @organizer.add(fair.organizer_id) }
+}
+
 // Someone on a fair's crew. Their part is what they look after, such as the food stalls.
 pub data Member { part: Title }
 
@@ -82,8 +88,8 @@ pub type Arrangements =
 pub type State {
   // By user id. Show these to others, and not email addresses.
   pub names: store.Table<Text, UserName> = store.Table(),
-  pub fairs: store.Table<Text, Fair> = store.Table(),                // by id
-  pub join_codes: store.Table<Text, Private<Text>> = store.Table(),  // by fair
+  pub fairs: store.Table<Text, Fair, store.InMemory, FairIndexes> = store.Table(),  // by id
+  pub join_codes: store.Table<Text, Private<Text>> = store.Table(),                 // by fair
 
   // By fair and user id.
   pub crew: store.Table<(Text, Text), Member, store.InMemory, CrewIndexes> = store.Table(),
@@ -139,6 +145,12 @@ pub State is saved_state.Stored {
       rules.only_organizer_changes_fair(before, after, tx.user_id),
     )
     proved require kept_fairs
+
+    kept_quota = tx.keeps_rule(
+      "nobody takes on more than 100 fairs",
+      rules.organizers_stay_within_quota(before, after),
+    )
+    proved require kept_quota
 
     kept_crew = tx.keeps_rule(
       "people join by themselves, and only the organizer takes someone else off the crew",

@@ -27,10 +27,10 @@ fn open_fair() -> State {
   db
 }
 
-fn start_fair(edit db: State, organizer_id: Str) {
-  db.fairs.put("other", fair_of(organizer_id))
-  db.join_codes.put("other", Private("other", "secret"))
-  db.crew.put(("other", organizer_id), Member { part: "Everything" })
+fn start_fair(edit db: State, organizer_id: Str, id: Str = "other") {
+  db.fairs.put(id, fair_of(organizer_id))
+  db.join_codes.put(id, Private(id, "secret"))
+  db.crew.put((id, organizer_id), Member { part: "Everything" })
 }
 
 fn call(edit db: State, weather: Weather, at: Moment) {
@@ -70,6 +70,18 @@ test "only its organizer changes a fair" {
   expect not is_allowed("bo", db => db.fairs.put("fair", fair_of("bo")))
   expect not is_allowed("bo", db => db.fairs.remove("fair"))
   expect not is_allowed("bo", db => db.join_codes.put("fair", Private("fair", "known")))
+}
+
+test "nobody takes on more than 100 fairs, but someone who has more can still run them" {
+  (count, rule) = (each(99, 100, 101), "nobody takes on more than 100 fairs")
+  var before = open_fair()
+  for number in 0..count { start_fair(edit before, "bo", id: "market {number}") }
+
+  expected: Text? = if count < 100 { none } else { rule }
+  expect first_broken(before, "bo", 0, db => start_fair(edit db, "bo")) == expected
+  expect first_broken(before, "ann", 0, db => db.fairs.put("fair", fair_of("bo"))) == expected
+  called = fair_of("bo", WeatherCall { weather: :wet, at: noon })
+  expect first_broken(before, "bo", 0, db => db.fairs.put("market 0", called)) is none
 }
 
 test "people join by themselves, and only the organizer takes someone else off the crew" {
