@@ -56,4 +56,5 @@ The saved data. The server doesn't start on rows from an upgrade that break one 
 - The organizer can delete a fair, before or after the call.
 - A fair has one currency. Changing it doesn't convert any cost, and after the call it can't be changed.
 - A fair has up to 100 people and 500 arrangements. A cost is from 0 to 10,000,000, and a year from 2000 to 2099.
+- One person organizes up to 100 fairs, counting old ones until they're deleted. An account makes up to 5,000 changes in a day, and the call counts as one.
 - The staircase folds three or more days on which nothing happens into one column.

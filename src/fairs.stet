@@ -7,6 +7,8 @@ import ./account
 import ./crew
 import ./state { Member, State }
 
+const max_fairs = 100
+
 pub type Details = state.FairDetails
 pub type WeatherCall = state.WeatherCall
 
@@ -45,11 +47,21 @@ export mutation start(
   zone: Line,
   details: Details,
 ) -> Text {
+  check_has_room(db, user.id)
   id = tx.new_id()
   db.fairs.insert(id, state.Fair { details, organizer_id: user.id, zone })
   db.crew.insert((id, user.id), Member { part: "Running the fair" })
   crew.renew_join_code(edit db, edit tx, id)
   id
+}
+
+// Refuses if this person can't organize another fair.
+pub fn check_has_room(db: State, person_id: Str) {
+  if db.fairs.count_by(it => it.organizer, person_id) >= max_fairs {
+    fail calls.invalid(
+      "One person can organize up to {max_fairs} fairs. Deleting an old one makes room."
+    )
+  }
 }
 
 export mutation update(

@@ -4,6 +4,7 @@ import calls
 import server/backend { Tx, User }
 import ./access
 import ./crew
+import ./fairs
 import ./invariants
 import ./state { State }
 
@@ -40,6 +41,7 @@ export mutation hand_over(user: User, edit db: State, edit tx: Tx, fair_id: Text
     fail calls.invalid("That person's account has been disabled, so they couldn't make the call.")
   }
 
+  fairs.check_has_room(db, person_id)
   db.fairs.put(fair_id, state.Fair { ..viewer.fair, organizer_id: person_id })
 }
 

@@ -79,6 +79,12 @@ def run_fair():
     [checklist] = call("lists/all", fair_id=fair_id)
     assert len(checklist["to_cancel"]) == len(checklist["to_confirm"]) == 250
 
+    # The limit on a day's changes leaves one person room to tick all of it off, undo that and redo it.
+    for section, goal in [("to_cancel", "canceled"), ("to_confirm", "confirmed")]:
+        for row in checklist[section]:
+            for was, status in [("held", goal), (goal, "held"), ("held", goal)]:
+                call("lists/mark", fair_id=fair_id, seen={**row["item"], "status": was}, status=status)
+
 
 with tempfile.TemporaryDirectory() as folder:
     settings = {"DATA": folder, "ADMIN_EMAIL": "ann@example.com", "ADMIN_PASSWORD": "a-long-password"}
