@@ -171,8 +171,13 @@ spec fn only_owners_differ(
         and before.row(key) is some(old_row)
         and old_row.read(viewer.reader) is some(was)
         and after.row(key) is some(new_row)
-        and identical(new_row, Private(viewer.fair_id, was.given_to(viewer.id))))
+        and identical(new_row, Private(viewer.fair_id, with_owner(was, viewer.id))))
   }
+}
+
+// This doesn't call `given_to`, so that the claim would notice if that lost a tick.
+spec fn with_owner(was: Arrangement, owner_id: Text) -> Arrangement {
+  Arrangement { details: state.ArrangementDetails { ..was.details, owner_id }, status: was.status }
 }
 
 spec fn owner_of(table: state.Arrangements, key: (Text, Text)) -> Text? {

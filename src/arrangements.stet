@@ -83,6 +83,14 @@ export mutation update(
   id: Text,
   change: Edit<Details>,
 ) -> Details {
+  // An edit saves the details that it returns, and neither makes nor undoes a tick.
+  claim if succeeds {
+    (old db).arrangements.row((fair_id, id)) is some(was)
+      and Arrangement { id, details: result, status: saved_rows.opened(was).status }.is_saved(
+        db, fair_id,
+      )
+  }
+
   viewer = access.viewer(db, user, fair_id)
   saved = access.arrangement_to_change(db, viewer, id)
   details = change.over(saved.details)

@@ -4,11 +4,13 @@ import server/scenarios {
   Checkpoint, PeerResponse, becomes_true, checkpoint, kill, last_as_reply, set_peer, start, wait,
 }
 import ../share/values { Title }
+import ./account { signed_in }
 import ./call { Quote }
 import ./crew
 import ./main { play }
-import ./turnover
+import ./people
 import ./scene { Scene, arrange, calling, entry, find, march, own_id, spring_fair }
+import ./turnover
 
 with scenarios
 
@@ -117,5 +119,21 @@ test "a list that's still refused three days after the call is given up" {
     set_peer("smtp", :ok, optional: true)
     wait(30m)
     expect since.outgoing_calls("MAIL").size == sent
+  })
+}
+
+test "a list that's still waiting isn't sent to someone who has lost access" {
+  play(() => {
+    Scene { id, ann, bo, cy } = spring_fair()
+    set_peer("smtp", :status(450))
+    ann.send(calling(id, :wet, 0))
+    ann.send(Server.turnover.remove(id, own_id(bo, id)))
+    signed_in("admin").send(Server.people.set_disabled(own_id(cy, id), true))
+    wait(1m)
+    since = checkpoint()
+    set_peer("smtp", :ok)
+    wait(15m)
+    expect since.outgoing_calls("MAIL").size == 1
+    expect mail_to("Ann", since).has("- Ice cream van, 150.00 USD")
   })
 }

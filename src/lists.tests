@@ -1,8 +1,10 @@
+import calls { Edit }
 import tasks
 import server/scenarios { kill, start }
 import ./account { joined }
 import ./main { play }
-import ./scene { Scene, calling, find, spring_fair }
+import ./scene { Scene, calling, find, own_id, spring_fair }
+import ./turnover
 
 with scenarios
 
@@ -101,5 +103,20 @@ test "nobody ticks off someone else's list but the organizer" {
     expect joined("Mal").send(confirming) fails e and e.kind is :not_found
     ann.send(confirming)
     expect bo.send(confirming) fails e and e.code == "changed_elsewhere"
+  })
+}
+
+test "a tick lasts through an edit, and when its owner is taken off the crew" {
+  play(() => {
+    Scene { id, ann, bo, .. } = spring_fair()
+    ann.send(calling(id, :wet, 0))
+    bo.send(Server.lists.mark(id, Seen.of(find(bo, id, "Ice cream van")), :canceled))
+    van = find(bo, id, "Ice cream van")
+    with_number = arrangements.Details { ..van.details, contact: "555 0100" }
+    _ = bo.send(Server.arrangements.update(id, van.id, Edit.of(van.details, with_number)))
+    ann.send(Server.turnover.remove(id, own_id(bo, id)))
+
+    details = arrangements.Details { ..with_number, owner_id: own_id(ann, id) }
+    expect find(ann, id, "Ice cream van") == Arrangement { id: van.id, details, status: :canceled }
   })
 }

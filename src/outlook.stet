@@ -20,13 +20,14 @@ pub data Choice { quote: Quote, wasted: List<Stake>, needed: Int, unneeded: Int 
 // How waiting stands against the most that the organizer is willing to lose.
 pub type Limit = never_reached | call_by(Moment) | passed(Moment)
 
-// Once the call is made, all of this is as it was at that moment.
+// Once the call is made, time stops at that moment. Edits to the winning plan still show.
 pub data Outlook { as_of: Moment, choices: List<Choice>, stairs: List<Stair>, limit: Limit? }
 
 export query of(user: User, db: State, now: Now, fair_id: Text) -> Outlook {
   spec plan = saved_rows.plan(db, fair_id)
   spec moment = db.fairs.row(fair_id)?.call?.at else now
   claim succeeds == (db.fairs.has(fair_id) and db.crew.has((fair_id, user.id)))
+  claim if succeeds { result.as_of == moment.round_down(1m) }
 
   claim if succeeds {
     result.choices.map(it => it.quote.weather) == [Weather.dry, Weather.wet]
