@@ -8,6 +8,15 @@ The brief leaves these open. Each says what the app does today.
 - **Can something be confirmed before the call?** Yes, since that's what gives an old screen its Confirm button. It doesn't change what a call costs, and if its plan loses it goes on the list to cancel.
 - **What if a free cancellation runs out after the call, before anyone has canceled?** The cost of the call stays as it was when the call was made. The list warns that the free time has ended.
 - **Are there deposits or part refunds?** No. A late cancellation loses the whole cost. A deposit can be entered as an arrangement of its own.
+- **May a cost that's already lost be taken out before the call?** Yes, so that mistakes can be put right. Its owner can edit or remove it, the call then looks that much cheaper, and nothing records it. The alternative is to leave that to the organizer.
+- **Does an edit undo a confirmation?** No, even if it gives the arrangement a new name and cost. The alternative is to put it back on the list.
+- **Is someone told when their list changes after the call?** Only on the page. Whoever is given an arrangement after their email has gone gets no second one, and could miss its free time.
+- **May a fair be deleted while people still have things to cancel?** Yes, and their lists go with it. The alternative is to refuse until those are ticked off.
+- **What if an account is disabled?** It keeps its arrangements, can be given more, and gets no email. The crew isn't told. If it's the organizer's, nobody can make the call until staff enable it again. The alternative is to show that, and let staff choose a new organizer.
+- **Does the link to join outlast someone's leaving, or a handover?** Yes, so whoever left can come back until the organizer replaces it. Replacing it each time would spoil the links that others haven't used yet.
+- **Should the call save its cost and its staircase?** It saves neither. Edits to the winning plan redraw the other call's line, and an upgrade that rewrote costs or times would change the bill unnoticed.
+- **Can a wrong currency be put right after the call?** No, since that would change what the call cost.
+- **How much may one person store?** 100 fairs, and 5,000 changes a day. Anyone may create an account, so enough accounts could still fill the server. The alternative is to join by invitation.
 
 ## Rules that always hold
 Who may see and do what:
@@ -42,10 +51,10 @@ The saved data. The server doesn't start on rows from an upgrade that break one 
 ## Other rules
 - At the very moment of its last free time, an arrangement is still free to cancel. The server's clock decides.
 - Times are typed and shown in the device's time zone. Emails use the zone that the fair was started in, and name it.
+- A last free time is shown without its year. The time that's left is counted from the start of the current minute.
 - A last free time may be in the past, or after the fair opens. The form points that out, and accepts it.
 - The weather can still be called after the fair has opened.
 - The organizer's limit on losses is only advice. It never stops or makes a call.
-- Before the call, an arrangement can be edited or removed even if its free time has passed, so that mistakes can be put right.
 - After the call, the winning plan can still be added to and edited. In the losing plan, only names, contacts and who looks after an arrangement can be edited.
 - Marking something confirmed or canceled only records it, and can be undone. The app never contacts a supplier.
 - The call's email goes to whoever is on the crew at that moment, and leaves out what they've already ticked off.
@@ -53,7 +62,6 @@ The saved data. The server doesn't start on rows from an upgrade that break one 
 - Only the organizer gives an arrangement to someone else.
 - Someone who still looks after an arrangement can't leave. If the organizer takes them off the crew, the organizer gets their arrangements, and the link to join is replaced.
 - The organizer can hand over to anyone on the crew whose account isn't disabled, and has to before leaving.
-- The organizer can delete a fair, before or after the call.
 - A fair has one currency. Changing it doesn't convert any cost, and after the call it can't be changed.
 - A fair has up to 100 people and 500 arrangements. A cost is from 0 to 10,000,000, and a year from 2000 to 2099.
 - One person organizes up to 100 fairs, counting old ones until they're deleted. An account makes up to 5,000 changes in a day, and the call counts as one.

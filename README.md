@@ -17,6 +17,7 @@ For every mutation, including any that's added later (src/rules.stet and src/fix
 - Only an arrangement from the losing plan can be marked as canceled.
 - An arrangement is only changed by the person who looks after it or by the organizer.
 - Nobody is put on a crew by someone else, and only the organizer takes someone else off.
+- Nobody who organizes 100 fairs starts another, or is handed one.
 
 Of the saved rows, after any mutation (src/invariants.stet):
 - The organizer, and anyone who looks after an arrangement, is on the fair's crew.
@@ -30,16 +31,17 @@ For what the outlook sends to the page (src/outlook.stet and src/costs.stet):
 - The time to call by is exactly the last one at which both calls are within the organizer's limit.
 - At the very moment of a last free time, its step hasn't passed, and nor has a time to call by that falls there.
 
-For the call and the lists (src/call.stet and src/lists.stet):
+For the call and the lists (src/call.stet, src/lists.stet and src/arrangements.stet):
 - The organizer's first call is accepted if the cost that they saw is its real cost at that moment, in the fair's currency, and every other call is refused.
 - Each member of the crew has one list, and each arrangement is listed exactly once, for the person who looks after it.
 - Before the call, an arrangement is to confirm if both plans need it, and otherwise on hold. Afterward, it's to confirm if it's needed, and otherwise to cancel.
 - Ticking one off is accepted just if it's by that person or the organizer, fits the call, and the arrangement is as they saw it.
+- Editing an arrangement neither makes nor undoes its tick.
 
 For who sees what (src/access.stet, src/crew.stet and src/privacy.stet):
-- Arrangements are private rows. A query can only open one with a `Viewer`, and only someone on the fair's crew gets that.
+- Arrangements are private rows. A query can only open one with a `Viewer`, and only someone on the fair's crew gets that. The rules and the function that checks a link are let off, so it's only tested that they show none.
 - The five queries for a fair, its crew, arrangements, outlook and lists answer its crew. Anyone else who is signed in gets one fixed refusal, whether or not the fair exists.
-- Joining takes the current link, which works unless the crew is full. The crew's query shows it only to the organizer.
+- `crew.join` takes the current link, which works unless the crew is full. The crew's query shows it only to the organizer. No rule makes a later mutation ask for the link.
 
 ## What's checked at run time
 - A server that starts on rows from an upgrade or another release tests them for the three points on saved rows above, and doesn't start if one is false. It's proved that this test misses nothing. It can't tell whether an upgrade changed a call or a cost, since it sees only the new rows.
@@ -47,9 +49,10 @@ For who sees what (src/access.stet, src/crew.stet and src/privacy.stet):
 
 ## What's only tested
 - Everything on the page, including the drawing and which quote it sends with a call. The tests read back figures and lines that were worked out by hand.
-- The emails: who gets which list, and its wording.
-- That adding, editing and removing arrangements, and changing a fair or its crew, accept a valid request and save what was asked for. The limit of 500 arrangements too.
-- The names, the counts and the order of rows in a reply.
+- The emails: who gets which list, its wording, and trying again when the mail relay fails.
+- That adding, editing and removing arrangements, and changing a fair or its crew, accept a valid request and save what was asked for. The limits of 500 arrangements and of 5,000 changes a day too.
+- That an old link stops working when it's replaced, or when someone is taken off the crew.
+- The names, the counts and the order of rows in a reply, and whether a list shows a row as lost, as free to cancel or as theirs to change.
 - No other reply tells an outsider what's been arranged, and only staff can tell what someone's email address is.
 - Accounts, people acting at once, lost replies, crashes and restarts.
 
@@ -68,4 +71,5 @@ For a hosting service, run `stet release --verify --target x86_64-linux-gnu` and
 - STET_BEHIND_PROXY=https says that a proxy in front of it handles TLS. With no proxy, as on a local network, set it to `none`. Passwords and cookies then travel unencrypted.
 - DATA is the folder that it saves in, which has to be on a disk that lasts. After the first start, set DATA_THERE=1, so that it won't start empty if that disk is missing. Back it up with `out/backup --from FOLDER --to NEW_FOLDER`, and never with cp.
 - ADMIN_EMAIL and ADMIN_PASSWORD add an admin. Use an address that's yours, since its mail can reset the password. If no admin can sign in, a new address adds another.
+- STET_MEMORY is the most memory that it may use. Near that, nobody can save anything, even a call. One account's fairs can take about 60 MB, so if strangers make many accounts, set `anyone_may_join` to false in share/joining.stet.
 - SMTP is the mail relay's HOST:PORT, and SMTP_LOGIN is user:password@HOST if it needs a login. MAIL_FROM is the sender's address, and SITE_URL is where a mail's links lead.
