@@ -3,20 +3,11 @@
 ## Open questions
 The brief leaves these open. Each says what the app does today.
 
-- **What does it cost to keep both plans alive?** Only one plan will lose, so the app doesn't add the two together. It draws a staircase for each call, and takes the higher one as the most that waiting can cost.
-- **Can a call be taken back?** No. People start canceling as soon as it's made, so the other plan may be gone.
-- **Can something be confirmed before the call?** Yes, since that's what gives an old screen its Confirm button. It doesn't change what a call costs, and if its plan loses it goes on the list to cancel.
 - **What if a free cancellation runs out after the call, before anyone has canceled?** The cost of the call stays as it was when the call was made. The list warns that the free time has ended.
 - **Are there deposits or part refunds?** No. A late cancellation loses the whole cost. A deposit can be entered as an arrangement of its own.
-- **May a cost that's already lost be taken out before the call?** Yes, so that mistakes can be put right. Its owner can edit or remove it, the call then looks that much cheaper, and nothing records it. The alternative is to leave that to the organizer.
 - **Does an edit undo a confirmation?** No, even if it gives the arrangement a new name and cost. The alternative is to put it back on the list.
 - **Is someone told when their list changes after the call?** Only on the page. Whoever is given an arrangement after their email has gone gets no second one, and could miss its free time.
 - **May a fair be deleted while people still have things to cancel?** Yes, and their lists go with it. The alternative is to refuse until those are ticked off.
-- **What if an account is disabled?** It keeps its arrangements, can be given more, and gets no email. The crew isn't told. If it's the organizer's, nobody can make the call until staff enable it again. The alternative is to show that, and let staff choose a new organizer.
-- **Does the link to join outlast someone's leaving, or a handover?** Yes, so whoever left can come back until the organizer replaces it. Replacing it each time would spoil the links that others haven't used yet.
-- **Should the call save its cost and its staircase?** It saves neither. Edits to the winning plan redraw the other call's line, and an upgrade that rewrote costs or times would change the bill unnoticed.
-- **Can a wrong currency be put right after the call?** No, since that would change what the call cost.
-- **How much may one person store?** 100 fairs, and 5,000 changes a day. Anyone may create an account, so enough accounts could still fill the server. The alternative is to join by invitation.
 
 ## Rules that always hold
 Who may see and do what:
@@ -49,6 +40,10 @@ The saved data. The server doesn't start on rows from an upgrade that break one 
 - Every canceled arrangement is from the losing plan.
 
 ## Other rules
+- Only one plan will lose, so the two aren't added together. Each call has its own staircase, and the higher one is the most that waiting can cost.
+- Something can be confirmed before the call. That doesn't change what a call costs, and if its plan loses, it goes on the list to cancel.
+- Before the call, a cost that's already lost can be edited or removed, so that mistakes can be put right. The call then looks that much cheaper, and nothing records it.
+- A call saves neither its cost nor its staircase. So edits to the winning plan redraw the other call's line, and an upgrade that rewrote costs or times would change the bill.
 - At the very moment of its last free time, an arrangement is still free to cancel. The server's clock decides.
 - Times are typed and shown in the device's time zone. Emails use the zone that the fair was started in, and name it.
 - A last free time is shown without its year. The time that's left is counted from the start of the current minute.
@@ -62,7 +57,9 @@ The saved data. The server doesn't start on rows from an upgrade that break one 
 - Only the organizer gives an arrangement to someone else.
 - Someone who still looks after an arrangement can't leave. If the organizer takes them off the crew, the organizer gets their arrangements, and the link to join is replaced.
 - The organizer can hand over to anyone on the crew whose account isn't disabled, and has to before leaving.
+- The link to join outlasts someone's leaving, and a handover. Whoever left can come back until the organizer replaces it.
+- A disabled account keeps its arrangements, can be given more, and gets no email. The crew isn't told. If it's the organizer's, nobody can make the call until staff enable it again.
 - A fair has one currency. Changing it doesn't convert any cost, and after the call it can't be changed.
 - A fair has up to 100 people and 500 arrangements. A cost is from 0 to 10,000,000, and a year from 2000 to 2099.
-- One person organizes up to 100 fairs, counting old ones until they're deleted. An account makes up to 5,000 changes in a day, and the call counts as one.
+- One person organizes up to 100 fairs, counting old ones until they're deleted. An account makes up to 5,000 changes in a day, and the call counts as one. Nothing limits the number of accounts.
 - The staircase folds three or more days on which nothing happens into one column.
