@@ -6,11 +6,12 @@ import server/scenarios { TestClient }
 import ../share/values { Amount, Currency, Title, When }
 import ../share/weather { Need, Weather }
 import ./account { joined }
-import ./arrangements { Arrangement }
+import ./arrangements { Arrangement, Status }
 import ./call
 import ./costs { Terms }
 import ./crew
 import ./fairs
+import ./lists
 
 // Ann is the organizer, Bo looks after the food, and Cy the stage.
 pub data Scene { id: Text, ann: TestClient, bo: TestClient, cy: TestClient }
@@ -81,6 +82,17 @@ pub fn own_id(person: TestClient, fair_id: Str) -> Text {
 pub fn find(person: TestClient, fair_id: Str, title: Str) -> Arrangement {
   rows = person.send(Server.arrangements.list(fair_id))
   rows.first_where(row => row.item.details.title == title)?.item else panic("it isn't listed")
+}
+
+pub fn tick(person: TestClient, fair_id: Str, title: Str, status: Status) {
+  person.send(Server.lists.mark(fair_id, Seen.of(find(person, fair_id, title)), status))
+}
+
+pub fn revise(person: TestClient, fair_id: Str, title: Str, make_edit: fn(edit arrangements.Details)) {
+  item = find(person, fair_id, title)
+  var details = copy item.details
+  make_edit(edit details)
+  _ = person.send(Server.arrangements.update(fair_id, item.id, Edit.of(item.details, details)))
 }
 
 pub fn set_currency(organizer: TestClient, fair_id: Str, currency: Currency) {
