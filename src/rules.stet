@@ -97,3 +97,27 @@ pub fn only_losers_are_canceled(before: State, after: State) -> Bool {
     not becomes(:canceled, old_row, new_row) or losing_terms(after, fair_id, new_row) is not none
   })
 }
+
+// ## Keeping the lists true
+
+pub fn confirmed_rows_keep_name_and_cost(before: State, after: State) -> Bool {
+  after.arrangements.all_changes(before.arrangements, ((fair_id, _), old_row, new_row) => {
+    (some(was), some(now)) = (opened(old_row), opened(new_row)) else return true
+    stays_confirmed = was.status == :confirmed and now.status == :confirmed
+    is_same = was.details.title == now.details.title and was.details.terms.cost == now.details.terms.cost
+    not stays_confirmed or is_same or losing_terms(after, fair_id, new_row) is not none
+  })
+}
+
+fn rows_of(db: State, fair_id: Str) -> List<Private<Arrangement>> {
+  db.arrangements.all().under(fair_id).values()
+}
+
+// The currency is part of a cost. It's fixed at the call, so there's no losing plan to leave out.
+pub fn confirmed_rows_keep_currency(before: State, after: State) -> Bool {
+  after.fairs.all_changes(before.fairs, (id, old_fair, new_fair) => {
+    (some(was), some(now)) = (old_fair, new_fair) else return true
+    was.details.currency == now.details.currency
+      or rows_of(after, id).all(row => opened(row)?.status != :confirmed)
+  })
+}

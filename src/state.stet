@@ -190,6 +190,18 @@ pub State is saved_state.Stored {
     )
     proved require kept_canceling
 
+    kept_confirmed = tx.keeps_rule(
+      "outside the losing plan, what's confirmed keeps its name and cost",
+      rules.confirmed_rows_keep_name_and_cost(before, after),
+    )
+    proved require kept_confirmed
+
+    kept_currency = tx.keeps_rule(
+      "nothing stays confirmed in a new currency",
+      rules.confirmed_rows_keep_currency(before, after),
+    )
+    proved require kept_currency
+
     // So the cost of a call never changes, as fixed_cost.stet goes on to prove.
     if not tx.skips_proof {
       proved require fixed_cost.calls_and_losses_are_kept(before, after)

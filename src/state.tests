@@ -146,6 +146,33 @@ test "nothing that the fair may need is canceled" {
   expect is_allowed_once_wet("bo", db => put(edit db, "van", booking("bo", :dry, :canceled)))
 }
 
+test "outside the losing plan, what's confirmed keeps its name and cost" {
+  (called, need) = (each(none, some(Weather.wet)), each(Need.all))
+  var before = open_fair(), edited = booking("bo", need, :confirmed)
+  put(edit before, "van", edited)
+  if called is some(weather) { call(edit before, weather, noon) }
+  edited.details.contact = "555 0100"
+  expect first_broken(before, "bo", 0, db => put(edit db, "van", edited)) is none
+
+  has_lost = called == :wet and need == :dry
+  if has_lost or each(false, true) {
+    edited.details.title = "Generator"
+  } else {
+    edited.details.terms.cost = 10.01
+  }
+
+  expect (first_broken(before, "bo", 0, db => put(edit db, "van", edited)) is none) == has_lost
+  edited.status = :held
+  expect first_broken(before, "bo", 0, db => put(edit db, "van", edited)) is none
+}
+
+test "nothing stays confirmed in a new currency" {
+  var before = open_fair()
+  put(edit before, "van", booking("bo", :dry, :confirmed))
+  expect first_broken(before, "ann", 0, db => switch_to_euros(edit db))
+    == "nothing stays confirmed in a new currency"
+}
+
 test "the organizer, and anyone who looks after an arrangement, is on the crew" {
   expect not is_allowed("ann", db => db.crew.remove(("fair", each("ann", "bo"))))
   expect not is_allowed("ann", db => db.fairs.put("fair", fair_of("di")))
