@@ -3,9 +3,9 @@
 ## Open questions
 The brief leaves these open. Each says what the app does today.
 
+- **Is a new currency a new cost?** The app says so, or "$320, confirmed" would turn into "€320, confirmed". Changing a fair's currency undoes all of its confirmations, and Settings warns of that. The alternative is to keep them, as for a slip that's being put right.
 - **What if a free cancellation runs out after the call, before anyone has canceled?** The cost of the call stays as it was when the call was made. The list warns that the free time has ended.
 - **Are there deposits or part refunds?** No. A late cancellation loses the whole cost. A deposit can be entered as an arrangement of its own.
-- **Does an edit undo a confirmation?** No, even if it gives the arrangement a new name and cost. The alternative is to put it back on the list.
 - **Is someone told when their list changes after the call?** Only on the page. Whoever is given an arrangement after their email has gone gets no second one, and could miss its free time.
 - **May a fair be deleted while people still have things to cancel?** Yes, and their lists go with it. The alternative is to refuse until those are ticked off.
 
@@ -33,6 +33,11 @@ The call:
 - Nothing that the fair needs, or may still need, is marked as canceled.
 - Every arrangement is on the list of exactly one person, who is on the crew.
 
+The lists:
+
+- Outside the losing plan, whatever shows as confirmed has the name and cost that it had when it was confirmed.
+- An edit never makes a tick, and in the losing plan it never changes one.
+
 The saved data. The server doesn't start on rows from an upgrade that break one of these:
 
 - The organizer, and anyone who looks after an arrangement, is on the fair's crew.
@@ -52,6 +57,7 @@ The saved data. The server doesn't start on rows from an upgrade that break one 
 - The organizer's limit on losses is only advice. It never stops or makes a call.
 - After the call, the winning plan can still be added to and edited. In the losing plan, only names, contacts and who looks after an arrangement can be edited.
 - Marking something confirmed or canceled only records it, and can be undone. The app never contacts a supplier.
+- Any change to the name or cost of a confirmed arrangement undoes its confirmation, whoever makes it, and even if it's only a capital letter. Other edits keep the tick. The form warns first, but one that hasn't yet heard of the tick can't, and is still saved.
 - The call's email goes to whoever is on the crew at that moment, and leaves out what they've already ticked off.
 - If that email fails or is refused, it's tried again until three days after the call.
 - Only the organizer gives an arrangement to someone else.

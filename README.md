@@ -15,6 +15,7 @@ For every mutation, including any that's added later (src/rules.stet and src/fix
 - Only the organizer makes the call, or changes the fair. A call can't be changed or backdated.
 - After the call, nobody confirms an arrangement from the losing plan. Nothing joins that plan, leaves it, or has its cost or time changed, and the cost of the call stays the same, in the same currency, unless the whole fair is deleted.
 - Only an arrangement from the losing plan can be marked as canceled.
+- Outside the losing plan, nothing stays confirmed through a change to its name, its cost or the fair's currency.
 - An arrangement is only changed by the person who looks after it or by the organizer.
 - Nobody is put on a crew by someone else, and only the organizer takes someone else off.
 - Nobody who organizes 100 fairs starts another, or is handed one.
@@ -36,7 +37,7 @@ For the call and the lists (src/call.stet, src/lists.stet and src/arrangements.s
 - Each member of the crew has one list, and each arrangement is listed exactly once, for the person who looks after it.
 - Before the call, an arrangement is to confirm if both plans need it, and otherwise on hold. Afterward, it's to confirm if it's needed, and otherwise to cancel.
 - Ticking one off is accepted just if it's by that person or the organizer, fits the call, and the arrangement is as they saw it.
-- Editing an arrangement neither makes nor undoes its tick.
+- Editing an arrangement undoes its confirmation just if that changes its name or cost, outside the losing plan. It changes a tick in no other way.
 
 For who sees what (src/access.stet, src/crew.stet and src/privacy.stet):
 - Arrangements are private rows. A query can only open one with a `Viewer`, and only someone on the fair's crew gets that. The rules and the function that checks a link are let off, so it's only tested that they show none.

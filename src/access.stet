@@ -184,3 +184,40 @@ spec fn owner_of(table: state.Arrangements, key: (Text, Text)) -> Text? {
   stored = try table.row(key)
   stored.read(private_rows.read_as(stored.owner))?.details.owner_id
 }
+
+// Takes back all of the fair's confirmations.
+pub fn undo_confirmations(edit table: state.Arrangements, viewer: Viewer) {
+  claim if succeeds { only_confirmations_differ(old table, table, viewer) }
+  claim if succeeds {
+    every key: (Text, Text) { key.0 != viewer.fair_id or not is_confirmed(table, key) }
+  }
+
+  keys = table.keys_in(:under(viewer.fair_id))
+  for done, key in keys {
+    invariant only_confirmations_differ(old table, table, viewer)
+    invariant every i in 0..done { not is_confirmed(table, keys[i]) }
+
+    saved = viewer.open(table.get(key) else continue)
+    if saved.status != :confirmed { continue }
+    table.put(key, Private(viewer.fair_id, Arrangement { ..saved, status: :held }))
+  }
+}
+
+spec fn only_confirmations_differ(
+  before: state.Arrangements,
+  after: state.Arrangements,
+  viewer: Viewer,
+) -> Bool {
+  every key: (Text, Text) {
+    identical(after.row(key), before.row(key))
+      or (key.0 == viewer.fair_id
+        and before.row(key)?.read(viewer.reader) is some(was)
+        and was.status == :confirmed
+        and after.row(key) is some(new_row)
+        and identical(new_row, Private(viewer.fair_id, Arrangement { ..was, status: :held })))
+  }
+}
+
+spec fn is_confirmed(table: state.Arrangements, key: (Text, Text)) -> Bool {
+  table.row(key) is some(stored) and saved_rows.opened(stored).status == :confirmed
+}

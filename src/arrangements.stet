@@ -83,12 +83,15 @@ export mutation update(
   id: Text,
   change: Edit<Details>,
 ) -> Details {
-  // An edit saves the details that it returns, and neither makes nor undoes a tick.
+  // An edit saves the details that it returns. It never makes a tick, and only undoes a
+  // confirmation that's outside the losing plan and was for another name or cost.
   claim if succeeds {
-    (old db).arrangements.row((fair_id, id)) is some(was)
-      and Arrangement { id, details: result, status: saved_rows.opened(was).status }.is_saved(
-        db, fair_id,
-      )
+    was = saved_rows.opened((old db).arrangements.row((fair_id, id)) else never)
+    is_undone = was.status == :confirmed
+      and db.fairs.row(fair_id)?.has_lost(result.terms.need) == false
+      and (result.title != was.details.title or result.terms.cost != was.details.terms.cost)
+    status: Status = if is_undone { :held } else { was.status }
+    Arrangement { id, details: result, status }.is_saved(db, fair_id)
   }
 
   viewer = access.viewer(db, user, fair_id)
@@ -100,8 +103,16 @@ export mutation update(
     check_plan_is_open(viewer.fair, details.terms.need)
   }
 
-  db.arrangements.put((fair_id, id), Private(fair_id, state.Arrangement { ..saved, details }))
+  edited = state.Arrangement { details, status: status_after_edit(viewer.fair, saved, details) }
+  db.arrangements.put((fair_id, id), Private(fair_id, edited))
   details
+}
+
+// What was confirmed with the supplier was that thing, at that price.
+fn status_after_edit(fair: state.Fair, saved: state.Arrangement, details: Details) -> Status {
+  if saved.status != :confirmed or fair.has_lost(details.terms.need) { return saved.status }
+  is_same = details.title == saved.details.title and details.terms.cost == saved.details.terms.cost
+  if is_same { :confirmed } else { :held }
 }
 
 export mutation remove(user: User, edit db: State, fair_id: Text, seen: Seen<Arrangement>) {

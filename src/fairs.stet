@@ -70,10 +70,16 @@ export mutation update(
   fair_id: Text,
   change: Edit<Details>,
 ) -> Details {
-  fair = access.organizer(db, user, fair_id, "change the fair").fair
+  viewer = access.organizer(db, user, fair_id, "change the fair")
+  fair = viewer.fair
   details = change.over(fair.details)
-  if fair.call is not none and details.currency != fair.details.currency {
-    fail calls.invalid("The weather has been called, so the currency can't be changed.")
+  if details.currency != fair.details.currency {
+    if fair.call is not none {
+      fail calls.invalid("The weather has been called, so the currency can't be changed.")
+    }
+
+    // Nothing is converted, so every cost is a new one.
+    access.undo_confirmations(edit db.arrangements, viewer)
   }
 
   db.fairs.put(fair_id, state.Fair { ..fair, details })

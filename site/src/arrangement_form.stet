@@ -3,7 +3,7 @@ import editing { Draft }
 import widgets/dialog
 import widgets/toasts
 import ../../share/weather { Need }
-import ../../src/arrangements { Arrangement, Details }
+import ../../src/arrangements { Details, Listed }
 import ../../src/crew { Person }
 import ../../src/fairs { Fair }
 import ./layout { Field }
@@ -34,20 +34,27 @@ pub view NewArrangement(fair: Fair, people: List<Person>, on.close) {
   </dialog.AlertDialog>
 }
 
-pub view ArrangementEditor(fair: Fair, people: List<Person>, item: Arrangement, on.close) {
-  var draft = Draft.of(item.details)
+pub view ArrangementEditor(fair: Fair, people: List<Person>, row: Listed, on.close) {
+  var draft = Draft.of(row.item.details)
+  live has_new_name_or_cost = @draft.title.value() != row.item.details.title
+    or @draft.terms.cost.value() != row.item.details.terms.cost
 
   <dialog.AlertDialog aria-label="Edit arrangement" on.close={on.close()}>
     <form
       edits={edit @draft}
-      key={item.id}
+      key={row.item.id}
       on.submit={
-        await Server.arrangements.update(fair.id, item.id, form)
+        await Server.arrangements.update(fair.id, row.item.id, form)
         on.close()
       }
     >
       <h2>"Edit arrangement"</h2>
       <Fields details={edit @draft} fair={fair} people={people}/>
+      if row.item.status is :confirmed and not row.has_lost and @has_new_name_or_cost {
+        <p class="alert warning" role="alert">
+          "Changing the name or cost undoes its confirmation, so it will need confirming again."
+        </p>
+      }
       <footer>
         <button type="button" on.click={on.close()}>"Close"</button>
         <button class="primary">"Save"</button>

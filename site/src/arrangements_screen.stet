@@ -41,7 +41,7 @@ view ArrangementsScreen(fair_id: Text) at "/fairs/{fair_id}/arrangements" in Fai
     <ArrangementEditor
       fair={@fair}
       people={@everyone.people}
-      item={row.item}
+      row={row}
       on.close={@editing_id = none}
     />
   }

@@ -38,7 +38,7 @@ view FairEditor(fair: Fair) {
     if @draft.currency.value() != fair.details.currency {
       <p class="alert warning">
         if fair.call is none {
-          "Costs keep their numbers, and aren't converted."
+          "Costs keep their numbers, and aren't converted. Anything that's confirmed will need confirming again."
         } else {
           "The call was made in {fair.details.currency.code}, so the currency has to stay."
         }
