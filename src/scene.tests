@@ -95,6 +95,10 @@ pub fn revise(person: TestClient, fair_id: Str, title: Str, make_edit: fn(edit a
   _ = person.send(Server.arrangements.update(fair_id, item.id, Edit.of(item.details, details)))
 }
 
+pub fn give(organizer: TestClient, fair_id: Str, title: Str, taker: TestClient) {
+  revise(organizer, fair_id, title, details => { details.owner_id = own_id(taker, fair_id) })
+}
+
 pub fn set_currency(organizer: TestClient, fair_id: Str, currency: Currency) {
   was = organizer.send(Server.fairs.one(fair_id)).details
   _ = organizer.send(Server.fairs.update(fair_id, Edit.of(was, fairs.Details { ..was, currency })))
