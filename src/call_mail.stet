@@ -35,6 +35,14 @@ pub fn queue_for_crew(db: State, edit tx: Tx, viewer: Viewer) {
   }
 }
 
+// The queue files a person's news of their list under this name.
+fn tray(fair_id: Str, person_id: Str) -> Text { "{fair_id}/{person_id}" }
+
+// Whether an email is waiting to tell this person that their list has changed.
+pub fn is_owed(tx: Tx, fair_id: Str, person_id: Str) -> Bool {
+  Letters {}.count_for(tx, tray(fair_id, person_id)) > 0
+}
+
 // Runs until the server stops.
 pub fn send_queued() {
   (mailer, site_url) = (mail_settings.mailer(), mail_settings.site_url()) catch e {

@@ -1,8 +1,17 @@
 // The email that says that someone's list has changed.
+import calls { Edit, Seen }
+import sim
 import test_tabs { css }
-import server/scenarios { Checkpoint, checkpoint, kill, start, wait }
+import server/scenarios { Checkpoint, TestClient, checkpoint, kill, start, wait }
+import ../share/weather { Need, Weather }
+import ./arrangements { Status }
+import ./fairs
+import ./lists
 import ./main { play }
-import ./scene { Scene, arrange, calling, find, give, march, revise, spring_fair, tick }
+import ./scene {
+  Scene, arrange, calling, entry, find, give, march, own_id, revise, spring_fair, tick,
+}
+import ./turnover
 
 with scenarios
 
@@ -93,5 +102,95 @@ test "a form that was opened before a confirmation undoes it too, and its owner 
     tab.close()
     expect counts_in_five_minutes(since) == [0, 1, 0]
     expect changes_mailed_to("Bo", since)[0][6..8] == ["To confirm:", "- Marquee, 750.00 USD"]
+  })
+}
+
+// ## Any acts at all
+
+type Act =
+  | call(Weather)
+  | add(Need)
+  | give
+  | rename
+  | reprice
+  | set_contact
+  | tick_all
+  | mark(Status)
+  | remove
+  | hand_over
+  | take_off
+
+// Many of these are refused, which must send nothing either.
+fn attempt(
+  act: Act,
+  actor: TestClient,
+  fair_id: Str,
+  item: arrangements.Arrangement,
+  other_id: Str,
+) {
+  var details = copy item.details
+  match act {
+    :call(weather) => actor.send(calling(fair_id, weather, 0))
+    :add(need) =>
+      actor.send(Server.arrangements.add(fair_id, entry(other_id, "Pegs", need, 5, march(5, 9))))
+    :give => details.owner_id = other_id
+    :rename => details.title = "Thing {Sim.below(3)}"
+    :reprice => details.terms.cost = if details.terms.cost == 0 { 75 } else { 0 }
+    :set_contact => details.contact = "555 010{Sim.below(3)}"
+    :tick_all => for row in actor.send(Server.arrangements.list(fair_id)) {
+      goal: Status = if row.has_lost { :canceled } else { :confirmed }
+      if row.may_change {
+        actor.send(Server.lists.mark(fair_id, Seen.of(row.item), goal))
+      }
+    }
+    :mark(status) => actor.send(Server.lists.mark(fair_id, Seen.of(item), status))
+    :remove => actor.send(Server.arrangements.remove(fair_id, Seen.of(item)))
+    :hand_over => actor.send(Server.turnover.hand_over(fair_id, other_id))
+    :take_off => actor.send(Server.turnover.remove(fair_id, other_id))
+  }
+
+  if details != item.details {
+    _ = actor.send(Server.arrangements.update(fair_id, item.id, Edit.of(item.details, details)))
+  }
+}
+
+// The ids of what this person's list shows as still to do.
+fn work_of(name: Str, checklists: [lists.Checklist]) -> List<Text> {
+  list = checklists.first_where(it => it.person.name == name) else return []
+  left = list.to_cancel.filter(row => row.item.status != :canceled)
+    + list.to_confirm.filter(row => row.item.status != :confirmed)
+  left.map(row => row.item.id)
+}
+
+test "someone is emailed just when another's act adds to their list after the call" (
+  called: Weather?,
+  acts: [Act; 16],
+) {
+  set_time_limit(5m)
+  play(() => {
+    Scene { id, ann, bo, cy } = spring_fair()
+    clients = Map.of([("Ann", copy ann), ("Bo", bo), ("Cy", cy)], pair => (Text(pair.0), pair.1))
+    if called is some(weather) { ann.send(calling(id, weather, 0)) }
+    var checklists = ann.send(Server.lists.all(id))
+    for act in acts {
+      // The organizer is listed first, and takes at least half of the turns.
+      people = checklists.map(list => list.person)
+      name = sim.one_of([copy people[0], sim.one_of(people)]).name
+      actor = clients.get(name) else panic("nobody else joins")
+      rows = actor.send(Server.arrangements.list(id))
+      if rows.is_empty() { break }
+      (since, is_called) = (checkpoint(), actor.send(Server.fairs.one(id)).call is not none)
+      attempt(act, actor, id, sim.one_of(rows).item, sim.one_of(people).id) catch e {
+        expect e.kind is :forbidden | :invalid
+      }
+
+      wait(2s)
+      earlier = replace(edit checklists, actor.send(Server.lists.all(id)))
+      for other, _ in clients {
+        has_more = work_of(other, checklists).any(it => not work_of(other, earlier).has(it))
+        expect changes_mailed_to(other, since).size
+          == if is_called and other != name and has_more { 1 } else { 0 }
+      }
+    }
   })
 }

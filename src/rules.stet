@@ -1,6 +1,8 @@
 // The rules that `State.rules` holds every change to. Each compares the State before a change with
 // the State after it, and `user_id` is whoever made the change.
 import server/private_rows { Private }
+import server/saved_state { Tx }
+import ./call_mail
 import ./costs { Terms }
 import ./state { Arrangement, State, Status }
 
@@ -119,5 +121,22 @@ pub fn confirmed_rows_keep_currency(before: State, after: State) -> Bool {
     (some(was), some(now)) = (old_fair, new_fair) else return true
     was.details.currency == now.details.currency
       or rows_of(after, id).all(row => opened(row)?.status != :confirmed)
+  })
+}
+
+// Who still has to confirm or cancel this row, once the call is made.
+fn left_to(db: State, fair_id: Str, row: Private<Arrangement>?) -> Text? {
+  saved = try opened(row)
+  goal: Status = if losing_terms(db, fair_id, row) is none { :confirmed } else { :canceled }
+  if saved.status == goal { none } else { saved.details.owner_id }
+}
+
+pub fn new_work_is_owed_an_email(before: State, after: State, tx: Tx) -> Bool {
+  after.arrangements.all_changes(before.arrangements, ((fair_id, _), old_row, new_row) => {
+    if before.fairs.get(fair_id)?.call is none { return true }
+    person_id = left_to(after, fair_id, new_row) else return true
+    person_id == tx.user_id
+      or left_to(before, fair_id, old_row) == person_id
+      or call_mail.is_owed(tx, fair_id, person_id)
   })
 }

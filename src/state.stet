@@ -202,6 +202,12 @@ pub State is saved_state.Stored {
     )
     proved require kept_currency
 
+    kept_mail = tx.keeps_rule(
+      "after the call, new work from someone else is owed an email",
+      rules.new_work_is_owed_an_email(before, after, tx),
+    )
+    proved require kept_mail
+
     // So the cost of a call never changes, as fixed_cost.stet goes on to prove.
     if not tx.skips_proof {
       proved require fixed_cost.calls_and_losses_are_kept(before, after)

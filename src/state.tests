@@ -173,6 +173,17 @@ test "nothing stays confirmed in a new currency" {
     == "nothing stays confirmed in a new currency"
 }
 
+test "after the call, new work from someone else is owed an email" {
+  var before = open_fair()
+  call(edit before, :wet, noon)
+  put(edit before, "stage", booking("cy", :dry, :canceled))
+  put(edit before, "hall", booking("cy", :wet, :confirmed))
+  (id, need) = each(("van", Need.dry), ("new", :wet), ("stage", :dry), ("hall", :wet))
+  expect first_broken(before, "ann", 0, db => put(edit db, id, booking("cy", need)))
+    == "after the call, new work from someone else is owed an email"
+  expect first_broken(before, "ann", 0, db => put(edit db, id, booking("ann", need))) is none
+}
+
 test "the organizer, and anyone who looks after an arrangement, is on the crew" {
   expect not is_allowed("ann", db => db.crew.remove(("fair", each("ann", "bo"))))
   expect not is_allowed("ann", db => db.fairs.put("fair", fair_of("di")))
