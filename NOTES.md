@@ -6,7 +6,6 @@ The brief leaves these open. Each says what the app does today.
 - **Is a new currency a new cost?** The app says so, or "$320, confirmed" would turn into "€320, confirmed". Changing a fair's currency undoes all of its confirmations, and Settings warns of that. The alternative is to keep them, as for a slip that's being put right.
 - **What if a free cancellation runs out after the call, before anyone has canceled?** The cost of the call stays as it was when the call was made. The list warns that the free time has ended.
 - **Are there deposits or part refunds?** No. A late cancellation loses the whole cost. A deposit can be entered as an arrangement of its own.
-- **Is someone told when their list changes after the call?** Only on the page. Whoever is given an arrangement after their email has gone gets no second one, and could miss its free time.
 - **May a fair be deleted while people still have things to cancel?** Yes, and their lists go with it. The alternative is to refuse until those are ticked off.
 
 ## Rules that always hold
@@ -35,6 +34,7 @@ The call:
 
 The lists:
 
+- After the call, nobody is given something to do by someone else without an email being owed to them, and a restart doesn't lose that email.
 - Outside the losing plan, whatever shows as confirmed has the name and cost that it had when it was confirmed.
 - An edit never makes a tick, and in the losing plan it never changes one.
 
@@ -59,7 +59,9 @@ The saved data. The server doesn't start on rows from an upgrade that break one 
 - Marking something confirmed or canceled only records it, and can be undone. The app never contacts a supplier.
 - Any change to the name or cost of a confirmed arrangement undoes its confirmation, whoever makes it, and even if it's only a capital letter. Other edits keep the tick. The form warns first, but one that hasn't yet heard of the tick can't, and is still saved.
 - The call's email goes to whoever is on the crew at that moment, and leaves out what they've already ticked off.
-- If that email fails or is refused, it's tried again until three days after the call.
+- After the call, "Your list has changed" goes to anyone for whom another person's act makes new work: giving them something that's still to do, adding it for them, or undoing its tick, by hand or by an edit. Nothing else sends it, not even a new name or cost for what's already to do.
+- That email goes at once, laid out like the call's, with the list as it stands then, even if nothing is left. Changes share one only while it's waiting to go.
+- If either email fails or is refused, it's tried again until three days after the call, or after the latest change that it's for. Neither goes to someone who has left by then, or whose account is disabled.
 - Only the organizer gives an arrangement to someone else.
 - Someone who still looks after an arrangement can't leave. If the organizer takes them off the crew, the organizer gets their arrangements, and the link to join is replaced.
 - The organizer can hand over to anyone on the crew whose account isn't disabled, and has to before leaving.

@@ -1,6 +1,6 @@
 # The Rain Plan
 
-A web app for the people who run an outdoor fair. Each enters their part's arrangements for dry weather, wet weather or both, with a cost and a last time to cancel free. A staircase shows how long the organizer can put off choosing, and what waiting will cost. When the organizer calls the weather, each person gets a list of what to confirm and what to cancel, on the page and by email.
+A web app for the people who run an outdoor fair. Each enters their part's arrangements for dry weather, wet weather or both, with a cost and a last time to cancel free. A staircase shows how long the organizer can put off choosing, and what waiting will cost. When the organizer calls the weather, each person gets a list of what to confirm and what to cancel, on the page and by email. They're emailed again if someone else adds to it.
 
     stet run --watch    # serves it at http://127.0.0.1:8081, and prints the mail that it would send
     stet prove
@@ -16,6 +16,7 @@ For every mutation, including any that's added later (src/rules.stet and src/fix
 - After the call, nobody confirms an arrangement from the losing plan. Nothing joins that plan, leaves it, or has its cost or time changed, and the cost of the call stays the same, in the same currency, unless the whole fair is deleted.
 - Only an arrangement from the losing plan can be marked as canceled.
 - Outside the losing plan, nothing stays confirmed through a change to its name, its cost or the fair's currency.
+- After the call, a change that gives someone else something to do is saved with an email waiting for them.
 - An arrangement is only changed by the person who looks after it or by the organizer.
 - Nobody is put on a crew by someone else, and only the organizer takes someone else off.
 - Nobody who organizes 100 fairs starts another, or is handed one.
@@ -46,11 +47,12 @@ For who sees what (src/access.stet, src/crew.stet and src/privacy.stet):
 
 ## What's checked at run time
 - A server that starts on rows from an upgrade or another release tests them for the three points on saved rows above, and doesn't start if one is false. It's proved that this test misses nothing. It can't tell whether an upgrade changed a call or a cost, since it sees only the new rows.
+- That the queue holds an email about new work, once it's been added. The proof that one is waiting rests on this check.
 - Only staff can set someone else's name. That's checked on every change.
 
 ## What's only tested
 - Everything on the page, including the drawing and which quote it sends with a call. The tests read back figures and lines that were worked out by hand.
-- The emails: who gets which list, its wording, and trying again when the mail relay fails.
+- The emails: that they're sent, and how soon, that nothing else sends one, who gets which list, its wording, and trying again when the mail relay fails.
 - That adding, editing and removing arrangements, and changing a fair or its crew, accept a valid request and save what was asked for. The limits of 500 arrangements and of 5,000 changes a day too.
 - That an old link stops working when it's replaced, or when someone is taken off the crew.
 - The names, the counts and the order of rows in a reply, and whether a list shows a row as lost, as free to cancel or as theirs to change.

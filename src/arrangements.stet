@@ -5,6 +5,7 @@ import server/private_rows { Private }
 import ../share/weather { Need }
 import ./access { Viewer }
 import ./account
+import ./call_mail
 import ./saved_rows
 import ./state { State }
 
@@ -73,12 +74,15 @@ export mutation add(user: User, edit db: State, edit tx: Tx, fair_id: Text, deta
     fail calls.invalid("A fair can have up to {max_arrangements} arrangements.")
   }
 
-  db.arrangements.insert((fair_id, tx.new_id()), Private(fair_id, state.Arrangement { details }))
+  added = state.Arrangement { details }
+  db.arrangements.insert((fair_id, tx.new_id()), Private(fair_id, added))
+  call_mail.queue_if_new_work(edit tx, viewer, none, added)
 }
 
 export mutation update(
   user: User,
   edit db: State,
+  edit tx: Tx,
   fair_id: Text,
   id: Text,
   change: Edit<Details>,
@@ -105,6 +109,7 @@ export mutation update(
 
   edited = state.Arrangement { details, status: status_after_edit(viewer.fair, saved, details) }
   db.arrangements.put((fair_id, id), Private(fair_id, edited))
+  call_mail.queue_if_new_work(edit tx, viewer, saved, edited)
   details
 }
 

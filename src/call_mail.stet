@@ -1,5 +1,5 @@
-// The email that brings each person their list when the call is made. It's queued in the same
-// change as the call, so a crash can't lose it.
+// The email that brings each person their list when the call is made, and again if someone else
+// adds to it. It's queued in the same change as its cause, so a crash can't lose it.
 import error
 import json { Json }
 import logging
@@ -14,11 +14,11 @@ import ./access { Viewer }
 import ./arrangements { Listed }
 import ./lists { Checklist }
 import ./mail_settings { Mailer }
-import ./state { database, Fair, State, Status, WeatherCall }
+import ./state { Arrangement, database, Fair, State, Status, WeatherCall }
 
 const keep_trying_for = 72h
 
-data Letter { fair_id: Text, person_id: Text }
+data Letter { fair_id: Text, person_id: Text, is_about_change: Bool = false }
 
 Letter is Json { is_saved = true }
 
@@ -33,6 +33,32 @@ pub fn queue_for_crew(db: State, edit tx: Tx, viewer: Viewer) {
   for (person_id, _) in access.crew(db, viewer) {
     Letters {}.add(edit tx, viewer.fair_id, Letter { fair_id: viewer.fair_id, person_id })
   }
+}
+
+// Call this when the viewer saves an arrangement. `was` is none if it's new.
+pub fn queue_if_new_work(edit tx: Tx, viewer: Viewer, was: Arrangement?, now: Arrangement) {
+  (fair, person_id) = (viewer.fair, now.details.owner_id)
+  if fair.call is none or person_id == viewer.id or is_done(fair, now) { return }
+  if was is some(earlier) and earlier.details.owner_id == person_id and not is_done(fair, earlier) {
+    return
+  }
+
+  queue_change(edit tx, viewer.fair_id, person_id)
+}
+
+// This replaces any that's waiting, so they can't pile up while mail is down. It can't rely on that
+// one instead, which may have read the list already.
+fn queue_change(edit tx: Tx, fair_id: Str, person_id: Str) {
+  owner = tray(fair_id, person_id)
+  Letters {}.remove_for(edit tx, owner)
+  Letters {}.add(edit tx, owner, Letter { fair_id, person_id, is_about_change: true })
+
+  // A proof can't see inside the queue, so the proof of `State.rules` rests on this test.
+  if not is_owed(tx, fair_id, person_id) { panic("a letter that's just been added is waiting") }
+}
+
+fn is_done(fair: Fair, saved: Arrangement) -> Bool {
+  saved.status == if fair.has_lost(saved.details.terms.need) { :canceled } else { :confirmed }
 }
 
 // The queue files a person's news of their list under this name.
@@ -61,14 +87,14 @@ pub fn send_queued() {
 
 // If this fails, it's called again later. By then the person may have left, and gets nothing.
 fn send(mailer: Mailer, site_url: Href, letter: Letter) {
-  Letter { fair_id, person_id } = letter
+  Letter { fair_id, person_id, .. } = letter
   member = database.members().get(person_id) else return
   if member.disabled { return }
   address =
     smtp.Address.parse_international(member.name) else fail jobs.give_up(error.other("bad address"))
 
   link: Href = "{site_url}/fairs/{fair_id}/list"
-  (subject, text) = letter_for(database.state(), fair_id, person_id, link, Clock.now()) else return
+  (subject, text) = letter_for(database.state(), letter, link, Clock.now()) else return
   message = smtp.Mail {
     sender: smtp.Mailbox { name: "The Rain Plan", address: mailer.sender },
     to: [smtp.Mailbox { name: "", address }],
@@ -80,12 +106,18 @@ fn send(mailer: Mailer, site_url: Href, letter: Letter) {
 }
 
 // Returns the subject and the text.
-fn letter_for(db: State, fair_id: Str, person_id: Str, link: Href, now: Moment) -> (Text, Text)? {
-  viewer = try access.viewer_by_id(db, person_id, fair_id)
+fn letter_for(db: State, letter: Letter, link: Href, now: Moment) -> (Text, Text)? {
+  viewer = try access.viewer_by_id(db, letter.person_id, letter.fair_id)
   call = try viewer.fair.call
   checklists = lists.checklists(db, viewer, now)
   list = try checklists.first_where(it => it.person.is_me)
-  ("It's the {call.weather.name} plan", body(viewer.fair, call, list, link))
+  subject: Text = if letter.is_about_change {
+    "Your list has changed"
+  } else {
+    "It's the {call.weather.name} plan"
+  }
+
+  (subject, body(viewer.fair, call, list, link))
 }
 
 fn body(fair: Fair, call: WeatherCall, list: Checklist, link: Href) -> Text {

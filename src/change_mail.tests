@@ -1,13 +1,16 @@
 // The email that says that someone's list has changed.
 import calls { Edit, Seen }
 import sim
+import tasks
 import test_tabs { css }
-import server/scenarios { Checkpoint, TestClient, checkpoint, kill, start, wait }
+import server/scenarios { Checkpoint, TestClient, checkpoint, kill, set_peer, start, wait }
 import ../share/weather { Need, Weather }
+import ./account { signed_in }
 import ./arrangements { Status }
 import ./fairs
 import ./lists
 import ./main { play }
+import ./people
 import ./scene {
   Scene, arrange, calling, entry, find, give, march, own_id, revise, spring_fair, tick,
 }
@@ -82,6 +85,16 @@ test "nobody is emailed for their own act, for what's done, or before the call" 
   })
 }
 
+test "someone is emailed when an arrangement is added for them" {
+  play(() => {
+    Scene { id, ann, cy, .. } = wet_fair()
+    since = checkpoint()
+    ann.send(Server.arrangements.add(id, entry(own_id(cy, id), "Mats", :both, 0, march(5, 9))))
+    expect counts_in_five_minutes(since) == [0, 0, 1]
+    expect changes_mailed_to("Cy", since)[0].has("- Mats, 0.00 USD")
+  })
+}
+
 test "a form that was opened before a confirmation undoes it too, and its owner is emailed"
     with test_tabs {
   play(() => {
@@ -102,6 +115,94 @@ test "a form that was opened before a confirmation undoes it too, and its owner 
     tab.close()
     expect counts_in_five_minutes(since) == [0, 1, 0]
     expect changes_mailed_to("Bo", since)[0][6..8] == ["To confirm:", "- Marquee, 750.00 USD"]
+  })
+}
+
+// ## Delivery
+
+test "changes share an email while the relay fails, and it has the list as it stands when it's sent" {
+  play(() => {
+    Scene { id, ann, bo, .. } = spring_fair()
+    set_peer("smtp", each(:status(450), :status(552), :down, :drop, :stall), optional: true)
+    ann.send(calling(id, :wet, 0))
+    for title in ["Outdoor stage", "Village hall"] { give(ann, id, title, bo) }
+    wait(2m)
+    tick(bo, id, "Marquee", :confirmed)
+    since = checkpoint()
+    set_peer("smtp", :ok)
+    wait(10m)
+    expect counts_in_five_minutes(since) == [0, 1, 0]
+    expect changes_mailed_to("Bo", since)[0].filter(line => line.starts_with("- ")) == [
+      "- Ice cream van, 150.00 USD",
+      "- Outdoor stage, 900.00 USD",
+      "- Village hall, 250.00 USD",
+      "- Soup urns, 40.50 USD",
+    ]
+    expect since.outgoing_calls("MAIL").size == 4  // The call's three still go.
+  })
+}
+
+test "a change that's made while an email is on its way gets another" {
+  play(() => {
+    Scene { id, ann, bo, .. } = wet_fair()
+    since = checkpoint()
+    set_peer("smtp", :slow(20s))
+    give(ann, id, "Outdoor stage", bo)
+    wait(5s)
+    give(ann, id, "Village hall", bo)
+    wait(5m)
+    expect changes_mailed_to("Bo", since).map(it => it.has("- Village hall, 250.00 USD"))
+      == [false, true]
+  })
+}
+
+test "of two changes at once, neither is left out" {
+  set_time_limit(120s)
+  play(() => {
+    Scene { id, ann, cy, .. } = wet_fair()
+    titles = ["Outdoor stage", "Village hall"]
+    tick(cy, id, titles[0], :canceled)
+    tick(cy, id, titles[1], :confirmed)
+    undoing = titles.map(title => Server.lists.mark(id, Seen.of(find(ann, id, title)), :held))
+    (devices, since) = ([ann, signed_in("Ann")], checkpoint())
+    _ = simulate(only: [], () => tasks.map_index(2, i => devices[i].post_call(undoing[i])))
+    wait(5m)
+    expect changes_mailed_to("Cy", since)
+      .any(mail => mail.count(line => line.starts_with("- ")) == 2)
+  })
+}
+
+test "a refused email is tried for three days from the change, however long ago the call was" {
+  play(() => {
+    Scene { id, ann, bo, .. } = wet_fair()
+    wait(96h)
+    set_peer("smtp", :status(550))
+    give(ann, id, "Village hall", bo)
+    (refused_for, sent) = each((71h, 1), (73h, 0))
+    wait(refused_for)
+    since = checkpoint()
+    set_peer("smtp", :ok, optional: true)
+    wait(25m)
+    expect counts_in_five_minutes(since) == [0, sent, 0]
+
+    give(ann, id, "Toilets", bo)
+    expect counts_in_five_minutes(since) == [0, sent + 1, 0]
+  })
+}
+
+test "one that's still waiting isn't sent to someone who has lost access" {
+  play(() => {
+    Scene { id, ann, bo, cy } = wet_fair()
+    set_peer("smtp", :status(450))
+    give(ann, id, "Village hall", bo)
+    give(ann, id, "Toilets", cy)
+    ann.send(Server.turnover.remove(id, own_id(bo, id)))
+    signed_in("admin").send(Server.people.set_disabled(own_id(cy, id), true))
+    wait(1m)
+    since = checkpoint()
+    set_peer("smtp", :ok, optional: true)
+    wait(15m)
+    expect since.outgoing_calls("MAIL").is_empty()
   })
 }
 
@@ -174,13 +275,13 @@ test "someone is emailed just when another's act adds to their list after the ca
     var checklists = ann.send(Server.lists.all(id))
     for act in acts {
       // The organizer is listed first, and takes at least half of the turns.
-      people = checklists.map(list => list.person)
-      name = sim.one_of([copy people[0], sim.one_of(people)]).name
+      everyone = checklists.map(list => list.person)
+      name = sim.one_of([copy everyone[0], sim.one_of(everyone)]).name
       actor = clients.get(name) else panic("nobody else joins")
       rows = actor.send(Server.arrangements.list(id))
       if rows.is_empty() { break }
       (since, is_called) = (checkpoint(), actor.send(Server.fairs.one(id)).call is not none)
-      attempt(act, actor, id, sim.one_of(rows).item, sim.one_of(people).id) catch e {
+      attempt(act, actor, id, sim.one_of(rows).item, sim.one_of(everyone).id) catch e {
         expect e.kind is :forbidden | :invalid
       }
 

@@ -2,11 +2,12 @@
 part list_proofs
 
 import calls { Seen }
-import server/backend { Now, User }
+import server/backend { Now, Tx, User }
 import server/private_rows { Private }
 import ../share/weather { Weather }
 import ./access
 import ./arrangements { Arrangement, Listed, Status }
+import ./call_mail
 import ./crew { Person }
 import ./invariants
 import ./state { State }
@@ -171,6 +172,7 @@ export query all(user: User, db: State, now: Now, fair_id: Text) -> List<Checkli
 export mutation mark(
   user: User,
   edit db: State,
+  edit tx: Tx,
   fair_id: Text,
   seen: Seen<Arrangement>,
   status: Status,
@@ -187,7 +189,9 @@ export mutation mark(
   saved = access.arrangement_to_change(db, viewer, id)
   check_fits_call(viewer.fair, saved.details, status)
   seen.check_unchanged(arrangements.shown(id, saved))
-  db.arrangements.put((fair_id, id), Private(fair_id, state.Arrangement { ..saved, status }))
+  marked = state.Arrangement { ..saved, status }
+  db.arrangements.put((fair_id, id), Private(fair_id, marked))
+  call_mail.queue_if_new_work(edit tx, viewer, saved, marked)
 }
 
 fn check_fits_call(fair: state.Fair, details: arrangements.Details, status: Status) {
