@@ -3,7 +3,7 @@ import server/scenarios
 import ./account { join_by_form, joined }
 import ./main { play }
 import ./crew
-import ./scene { Scene, calling, link_code, march, own_id, spring_fair }
+import ./scene { Scene, arrange, calling, link_code, march, own_id, spring_fair, tick }
 import ./turnover
 
 with scenarios, test_tabs
@@ -83,6 +83,50 @@ test "deleting a fair takes it from the whole crew, and ends its link" {
     tab.click("Delete it")
     expect tab.is_visible("No fairs yet") and bo.send(Server.fairs.mine()).is_empty()
     expect bo.send(Server.crew.join(id, code, "Food")) fails e and e.kind is :not_found
+  })
+}
+
+fn delete_fair(organizer: scenarios.TestClient, fair_id: Str) {
+  organizer.send(
+    Server.fairs.delete(fair_id, Seen.of(organizer.send(Server.fairs.one(fair_id)).details))
+  )
+}
+
+test "a called fair isn't deleted while canceling could save money, even from an old screen" {
+  play(() => {
+    Scene { id, ann, bo, .. } = spring_fair()
+    tab = ann.open_tab("/fairs/{id}/settings")
+    tab.click("Delete this fair")
+    ann.send(calling(id, :wet, 0))
+    tab.click("Delete it")
+    expect tab.is_visible(
+      "This fair can't be deleted yet. Canceling 2 arrangements in time would still save $1,050."
+    )
+    tab.close()
+
+    tick(bo, id, "Ice cream van", :canceled)
+    expect delete_fair(ann, id) fails e
+      and e.message.ends_with("1 arrangement in time would still save $900.")
+    scenarios.wait(march(4, 12) - Moment.from_ms(scenarios.checkpoint().at))
+    expect delete_fair(ann, id) fails e
+      and e.message.ends_with("1 arrangement in time would still save $900.")
+    scenarios.wait(1s)
+    delete_fair(ann, id)
+    expect bo.send(Server.fairs.mine()).is_empty()
+  })
+}
+
+test "what costs nothing, is canceled or is in another fair doesn't stop a delete" {
+  play(() => {
+    Scene { id, ann, bo, .. } = spring_fair()
+    other = ann.send(Server.fairs.start("UTC", Details { name: "Fete", opens: march(9, 10) }))
+    arrange(ann, other, "Parasols", :dry, 70, march(8, 9))
+    ann.send(calling(other, :wet, 0))
+    arrange(bo, id, "Bunting", :dry, 0, march(5, 12))
+    ann.send(calling(id, :wet, 0))
+    for title in ["Ice cream van", "Outdoor stage"] { tick(ann, id, title, :canceled) }
+    delete_fair(ann, id)
+    expect bo.send(Server.fairs.mine()).is_empty()
   })
 }
 
