@@ -140,3 +140,12 @@ pub fn new_work_is_owed_an_email(before: State, after: State, tx: Tx) -> Bool {
       or call_mail.is_owed(tx, fair_id, person_id)
   })
 }
+
+pub fn fairs_outlast_their_savings(before: State, after: State, now: Moment) -> Bool {
+  after.fairs.all_changes(before.fairs, (id, _, fair) => {
+    fair is not none or rows_of(before, id).all(row => {
+      terms = losing_terms(before, id, row) else return true
+      terms.cost == 0 or terms.free_until < now or opened(row)?.status == :canceled
+    })
+  })
+}

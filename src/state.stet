@@ -208,6 +208,12 @@ pub State is saved_state.Stored {
     )
     proved require kept_mail
 
+    kept_savings = tx.keeps_rule(
+      "a called fair isn't deleted while canceling could still save money",
+      rules.fairs_outlast_their_savings(before, after, tx.now),
+    )
+    proved require kept_savings
+
     // So the cost of a call never changes, as fixed_cost.stet goes on to prove.
     if not tx.skips_proof {
       proved require fixed_cost.calls_and_losses_are_kept(before, after)

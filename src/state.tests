@@ -204,6 +204,24 @@ test "a fair is only deleted along with its crew, its link and its arrangements"
   expect is_deleted == (left == "nothing")
 }
 
+test "a called fair isn't deleted while canceling could still save money" {
+  way_out = each("none", "no call", "no cost", "too late", "canceled")
+  var before = open_fair(), van = booking("bo", :dry, :confirmed)  // It's free until this moment.
+  if way_out != "no call" { call(edit before, :wet, noon) }
+  if way_out == "no cost" { van.details.terms.cost = 0 }
+  if way_out == "too late" { van.details.terms.free_until = noon - 1us }
+  if way_out == "canceled" { van.status = :canceled }
+  put(edit before, "van", van)
+  is_deleted = first_broken(before, "ann", 0, db => {
+    _ = db.arrangements.remove_range(:under("fair"))
+    _ = db.crew.remove_range(:under("fair"))
+    db.join_codes.remove("fair")
+    db.fairs.remove("fair")
+  }) is none
+
+  expect is_deleted == (way_out != "none")
+}
+
 test "nobody joins a fair that doesn't exist" {
   expect not is_allowed("di", db => db.crew.put(("other", "di"), Member { part: "Gates" }))
 }
