@@ -6,7 +6,6 @@ The brief leaves these open. Each says what the app does today.
 - **Is a new currency a new cost?** The app says so, or "$320, confirmed" would turn into "€320, confirmed". Changing a fair's currency undoes all of its confirmations, and Settings warns of that. The alternative is to keep them, as for a slip that's being put right.
 - **What if a free cancellation runs out after the call, before anyone has canceled?** The cost of the call stays as it was when the call was made. The list warns that the free time has ended.
 - **Are there deposits or part refunds?** No. A late cancellation loses the whole cost. A deposit can be entered as an arrangement of its own.
-- **May a fair be deleted while people still have things to cancel?** Yes, and their lists go with it. The alternative is to refuse until those are ticked off.
 
 ## Rules that always hold
 Who may see and do what:
@@ -37,6 +36,7 @@ The lists:
 - After the call, nobody is given something to do by someone else without an email being owed to them, and a restart doesn't lose that email.
 - Outside the losing plan, whatever shows as confirmed has the name and cost that it had when it was confirmed.
 - An edit never makes a tick, and in the losing plan it never changes one.
+- A called fair can't be deleted while canceling something could still save money.
 
 The saved data. The server doesn't start on rows from an upgrade that break one of these:
 
@@ -62,6 +62,7 @@ The saved data. The server doesn't start on rows from an upgrade that break one 
 - After the call, "Your list has changed" goes to anyone for whom another person's act makes new work: giving them something that's still to do, adding it for them, or undoing its tick, by hand or by an edit. Nothing else sends it, not even a new name or cost for what's already to do.
 - That email goes at once, laid out like the call's, with the list as it stands then, even if nothing is left. Changes share one only while it's waiting to go.
 - If either email fails or is refused, it's tried again until three days after the call, or after the latest change that it's for. Neither goes to someone who has left by then, or whose account is disabled.
+- A delete is refused while anything in the losing plan costs something, can still be canceled free, and isn't marked as canceled. The refusal gives their number and total cost. Any other fair can be deleted, and its lists go with it.
 - Only the organizer gives an arrangement to someone else.
 - Someone who still looks after an arrangement can't leave. If the organizer takes them off the crew, the organizer gets their arrangements, and the link to join is replaced.
 - The organizer can hand over to anyone on the crew whose account isn't disabled, and has to before leaving.

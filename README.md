@@ -17,6 +17,7 @@ For every mutation, including any that's added later (src/rules.stet and src/fix
 - Only an arrangement from the losing plan can be marked as canceled.
 - Outside the losing plan, nothing stays confirmed through a change to its name, its cost or the fair's currency.
 - After the call, a change that gives someone else something to do is saved with an email waiting for them.
+- A called fair isn't deleted while anything in its losing plan costs something, can still be canceled free, and isn't marked as canceled.
 - An arrangement is only changed by the person who looks after it or by the organizer.
 - Nobody is put on a crew by someone else, and only the organizer takes someone else off.
 - Nobody who organizes 100 fairs starts another, or is handed one.
@@ -33,12 +34,13 @@ For what the outlook sends to the page (src/outlook.stet and src/costs.stet):
 - The time to call by is exactly the last one at which both calls are within the organizer's limit.
 - At the very moment of a last free time, its step hasn't passed, and nor has a time to call by that falls there.
 
-For the call and the lists (src/call.stet, src/lists.stet and src/arrangements.stet):
+For the call and the lists (src/call.stet, src/lists.stet, src/arrangements.stet and src/fairs.stet):
 - The organizer's first call is accepted if the cost that they saw is its real cost at that moment, in the fair's currency, and every other call is refused.
 - Each member of the crew has one list, and each arrangement is listed exactly once, for the person who looks after it.
 - Before the call, an arrangement is to confirm if both plans need it, and otherwise on hold. Afterward, it's to confirm if it's needed, and otherwise to cancel.
 - Ticking one off is accepted just if it's by that person or the organizer, fits the call, and the arrangement is as they saw it.
 - Editing an arrangement undoes its confirmation just if that changes its name or cost, outside the losing plan. It changes a tick in no other way.
+- A delete is accepted just if it's by the organizer, the fair's settings are as they saw them, and no call has left anything that canceling could still save.
 
 For who sees what (src/access.stet, src/crew.stet and src/privacy.stet):
 - Arrangements are private rows. A query can only open one with a `Viewer`, and only someone on the fair's crew gets that. The rules and the function that checks a link are let off, so it's only tested that they show none.
@@ -54,6 +56,7 @@ For who sees what (src/access.stet, src/crew.stet and src/privacy.stet):
 - Everything on the page, including the drawing and which quote it sends with a call. The tests read back figures and lines that were worked out by hand.
 - The emails: that they're sent, and how soon, that nothing else sends one, who gets which list, its wording, and trying again when the mail relay fails.
 - That adding, editing and removing arrangements, and changing a fair or its crew, accept a valid request and save what was asked for. The limits of 500 arrangements and of 5,000 changes a day too.
+- The number and the total that a refused delete gives.
 - That an old link stops working when it's replaced, or when someone is taken off the crew.
 - The names, the counts and the order of rows in a reply, and whether a list shows a row as lost, as free to cancel or as theirs to change.
 - No other reply tells an outsider what's been arranged, and only staff can tell what someone's email address is.

@@ -1,11 +1,14 @@
 // Starting, finding, changing and deleting fairs.
 import calls { Edit, Seen }
+import locale
+import messages { Intl }
 import server/backend { Now, Tx, User }
-import ../share/values { Line }
+import ../share/values { Currency, Line, Money }
 import ./access { Viewer }
 import ./account
 import ./crew
 import ./state { Member, State }
+import ./saved_rows
 
 const max_fairs = 100
 
@@ -86,10 +89,58 @@ export mutation update(
   details
 }
 
-export mutation delete(user: User, edit db: State, fair_id: Text, seen: Seen<Details>) {
-  seen.check_unchanged(access.organizer(db, user, fair_id, "delete the fair").fair.details)
+export mutation delete(
+  user: User,
+  edit db: State,
+  edit tx: Tx,
+  fair_id: Text,
+  seen: Seen<Details>,
+) {
+  // The rules would hold if every delete were refused, so this says exactly which are accepted.
+  claim succeeds
+    == ((old db).fairs.row(fair_id) is some(fair)
+      and fair.organizer_id == user.id
+      and (old db).crew.has((fair_id, user.id))
+      and fair.details == seen.value
+      and every (_, saved) in saved_rows.arrangements(old db, fair_id) {
+        terms = saved.details.terms
+        not fair.has_lost(terms.need)
+          or terms.cost == 0
+          or terms.free_until < old tx.now
+          or saved.status == :canceled
+      })
+
+  viewer = access.organizer(db, user, fair_id, "delete the fair")
+  check_nothing_to_save(db, viewer, tx.now)
+  seen.check_unchanged(viewer.fair.details)
+  proof saved_rows.none_is_missed(db, fair_id)  // for the proof of `State.rules`
   _ = db.arrangements.remove_range(:under(fair_id))
   _ = db.crew.remove_range(:under(fair_id))
   db.join_codes.remove(fair_id)
   db.fairs.remove(fair_id)
+}
+
+fn check_nothing_to_save(db: State, viewer: Viewer, now: Moment) {
+  savable = access.arrangements(db, viewer)
+    .filter(((_, saved)) => saved.status != :canceled)
+    .map(((_, saved)) => saved.details.terms)
+    .filter(terms => viewer.fair.has_lost(terms.need) and terms.cost > 0 and terms.is_free_at(now))
+  if savable.is_empty() { return }
+
+  count = savable.size.with_noun("arrangement", "arrangements")
+  total = in_english(savable.sum(terms => terms.cost.units), viewer.fair.details.currency)
+  fail calls.invalid(
+    "This fair can't be deleted yet. Canceling {count} in time would still save {total}."
+  )
+}
+
+// As in "$1,200" or "$40.50". Only the page knows its reader's language.
+fn in_english(cents: Int, currency: Currency) -> Text {
+  with Intl = messages.English {} {
+    return locale.money(
+      Money.units(cents),
+      currency.code,
+      decimals: if cents % 100 == 0 { 0 } else { 2 },
+    )
+  }
 }

@@ -1,9 +1,10 @@
 import test_tabs { css, open_tab }
+import server/private_rows { Private }
 import server/scenarios
 import ./account { join_by_form, joined }
 import ./main { play }
 import ./crew
-import ./scene { Scene, arrange, calling, link_code, march, own_id, spring_fair, tick }
+import ./scene { Scene, arrange, calling, entry, link_code, march, own_id, spring_fair, tick }
 import ./turnover
 
 with scenarios, test_tabs
@@ -77,7 +78,11 @@ test "the settings warn about a new currency, and only save it before the call" 
 test "deleting a fair takes it from the whole crew, and ends its link" {
   play(() => {
     Scene { id, ann, bo, .. } = spring_fair()
-    if each(false, true) { ann.send(calling(id, :wet, 0)) }
+    if each(false, true) {
+      ann.send(calling(id, :wet, 0))
+      for title in ["Ice cream van", "Outdoor stage"] { tick(ann, id, title, :canceled) }
+    }
+
     (code, tab) = (link_code(ann, id), ann.open_tab("/fairs/{id}/settings"))
     tab.click("Delete this fair")
     tab.click("Delete it")
@@ -107,13 +112,32 @@ test "a called fair isn't deleted while canceling could save money, even from an
     tick(bo, id, "Ice cream van", :canceled)
     expect delete_fair(ann, id) fails e
       and e.message.ends_with("1 arrangement in time would still save $900.")
-    scenarios.wait(march(4, 12) - Moment.from_ms(scenarios.checkpoint().at))
+    scenarios.wait(march(4, 12) - 1s - Moment.from_ms(scenarios.checkpoint().at))
     expect delete_fair(ann, id) fails e
       and e.message.ends_with("1 arrangement in time would still save $900.")
-    scenarios.wait(1s)
+    scenarios.wait(2s)
     delete_fair(ann, id)
     expect bo.send(Server.fairs.mine()).is_empty()
   })
+}
+
+// A scene's request takes a few milliseconds, so it can't be timed this closely.
+test "at the very moment of a last free time, a delete is still refused" {
+  last = march(4, 12)
+  var db = State {}
+  details = Details { name: "Spring Fair", opens: march(6, 10), currency: :gbp }
+  call = WeatherCall { weather: :wet, at: march(1, 9) }
+  db.fairs.put("fair", state.Fair { details, organizer_id: "ann", call })
+  db.crew.put(("fair", "ann"), Member { part: "Stage" })
+  stage = state.Arrangement {
+    details: entry("ann", "Stage", :dry, 900.50, last),
+    status: :confirmed,
+  }
+
+  db.arrangements.put(("fair", "stage"), Private("fair", stage))
+  ann = access.viewer_by_id(db, "ann", "fair") else panic("she's on the crew")
+  expect check_nothing_to_save(db, ann, last) fails e and e.message.ends_with("save £900.50.")
+  check_nothing_to_save(db, ann, last + 1us)
 }
 
 test "what costs nothing, is canceled or is in another fair doesn't stop a delete" {

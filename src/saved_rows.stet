@@ -58,3 +58,11 @@ pub proof fn are_all_found(found: [Row], db: State, fair_id: Str) {
 
   same_members_sorted(found, rows, (a, b) => a.0 < b.0)
 }
+
+pub proof fn none_is_missed(db: State, fair_id: Str) {
+  claim every key: (Text, Text) {
+    if key.0 == fair_id and db.arrangements.row(key) is some(stored) {
+      any (_, saved) in arrangements(db, fair_id) { saved == opened(stored) }
+    }
+  }
+}
