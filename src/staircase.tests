@@ -2,7 +2,7 @@ import test_tabs { BrowserTab, css, open_blank_tab }
 import server/scenarios { wait }
 import ./account { sign_in_by_form }
 import ./main { play }
-import ./scene { Scene, arrange, empty_fair, march, spring_fair }
+import ./scene { Scene, arrange, calling, empty_fair, march, spring_fair }
 
 with scenarios, test_tabs
 
@@ -55,6 +55,23 @@ test "the table gives each step's time, what ends there, and both costs" {
     ]
     expect tab.texts(css("td:nth-child(2)")) == ["$600", "$600", "$850", "$890.50"]
     expect tab.texts(css("td:nth-child(3)")) == ["$0", "$150", "$1,050", "$1,050"]
+  })
+}
+
+test "after the call, the outlook says that its staircase is as of the call" {
+  play(() => {
+    Scene { id, ann, .. } = spring_fair()
+    wait(50h)  // Wednesday at 11:00
+    ann.send(calling(id, :wet, 0))
+    wait(46h)  // Friday at 09:00
+    tab = ann.open_tab("/fairs/{id}")
+    expect tab.is_visible("The staircase is as of the call, on Wed, Mar 3, 11:00 AM.")
+    expect tab.texts(css(".when")) == [
+      "1 Tue, Mar 2, 5:00 PM (before the call)",
+      "2 Wed, Mar 3, 12:00 PM",
+      "3 Thu, Mar 4, 12:00 PM",
+      "4 Fri, Mar 5, 6:00 PM",
+    ]
   })
 }
 
