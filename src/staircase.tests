@@ -1,7 +1,10 @@
+import calls { Seen }
 import test_tabs { BrowserTab, css, open_blank_tab }
 import server/scenarios { wait }
 import ./account { sign_in_by_form }
+import ./call
 import ./main { play }
+import ./outlook
 import ./scene { Scene, arrange, calling, empty_fair, march, spring_fair }
 
 with scenarios, test_tabs
@@ -72,6 +75,27 @@ test "after the call, the outlook says that its staircase is as of the call" {
       "3 Thu, Mar 4, 12:00 PM",
       "4 Fri, Mar 5, 6:00 PM",
     ]
+  })
+}
+
+test "whenever the call is made, the steps that had passed are the ones marked as before it" {
+  play(() => {
+    Scene { id, ann, .. } = spring_fair()
+    passed = each(0..=4)
+    wait([1h, 33h, 52h, 76h, 106h][passed])
+    marks = ["(passed)", "(before the call)"]
+    early = ann.open_tab("/fairs/{id}")
+    expect marks.map(mark => early.texts(css(".when")).count(it => it.ends_with(mark)))
+      == [passed, 0]
+    expect not early.has_text(css("main"), "as of the call")
+    early.close()
+
+    ann.send(Server.call.make(id, Seen.of(ann.send(Server.outlook.of(id)).choices[0].quote), ""))
+    wait(120h)
+    late = ann.open_tab("/fairs/{id}")
+    expect marks.map(mark => late.texts(css(".when")).count(it => it.ends_with(mark)))
+      == [0, passed]
+    expect late.has_text(css("main"), "as of the call")
   })
 }
 
