@@ -48,6 +48,7 @@ The saved data. The server doesn't start on rows from an upgrade that break one 
 - Only one plan will lose, so the two aren't added together. Each call has its own staircase, and the higher one is the most that waiting can cost.
 - Something can be confirmed before the call. That doesn't change what a call costs, and if its plan loses, it goes on the list to cancel.
 - Before the call, a cost that's already lost can be edited or removed, so that mistakes can be put right. The call then looks that much cheaper, and nothing records it.
+- After the call, the staircase stays as of the call, and says so. A step that had passed by then is marked "(before the call)", and no other is marked.
 - A call saves neither its cost nor its staircase. So edits to the winning plan redraw the other call's line, and an upgrade that rewrote costs or times would change the bill.
 - At the very moment of its last free time, an arrangement is still free to cancel. The server's clock decides.
 - Times are typed and shown in the device's time zone. Emails use the zone that the fair was started in, and name it.

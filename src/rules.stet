@@ -106,7 +106,8 @@ pub fn confirmed_rows_keep_name_and_cost(before: State, after: State) -> Bool {
   after.arrangements.all_changes(before.arrangements, ((fair_id, _), old_row, new_row) => {
     (some(was), some(now)) = (opened(old_row), opened(new_row)) else return true
     stays_confirmed = was.status == :confirmed and now.status == :confirmed
-    is_same = was.details.title == now.details.title and was.details.terms.cost == now.details.terms.cost
+    is_same =
+      was.details.title == now.details.title and was.details.terms.cost == now.details.terms.cost
     not stays_confirmed or is_same or losing_terms(after, fair_id, new_row) is not none
   })
 }

@@ -88,7 +88,12 @@ pub fn tick(person: TestClient, fair_id: Str, title: Str, status: Status) {
   person.send(Server.lists.mark(fair_id, Seen.of(find(person, fair_id, title)), status))
 }
 
-pub fn revise(person: TestClient, fair_id: Str, title: Str, make_edit: fn(edit arrangements.Details)) {
+pub fn revise(
+  person: TestClient,
+  fair_id: Str,
+  title: Str,
+  make_edit: fn(edit arrangements.Details),
+) {
   item = find(person, fair_id, title)
   var details = copy item.details
   make_edit(edit details)

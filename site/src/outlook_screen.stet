@@ -9,6 +9,7 @@ import ./call_card { CallCard }
 import ./fair_layout { FairLayout }
 import ./staircase { Legend, Staircase }
 import ./step_table { StepTable }
+import ./words
 
 view OutlookScreen(fair_id: Text) at "/fairs/{fair_id}" in FairLayout {
   live fair = await Server.fairs.one(fair_id)
@@ -50,14 +51,16 @@ view CostOfWaiting(fair: Fair, ahead: Outlook) {
       <header>
         <hgroup>
           <h2>"The cost of keeping both plans alive"</h2>
-          if fair.call is none {
+          if fair.call is some(call) {
+            <p>"The staircase is as of the call, on {words.time(call.at)}."</p>
+          } else {
             <p>"It's best to call a little before a step, so that the crew has time to cancel."</p>
           }
         </hgroup>
         <Legend/>
       </header>
       <Staircase fair={fair} ahead={ahead}/>
-      <StepTable stairs={ahead.stairs} currency={fair.details.currency}/>
+      <StepTable fair={fair} stairs={ahead.stairs}/>
     </section>
   } else if fair.call is none {
     <div class="empty">
