@@ -123,3 +123,13 @@ test "the days are the reader's own" {
     expect tab.is_visible("Waiting is free until Wed, Mar 3, 2:00 AM")
   })
 }
+
+test "on a phone, the Now line doesn't run through the limit's label" {
+  play(() => {
+    Scene { id, bo, .. } = spring_fair()
+    tab = bo.open_tab("/fairs/{id}")
+    tab.resize(390, 800)
+    expect not tab.bounding_box(css("span", text: "Limit $700"))
+      .overlaps(tab.bounding_box(css(".now")))
+  })
+}
