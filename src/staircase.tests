@@ -1,8 +1,10 @@
-import calls { Seen }
+import calls { Edit, Seen }
 import test_tabs { BrowserTab, css, open_blank_tab }
 import server/scenarios { wait }
+import ../share/values { Money }
 import ./account { sign_in_by_form }
 import ./call
+import ./fairs
 import ./main { play }
 import ./outlook
 import ./scene { Scene, arrange, calling, empty_fair, march, spring_fair }
@@ -131,5 +133,23 @@ test "on a phone, the Now line doesn't run through the limit's label" {
     tab.resize(390, 800)
     expect not tab.bounding_box(css("span", text: "Limit $700"))
       .overlaps(tab.bounding_box(css(".now")))
+  })
+}
+
+test "the limit's label is clear of the whole drawing, and is shown just when its line is" {
+  set_time_limit(120s)
+  play(() => {
+    Scene { id, ann, .. } = spring_fair()
+    tab = ann.open_tab("/fairs/{id}")
+    tab.resize(each(320, 1280), 800)
+    for dollars in [0, 600, 1_500, 1_501] {
+      was = ann.send(Server.fairs.one(id)).details
+      details = fairs.Details { ..was, loss_limit: Money.units(dollars * 100) }
+      _ = ann.send(Server.fairs.update(id, Edit.of(was, details)))
+      tab.reload()
+      labels = tab.bounding_boxes(css("span", text: "Limit ${dollars.with_commas()}"))
+      expect labels.size == tab.count(css(".limit")) and labels.is_empty() == (dollars > 1_500)
+      expect not labels.any(label => label.overlaps(tab.bounding_box(css(".drawing"))))
+    }
   })
 }
