@@ -147,9 +147,11 @@ test "the limit's label is clear of the whole drawing, and is shown just when it
       details = fairs.Details { ..was, loss_limit: Money.units(dollars * 100) }
       _ = ann.send(Server.fairs.update(id, Edit.of(was, details)))
       tab.reload()
-      labels = tab.bounding_boxes(css("span", text: "Limit ${dollars.with_commas()}"))
-      expect labels.size == tab.count(css(".limit")) and labels.is_empty() == (dollars > 1_500)
-      expect not labels.any(label => label.overlaps(tab.bounding_box(css(".drawing"))))
+      (label, is_drawn) = (css("span", text: "Limit ${dollars.with_commas()}"), dollars <= 1_500)
+      expect tab.is_visible(label) == is_drawn and (tab.count(css(".limit")) == 1) == is_drawn
+      if is_drawn {
+        expect not tab.bounding_box(label).overlaps(tab.bounding_box(css(".drawing")))
+      }
     }
   })
 }

@@ -57,7 +57,7 @@ view CostOfWaiting(fair: Fair, ahead: Outlook) {
             <p>"It's best to call a little before a step, so that the crew has time to cancel."</p>
           }
         </hgroup>
-        <Legend/>
+        <Legend fair={fair} ahead={ahead}/>
       </header>
       <Staircase fair={fair} ahead={ahead}/>
       <StepTable fair={fair} stairs={ahead.stairs}/>

@@ -14,7 +14,6 @@ svg { inset: 0; width: 100%; height: 100%; overflow: visible }
 .level { inset-inline: 0; border-top: 1px solid var(--border) }
 .level span { right: calc(100% + 0.5rem); translate: 0 -50%; color: var(--muted-foreground) }
 .limit { inset-inline: 0; border-top: 1px dashed var(--destructive) }
-.limit span { bottom: 0.15rem; left: 0.25rem; color: var(--destructive); font-weight: 600 }
 
 .marker { bottom: 0 }
 .marker span { bottom: 100%; padding: 0 0.5rem; border-radius: 1rem; font-weight: 600 }
@@ -53,3 +52,5 @@ svg { inset: 0; width: 100%; height: 100%; overflow: visible }
 .legend li::before { content: ""; width: 1.25rem; height: 3px; background: var(--weather) }
 .legend .dry::before { height: 5px }
 .legend .shaded::before { height: 0.8rem; background: var(--shade) }
+.legend .dashed::before { height: 0; border-top: 1px dashed var(--destructive) }
+.legend .dashed span { color: var(--destructive); font-weight: 600 }

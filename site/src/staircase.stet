@@ -11,7 +11,7 @@ import ./words
 pub view Staircase(fair: Fair, ahead: Outlook) {
   live times = ahead.stairs.map(stair => stair.step.after) + [ahead.as_of, fair.details.opens]
   live columns = axes.columns_for(@times.map(at => axes.local_day(at)))
-  live levels = axes.levels(ahead.stairs.map(worst).max() else 0)
+  live levels = levels_for(ahead)
   live top = @levels.last() else panic("there are always levels")
   live label_room = words.money(@top, fair.details.currency).char_count() * 8 + 8  // in pixels
   live now_x = axes.x(@columns, ahead.as_of)
@@ -35,10 +35,8 @@ pub view Staircase(fair: Fair, ahead: Outlook) {
           </div>
         }
         <Lines stairs={ahead.stairs} columns={@columns} top={@top}/>
-        if fair.details.loss_limit is some(limit) and limit.units <= @top {
-          <div class="limit" style.top="{axes.y(@top, limit.units)}%">
-            <span>"Limit {words.money(limit.units, fair.details.currency)}"</span>
-          </div>
+        if drawn_limit(fair, ahead) is some(limit) {
+          <div class="limit" style.top="{axes.y(@top, limit)}%"></div>
         }
         <div class="marker opening" style.left="{axes.x(@columns, fair.details.opens)}%">
           <span>"Fair opens"</span>
@@ -60,6 +58,14 @@ pub view Staircase(fair: Fair, ahead: Outlook) {
 }
 
 fn worst(stair: Stair) -> Int { max(stair.step.if_dry, stair.step.if_wet) }
+
+fn levels_for(ahead: Outlook) -> List<Int> { axes.levels(ahead.stairs.map(worst).max() else 0) }
+
+// The organizer's limit in cents, unless it's above the top of the drawing.
+fn drawn_limit(fair: Fair, ahead: Outlook) -> Int? {
+  limit = (try fair.details.loss_limit).units
+  if levels_for(ahead).any(level => limit <= level) { limit } else { none }
+}
 
 // A path that runs level to each step, and then straight up.
 fn path(stairs: [Stair], columns: [Column], top: Int, height: fn(Stair) -> Int) -> Text {
@@ -115,9 +121,13 @@ view DayLabel(column: Column, has_month: Bool) {
   }
 }
 
-pub view Legend() {
+// The limit is labeled here. In the drawing, its label would be crossed by a line or hide one.
+pub view Legend(fair: Fair, ahead: Outlook) {
   <ul class="legend">
     for weather in Weather.all { <li class="{weather.name}">"A {weather.name} call"</li> }
     <li class="shaded">"The most you could lose"</li>
+    if drawn_limit(fair, ahead) is some(limit) {
+      <li class="dashed"><span>"Limit {words.money(limit, fair.details.currency)}"</span></li>
+    }
   </ul>
 }
