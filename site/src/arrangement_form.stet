@@ -49,12 +49,14 @@ pub view ArrangementEditor(fair: Fair, people: List<Person>, row: Listed, on.clo
       }
     >
       <h2>"Edit arrangement"</h2>
-      <Fields details={edit @draft} fair={fair} people={people}/>
-      if row.item.status is :confirmed and not row.has_lost and @has_new_name_or_cost {
-        <p class="alert warning" role="alert">
-          "Changing the name or cost undoes its confirmation, so it will need confirming again."
-        </p>
-      }
+      <Fields
+        details={edit @draft}
+        fair={fair}
+        people={people}
+        undoes_confirmation={
+          row.item.status is :confirmed and not row.has_lost and @has_new_name_or_cost
+        }
+      />
       <footer>
         <button type="button" on.click={on.close()}>"Close"</button>
         <button class="primary">"Save"</button>
@@ -63,7 +65,12 @@ pub view ArrangementEditor(fair: Fair, people: List<Person>, row: Listed, on.clo
   </dialog.AlertDialog>
 }
 
-view Fields(edit details: Draft<Details>, fair: Fair, people: List<Person>) {
+view Fields(
+  edit details: Draft<Details>,
+  fair: Fair,
+  people: List<Person>,
+  undoes_confirmation: Bool = false,
+) {
   var opened_at = Clock.now()
 
   <Field
@@ -99,6 +106,11 @@ view Fields(edit details: Draft<Details>, fair: Fair, people: List<Person>) {
       required
     />
   </div>
+  if undoes_confirmation {
+    <p class="alert warning" role="alert">
+      "Changing the name or cost undoes its confirmation, so it will need confirming again."
+    </p>
+  }
   if @details.terms.free_until.value() is some(until) {
     if until < @opened_at {
       <p class="alert warning">"That time has passed, so this can't be canceled free."</p>
