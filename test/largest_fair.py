@@ -1,5 +1,5 @@
 #!/usr/bin/env python3
-"""Fills a fair to its limit on the built server, and checks its staircase, its call and its list."""
+"""Fills a fair to its limit on the built server, and checks its staircase, its call, its list and its end."""
 import datetime
 import json
 import os
@@ -74,16 +74,27 @@ def run_fair():
     print(f"The outlook took {(time.monotonic() - began) * 1000:.0f} ms.")
     assert len(stairs) == LIMIT and stairs[-1]["step"]["if_dry"] == 250 * 10**9
 
-    quote = {"weather": "wet", "cost": 50 * 10**9, "currency": "usd"}
+    for row in call("arrangements/list", fair_id=fair_id):
+        call("lists/mark", fair_id=fair_id, seen=row["item"], status="confirmed")
+    details = call("fairs/update", fair_id=fair_id, change={"was": details, "now": {**details, "currency": "eur"}})
+    assert [row["item"]["status"] for row in call("arrangements/list", fair_id=fair_id)] == ["held"] * LIMIT
+
+    quote = {"weather": "wet", "cost": 50 * 10**9, "currency": "eur"}
     call("call/make", fair_id=fair_id, seen=quote, message="")
     [checklist] = call("lists/all", fair_id=fair_id)
     assert len(checklist["to_cancel"]) == len(checklist["to_confirm"]) == 250
+    try:
+        call("fairs/delete", fair_id=fair_id, seen=details)
+        raise AssertionError("it was deleted with money still to save")
+    except RuntimeError as refusal:
+        assert "200 arrangements in time would still save €2,000,000,000." in str(refusal), refusal
 
     # The limit on a day's changes leaves one person room to tick all of it off, undo that and redo it.
     for section, goal in [("to_cancel", "canceled"), ("to_confirm", "confirmed")]:
         for row in checklist[section]:
             for was, status in [("held", goal), (goal, "held"), ("held", goal)]:
                 call("lists/mark", fair_id=fair_id, seen={**row["item"], "status": was}, status=status)
+    call("fairs/delete", fair_id=fair_id, seen=details)
 
 
 with tempfile.TemporaryDirectory() as folder:
