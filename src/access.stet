@@ -145,6 +145,14 @@ pub fn check_is_on_crew(db: State, viewer: Viewer, person_id: Str) {
 // Gives the viewer all that someone else looks after.
 pub fn take_over(edit table: state.Arrangements, viewer: Viewer, person_id: Str) {
   claim if succeeds { only_owners_differ(old table, table, viewer) }
+  claim if succeeds {
+    every key: (Text, Text) {
+      identical(table.row(key), (old table).row(key))
+        or (key.0 == viewer.fair_id
+          and table.row(key)?.read(private_rows.read_as(key.0))?.details.owner_id == viewer.id)
+    }
+  }
+
   claim if succeeds and person_id != viewer.id {
     every key: (Text, Text) { key.0 != viewer.fair_id or owner_of(table, key) != person_id }
   }

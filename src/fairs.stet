@@ -7,8 +7,8 @@ import ../share/values { Currency, Line, Money }
 import ./access { Viewer }
 import ./account
 import ./crew
-import ./state { Member, State }
 import ./saved_rows
+import ./state { Member, State }
 
 const max_fairs = 100
 

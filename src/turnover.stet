@@ -31,6 +31,7 @@ export mutation remove(user: User, edit db: State, edit tx: Tx, fair_id: Text, p
 
   // The proof of `State.invariants` needs these steps.
   prove not db.looks_after_any(fair_id, person_id)
+  prove db.crew.has((fair_id, viewer.id))
   prove if invariants.is_valid(old db) { invariants.is_valid(db) }
 }
 
