@@ -1,11 +1,9 @@
 # Notes
 
 ## Open questions
-The brief leaves these open. Each says what the app does today.
+The ticket leaves this open. It says what the app does today.
 
-- **Is a new currency a new cost?** The app says so, or "$320, confirmed" would turn into "€320, confirmed". Changing a fair's currency undoes all of its confirmations, and Settings warns of that. The alternative is to keep them, as for a slip that's being put right.
-- **What if a free cancellation runs out after the call, before anyone has canceled?** The cost of the call stays as it was when the call was made. The list warns that the free time has ended.
-- **Are there deposits or part refunds?** No. A late cancellation loses the whole cost. A deposit can be entered as an arrangement of its own.
+- **Should undoing a tick bring back a reminder that fell due while it was canceled?** It doesn't, since that reminder wasn't needed when its turn came. A later one still goes. So after an undo in the last two hours, the only email is "Your list has changed", and only if someone else undid it.
 
 ## Rules that always hold
 Who may see and do what:
@@ -23,7 +21,7 @@ The call:
 - Only the organizer makes the call.
 - A call is made once. It can't be changed or backdated.
 - The cost of a call is the sum of the unneeded arrangements whose free cancellation time has passed.
-- The cost of a call stays as it was when the call was made, and its bill adds up to it.
+- The cost of a call stays as it was when the call was made, and its bill adds up to it. No cancellation or charge changes either.
 - Waiting never makes a call cheaper, and the staircase shows what a call would really cost.
 - The organizer is never held to a cost that they weren't shown.
 - After the call, nobody can confirm an arrangement from the losing plan, even from an old screen.
@@ -38,14 +36,23 @@ The lists:
 - An edit never makes a tick, and in the losing plan it never changes one.
 - A called fair can't be deleted while canceling something could still save money.
 
+Canceling:
+
+- A charge is from zero to its arrangement's cost, and only what's canceled has one.
+- Who canceled something, and when, stay as they were recorded for as long as it's canceled.
+- Saved, Still to save and Lost are never negative, and add up to the cost of the whole losing plan. Lost always equals its explanation.
+- Nobody is reminded of something that's canceled or no longer free to cancel.
+- A reminder that has gone isn't repeated, even after a restart.
+
 The saved data. The server doesn't start on rows from an upgrade that break one of these:
 
 - The organizer, and anyone who looks after an arrangement, is on the fair's crew.
-- Each fair has its own link to join, and no crew, link or arrangement outlives its fair.
+- Each fair has its own link to join, and no crew, link, arrangement or reminder outlives its fair.
 - Every canceled arrangement is from the losing plan.
 
 ## Other rules
 - Only one plan will lose, so the two aren't added together. Each call has its own staircase, and the higher one is the most that waiting can cost.
+- A call and the staircase count whole costs, whatever a supplier may refund. A deposit is an arrangement of its own.
 - Something can be confirmed before the call. That doesn't change what a call costs, and if its plan loses, it goes on the list to cancel.
 - Before the call, a cost that's already lost can be edited or removed, so that mistakes can be put right. The call then looks that much cheaper, and nothing records it.
 - After the call, the staircase stays as of the call, and says so. A step that had passed by then is marked "(before the call)", and no other is marked.
@@ -58,18 +65,28 @@ The saved data. The server doesn't start on rows from an upgrade that break one 
 - The organizer's limit on losses is only advice. It never stops or makes a call.
 - After the call, the winning plan can still be added to and edited. In the losing plan, only names, contacts and who looks after an arrangement can be edited.
 - Marking something confirmed or canceled only records it, and can be undone. The app never contacts a supplier.
+- Marking something canceled records who did it, when, and a charge: nothing up to and including its last free time, and its whole cost after that. Edits and someone's leaving keep that record. Undoing the tick discards it, and marking again starts afresh.
+- Whoever looks after a canceled arrangement, or the organizer, can correct its charge. That changes nothing else, and sends no email. A correction or an undo is refused if the arrangement, or its record, has changed since they saw it.
+- What was canceled before records were kept has no name or time, even once it's corrected. Until then, its charge is its cost if it's on the call's bill, and otherwise nothing.
+- After the call, the outlook has the losing plan's account, by the server's clock. Saved is the cost of what's canceled, less its charges. Still to save is the cost of what isn't canceled and is still free to cancel. Lost is the rest, and is pointed out when it's above the limit, but not at it.
+- Lost is explained as the cost of the call, plus what's lost off its bill ("Lost since the call"), less what's saved on it ("Refunded"). Their lines go largest first, then in the order that they were added, and none is for zero.
+- If the server's clock is set back to before the call, the account is as of the call.
 - Any change to the name or cost of a confirmed arrangement undoes its confirmation, whoever makes it, and even if it's only a capital letter. Other edits keep the tick. The form warns first, but one that hasn't yet heard of the tick can't, and is still saved.
 - The call's email goes to whoever is on the crew at that moment, and leaves out what they've already ticked off.
 - After the call, "Your list has changed" goes to anyone for whom another person's act makes new work: giving them something that's still to do, adding it for them, or undoing its tick, by hand or by an edit. Nothing else sends it, not even a new name or cost for what's already to do.
 - That email goes at once, laid out like the call's, with the list as it stands then, even if nothing is left. Changes share one only while it's waiting to go.
 - If either email fails or is refused, it's tried again until three days after the call, or after the latest change that it's for. Neither goes to someone who has left by then, or whose account is disabled.
+- After the call, a losing arrangement that costs something and isn't canceled gets two reminders, headed "Cancel soon". One is due 24 hours before its last free time, to whoever looks after it, and the other two hours before, to them and the organizer. Any that fell due before the call are skipped.
+- A reminder goes within five minutes. A person's reminders for one fair that are ready together share an email, which names each arrangement once.
+- A reminder that's held up is tried about every minute, until the last free time. That includes one that fell due after an earlier release's call, before there were reminders.
+- Who gets a reminder, and whether it's needed, are decided when it's sent. One that has gone, or was dropped for a tick or a disabled account, isn't sent again for a new owner, a new organizer or an account that's enabled again. Nobody gets the two-hour one twice by changing roles.
 - A delete is refused while anything in the losing plan costs something, can still be canceled free, and isn't marked as canceled. The refusal gives their number and total cost. Any other fair can be deleted, and its lists go with it.
 - Only the organizer gives an arrangement to someone else.
 - Someone who still looks after an arrangement can't leave. If the organizer takes them off the crew, the organizer gets their arrangements, and the link to join is replaced.
 - The organizer can hand over to anyone on the crew whose account isn't disabled, and has to before leaving.
 - The link to join outlasts someone's leaving, and a handover. Whoever left can come back until the organizer replaces it.
 - A disabled account keeps its arrangements, can be given more, and gets no email. The crew isn't told. If it's the organizer's, nobody can make the call until staff enable it again.
-- A fair has one currency. Changing it doesn't convert any cost, and after the call it can't be changed.
+- A fair has one currency. Changing it doesn't convert any cost, and undoes all of the fair's confirmations, which Settings warns of. After the call it can't be changed.
 - A fair has up to 100 people and 500 arrangements. A cost is from 0 to 10,000,000, and a year from 2000 to 2099.
 - One person organizes up to 100 fairs, counting old ones until they're deleted. An account makes up to 5,000 changes in a day, and the call counts as one. Nothing limits the number of accounts.
 - The staircase folds three or more days on which nothing happens into one column.
