@@ -185,7 +185,7 @@ spec fn only_owners_differ(
 
 // This doesn't call `given_to`, so that the claim would notice if that lost a tick.
 spec fn with_owner(was: Arrangement, owner_id: Text) -> Arrangement {
-  Arrangement { details: state.ArrangementDetails { ..was.details, owner_id }, status: was.status }
+  Arrangement { ..was, details: state.ArrangementDetails { ..was.details, owner_id } }
 }
 
 spec fn owner_of(table: state.Arrangements, key: (Text, Text)) -> Text? {

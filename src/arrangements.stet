@@ -2,6 +2,7 @@
 import calls { Edit, Seen }
 import server/backend { Now, Tx, User }
 import server/private_rows { Private }
+import ../share/values { Amount }
 import ../share/weather { Need }
 import ./access { Viewer }
 import ./account
@@ -13,28 +14,36 @@ const max_arrangements = 500
 
 pub type Details = state.ArrangementDetails
 pub type Status = state.Status
+pub type Cancellation = state.Cancellation
 
 // An arrangement as someone saw it. A mutation that acts on one refuses if it has changed since.
-pub data Arrangement { key id: Text, details: Details, status: Status }
+pub data Arrangement {
+  key id: Text,
+  details: Details,
+  status: Status,
+  cancellation: Cancellation? = none,
+}
 
-// An arrangement, with the rest of what's shown for it.
+// An arrangement, with the rest of what's shown for it. It has a `charge` just if it's canceled.
 pub data Listed {
   item: Arrangement,
   owner: Text,
   has_lost: Bool,
   is_free_to_cancel: Bool,
   may_change: Bool,
+  charge: Amount? = none,
+  canceled_by: Text? = none,
 }
 
 pub fn shown(id: Str, saved: state.Arrangement) -> Arrangement {
-  Arrangement { id, details: saved.details, status: saved.status }
+  Arrangement { id, details: saved.details, status: saved.status, cancellation: saved.cancellation }
 }
 
-// Whether the fair has this arrangement, with these details and this status.
+// Whether the fair has this arrangement, with these details, this status and this record.
 pub spec fn Arrangement.is_saved(self, db: State, fair_id: Text) -> Bool {
   stored = db.arrangements.row((fair_id, @id)) else return false
   saved = saved_rows.opened(stored)
-  saved.details == @details and saved.status == @status
+  saved.details == @details and saved.status == @status and saved.cancellation == @cancellation
 }
 
 // The one whose free cancellation ends soonest comes first.
@@ -57,6 +66,8 @@ pub fn listed(db: State, viewer: Viewer, now: Moment) -> List<Listed> {
     has_lost: viewer.fair.has_lost(saved.details.terms.need),
     is_free_to_cancel: saved.details.terms.is_free_at(now),
     may_change: viewer.may_act_for(saved.details.owner_id),
+    charge: if viewer.fair.call is some(call) { saved.charge(call) } else { none },
+    canceled_by: (saved.cancellation?.marked).map(it => account.name_of(db, it.person_id)),
   })
 
   rows.sorted_by(row => row.item.details.terms.free_until)
@@ -88,14 +99,17 @@ export mutation update(
   change: Edit<Details>,
 ) -> Details {
   // An edit saves the details that it returns. It never makes a tick, and only undoes a
-  // confirmation that's outside the losing plan and was for another name or cost.
+  // confirmation that's outside the losing plan and was for another name or cost. It keeps the
+  // record of a cancellation.
   claim if succeeds {
     was = saved_rows.opened((old db).arrangements.row((fair_id, id)) else never)
     is_undone = was.status == :confirmed
       and db.fairs.row(fair_id)?.has_lost(result.terms.need) == false
       and (result.title != was.details.title or result.terms.cost != was.details.terms.cost)
     status: Status = if is_undone { :held } else { was.status }
-    Arrangement { id, details: result, status }.is_saved(db, fair_id)
+    Arrangement { id, details: result, status, cancellation: was.cancellation }.is_saved(
+      db, fair_id,
+    )
   }
 
   viewer = access.viewer(db, user, fair_id)
@@ -107,7 +121,12 @@ export mutation update(
     check_plan_is_open(viewer.fair, details.terms.need)
   }
 
-  edited = state.Arrangement { details, status: status_after_edit(viewer.fair, saved, details) }
+  edited = state.Arrangement {
+    ..saved,
+    details,
+    status: status_after_edit(viewer.fair, saved, details),
+  }
+
   db.arrangements.put((fair_id, id), Private(fair_id, edited))
   call_mail.queue_if_new_work(edit tx, viewer, saved, edited)
   details

@@ -8,9 +8,10 @@ import ../share/weather { Weather }
 import ./access
 import ./arrangements { Arrangement, Listed, Status }
 import ./call_mail
+import ./costs { Terms }
 import ./crew { Person }
 import ./invariants
-import ./state { State }
+import ./state { Cancellation, Marking, State }
 
 // `on_hold` has what depends on a call that hasn't been made.
 pub data Checklist {
@@ -183,15 +184,44 @@ export mutation mark(
     and (user.id == item.details.owner_id or user.id == fair.organizer_id)
     and (status == :held or (status == :canceled) == fair.has_lost(item.details.terms.need))
   claim succeeds == (is_allowed and item.is_saved(old db, fair_id))
-  claim if succeeds { Arrangement { ..item, status }.is_saved(db, fair_id) }
+
+  // Only a new cancellation gets a new record, and only an undo discards one.
+  claim if succeeds {
+    terms = item.details.terms
+    cancellation: Cancellation? = match (item.status, status) {
+      (:canceled, :canceled) => item.cancellation
+      (_, :canceled) => Cancellation {
+        charge: if old tx.now <= terms.free_until { 0 } else { terms.cost },
+        marked: Marking { person_id: user.id, at: old tx.now },
+      }
+      else => none
+    }
+
+    Arrangement { ..item, status, cancellation }.is_saved(db, fair_id)
+  }
 
   (viewer, id) = (access.viewer(db, user, fair_id), seen.value.id)
   saved = access.arrangement_to_change(db, viewer, id)
   check_fits_call(viewer.fair, saved.details, status)
   seen.check_unchanged(arrangements.shown(id, saved))
-  marked = state.Arrangement { ..saved, status }
+  if status == saved.status { return }
+
+  cancellation: Cancellation? = if status is :canceled {
+    canceling(saved.details.terms, viewer.id, tx.now)
+  } else {
+    none
+  }
+
+  marked = state.Arrangement { ..saved, status, cancellation }
   db.arrangements.put((fair_id, id), Private(fair_id, marked))
   call_mail.queue_if_new_work(edit tx, viewer, saved, marked)
+}
+
+fn canceling(terms: Terms, person_id: Str, at: Moment) -> Cancellation {
+  Cancellation {
+    charge: if terms.is_free_at(at) { 0 } else { terms.cost },
+    marked: Marking { person_id, at },
+  }
 }
 
 fn check_fits_call(fair: state.Fair, details: arrangements.Details, status: Status) {

@@ -3,7 +3,7 @@ import tasks
 import server/scenarios { kill, start }
 import ./account { joined }
 import ./main { play }
-import ./scene { Scene, calling, find, own_id, spring_fair }
+import ./scene { Scene, calling, find, march, own_id, spring_fair }
 import ./turnover
 
 with scenarios
@@ -117,6 +117,14 @@ test "a tick lasts through an edit, and when its owner is taken off the crew" {
     ann.send(Server.turnover.remove(id, own_id(bo, id)))
 
     details = arrangements.Details { ..with_number, owner_id: own_id(ann, id) }
-    expect find(ann, id, "Ice cream van") == Arrangement { id: van.id, details, status: :canceled }
+    expect find(ann, id, "Ice cream van")
+      == Arrangement { id: van.id, details, status: :canceled, cancellation: van.cancellation }
   })
+}
+
+// A scene's request takes a few milliseconds, so it can't be timed this closely.
+test "at the very moment of a last free time, canceling is still charged nothing" {
+  terms = Terms { need: :dry, cost: 150, free_until: march(3, 12) }
+  expect canceling(terms, "bo", march(3, 12)).charge == 0
+  expect canceling(terms, "bo", march(3, 12) + 1us).charge == 150
 }

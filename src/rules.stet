@@ -4,7 +4,7 @@ import server/private_rows { Private }
 import server/saved_state { Tx }
 import ./call_mail
 import ./costs { Terms }
-import ./state { Arrangement, State, Status }
+import ./state { Arrangement, Marking, State, Status }
 
 fn opened(stored: Private<Arrangement>?) -> Arrangement? {
   row = try stored
@@ -148,5 +148,21 @@ pub fn fairs_outlast_their_savings(before: State, after: State, now: Moment) -> 
       terms = losing_terms(before, id, row) else return true
       terms.cost == 0 or terms.free_until < now or opened(row)?.status == :canceled
     })
+  })
+}
+
+// ## Seeing the canceling through
+
+pub fn cancellations_are_recorded(before: State, after: State, user_id: Str, now: Moment) -> Bool {
+  after.arrangements.all_changes(before.arrangements, (_, old_row, new_row) => {
+    saved = opened(new_row) else return true
+    if saved.status != :canceled { return true }
+    if opened(old_row) is some(was) and was.status == :canceled {
+      return saved.cancellation?.marked == was.cancellation?.marked
+    }
+
+    (terms, record) = (saved.details.terms, saved.cancellation else return false)
+    record.marked == Marking { person_id: user_id, at: now }
+      and record.charge == if terms.free_until < now { terms.cost } else { 0 }
   })
 }

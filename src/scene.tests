@@ -2,7 +2,7 @@
 // UTC, and the fair opens that Saturday.
 import calls { Edit, ExportCall, Seen }
 import time
-import server/scenarios { TestClient }
+import server/scenarios { TestClient, checkpoint, wait }
 import ../share/values { Amount, Currency, Title, When }
 import ../share/weather { Need, Weather }
 import ./account { joined }
@@ -19,6 +19,8 @@ pub data Scene { id: Text, ann: TestClient, bo: TestClient, cy: TestClient }
 pub fn march(day: Int, hour: Int) -> When {
   time.parse("2027-03-{day.zero_pad(2)}T{hour.zero_pad(2)}:00:00Z") else panic("no such time")
 }
+
+pub fn wait_until(at: Moment) { wait(at - Moment.from_ms(checkpoint().at)) }
 
 pub fn empty_fair() -> Scene {
   (ann, bo, cy) = (joined("Ann"), joined("Bo"), joined("Cy"))

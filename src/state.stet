@@ -66,7 +66,35 @@ pub data ArrangementDetails { title: Title, contact: Line = "", terms: Terms, ow
 // What the supplier was last told.
 pub type Status = held | confirmed | canceled
 
-pub data Arrangement { details: ArrangementDetails, status: Status = :held }
+// Who marked something as canceled, and when.
+pub data Marking { person_id: Text, at: Moment }
+
+// `charge` is what the supplier kept.
+pub data Cancellation { charge: Amount, marked: Marking? }
+
+// What was canceled before records were kept has no `cancellation` until its charge is corrected,
+// and never has a `marked`.
+pub data Arrangement {
+  details: ArrangementDetails,
+  status: Status = :held,
+  cancellation: Cancellation? = none,
+}
+  where cancellation is not some(record)
+    or (status == :canceled and record.charge <= details.terms.cost)
+
+// What the supplier charged for canceling, or none if it isn't canceled.
+pub fn Arrangement.charge(self, call: WeatherCall) -> Amount? {
+  claim (result is not none) == (@status == :canceled)
+  claim if result is some(charge) {
+    is_on_bill = @details.terms.is_wasted(call.weather, call.at)
+    charge <= @details.terms.cost
+      and charge == (@cancellation?.charge else if is_on_bill { @details.terms.cost } else { 0 })
+  }
+
+  if @status != :canceled { return none }
+  if @cancellation is some(record) { return record.charge }
+  if @details.terms.loss(call.weather, call.at) > 0 { @details.terms.cost } else { 0 }
+}
 
 pub fn Arrangement.given_to(self, owner_id: Str) -> Arrangement {
   Arrangement { ..self, details: ArrangementDetails { ..@details, owner_id } }
@@ -213,6 +241,12 @@ pub State is saved_state.Stored {
       rules.fairs_outlast_their_savings(before, after, tx.now),
     )
     proved require kept_savings
+
+    kept_markings = tx.keeps_rule(
+      "a cancellation records who, when and the charge, and keeps who and when",
+      rules.cancellations_are_recorded(before, after, tx.user_id, tx.now),
+    )
+    proved require kept_markings
 
     // So the cost of a call never changes, as fixed_cost.stet goes on to prove.
     if not tx.skips_proof {

@@ -7,9 +7,16 @@ fn fair_of(organizer_id: Str, call: WeatherCall? = none) -> Fair {
   Fair { details: FairDetails { name: "Spring Fair", opens: noon }, organizer_id, call }
 }
 
+// If it's canceled, its owner did that at the last free moment.
 fn booking(owner_id: Str, need: Need, status: Status = :held) -> Arrangement {
   terms = Terms { need, cost: 10, free_until: noon }
-  Arrangement { details: ArrangementDetails { title: "Something", terms, owner_id }, status }
+  record = Cancellation { charge: 0, marked: Marking { person_id: owner_id, at: noon } }
+  cancellation: Cancellation? = if status is :canceled { record } else { none }
+  Arrangement {
+    details: ArrangementDetails { title: "Something", terms, owner_id },
+    status,
+    cancellation,
+  }
 }
 
 fn put(edit db: State, id: Str, take arrangement: Arrangement) {
@@ -242,4 +249,25 @@ test "the rules themselves stop someone else's delete and an early cancellation"
     0,
     db => put(edit db, "van", booking("bo", :dry, :canceled)),
   ) == "nothing that the fair may need is canceled"
+}
+
+fn canceled_van(cancellation: Cancellation?) -> Arrangement {
+  Arrangement { ..booking("bo", :dry, :canceled), cancellation }
+}
+
+fn record_of(person_id: Str, at: Moment, charge: Amount) -> Cancellation? {
+  Cancellation { charge, marked: Marking { person_id, at } }
+}
+
+test "a cancellation records who, when and the charge, and keeps who and when" {
+  rule = "a cancellation records who, when and the charge, and keeps who and when"
+  is_canceled = each(false, true)
+  var before = open_fair()
+  call(edit before, :wet, noon)
+  if is_canceled { put(edit before, "van", booking("bo", :dry, :canceled)) }
+
+  forged = canceled_van(each(none, record_of("cy", noon, 0), record_of("bo", noon - 1s, 0)))
+  expect first_broken(before, "bo", 0, db => put(edit db, "van", forged)) == rule
+  charged = canceled_van(record_of("bo", noon, 10))
+  expect (first_broken(before, "bo", 0, db => put(edit db, "van", charged)) is none) == is_canceled
 }

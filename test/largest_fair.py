@@ -91,9 +91,9 @@ def run_fair():
 
     # The limit on a day's changes leaves one person room to tick all of it off, undo that and redo it.
     for section, goal in [("to_cancel", "canceled"), ("to_confirm", "confirmed")]:
-        for row in checklist[section]:
-            for was, status in [("held", goal), (goal, "held"), ("held", goal)]:
-                call("lists/mark", fair_id=fair_id, seen={**row["item"], "status": was}, status=status)
+        for status in [goal, "held", goal]:
+            for row in call("lists/all", fair_id=fair_id)[0][section]:
+                call("lists/mark", fair_id=fair_id, seen=row["item"], status=status)
     call("fairs/delete", fair_id=fair_id, seen=details)
 
 

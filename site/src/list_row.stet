@@ -18,6 +18,7 @@ pub view ListRow(fair: Fair, row: Listed, goal: Status) {
       <p class="row"><strong>{@details.title}</strong><NeedBadge need={@details.terms.need}/></p>
       if not @details.contact.is_blank() { <p class="contact">{@details.contact}</p> }
       <Stakes row={row} currency={fair.details.currency}/>
+      <Record row={row} currency={fair.details.currency}/>
     </div>
     if @is_done { <StatusLabel status={goal}/> }
     if row.may_change and @is_done {
@@ -52,4 +53,13 @@ view Stakes(row: Listed, currency: Currency) {
     }
     if @is_to_cancel and row.item.status is :confirmed { " · It was confirmed before the call" }
   </p>
+}
+
+view Record(row: Listed, currency: Currency) {
+  if row.canceled_by is some(name) and row.item.cancellation?.marked is some(marked) {
+    <p class="record">"Canceled by {name} on {words.time(marked.at)}"</p>
+  }
+  if row.charge is some(charge) {
+    <p class="record charge">"Charge: {words.money(charge.units, currency)}"</p>
+  }
 }
