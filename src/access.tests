@@ -9,7 +9,7 @@ import ./lists
 import ./main { play }
 import ./people { invited }
 import ./reset
-import ./scene { arrange, calling, entry, find, link_code, march, own_id, spring_fair }
+import ./scene { arrange, calling, correct, entry, find, link_code, march, own_id, spring_fair }
 import ./turnover
 
 // This fails if one crew can see or change what's another's, or use what's only for staff. It finds
@@ -125,6 +125,7 @@ fn run_fairs(name: Str, organizer: TestClient, helper: TestClient, spare: TestCl
     if is_called {
       organizer.send(calling(id, :dry, 0))
       helper.send(Server.lists.mark(id, calls.Seen.of(marquee), :canceled))
+      correct(helper, id, "Marquee of {name}", 25)
     } else {
       var changed = arrangements.Details { ..marquee.details, contact: "Supplier of {name}" }
       changed.terms.need = :both

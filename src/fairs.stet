@@ -135,7 +135,7 @@ fn check_nothing_to_save(db: State, viewer: Viewer, now: Moment) {
 }
 
 // As in "$1,200" or "$40.50". Only the page knows its reader's language.
-fn in_english(cents: Int, currency: Currency) -> Text {
+pub fn in_english(cents: Int, currency: Currency) -> Text {
   with Intl = messages.English {} {
     return locale.money(
       Money.units(cents),

@@ -4,12 +4,14 @@ part list_proofs
 import calls { Seen }
 import server/backend { Now, Tx, User }
 import server/private_rows { Private }
+import ../share/values { Money }
 import ../share/weather { Weather }
 import ./access
 import ./arrangements { Arrangement, Listed, Status }
 import ./call_mail
 import ./costs { Terms }
 import ./crew { Person }
+import ./fairs
 import ./invariants
 import ./state { Cancellation, Marking, State }
 
@@ -238,4 +240,44 @@ fn check_fits_call(fair: state.Fair, details: arrangements.Details, status: Stat
   if status is :canceled and not has_lost {
     fail calls.invalid("“{details.title}” can't be canceled, since no call has gone against it.")
   }
+}
+
+// Suppliers give part refunds, and people tick late.
+export mutation correct_charge(
+  user: User,
+  edit db: State,
+  fair_id: Text,
+  seen: Seen<Arrangement>,
+  charge: Money,
+) {
+  spec item = seen.value
+  spec is_allowed = (old db).fairs.row(fair_id) is some(fair)
+    and (old db).crew.has((fair_id, user.id))
+    and (user.id == item.details.owner_id or user.id == fair.organizer_id)
+    and item.status == :canceled
+    and 0 <= charge.units <= item.details.terms.cost.units
+  claim succeeds == (is_allowed and item.is_saved(old db, fair_id))
+  claim if succeeds {
+    cancellation = Cancellation { charge, marked: item.cancellation?.marked }
+    Arrangement { ..item, cancellation }.is_saved(db, fair_id)
+  }
+
+  // Nothing else changes, so neither does the cost of the call or its bill.
+  claim db.arrangements.differs_only_at((old db).arrangements, (fair_id, item.id))
+  claim identical(db, State { ..old db, arrangements: db.arrangements })
+
+  (viewer, id) = (access.viewer(db, user, fair_id), seen.value.id)
+  saved = access.arrangement_to_change(db, viewer, id)
+  seen.check_unchanged(arrangements.shown(id, saved))
+  if saved.status != :canceled {
+    fail calls.invalid("“{saved.details.title}” isn't marked as canceled, so it has no charge.")
+  }
+
+  if charge < 0 or charge > saved.details.terms.cost {
+    most = fairs.in_english(saved.details.terms.cost.units, viewer.fair.details.currency)
+    fail calls.invalid("Enter a charge from zero to {most}.", field: "charge")
+  }
+
+  cancellation = Cancellation { charge, marked: saved.cancellation?.marked }
+  db.arrangements.put((fair_id, id), Private(fair_id, state.Arrangement { ..saved, cancellation }))
 }

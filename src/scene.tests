@@ -3,7 +3,7 @@
 import calls { Edit, ExportCall, Seen }
 import time
 import server/scenarios { TestClient, checkpoint, wait }
-import ../share/values { Amount, Currency, Title, When }
+import ../share/values { Amount, Currency, Money, Title, When }
 import ../share/weather { Need, Weather }
 import ./account { joined }
 import ./arrangements { Arrangement, Status }
@@ -88,6 +88,10 @@ pub fn find(person: TestClient, fair_id: Str, title: Str) -> Arrangement {
 
 pub fn tick(person: TestClient, fair_id: Str, title: Str, status: Status) {
   person.send(Server.lists.mark(fair_id, Seen.of(find(person, fair_id, title)), status))
+}
+
+pub fn correct(person: TestClient, fair_id: Str, title: Str, charge: Money) {
+  person.send(Server.lists.correct_charge(fair_id, Seen.of(find(person, fair_id, title)), charge))
 }
 
 pub fn revise(

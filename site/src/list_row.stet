@@ -1,10 +1,12 @@
 // One arrangement on a list, with the button that ticks it off.
 import calls
 import icons { Icon }
+import widgets/dialog
 import ../../share/values { Currency }
 import ../../src/arrangements { Listed, Status }
 import ../../src/fairs { Fair }
 import ../../src/lists
+import ./layout { Field }
 import ./pieces { NeedBadge, StatusLabel }
 import ./words
 
@@ -12,6 +14,7 @@ pub view ListRow(fair: Fair, row: Listed, goal: Status) {
   live decision = calls.deciding_on(row.item)
   live details = row.item.details
   live is_done = row.item.status == goal
+  var is_correcting = false
 
   <li class.done={@is_done}>
     <div class="what">
@@ -21,6 +24,15 @@ pub view ListRow(fair: Fair, row: Listed, goal: Status) {
       <Record row={row} currency={fair.details.currency}/>
     </div>
     if @is_done { <StatusLabel status={goal}/> }
+    if row.may_change and row.charge is not none {
+      <button
+        class="ghost small"
+        aria-label="Correct charge: {@details.title}"
+        on.click={@is_correcting = true}
+      >
+        "Correct charge"
+      </button>
+    }
     if row.may_change and @is_done {
       <button
         class="ghost small"
@@ -37,6 +49,39 @@ pub view ListRow(fair: Fair, row: Listed, goal: Status) {
         <Icon name={if goal is :confirmed { icons.check } else { icons.x }}/>
         "Mark {goal.name}"
       </button>
+    }
+
+    // This stays open if someone undoes the tick, so that a save is refused with the reason.
+    if @is_correcting {
+      <dialog.AlertDialog aria-label="Correct the charge" on.close={@is_correcting = false}>
+        <form
+          on.submit={
+            await Server.lists.correct_charge(fair.id, @decision.seen, form)
+            @is_correcting = false
+          }
+        >
+          <h2>"Correct the charge"</h2>
+          <div>
+            <p><strong>{@details.title}</strong></p>
+            <Record row={row} currency={fair.details.currency}/>
+          </div>
+          if row.charge is none {
+            <p class="alert warning" role="alert">"It's no longer marked as canceled."</p>
+          }
+          <Field
+            label="What the supplier charged"
+            hint="From zero to its cost of {words.money(@details.terms.cost.units, fair.details.currency)}."
+            name="charge"
+            inputmode="decimal"
+            required
+            autofocus
+          />
+          <footer>
+            <button type="button" on.click={@is_correcting = false}>"Close"</button>
+            <button class="primary">"Save"</button>
+          </footer>
+        </form>
+      </dialog.AlertDialog>
     }
   </li>
 }
