@@ -69,7 +69,7 @@ The saved data. The server doesn't start on rows from an upgrade that break one 
 - Whoever looks after a canceled arrangement, or the organizer, can correct its charge. That changes nothing else, and sends no email. A correction or an undo is refused if the arrangement, or its record, has changed since they saw it.
 - What was canceled before records were kept has no name or time, even once it's corrected. Until then, its charge is its cost if it's on the call's bill, and otherwise nothing.
 - After the call, the outlook has the losing plan's account, by the server's clock. Saved is the cost of what's canceled, less its charges. Still to save is the cost of what isn't canceled and is still free to cancel. Lost is the rest, and is pointed out when it's above the limit, but not at it.
-- Lost is explained as the cost of the call, plus what's lost off its bill ("Lost since the call"), less what's saved on it ("Refunded"). Their lines go largest first, then in the order that they were added, and none is for zero.
+- Lost is explained as the cost of the call, plus what's lost off its bill ("Lost since the call"), less what's saved on it ("Refunded"). Their lines go largest first, then in the order that they were added, and none is for zero. A part with no lines is left out, but the cost of the call is always shown.
 - If the server's clock is set back to before the call, the account is as of the call.
 - Any change to the name or cost of a confirmed arrangement undoes its confirmation, whoever makes it, and even if it's only a capital letter. Other edits keep the tick. The form warns first, but one that hasn't yet heard of the tick can't, and is still saved.
 - The call's email goes to whoever is on the crew at that moment, and leaves out what they've already ticked off.

@@ -6,13 +6,14 @@ import ./access
 import ./arrangements
 import ./crew
 import ./fairs
+import ./ledger
 import ./lists
 import ./outlook
 import ./state { State }
 
 // Every query that takes a fair's id, but for crew.invitation, which needs the link. Add a case for
 // each new one.
-pub type Query = fair | crew | arrangements | outlook | lists
+pub type Query = fair | crew | arrangements | outlook | lists | ledger
 
 type Outcome = answered | refused(CallError) | failed
 
@@ -24,6 +25,7 @@ fn outcome(query: Query, user: User, db: State, now: Now, fair_id: Text) -> Outc
       :arrangements => _ = arrangements.list(user, db, now, fair_id)
       :outlook => _ = outlook.of(user, db, now, fair_id)
       :lists => _ = lists.all(user, db, now, fair_id)
+      :ledger => _ = ledger.of(user, db, now, fair_id)
     }
   } catch failure {
     return if failure is CallError(why) { :refused(why) } else { :failed }

@@ -8,6 +8,7 @@ import ./call
 import ./call_mail
 import ./crew
 import ./fairs
+import ./ledger
 import ./lists
 import ./outlook
 import ./people
@@ -28,6 +29,7 @@ pub fn add(edit router: backend.Router) {
   call.add_routes(edit router)
   crew.add_routes(edit router)
   fairs.add_routes(edit router)
+  ledger.add_routes(edit router)
   lists.add_routes(edit router)
   outlook.add_routes(edit router)
   people.add_routes(edit router)

@@ -1,8 +1,10 @@
 // Tests that go over all of a fair's screens.
 import test_tabs { css }
 import server/scenarios
+import ./account { joined }
+import ./crew
 import ./main { play }
-import ./scene { Scene, arrange, calling, march, spring_fair }
+import ./scene { Scene, arrange, calling, correct, link_code, march, spring_fair, tick }
 
 with scenarios, test_tabs
 
@@ -19,6 +21,31 @@ test "every screen fits a phone, even with a long name and a large cost" {
       tab.visit(address)
       expect tab.is_visible("Spring Fair") and not tab.overflows_horizontally(css("html"))
     }
+  })
+}
+
+test "the account, a record and its form fit a phone, even with long names and large charges" {
+  set_time_limit(120s)
+  play(() => {
+    Scene { id, ann, .. } = spring_fair()
+    (billed, unbilled, helper) = ("W".repeat(80), "M".repeat(80), joined("W".repeat(50)))
+    helper.send(Server.crew.join(id, link_code(ann, id), "Gates"))
+    arrange(helper, id, billed, :dry, 9_999_999.99, march(1, 8))
+    arrange(helper, id, unbilled, :dry, 9_999_999.99, march(5, 9))
+    ann.send(calling(id, :wet, 9_999_999.99))
+    for title in [copy billed, unbilled] {
+      tick(helper, id, title, :canceled)
+      correct(helper, id, title, 7_777_777.77)
+    }
+
+    tab = helper.open_tab("/fairs/{id}")
+    tab.resize(320, 800)
+    expect tab.count(css("#ledger li")) == 2 and not tab.overflows_horizontally(css("#ledger"))
+    expect not tab.overflows_horizontally(css("html"))
+    tab.visit("/fairs/{id}/list")
+    expect not tab.overflows_horizontally(css("html"))
+    tab.click("Correct charge: {billed}")
+    expect not tab.overflows_horizontally(css("dialog"))
   })
 }
 

@@ -1,15 +1,18 @@
 // What the call cost, and how far the crew has got with it.
 import ../../src/fairs { Fair, WeatherCall }
+import ../../src/ledger { Ledger }
 import ../../src/lists { Checklist }
 import ../../src/outlook { Outlook }
 import ./call_card { Bill }
+import ./ledger_card { LedgerCard }
 import ./pieces { CallBanner, PersonLabel }
 import ./progress
 import ./words
 
-pub view Aftermath(fair: Fair, call: WeatherCall, ahead: Outlook, checklists: List<Checklist>) {
+pub view Aftermath(fair: Fair, call: WeatherCall, ahead: Outlook, checklists: List<Checklist>, account: Ledger?) {
   <CallBanner call={call}/>
   <StillToSave fair={fair} checklists={checklists}/>
+  if account is some(found) { <LedgerCard fair={fair.details} ledger={found}/> }
   <div class="columns">
     <section class="card stack wide">
       <h2>"Confirming and canceling"</h2>

@@ -1,6 +1,7 @@
 // A fair's first screen: how long the call can wait, and what waiting costs.
 import icons { Icon }
 import ../../src/fairs { Fair }
+import ../../src/ledger
 import ../../src/lists
 import ../../src/outlook { Outlook }
 import ./advice
@@ -15,9 +16,10 @@ view OutlookScreen(fair_id: Text) at "/fairs/{fair_id}" in FairLayout {
   live fair = await Server.fairs.one(fair_id)
   live ahead = await Server.outlook.of(fair_id)
   live checklists = await Server.lists.all(fair_id)
+  live account = await Server.ledger.of(fair_id)
 
   if @fair.call is some(call) {
-    <Aftermath fair={@fair} call={call} ahead={@ahead} checklists={@checklists}/>
+    <Aftermath fair={@fair} call={call} ahead={@ahead} checklists={@checklists} account={@account}/>
   } else {
     <Undecided fair={@fair} ahead={@ahead}/>
   }
