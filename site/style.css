@@ -22,6 +22,7 @@
 .both { --weather: var(--muted-foreground); --weather-text: var(--foreground); --weather-wash: var(--muted) }
 
 h1, h2, h3, p, dl { margin-block: 0; overflow-wrap: anywhere }
+#notices p { margin-block: 0.75rem } /* Their box has no padding above or below. */
 h2, h3 { font-family: var(--font-heading) }
 h2 { font-size: 1.35rem }
 h3 { font-size: 1.2rem }

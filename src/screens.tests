@@ -49,6 +49,20 @@ test "the account, a record and its form fit a phone, even with long names and l
   })
 }
 
+test "on a phone, a refused delete's words are clear of the edges of their box" {
+  play(() => {
+    Scene { id, ann, .. } = spring_fair()
+    ann.send(calling(id, :wet, 0))
+    tab = ann.open_tab("/fairs/{id}/settings")
+    tab.resize(each(320, 390), 800)
+    tab.click("Delete this fair")
+    tab.click("Delete it")
+    (box, words) = (tab.bounding_box(css("#notices")), tab.bounding_box(css("#notices span")))
+    expect words.y - box.y >= 8.0 and box.y + box.height - (words.y + words.height) >= 8.0
+    expect words.x - box.x >= 8.0 and box.x + box.width - (words.x + words.width) >= 8.0
+  })
+}
+
 test "clicking and typing at random breaks nothing" {
   set_time_limit(120s)
   play(() => {

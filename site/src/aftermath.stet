@@ -9,7 +9,13 @@ import ./pieces { CallBanner, PersonLabel }
 import ./progress
 import ./words
 
-pub view Aftermath(fair: Fair, call: WeatherCall, ahead: Outlook, checklists: List<Checklist>, account: Ledger?) {
+pub view Aftermath(
+  fair: Fair,
+  call: WeatherCall,
+  ahead: Outlook,
+  checklists: List<Checklist>,
+  account: Ledger?,
+) {
   <CallBanner call={call}/>
   <StillToSave fair={fair} checklists={checklists}/>
   if account is some(found) { <LedgerCard fair={fair.details} ledger={found}/> }

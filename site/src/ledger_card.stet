@@ -11,7 +11,9 @@ pub view LedgerCard(fair: Details, ledger: Ledger) {
     <h2>"The losing plan's account"</h2>
     <div class="columns">
       <dl class="totals">
-        <div><dt>"Saved"</dt><dd class="figure">{words.money(ledger.saved, fair.currency)}</dd></div>
+        <div>
+          <dt>"Saved"</dt><dd class="figure">{words.money(ledger.saved, fair.currency)}</dd>
+        </div>
         <div>
           <dt>"Still to save"</dt>
           <dd class="figure">{words.money(ledger.still_to_save, fair.currency)}</dd>
@@ -20,7 +22,9 @@ pub view LedgerCard(fair: Details, ledger: Ledger) {
           <dt>"Lost"</dt>
           <dd class="figure">{@lost}</dd>
           if ledger.is_above_limit and fair.loss_limit is some(most) {
-            <dd class="remark">"That's above the limit of {words.money(most.units, fair.currency)}."</dd>
+            <dd class="remark">
+              "That's above the limit of {words.money(most.units, fair.currency)}."
+            </dd>
           }
         </div>
       </dl>

@@ -23,24 +23,28 @@ pub view ListRow(fair: Fair, row: Listed, goal: Status) {
       <Stakes row={row} currency={fair.details.currency}/>
       <Record row={row} currency={fair.details.currency}/>
     </div>
-    if @is_done { <StatusLabel status={goal}/> }
-    if row.may_change and row.charge is not none {
-      <button
-        class="ghost small"
-        aria-label="Correct charge: {@details.title}"
-        on.click={@is_correcting = true}
-      >
-        "Correct charge"
-      </button>
-    }
-    if row.may_change and @is_done {
-      <button
-        class="ghost small"
-        aria-label="Undo {@details.title}"
-        on.click={await Server.lists.mark(fair.id, @decision.seen, :held)}
-      >
-        "Undo"
-      </button>
+    if @is_done {
+      <div class="row">
+        <StatusLabel status={goal}/>
+        if row.may_change and row.charge is not none {
+          <button
+            class="ghost small"
+            aria-label="Correct charge: {@details.title}"
+            on.click={@is_correcting = true}
+          >
+            "Correct charge"
+          </button>
+        }
+        if row.may_change {
+          <button
+            class="ghost small"
+            aria-label="Undo {@details.title}"
+            on.click={await Server.lists.mark(fair.id, @decision.seen, :held)}
+          >
+            "Undo"
+          </button>
+        }
+      </div>
     } else if row.may_change {
       <button
         aria-label="Mark {goal.name}: {@details.title}"
