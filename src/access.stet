@@ -17,7 +17,7 @@ pub check Viewer {
   reader: Reader,
 }
 
-// This takes anyone's id, so main.stet limits it to `viewer` and to the job that sends mail.
+// This takes anyone's id, so main.stet limits it to `viewer` and to the jobs that send mail.
 pub fn viewer_by_id(db: State, id: Str, fair_id: Str) -> Viewer? {
   claim (result is not none) == (db.fairs.has(fair_id) and db.crew.has((fair_id, id)))
   claim if result is some(found) { found.id == id and found.reader.owner == fair_id }

@@ -7,7 +7,7 @@ import ./access
 import ./call_mail
 import ./costs
 import ./saved_rows
-import ./state { State, WeatherCall }
+import ./state { Alarm, State, WeatherCall }
 
 // What a call would cost at this moment, in cents.
 pub data Quote { weather: Weather, cost: Int, currency: Currency }
@@ -57,5 +57,6 @@ export mutation make(
 
   call = WeatherCall { weather, at: tx.now, message }
   db.fairs.put(fair_id, state.Fair { ..viewer.fair, call })
+  db.alarms.put(fair_id, Alarm { at: tx.now })
   call_mail.queue_for_crew(db, edit tx, viewer)
 }

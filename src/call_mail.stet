@@ -61,8 +61,8 @@ fn is_done(fair: Fair, saved: Arrangement) -> Bool {
   saved.status == if fair.has_lost(saved.details.terms.need) { :canceled } else { :confirmed }
 }
 
-// The queue files a person's news of their list under this name.
-fn tray(fair_id: Str, person_id: Str) -> Text { "{fair_id}/{person_id}" }
+// A queue files a person's mail about a fair under this name.
+pub fn tray(fair_id: Str, person_id: Str) -> Text { "{fair_id}/{person_id}" }
 
 // Whether an email is waiting to tell this person that their list has changed.
 pub fn is_owed(tx: Tx, fair_id: Str, person_id: Str) -> Bool {
@@ -95,14 +95,18 @@ fn send(mailer: Mailer, site_url: Href, letter: Letter) {
 
   link: Href = "{site_url}/fairs/{fair_id}/list"
   (subject, text) = letter_for(database.state(), letter, link, Clock.now()) else return
-  message = smtp.Mail {
+  with mail.Transport = mailer.relay {
+    jobs.require_sent(mail.try_send("", message(mailer, address, subject, text)))
+  }
+}
+
+pub fn message(mailer: Mailer, address: smtp.Address, subject: Str, text: Str) -> smtp.Mail {
+  smtp.Mail {
     sender: smtp.Mailbox { name: "The Rain Plan", address: mailer.sender },
     to: [smtp.Mailbox { name: "", address }],
     subject,
     text,
   }
-
-  with mail.Transport = mailer.relay { jobs.require_sent(mail.try_send("", message)) }
 }
 
 // Returns the subject and the text.
@@ -129,30 +133,37 @@ fn body(fair: Fair, call: WeatherCall, list: Checklist, link: Href) -> Text {
   text
 }
 
-// A line for each row that hasn't reached `goal`.
+// An entry for each row that hasn't reached `goal`.
 fn lines(fair: Fair, rows: [Listed], goal: Status) -> Text {
-  local_zone = tzdata.load(fair.zone) else Zone.new_utc()
+  local_zone = zone_of(fair)
   var text = ""
   for row in rows {
-    if row.item.status == goal { continue }
-    details = row.item.details
-    text.add("- {one_line(details.title)}, {details.terms.cost} {fair.details.currency.code}\n")
-    if not details.contact.is_blank() { text.add("  {one_line(details.contact)}\n") }
-    if goal is :canceled {
-      standing = if row.is_free_to_cancel {
-        "Free to cancel until"
-      } else {
-        "Free cancellation ended"
-      }
-
-      text.add(
-        "  {standing} {local_zone.format("%a, %b %-d, %-I:%M %p %Z", details.terms.free_until)}\n"
-      )
-    }
+    if row.item.status != goal { text.add(entry_for(fair, local_zone, row, goal)) }
   }
 
   if text.is_empty() { "Nothing.\n" } else { text }
 }
 
+pub fn zone_of(fair: Fair) -> Zone { tzdata.load(fair.zone) else Zone.new_utc() }
+
+pub fn entry_for(fair: Fair, local_zone: Zone, row: Listed, goal: Status) -> Text {
+  details = row.item.details
+  var text = "- {one_line(details.title)}, {details.terms.cost} {fair.details.currency.code}\n"
+  if not details.contact.is_blank() { text.add("  {one_line(details.contact)}\n") }
+  if goal is :canceled {
+    standing = if row.is_free_to_cancel {
+      "Free to cancel until"
+    } else {
+      "Free cancellation ended"
+    }
+
+    text.add(
+      "  {standing} {local_zone.format("%a, %b %-d, %-I:%M %p %Z", details.terms.free_until)}\n"
+    )
+  }
+
+  text
+}
+
 // What follows a line break in a title could pass for a heading of the list.
-fn one_line(typed: Str) -> Text { unicode.words(typed).join(" ") }
+pub fn one_line(typed: Str) -> Text { unicode.words(typed).join(" ") }

@@ -113,12 +113,13 @@ test "a list that's still refused three days after the call is given up" {
     Scene { id, ann, .. } = spring_fair()
     set_peer("smtp", :status(550))
     ann.send(calling(id, :wet, 0))
-    (refused_for, sent) = each((71h, 3), (73h, 0))
+    (refused_for, sent, reminders) = each((71h, 3, 1), (73h, 0, 2))
     wait(refused_for)
     since = checkpoint()
     set_peer("smtp", :ok, optional: true)
     wait(30m)
-    expect since.outgoing_calls("MAIL").size == sent
+    subjects = since.outgoing_calls("MAIL").map(it => it.header("Subject"))
+    expect subjects.count(it => it != "Cancel soon") == sent and subjects.size == sent + reminders
   })
 }
 

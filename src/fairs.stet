@@ -116,6 +116,8 @@ export mutation delete(
   proof saved_rows.none_is_missed(db, fair_id)  // for the proof of `State.rules`
   _ = db.arrangements.remove_range(:under(fair_id))
   _ = db.crew.remove_range(:under(fair_id))
+  _ = db.settled_reminders.remove_range(:under(fair_id))
+  db.alarms.remove(fair_id)
   db.join_codes.remove(fair_id)
   db.fairs.remove(fair_id)
 }

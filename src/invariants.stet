@@ -9,6 +9,7 @@ pub spec fn is_valid(db: State) -> Bool {
     and crews_have_fairs(db)
     and codes_match_fairs(db)
     and canceled_rows_have_lost(db)
+    and reminders_have_fairs(db)
 }
 
 pub proof fn new_state_is_valid() { claim is_valid(State {}) }
@@ -23,6 +24,10 @@ spec fn is_start(before: State, after: State) -> Bool {
     and after.crew.has_same_origin(before.crew)
     and before.arrangements.is_new()
     and after.arrangements.has_same_origin(before.arrangements)
+    and before.alarms.is_new()
+    and after.alarms.has_same_origin(before.alarms)
+    and before.settled_reminders.is_new()
+    and after.settled_reminders.has_same_origin(before.settled_reminders)
 }
 
 // ## A fair's organizer is on its crew
@@ -140,4 +145,29 @@ pub fn keeps_canceled_rows_lost(before: State, after: State) -> Bool {
       and was.status == :canceled
       and not fair.has_lost(was.details.terms.need)
   })
+}
+
+// ## An alarm's or a reminder's fair exists
+
+spec fn reminders_have_fairs(db: State) -> Bool {
+  alarms_have_fairs = every id: Text {
+    if db.alarms.row(id) is not none { db.fairs.row(id) is not none }
+  }
+
+  alarms_have_fairs and every key: (Text, Text, Text) {
+    if db.settled_reminders.row(key) is not none { db.fairs.row(key.0) is not none }
+  }
+}
+
+pub fn keeps_reminders_with_fairs(before: State, after: State) -> Bool {
+  claim if result and is_start(before, after) { reminders_have_fairs(after) }
+
+  after.alarms.all_changes(before.alarms, (id, _, alarm) => alarm is none or after.fairs.has(id))
+    and after.settled_reminders.all_changes(before.settled_reminders, (key, _, person_id) => {
+      person_id is none or after.fairs.has(key.0)
+    })
+    and after.fairs.all_changes(before.fairs, (id, _, fair) => {
+      fair is not none
+        or (not after.alarms.has(id) and after.settled_reminders.count_under(id) == 0)
+    })
 }

@@ -5,7 +5,7 @@ import server/rules
 import server/saved_state
 import server/store
 import ./scene { entry, march }
-import ./state { Arrangement, Fair, FairDetails, Member, WeatherCall }
+import ./state { Alarm, Arrangement, Fair, FairDetails, Member, WeatherCall }
 
 with Fs, Disk, FileInfo, FileControl = system.FakeDisk.new()
 with Env = system.FakeEnv.new()
@@ -16,6 +16,8 @@ type OtherRelease {
   join_codes: store.Table<Text, Private<Text>> = store.Table(),
   crew: store.Table<(Text, Text), Member> = store.Table(),
   arrangements: store.Table<(Text, Text), Private<Arrangement>> = store.Table(),
+  alarms: store.Table<Text, Alarm> = store.Table(),
+  settled_reminders: store.Table<(Text, Text, Text), Text> = store.Table(),
 }
 
 OtherRelease is store.Tables
@@ -36,6 +38,8 @@ table Flaw           | rule: Str {
   code_of_other_fair | "each fair has its own link"
   call_lost          | "a canceled arrangement is from the losing plan"
   call_reversed      | "a canceled arrangement is from the losing plan"
+  stray_alarm        | "an alarm's or a reminder's fair exists"
+  stray_reminder     | "an alarm's or a reminder's fair exists"
 }
 
 // Ann has called it wet, and Bo has canceled the van.
@@ -58,6 +62,9 @@ fn save_fair(flaw: Flaw?) {
       if flaw != :no_code { db.join_codes.put("fair", Private("fair", "secret")) }
       if flaw == :stray_code { db.join_codes.put("other", Private("other", "secret")) }
       if flaw == :code_of_other_fair { db.join_codes.put("fair", Private("other", "secret")) }
+
+      if flaw == :stray_alarm { db.alarms.put("other", Alarm { at: none }) }
+      if flaw == :stray_reminder { db.settled_reminders.put(("other", "van", "first"), "bo") }
 
       van = Arrangement { details: entry("bo", "Van", :dry, 150, march(3, 12)), status: :canceled }
       db.arrangements.put(

@@ -12,6 +12,7 @@ import ./ledger
 import ./lists
 import ./outlook
 import ./people
+import ./reminder_mail
 import ./reset
 import ./state { database }
 import ./turnover
@@ -39,6 +40,8 @@ pub fn add(edit router: backend.Router) {
   router.background(() => account_mail.send_codes(database))
   router.background(() => account_mail.send_links(database))
   router.background(() => call_mail.send_queued())
+  router.background(() => reminder_mail.ring_alarms())
+  router.background(() => reminder_mail.send_queued())
 }
 
 // Says who sent each request.

@@ -166,3 +166,15 @@ pub fn cancellations_are_recorded(before: State, after: State, user_id: Str, now
       and record.charge == if terms.free_until < now { terms.cost } else { 0 }
   })
 }
+
+pub fn calls_set_alarms(before: State, after: State, now: Moment) -> Bool {
+  after.fairs.all_changes(before.fairs, (id, old_fair, new_fair) => {
+    old_fair?.call is not none or new_fair?.call is none or after.alarms.get(id)?.at == now
+  })
+}
+
+pub fn reminders_stay_settled(before: State, after: State) -> Bool {
+  after.settled_reminders.all_changes(before.settled_reminders, ((fair_id, _, _), was, now) => {
+    was is none or was == now or not after.fairs.has(fair_id)
+  })
+}

@@ -22,6 +22,17 @@ pub fn march(day: Int, hour: Int) -> When {
 
 pub fn wait_until(at: Moment) { wait(at - Moment.from_ms(checkpoint().at)) }
 
+// A long wait moves the clock in jumps, which would make a reminder look late. This lands on each
+// hour, when those of the scenes fall due, and gives the server a few seconds there.
+pub fn run_until(at: Moment) {
+  loop {
+    next_hour = Moment.from_ms(checkpoint().at).round_down(1h) + 1h
+    if next_hour > at { return }
+    wait(next_hour - Moment.from_ms(checkpoint().at), jumps: 2)
+    wait(5s)
+  }
+}
+
 pub fn empty_fair() -> Scene {
   (ann, bo, cy) = (joined("Ann"), joined("Bo"), joined("Cy"))
   details = fairs.Details { name: "Spring Fair", opens: march(6, 10), loss_limit: 700 }

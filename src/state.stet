@@ -112,6 +112,15 @@ pub ArrangementIndexes is store.Indexes<(Text, Text), Private<Arrangement>> {
 pub type Arrangements =
   store.Table<(Text, Text), Private<Arrangement>, store.InMemory, ArrangementIndexes>
 
+// When to look for a called fair's reminders next. It's none once there are no more.
+pub data Alarm { at: Moment? }
+
+pub data AlarmIndexes { rings: store.Due }
+
+pub AlarmIndexes is store.Indexes<Text, Alarm> {
+  fn add_keys(edit self, _fair_id: Text, alarm: Alarm) { @rings.add(alarm.at) }
+}
+
 // The owner of each private row is its fair.
 pub type State {
   // By user id. Show these to others, and not email addresses.
@@ -124,6 +133,11 @@ pub type State {
 
   // By fair and id.
   pub arrangements: Arrangements = store.Table(),
+  pub alarms: store.Table<Text, Alarm, store.InMemory, AlarmIndexes> = store.Table(),  // by fair
+
+  // Each reminder that has gone or wasn't needed, and who it was for. By fair, arrangement and
+  // kind.
+  pub settled_reminders: store.Table<(Text, Text, Text), Text> = store.Table(),
 }
 
 pub State is store.Tables
@@ -162,7 +176,15 @@ pub State is saved_state.Stored {
   // nothing is saved. To add a rule, copy one of these, and test it in state.tests.
   fn rules(before: State, after: State, edit tx: saved_state.Tx) {
     // A new table won't compile until it's listed here. Give it a rule in rules.stet.
-    State { names, fairs: _, join_codes: _, crew: _, arrangements: _ } = after
+    State {
+      names,
+      fairs: _,
+      join_codes: _,
+      crew: _,
+      arrangements: _,
+      alarms: _,
+      settled_reminders: _,
+    } = after
 
     only_own_name = names.all_changes(before.names, (member_id, _, _) => member_id == tx.user_id)
     tx.guard_rule(
@@ -248,6 +270,18 @@ pub State is saved_state.Stored {
     )
     proved require kept_markings
 
+    kept_alarms = tx.keeps_rule(
+      "a call sets the alarm for its reminders",
+      rules.calls_set_alarms(before, after, tx.now),
+    )
+    proved require kept_alarms
+
+    kept_reminders = tx.keeps_rule(
+      "a reminder that's settled stays so",
+      rules.reminders_stay_settled(before, after),
+    )
+    proved require kept_reminders
+
     // So the cost of a call never changes, as fixed_cost.stet goes on to prove.
     if not tx.skips_proof {
       proved require fixed_cost.calls_and_losses_are_kept(before, after)
@@ -282,8 +316,17 @@ pub State is saved_state.Stored {
       checks.keeps_rule("a canceled arrangement is from the losing plan", statuses_pass)
     proved require kept_statuses
 
+    reminders_pass = invariants.keeps_reminders_with_fairs(before, after)
+    kept_reminders = checks.keeps_rule("an alarm's or a reminder's fair exists", reminders_pass)
+    proved require kept_reminders
+
     prove if checks.have_passed() {
-      organizers_pass and owners_pass and crews_pass and codes_pass and statuses_pass
+      organizers_pass
+        and owners_pass
+        and crews_pass
+        and codes_pass
+        and statuses_pass
+        and reminders_pass
     }
 
     // So the saved rows are always valid, and other proofs may rest on that.

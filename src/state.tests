@@ -42,6 +42,7 @@ fn start_fair(edit db: State, organizer_id: Str, id: Str = "other") {
 
 fn call(edit db: State, weather: Weather, at: Moment) {
   db.fairs.put("fair", fair_of("ann", WeatherCall { weather, at }))
+  db.alarms.put("fair", Alarm { at: noon })
 }
 
 fn switch_to_euros(edit db: State) {
@@ -88,7 +89,10 @@ test "nobody takes on more than 100 fairs, but someone who has more can still ru
   expect first_broken(before, "bo", 0, db => start_fair(edit db, "bo")) == expected
   expect first_broken(before, "ann", 0, db => db.fairs.put("fair", fair_of("bo"))) == expected
   called = fair_of("bo", WeatherCall { weather: :wet, at: noon })
-  expect first_broken(before, "bo", 0, db => db.fairs.put("market 0", called)) is none
+  expect first_broken(before, "bo", 0, db => {
+    db.fairs.put("market 0", called)
+    db.alarms.put("market 0", Alarm { at: noon })
+  }) is none
 }
 
 test "people join by themselves, and only the organizer takes someone else off the crew" {
@@ -223,6 +227,7 @@ test "a called fair isn't deleted while canceling could still save money" {
     _ = db.arrangements.remove_range(:under("fair"))
     _ = db.crew.remove_range(:under("fair"))
     db.join_codes.remove("fair")
+    db.alarms.remove("fair")
     db.fairs.remove("fair")
   }) is none
 
@@ -270,4 +275,18 @@ test "a cancellation records who, when and the charge, and keeps who and when" {
   expect first_broken(before, "bo", 0, db => put(edit db, "van", forged)) == rule
   charged = canceled_van(record_of("bo", noon, 10))
   expect (first_broken(before, "bo", 0, db => put(edit db, "van", charged)) is none) == is_canceled
+}
+
+test "a call sets the alarm for its reminders" {
+  expect first_broken(open_fair(), "ann", 0, db => {
+    call(edit db, :wet, noon)
+    db.alarms.remove("fair")
+  }) == "a call sets the alarm for its reminders"
+}
+
+test "a reminder that's settled stays so" {
+  var before = open_fair()
+  before.settled_reminders.put(("fair", "van", "first"), "bo")
+  expect first_broken(before, "ann", 0, db => db.settled_reminders.remove(("fair", "van", "first")))
+    == "a reminder that's settled stays so"
 }

@@ -1,0 +1,125 @@
+// The email that says "Cancel soon". A called fair's alarm rings when a reminder falls due, and
+// queues a job for each person who has any. The job works out what to say as it's sent.
+import json { Json }
+import logging
+import smtp
+import server/backend { Tx }
+import server/jobs
+import server/mail
+import ./access { Viewer }
+import ./arrangements { Listed }
+import ./call_mail { one_line }
+import ./mail_settings { Mailer }
+import ./reminders { Reminder }
+import ./state { Alarm, database, State }
+
+data Nudge { fair_id: Text, person_id: Text }
+
+Nudge is Json { is_saved = true }
+
+data Nudges {}
+
+Nudges is jobs.Queue {
+  name = "reminder-mail"
+  Value = Nudge
+}
+
+// Runs until the server stops.
+pub fn ring_alarms() {
+  jobs.when_due(database, db => db.alarms.times(it => it.rings), ring)
+}
+
+fn ring(edit db: State, edit tx: Tx, fair_id: Str) {
+  fair = db.fairs.get(fair_id) else panic("an alarm doesn't outlive its fair")
+  viewer =
+    access.viewer_by_id(db, fair.organizer_id, fair_id) else panic("an organizer is on the crew")
+  ready = reminders.ready(db, viewer, tx.now)
+  for reminder in ready {
+    // A person has one job at a time for a fair, or two could send the same reminder.
+    tray = call_mail.tray(fair_id, reminder.person_id)
+    if Nudges {}.count_for(tx, tray) == 0 {
+      Nudges {}.add(edit tx, tray, Nudge { fair_id, person_id: reminder.person_id })
+    }
+  }
+
+  // It keeps ringing until they're settled, since one that's held up may become someone else's.
+  at: Moment? = if ready.is_empty() {
+    reminders.next_due_time(db, viewer, tx.now)
+  } else {
+    tx.now + 1m
+  }
+
+  db.alarms.put(fair_id, Alarm { at })
+}
+
+// Runs until the server stops.
+pub fn send_queued() {
+  (mailer, site_url) = (mail_settings.mailer(), mail_settings.site_url()) catch e {
+    logging.warn("nobody will be reminded to cancel, since mail can't be sent: {e}")
+    return
+  }
+
+  // One person's full mailbox mustn't delay another's reminder. A job needn't be given up, since it
+  // has nothing to send once the last free time has passed.
+  options = jobs.Options { waits: jobs.doubling(1s, 1m), give_up: :not_ever, max_concurrent: 8 }
+  Nudges {}.run(
+    database,
+    :exact,
+    job => send(mailer, site_url, job.value),
+    settle,
+    options: options,
+  )
+}
+
+// Returns the reminders that it has dealt with, whether or not they were needed.
+fn send(mailer: Mailer, site_url: Href, nudge: Nudge) -> List<Reminder> {
+  draft = draft_for(database.state(), nudge, Clock.now()) else return []
+  if not draft.rows.is_empty() and address_of(nudge.person_id) is some(address) {
+    message =
+      call_mail.message(mailer, address, "Cancel soon", body(draft.viewer, draft.rows, site_url))
+    jobs.require_sent(mail.try_send_smtp(mailer.relay, "", message))
+  }
+
+  draft.covers
+}
+
+data Draft { viewer: Viewer, rows: List<Listed>, covers: List<Reminder> }
+
+fn draft_for(db: State, nudge: Nudge, now: Moment) -> Draft? {
+  viewer = try access.viewer_by_id(db, nudge.person_id, nudge.fair_id)
+  covers = reminders.ready(db, viewer, now).filter(it => it.person_id == viewer.id)
+  Draft { rows: reminders.to_name(db, viewer, now), covers, viewer }
+}
+
+// It's none if they can't be sent anything.
+fn address_of(person_id: Str) -> smtp.Address? {
+  member = try database.members().get(person_id)
+  if member.disabled { none } else { smtp.Address.parse_international(member.name) }
+}
+
+fn settle(edit db: State, edit _tx: Tx, nudge: Nudge, covered: List<Reminder>) {
+  if not db.fairs.has(nudge.fair_id) { return }
+  for reminder in covered {
+    key: (Text, Text, Text) = (nudge.fair_id, reminder.id, reminder.kind.name)
+    if not db.settled_reminders.has(key) { db.settled_reminders.put(key, nudge.person_id) }
+  }
+}
+
+fn body(viewer: Viewer, rows: [Listed], site_url: Href) -> Text {
+  (fair, local_zone) = (viewer.fair, call_mail.zone_of(viewer.fair))
+  var text = "Time is running out to cancel what {one_line(fair.details.name)} no longer needs.\n\nTo cancel:\n"
+  for row in rows {
+    text.add(call_mail.entry_for(fair, local_zone, row, :canceled))
+    text.add("  Looked after by {one_line(row.owner)}\n")
+  }
+
+  // The organizer gets to other people's lists from the outlook.
+  link: Href = if rows.all(row => row.item.details.owner_id == viewer.id) {
+    "{site_url}/fairs/{viewer.fair_id}/list"
+  } else {
+    "{site_url}/fairs/{viewer.fair_id}"
+  }
+
+  text.add("\nTick them off at {link}\n")
+  text
+}

@@ -1,0 +1,104 @@
+// Which reminders to cancel are ready, and for whom. Only those that are settled are saved, so who
+// gets the rest, and whether they're needed, always go by the rows as they are now.
+import ./access { Viewer }
+import ./arrangements { Arrangement, Listed }
+import ./costs { Terms }
+import ./state { Fair, State }
+
+// `notice` is how long before the last free time it's due. The names are saved in keys.
+pub table Kind      | notice: Duration {
+  first             | 24h
+  last              | 2h
+  last_to_organizer | 2h
+}
+
+// `id` is its arrangement's.
+pub data Reminder { id: Text, kind: Kind, person_id: Text }
+
+// It's none if the arrangement gets no such reminder.
+fn due_time(fair: Fair, terms: Terms, kind: Kind) -> Moment? {
+  (call, due) = (try fair.call, terms.free_until - kind.notice)
+  if fair.has_lost(terms.need) and terms.cost > 0 and call.at <= due { due } else { none }
+}
+
+pub fn next_due_time(db: State, viewer: Viewer, now: Moment) -> Moment? {
+  access.plan(db, viewer)
+    .flat_map(terms => Kind.all.filter_map(kind => due_time(viewer.fair, terms, kind)))
+    .filter(due => due > now)
+    .min()
+}
+
+// All of the fair's reminders that are due, aren't settled, and aren't too late. Some may not be
+// needed.
+pub fn ready(db: State, viewer: Viewer, now: Moment) -> List<Reminder> {
+  arrangements.listed(db, viewer, now).flat_map(row => {
+    Kind.all.filter(kind => is_ready(db, viewer, row.item, kind, now)).map(kind => Reminder {
+      id: row.item.id,
+      kind,
+      person_id: recipient(viewer.fair, row.item, kind),
+    })
+  })
+}
+
+// What the viewer is to be reminded of now, with the soonest first.
+pub fn to_name(db: State, viewer: Viewer, now: Moment) -> List<Listed> {
+  // Nobody is reminded of what's canceled or is no longer free to cancel, or of anything twice.
+  claim result.all_distinct(row => row.item.id)
+  claim every row in result {
+    row.item.is_saved(db, viewer.fair_id)
+      and row.item.status != :canceled
+      and now <= row.item.details.terms.free_until
+  }
+
+  claim every item: Arrangement {
+    (item.is_saved(db, viewer.fair_id) and is_owed(db, viewer, item, now))
+      == any row in result { row.item == item }
+  }
+
+  arrangements.listed(db, viewer, now).filter(row => should_name(db, viewer, row.item, now))
+}
+
+fn should_name(db: State, viewer: Viewer, item: Arrangement, now: Moment) -> Bool {
+  claim result == is_owed(db, viewer, item, now)
+
+  // They may have had the last one in their other role, while this one was held up.
+  has_had_last = settled_for(db, viewer, item, :last) == viewer.id
+    or settled_for(db, viewer, item, :last_to_organizer) == viewer.id
+  item.status != :canceled and not has_had_last and Kind.all.any(kind => {
+    is_ready(db, viewer, item, kind, now) and recipient(viewer.fair, item, kind) == viewer.id
+  })
+}
+
+fn is_ready(db: State, viewer: Viewer, item: Arrangement, kind: Kind, now: Moment) -> Bool {
+  terms = item.details.terms
+  due = due_time(viewer.fair, terms, kind) else return false
+  due <= now and terms.is_free_at(now) and settled_for(db, viewer, item, kind) is none
+}
+
+fn recipient(fair: Fair, item: Arrangement, kind: Kind) -> Text {
+  if kind is :last_to_organizer { fair.organizer_id } else { item.details.owner_id }
+}
+
+fn settled_for(db: State, viewer: Viewer, item: Arrangement, kind: Kind) -> Text? {
+  db.settled_reminders.get((viewer.fair_id, item.id, kind.name))
+}
+
+// The ticket's rule, written without the code's times or its choice of people.
+spec fn is_owed(db: State, viewer: Viewer, item: Arrangement, now: Moment) -> Bool {
+  call = viewer.fair.call else return false
+  (terms, is_owner) = (item.details.terms, viewer.id == item.details.owner_id)
+  first = settled_for(db, viewer, item, :first)
+  owners = settled_for(db, viewer, item, :last)
+  organizers = settled_for(db, viewer, item, :last_to_organizer)
+  gets_first = call.at <= terms.free_until - 24h <= now and is_owner and first is none
+  gets_last = call.at <= terms.free_until - 2h <= now
+    and ((is_owner and owners is none)
+      or (viewer.id == viewer.fair.organizer_id and organizers is none))
+  viewer.fair.has_lost(terms.need)
+    and terms.cost > 0
+    and item.status != :canceled
+    and now <= terms.free_until
+    and (gets_first or gets_last)
+    and owners != viewer.id
+    and organizers != viewer.id
+}
