@@ -74,13 +74,30 @@ pub fn send_queued() {
 // Returns the reminders that it has dealt with, whether or not they were needed.
 fn send(mailer: Mailer, site_url: Href, nudge: Nudge) -> List<Reminder> {
   draft = draft_for(database.state(), nudge, Clock.now()) else return []
-  if not draft.rows.is_empty() and address_of(nudge.person_id) is some(address) {
-    message =
-      call_mail.message(mailer, address, "Cancel soon", body(draft.viewer, draft.rows, site_url))
-    jobs.require_sent(mail.try_send_smtp(mailer.relay, "", message))
-  }
+  if draft.rows.is_empty() { return draft.covers }
+  address = address_of(nudge.person_id) else return draft.covers
+  text = body(draft.viewer, draft.rows, site_url)
+  message = call_mail.message(mailer, address, "Cancel soon", text)
 
+  // A relay that hangs would otherwise hold a reminder up for ten minutes.
+  options = mail.Options { final_reply_timeout: 3m }
+
+  // A relay can be slow to take an email. One that has gone stale by then is dropped and redrafted.
+  jobs.require_sent(
+    mail.try_send_smtp_if(
+      mailer.relay,
+      "",
+      message,
+      options: options,
+      () => is_still_true(draft, nudge),
+    )
+  )
   draft.covers
+}
+
+fn is_still_true(draft: Draft, nudge: Nudge) -> Bool {
+  latest = draft_for(database.state(), nudge, Clock.now()) else return false
+  address_of(nudge.person_id) is not none and draft.rows.all(row => latest.rows.has(row))
 }
 
 data Draft { viewer: Viewer, rows: List<Listed>, covers: List<Reminder> }

@@ -1,7 +1,18 @@
 // What a reminder says, and its delivery.
-import server/scenarios { checkpoint, wait }
+import calls { Seen }
+import server/scenarios {
+  Behavior, PeerResponse, checkpoint, kill, listen_at, write_bytes, set_peer, set_peer_behavior,
+  start, wait,
+}
+import ./account { signed_in }
+import ./fairs
 import ./main { play }
-import ./scene { Scene, arrange, calling, march, revise, spring_fair, wait_until }
+import ./people
+import ./reminders { reminders_since }
+import ./scene {
+  Scene, arrange, calling, give, march, own_id, revise, run_until, spring_fair, tick, wait_until,
+}
+import ./turnover
 
 with scenarios
 
@@ -30,5 +41,133 @@ test "a reminder gives each arrangement as the call's email does, and who looks 
       "Tick them off at https://app.example/fairs/{id}",
     ]
     expect since.outgoing_calls("MAIL Bo@example.com")[0].contains("/fairs/{id}/list")
+  })
+}
+
+// It's Wednesday at 09:00, an hour before the van's last reminder. Bo has had its first.
+fn wet_wednesday() -> Scene {
+  fair = spring_fair()
+  fair.ann.send(calling(fair.id, :wet, 0))
+  wait_until(march(3, 9))
+  fair
+}
+
+test "however the relay fails, both reminders go in one email as soon as it works again" {
+  play(() => {
+    Scene { id, ann, .. } = spring_fair()
+    ann.send(calling(id, :wet, 0))
+    wait_until(march(2, 11))
+    refusals = [421, 450, 452, 550, 552, 553, 554].map(code => PeerResponse.status(code))
+    set_peer("smtp", each(refusals + [:down, :drop, :stall]), optional: true)
+    wait_until(march(3, 11))
+    since = checkpoint()
+    set_peer("smtp", :ok)
+    wait(10m)
+    wait(30m)
+    expect reminders_since(since) == ["Wed 11:00 Ann: Ice cream van", "Wed 11:00 Bo: Ice cream van"]
+  })
+}
+
+test "who gets a reminder that was held up, and whether it's needed, are decided as it's sent" {
+  play(() => {
+    Scene { id, ann, bo, cy } = wet_wednesday()
+    set_peer("smtp", :status(450))
+    wait_until(march(3, 11))
+    names: List<Text> = match each(
+      "give",
+      "hand over",
+      "remove",
+      "disable",
+      "cancel",
+      "delete",
+      "too late",
+    ) {
+      "give" => {
+        give(ann, id, "Ice cream van", cy)
+        ["Ann", "Cy"]
+      }
+      "hand over" => {
+        ann.send(Server.turnover.hand_over(id, own_id(cy, id)))
+        ["Bo", "Cy"]
+      }
+      "remove" => {
+        ann.send(Server.turnover.remove(id, own_id(bo, id)))
+        ["Ann"]
+      }
+      "disable" => {
+        signed_in("admin").send(Server.people.set_disabled(own_id(ann, id), true))
+        ["Bo"]
+      }
+      "cancel" => {
+        tick(bo, id, "Ice cream van", :canceled)
+        []
+      }
+      "delete" => {
+        for title in ["Ice cream van", "Outdoor stage"] { tick(ann, id, title, :canceled) }
+        ann.send(Server.fairs.delete(id, Seen.of(ann.send(Server.fairs.one(id)).details)))
+        []
+      }
+      else => {
+        tick(cy, id, "Outdoor stage", :canceled)
+        wait_until(march(3, 12) + 1s)
+        []
+      }
+    }
+
+    since = checkpoint()
+    set_peer("smtp", :ok, optional: true)
+    wait(10m)
+    expect reminders_since(since) == names.map(name => "Wed 11:00 {name}: Ice cream van")
+  })
+}
+
+test "one full mailbox neither delays nor repeats another's reminder, even if they take it over" {
+  play(() => {
+    Scene { id, ann, cy, .. } = wet_wednesday()
+    set_peer_behavior("smtp", Behavior { response: :status(552), path: "Bo@example.com" })
+    before = checkpoint()
+    run_until(march(3, 11))
+    expect reminders_since(before).filter(it => it.contains("Ann"))
+      == ["Wed 10:00 Ann: Ice cream van"]
+
+    is_for_cy = each(false, true)
+    give(ann, id, "Ice cream van", if is_for_cy { cy } else { ann })
+    since = checkpoint()
+    kill()
+    start([])
+    wait(10m)
+    expect reminders_since(since).join("")
+      == if is_for_cy { "Wed 11:00 Cy: Ice cream van" } else { "" }
+  })
+}
+
+test "a reminder that falls due while another is on its way gets an email of its own" {
+  play(() => {
+    Scene { id, ann, bo, .. } = spring_fair()
+    arrange(bo, id, "Parasols", :dry, 40, march(3, 12) + 10s)
+    ann.send(calling(id, :wet, 0))
+    wait_until(march(2, 12) - 1m)
+    since = checkpoint()
+    set_peer("smtp", :slow(each(20s, 90s)))
+    wait(10m)
+    expect reminders_since(since) == ["Tue 12:00 Bo: Ice cream van", "Tue 12:00 Bo: Parasols"]
+  })
+}
+
+test "an email isn't completed if it goes stale while a slow relay is answering" {
+  play(() => {
+    Scene { id, bo, .. } = wet_wednesday()
+    signed_in("admin").send(Server.people.set_disabled(own_id(signed_in("Ann"), id), true))
+    kill()
+    wait_until(march(3, 12) - 20s)
+    listen_at("relay", 2525)
+    start(["SMTP=127.0.0.1:2525"])
+    for code in [220, 250, 250, 250] { _ = write_bytes("relay", "{code} ok\r\n", 5s) }
+
+    meanwhile = each("nothing", "canceled", "too late")
+    if meanwhile == "canceled" { tick(bo, id, "Ice cream van", :canceled) }
+    if meanwhile == "too late" { wait_until(march(3, 12) + 1s) }
+    rest = write_bytes("relay", "354 go on\r\n", 5s).bytes()
+    expect rest.ends_with("\r\n.\r\n") == (meanwhile == "nothing")
   })
 }
