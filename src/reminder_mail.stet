@@ -6,6 +6,7 @@ import smtp
 import server/backend { Tx }
 import server/jobs
 import server/mail
+import server/rules
 import ./access { Viewer }
 import ./arrangements { Listed }
 import ./call_mail { one_line }
@@ -22,6 +23,17 @@ data Nudges {}
 Nudges is jobs.Queue {
   name = "reminder-mail"
   Value = Nudge
+}
+
+// A fair that an earlier release called has no alarm. Run this at each start.
+pub fn set_missing_alarms() {
+  database.change(rules.no_caller(), (db, tx) => {
+    for id in db.fairs.all().keys() {
+      if db.fairs.get(id)?.call is not none and not db.alarms.has(id) {
+        db.alarms.put(id, Alarm { at: tx.now })
+      }
+    }
+  })
 }
 
 // Runs until the server stops.
