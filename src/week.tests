@@ -1,0 +1,106 @@
+// Any week of ticks, corrections and handovers, against a plain model of the ticket's words.
+import sim
+import server/scenarios { checkpoint, kill, start }
+import ../share/values { Money }
+import ./ledger
+import ./main { play }
+import ./reminders { reminders_since }
+import ./scene {
+  Scene, calling, correct, give, march, own_id, run_until, spring_fair, tick, wait_until,
+}
+import ./turnover
+
+type Act = cancel | undo | correct | give | hand_over | restart | rest
+
+// Times are in hours from the start of Monday, and amounts in cents. People are 0, 1 and 2.
+data Booking { title: Text, cost: Int, free_until: Int, owner: Int, charge: Int? = none }
+
+const wet_plan: List<Booking> = [
+  Booking { title: "Marquee", cost: 60_000, free_until: 41, owner: 1 },
+  Booking { title: "Village hall", cost: 25_000, free_until: 84, owner: 2 },
+  Booking { title: "Soup urns", cost: 4_050, free_until: 114, owner: 1 },
+]
+
+// Everything here happens a few seconds after the hour.
+fn Booking.lost_at(self, hour: Int) -> Int {
+  @charge else if hour < @free_until { 0 } else { @cost }
+}
+
+fn emails_at(hour: Int, plan: [Booking], organizer: Int) -> List<Text> {
+  var emails = List<Text>()
+  for person, name in ["Ann", "Bo", "Cy"] {
+    theirs = plan.filter(
+      it => it.charge is none and match it.free_until - hour {
+        24 => person == it.owner
+        2 => person == it.owner or person == organizer
+        else => false
+      }
+    )
+    if not theirs.is_empty() {
+      emails.push("{name}: {theirs.map(it => it.title).join(", ")}")
+    }
+  }
+
+  emails
+}
+
+test "the account and the reminders agree with a plain model all week" (acts: [Act; 24])
+    with scenarios {
+  set_time_limit(5m)
+  play(() => {
+    Scene { id, ann, bo, cy } = spring_fair()
+    (people, called) = ([copy ann, bo, cy], sim.one_of([10, 17, 38, 41, 70, 84]))
+    var plan = copy wet_plan, organizer = 0
+    cost_of_call = plan.sum(it => it.lost_at(called))
+    wait_until(march(1, 0) + 1h * called + 5s)
+    ann.send(calling(id, :dry, Money.units(cost_of_call)))
+    for hour in called + 1..120 {
+      since = checkpoint()
+      run_until(march(1, 0) + 1h * hour)
+      expect reminders_since(since).map(it => Text(it["Mon 00:00 ".size..]))
+        == emails_at(hour, plan, organizer)
+      if hour % 5 != 0 { continue }
+
+      (index, other, actor) = (Sim.below(3), Sim.below(3), copy people[organizer])
+      var booking = copy plan[index]
+      match acts[hour / 5] {
+        :cancel | :correct => {
+          tick(people[booking.owner], id, booking.title, :canceled)
+          booking.charge = booking.lost_at(hour)
+          if acts[hour / 5] is :correct {
+            cents = Sim.below(booking.cost + 1)
+            correct(actor, id, booking.title, Money.units(cents))
+            booking.charge = cents
+          }
+        }
+        :undo => {
+          tick(actor, id, booking.title, :held)
+          booking.charge = none
+        }
+        :give => {
+          give(actor, id, booking.title, people[other])
+          booking.owner = other
+        }
+        :hand_over => {
+          actor.send(Server.turnover.hand_over(id, own_id(people[other], id)))
+          organizer = other
+        }
+        :restart => {
+          kill()
+          start([])
+        }
+        :rest => {}
+      }
+
+      plan[index] = booking
+      found = ann.send(Server.ledger.of(id)) else panic("it's been called")
+      expect found.lost == plan.sum(it => it.lost_at(hour)) and found.cost_of_call == cost_of_call
+      expect found.saved == plan.sum(it => it.cost - (it.charge else it.cost))
+      since_call = plan.filter(it => it.free_until > called).map(it => it.lost_at(hour))
+      refunds = plan.filter(it => it.free_until <= called).map(it => it.cost - it.lost_at(hour))
+      expect found.lost_since_call.map(it => it.amount)
+        == since_call.filter(it => it > 0).sorted().reversed()
+      expect found.refunded.map(it => it.amount) == refunds.filter(it => it > 0).sorted().reversed()
+    }
+  })
+}
