@@ -1,6 +1,9 @@
 // The account of the losing plan: what canceling has saved, and what's really lost. Amounts are in
 // cents.
+part ledger_proofs
+
 import server/backend { Now, User }
+import ../share/values { Amount }
 import ./access
 import ./account
 import ./costs
@@ -23,28 +26,40 @@ pub data Ledger {
 // It's none until the call.
 export query of(user: User, db: State, now: Now, fair_id: Text) -> Ledger? {
   claim if succeeds { (result is none) == (db.fairs.row(fair_id)?.call is none) }
-  claim if succeeds and result is some(found) { found.adds_up(db, fair_id) }
-  claim if succeeds and result is some(found) { found.is_right(db, fair_id, now) }
+  claim if succeeds
+      and result is some(found)
+      and db.fairs.row(fair_id) is some(fair)
+      and fair.call is some(call) {
+    rows = saved_rows.arrangements(db, fair_id)
+    found.adds_up(rows, call) and found.is_right(rows, call, now, fair.details.loss_limit)
+  }
 
   viewer = access.viewer(db, user, fair_id)
   call = try viewer.fair.call
-  rows = access.arrangements(db, viewer)
+  tally(db, access.arrangements(db, viewer), call, now, viewer.fair.details.loss_limit)
+}
+
+// An arrangement and its id.
+type Row = (Text, Arrangement)
+
+fn tally(db: State, rows: [Row], call: WeatherCall, now: Moment, limit: Amount?) -> Ledger {
+  claim result.adds_up(rows, call)
+  claim result.is_right(rows, call, now, limit)
 
   // If the clock were set back, what's on the call's bill would otherwise look free again.
   at = max(now, call.at)
+  proof the_parts_add_up(rows, call, at)
+  proof the_parts_are_right(rows, call, now, at)
+
   lost = rows.sum(((_, row)) => split(row, call, at).lost)
   Ledger {
     saved: rows.sum(((_, row)) => split(row, call, at).saved),
     still_to_save: rows.sum(((_, row)) => split(row, call, at).still_to_save),
     lost,
-    is_above_limit: viewer.fair.details.loss_limit is some(most) and lost > most.units,
+    is_above_limit: limit is some(most) and lost > most.units,
     cost_of_call: rows.sum(((_, row)) => billed(row, call)),
-    lost_since_call: largest_first(rows.map(((id, row)) => {
-      entry(db, id, row, if billed(row, call) > 0 { 0 } else { split(row, call, at).lost })
-    })),
-    refunded: largest_first(rows.map(((id, row)) => {
-      entry(db, id, row, if billed(row, call) > 0 { split(row, call, at).saved } else { 0 })
-    })),
+    lost_since_call: entries(db, rows, row => lost_off_bill(row, call, at)),
+    refunded: entries(db, rows, row => saved_on_bill(row, call, at)),
   }
 }
 
@@ -67,72 +82,76 @@ fn billed(row: Arrangement, call: WeatherCall) -> Int {
   row.details.terms.loss(call.weather, call.at)
 }
 
-fn entry(db: State, id: Str, row: Arrangement, amount: Int) -> Entry {
-  Entry {
+fn lost_off_bill(row: Arrangement, call: WeatherCall, at: Moment) -> Int {
+  if billed(row, call) > 0 { 0 } else { split(row, call, at).lost }
+}
+
+fn saved_on_bill(row: Arrangement, call: WeatherCall, at: Moment) -> Int {
+  if billed(row, call) > 0 { split(row, call, at).saved } else { 0 }
+}
+
+// The largest comes first, and none is for zero.
+fn entries(db: State, rows: [Row], amount_of: pure fn(Arrangement) -> Int) -> List<Entry> {
+  claim result.sum(it => it.amount) == rows.sum(((_, row)) => amount_of(row))
+  claim every it in result { it.amount != 0 }
+  claim every i in 1..result.size { result[i - 1].amount >= result[i].amount }
+
+  all = rows.map(((id, row)) => Entry {
     id,
     title: row.details.title,
     owner: account.name_of(db, row.details.owner_id),
     is_canceled: row.status is :canceled,
-    amount,
-  }
-}
+    amount: amount_of(row),
+  })
 
-fn largest_first(entries: [Entry]) -> List<Entry> {
-  claim is_permutation(result, entries.filter(it => it.amount != 0))
-  claim every i in 1..result.size { result[i - 1].amount >= result[i].amount }
-  claim result.sum(it => it.amount) == entries.sum(it => it.amount)
-
-  entries.filter(it => it.amount != 0).sorted_by(it => -it.amount)
+  all.filter(it => it.amount != 0).sorted_by(it => -it.amount)
 }
 
 // ## What the crew relies on
 
 // No money is made up, dropped or left unexplained, however the totals are defined.
-spec fn Ledger.adds_up(self, db: State, fair_id: Text) -> Bool {
-  fair = db.fairs.row(fair_id) else return false
-  call = fair.call else return false
-  plan = saved_rows.plan(db, fair_id)
+spec fn Ledger.adds_up(self, rows: [Row], call: WeatherCall) -> Bool {
   @saved >= 0
     and @still_to_save >= 0
     and @lost >= 0
-    and @saved + @still_to_save + @lost
-      == plan.sum(it => if fair.has_lost(it.need) { it.cost.units } else { 0 })
-    and @cost_of_call == costs.real_cost(plan, call.weather, call.at)
+    and @saved + @still_to_save + @lost == rows.sum(((_, row)) => losing_cost(row, call))
+    and @cost_of_call == real_cost_of_call(rows, call)
     and @lost
       == @cost_of_call + @lost_since_call.sum(it => it.amount) - @refunded.sum(it => it.amount)
 }
 
-// The totals as the ticket defines them, written without `split`. With `adds_up`, that fixes the
-// rest.
-spec fn Ledger.is_right(self, db: State, fair_id: Text, now: Moment) -> Bool {
-  fair = db.fairs.row(fair_id) else return false
-  call = fair.call else return false
-  rows = saved_rows.arrangements(db, fair_id)
-  saved = rows.sum(((_, row)) => {
-    if fair.has_lost(row.details.terms.need) { saved_on(row, call) } else { 0 }
-  })
-
-  still_to_save = rows.sum(((_, row)) => {
-    terms = row.details.terms
-    is_free = now <= terms.free_until and call.at <= terms.free_until
-    if fair.has_lost(terms.need) and row.status != :canceled and is_free {
-      terms.cost.units
-    } else {
-      0
-    }
-  })
-
-  refunded = rows.sum(((_, row)) => {
-    if row.details.terms.is_wasted(call.weather, call.at) { saved_on(row, call) } else { 0 }
-  })
-
-  @saved == saved
-    and @still_to_save == still_to_save
-    and @refunded.sum(it => it.amount) == refunded
-    and @is_above_limit == (fair.details.loss_limit is some(most) and most.units < @lost)
+// The totals as the ticket defines them. With `adds_up`, that fixes the rest.
+spec fn Ledger.is_right(self, rows: [Row], call: WeatherCall, now: Moment, limit: Amount?) -> Bool {
+  @saved == rows.sum(((_, row)) => real_saving(row, call))
+    and @still_to_save == rows.sum(((_, row)) => real_chance_to_save(row, call, now))
+    and @refunded.sum(it => it.amount) == rows.sum(((_, row)) => real_refund(row, call))
+    and @is_above_limit == (limit is some(most) and most.units < @lost)
 }
 
-spec fn saved_on(row: Arrangement, call: WeatherCall) -> Int {
+// These are written without `split` or its helpers.
+spec fn losing_cost(row: Arrangement, call: WeatherCall) -> Int {
+  terms = row.details.terms
+  if (terms.need, call.weather) is (:dry, :wet) | (:wet, :dry) { terms.cost.units } else { 0 }
+}
+
+spec fn real_saving(row: Arrangement, call: WeatherCall) -> Int {
   charge = row.charge(call) else return 0
-  row.details.terms.cost.units - charge.units
+  if losing_cost(row, call) == 0 { 0 } else { losing_cost(row, call) - charge.units }
+}
+
+spec fn real_chance_to_save(row: Arrangement, call: WeatherCall, now: Moment) -> Int {
+  until = row.details.terms.free_until
+  if row.status != :canceled and now <= until and call.at <= until {
+    losing_cost(row, call)
+  } else {
+    0
+  }
+}
+
+spec fn real_refund(row: Arrangement, call: WeatherCall) -> Int {
+  if row.details.terms.is_wasted(call.weather, call.at) { real_saving(row, call) } else { 0 }
+}
+
+spec fn real_cost_of_call(rows: [Row], call: WeatherCall) -> Int {
+  costs.real_cost(rows.map(((_, saved)) => saved.details.terms), call.weather, call.at)
 }

@@ -28,7 +28,12 @@ claim never uses private_rows.read_as except [
   state.State.invariants,
 ]
 
-claim never uses access.viewer_by_id except [access.viewer, call_mail.send_queued, reminder_mail.ring_alarms, reminder_mail.send_queued]
+claim never uses access.viewer_by_id except [
+  access.viewer,
+  call_mail.send_queued,
+  reminder_mail.ring_alarms,
+  reminder_mail.send_queued,
+]
 
 fn main() {
   system.private_file_modes()  // so that this machine's other users can't read what it saves

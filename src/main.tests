@@ -11,10 +11,19 @@ pub fn play(scene: fn()) {
 // Like `play`, but `save` runs first as another program, and the scene has to start the server.
 pub fn play_after(save: concurrent fn(), scene: fn()) {
   given = test_settings()
-  scenarios.run(main, autostart: false, settings: given.map(it => it[..]), other_programs: _ => { save(); 0 }, () => {
-    expect scenarios.run_command("", program: "earlier").exit_code == 0
-    scene()
-  })
+  scenarios.run(
+    main,
+    autostart: false,
+    settings: given.map(it => it[..]),
+    other_programs: _ => {
+      save()
+      0
+    },
+    () => {
+      expect scenarios.run_command("", program: "earlier").exit_code == 0
+      scene()
+    },
+  )
 }
 
 // Put any settings that the server needs here, as in "LIMIT=5".
