@@ -1,8 +1,10 @@
 #!/usr/bin/env python3
-"""Fills a fair to its limit on the built server, and checks its staircase, its call, its list and its end."""
+"""Fills a fair to its limit on the built server, and checks its staircase, its call, its list and its end.
+Then it fills a losing plan, and checks its reminder and its account."""
 import datetime
 import json
 import os
+import pathlib
 import subprocess
 import tempfile
 import time
@@ -61,8 +63,10 @@ def run_fair():
     details = {"name": "County Fair", "opens": in_hours(LIMIT), "loss_limit": 5}
     fair_id = call("fairs/start", zone="UTC", details=details)
     my_id = call("crew/list", fair_id=fair_id)["people"][0]["id"]
+    began = time.monotonic()
     for number in range(LIMIT):
         add(fair_id, my_id, number)
+    seconds_to_fill = time.monotonic() - began
     try:
         add(fair_id, my_id, LIMIT)
         raise AssertionError("one too many was accepted")
@@ -95,14 +99,48 @@ def run_fair():
             for row in call("lists/all", fair_id=fair_id)[0][section]:
                 call("lists/mark", fair_id=fair_id, seen=row["item"], status=status)
     call("fairs/delete", fair_id=fair_id, seen=details)
+    return seconds_to_fill
 
 
-with tempfile.TemporaryDirectory() as folder:
-    settings = {"DATA": folder, "ADMIN_EMAIL": "ann@example.com", "ADMIN_PASSWORD": "a-long-password"}
-    server = subprocess.Popen([os.environ["PROGRAM"]], env={**os.environ, **settings})
+def run_losing_plan(seconds_to_fill, log):
+    """Every reminder falls due at once, soon after the call. The server prints its mail."""
+    fair_id = call("fairs/start", zone="UTC", details={"name": "Air Show", "opens": in_hours(9)})
+    my_id = call("crew/list", fair_id=fair_id)["people"][0]["id"]
+    due = time.time() + 5 + 4 * seconds_to_fill
+    free_until = datetime.datetime.fromtimestamp(due + 7200, datetime.timezone.utc).isoformat()
+    terms = {"need": "dry", "cost": 10_000_000, "free_until": free_until}
+    for number in range(LIMIT):
+        details = {"title": f"{number} ".ljust(80, "x"), "contact": "y" * 120, "terms": terms, "owner_id": my_id}
+        call("arrangements/add", fair_id=fair_id, details=details)
+    call("call/make", fair_id=fair_id, seen={"weather": "wet", "cost": 0, "currency": "usd"}, message="")
+    assert time.time() < due, "the call came too late for a reminder"
+    while log.read_text().count("Looked after by") < LIMIT:
+        assert time.time() < due + 30, "no reminder came"
+        time.sleep(0.1)
+    print(f"The reminder took {(time.time() - due) * 1000:.0f} ms.")
+
+    for row in call("arrangements/list", fair_id=fair_id):
+        call("lists/mark", fair_id=fair_id, seen=row["item"], status="canceled")
+    for dollars, row in enumerate(call("arrangements/list", fair_id=fair_id), 1):
+        call("lists/correct_charge", fair_id=fair_id, seen=row["item"], charge=dollars)
+    began = time.monotonic()
+    ledger = call("ledger/of", fair_id=fair_id)
+    print(f"The account took {(time.monotonic() - began) * 1000:.0f} ms.")
+    assert [line["amount"] for line in ledger["lost_since_call"]] == list(range(LIMIT * 100, 0, -100))
+    assert (ledger["saved"], ledger["still_to_save"], ledger["lost"]) == (499_987_475_000, 0, 12_525_000)
+    assert log.read_text().count("Cancel soon") == 1 and log.read_text().count("Looked after by") == LIMIT
+
+
+with tempfile.TemporaryDirectory() as folder, tempfile.NamedTemporaryFile() as output:
+    settings = {"DATA": folder, "SMTP": "log", "ADMIN_EMAIL": "ann@example.com", "ADMIN_PASSWORD": "a-long-password"}
+    server = subprocess.Popen([os.environ["PROGRAM"]], env={**os.environ, **settings}, stdout=output, stderr=output)
+    log = pathlib.Path(output.name)
     try:
         wait_for_server()
-        run_fair()
+        run_losing_plan(run_fair(), log)
+    except Exception:
+        print(log.read_text()[-4000:])
+        raise
     finally:
         server.terminate()
         server.wait()
