@@ -42,7 +42,7 @@ Canceling:
 - Who canceled something, and when, stay as they were recorded for as long as it's canceled.
 - Saved, Still to save and Lost are never negative, and add up to the cost of the whole losing plan. Lost always equals its explanation.
 - Nobody is reminded of something that's canceled or no longer free to cancel.
-- A reminder that has gone isn't repeated, even after a restart.
+- A reminder that's recorded as gone isn't repeated, even after a restart.
 
 The saved data. The server doesn't start on rows from an upgrade that break one of these:
 
@@ -79,6 +79,7 @@ The saved data. The server doesn't start on rows from an upgrade that break one 
 - After the call, a losing arrangement that costs something and isn't canceled gets two reminders, headed "Cancel soon". One is due 24 hours before its last free time, to whoever looks after it, and the other two hours before, to them and the organizer. Any that fell due before the call are skipped.
 - A reminder goes within five minutes. A person's reminders for one fair that are ready together share an email, which names each arrangement once.
 - A reminder that's held up is tried about every minute, until the last free time. That includes one that fell due after an earlier release's call, before there were reminders.
+- A reminder can arrive twice if the relay takes it without answering, or the server is killed before it has recorded the answer.
 - Who gets a reminder, and whether it's needed, are decided when it's sent. One that has gone, or was dropped for a tick or a disabled account, isn't sent again for a new owner, a new organizer or an account that's enabled again. Nobody gets the two-hour one twice by changing roles.
 - A delete is refused while anything in the losing plan costs something, can still be canceled free, and isn't marked as canceled. The refusal gives their number and total cost. Any other fair can be deleted, and its lists go with it.
 - Only the organizer gives an arrangement to someone else.
