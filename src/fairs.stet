@@ -113,7 +113,11 @@ export mutation delete(
   viewer = access.organizer(db, user, fair_id, "delete the fair")
   check_nothing_to_save(db, viewer, tx.now)
   seen.check_unchanged(viewer.fair.details)
-  proof saved_rows.none_is_missed(db, fair_id)  // for the proof of `State.rules`
+
+  // The proof of `State.rules` needs these steps.
+  proof saved_rows.none_is_missed(db, fair_id)
+  prove saved_rows.none_can_be_saved(db, fair_id, tx.now)
+
   _ = db.arrangements.remove_range(:under(fair_id))
   _ = db.crew.remove_range(:under(fair_id))
   _ = db.settled_reminders.remove_range(:under(fair_id))

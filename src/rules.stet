@@ -4,6 +4,7 @@ import server/private_rows { Private }
 import server/saved_state { Tx }
 import ./call_mail
 import ./costs { Terms }
+import ./saved_rows
 import ./state { Arrangement, Marking, State, Status }
 
 fn opened(stored: Private<Arrangement>?) -> Arrangement? {
@@ -144,10 +145,16 @@ pub fn new_work_is_owed_an_email(before: State, after: State, tx: Tx) -> Bool {
 
 pub fn fairs_outlast_their_savings(before: State, after: State, now: Moment) -> Bool {
   after.fairs.all_changes(before.fairs, (id, _, fair) => {
-    fair is not none or rows_of(before, id).all(row => {
-      terms = losing_terms(before, id, row) else return true
-      terms.cost == 0 or terms.free_until < now or opened(row)?.status == :canceled
-    })
+    fair is not none or has_nothing_to_save(before, id, now)
+  })
+}
+
+fn has_nothing_to_save(db: State, fair_id: Str, now: Moment) -> Bool {
+  claim result == saved_rows.none_can_be_saved(db, fair_id, now)
+
+  rows_of(db, fair_id).all(row => {
+    terms = losing_terms(db, fair_id, row) else return true
+    terms.cost == 0 or terms.free_until < now or opened(row)?.status == :canceled
   })
 }
 

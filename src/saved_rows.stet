@@ -23,6 +23,21 @@ pub spec fn plan(db: State, fair_id: Str) -> [Terms] {
   arrangements(db, fair_id).map(((_, saved)) => saved.details.terms)
 }
 
+// Whether canceling can no longer save money on any of them.
+pub spec fn none_can_be_saved(db: State, fair_id: Str, now: Moment) -> Bool {
+  every key: (Text, Text) {
+    if key.0 == fair_id
+        and db.arrangements.row(key) is some(stored)
+        and db.fairs.row(fair_id) is some(fair) {
+      terms = opened(stored).details.terms
+      not fair.has_lost(terms.need)
+        or terms.cost == 0
+        or terms.free_until < now
+        or opened(stored).status == :canceled
+    }
+  }
+}
+
 pub proof fn are_all_found(found: [Row], db: State, fair_id: Str) {
   require found.strictly_sorted((a, b) => a.0 < b.0)
   require every (key, stored) in found {
