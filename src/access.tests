@@ -5,6 +5,7 @@ import ./account { joined, mailed_code, signed_in }
 import ./arrangements
 import ./crew
 import ./fairs
+import ./ledger
 import ./lists
 import ./main { play }
 import ./people { invited }
@@ -126,6 +127,7 @@ fn run_fairs(name: Str, organizer: TestClient, helper: TestClient, spare: TestCl
       organizer.send(calling(id, :dry, 0))
       helper.send(Server.lists.mark(id, calls.Seen.of(marquee), :canceled))
       correct(helper, id, "Marquee of {name}", 25)
+      _ = helper.send(Server.ledger.of(id))
     } else {
       var changed = arrangements.Details { ..marquee.details, contact: "Supplier of {name}" }
       changed.terms.need = :both
