@@ -1,9 +1,10 @@
 # Notes
 
 ## Open questions
-The ticket leaves this open. It says what the app does today.
+The ticket leaves these open. Each says what the app does today.
 
-- **Should undoing a tick bring back a reminder that fell due while it was canceled?** It doesn't, since that reminder wasn't needed when its turn came. A later one still goes. So after an undo in the last two hours, the only email is "Your list has changed", and only if someone else undid it.
+- **Should a new time change the cost of the call, if it moves from before the call to after it, or back?** It doesn't, since that cost always stays as it was. The bill goes by the times at the call, and the account and the staircase by the new one. So the staircase can differ from the bill where it's marked "Called", and the outlook says why.
+- **Should a new time's reminder be skipped if it would have been due before the call?** It isn't, and goes within five minutes, since the call's email gave the old time.
 
 ## Rules that always hold
 Who may see and do what:
@@ -20,12 +21,12 @@ The call:
 
 - Only the organizer makes the call.
 - A call is made once. It can't be changed or backdated.
-- The cost of a call is the sum of the unneeded arrangements whose free cancellation time has passed.
-- The cost of a call stays as it was when the call was made, and its bill adds up to it. No cancellation or charge changes either.
-- Waiting never makes a call cheaper, and the staircase shows what a call would really cost.
+- The cost of a call is the sum of the unneeded arrangements whose free cancellation time has passed, by the times as they stand at the call.
+- The cost of a call stays as it was when the call was made, and its bill adds up to it. No cancellation, charge or new time changes either.
+- Waiting never makes a call cheaper, and the staircase shows what a call would really cost, by the times as they stand now.
 - The organizer is never held to a cost that they weren't shown.
 - After the call, nobody can confirm an arrangement from the losing plan, even from an old screen.
-- After the call, nothing joins or leaves the losing plan, and its costs and times stay as they were.
+- After the call, nothing joins or leaves the losing plan, and its costs stay as they were.
 - Nothing that the fair needs, or may still need, is marked as canceled.
 - Every arrangement is on the list of exactly one person, who is on the crew.
 
@@ -40,43 +41,48 @@ Canceling:
 
 - A charge is from zero to its arrangement's cost, and only what's canceled has one.
 - Who canceled something, and when, stay as they were recorded for as long as it's canceled.
+- The last free time of something canceled never changes while it's canceled.
 - Saved, Still to save and Lost are never negative, and add up to the cost of the whole losing plan. Lost always equals its explanation.
 - Nobody is reminded of something that's canceled or no longer free to cancel.
-- A reminder that's recorded as gone isn't repeated, even after a restart.
+- A reminder that's recorded as gone isn't repeated, even after a restart. Only a change of time starts an arrangement's reminders afresh.
+- Nobody is sent a reminder for a time that has been replaced, and a restart doesn't lose the reminders for the new one.
+- Undoing a tick doesn't bring back a reminder that fell due while it was canceled. A later one still goes.
 
 The saved data. The server doesn't start on rows from an upgrade that break one of these:
 
 - The organizer, and anyone who looks after an arrangement, is on the fair's crew.
 - Each fair has its own link to join, and no crew, link, arrangement or reminder outlives its fair.
-- Every canceled arrangement is from the losing plan.
+- Every arrangement that's canceled, or whose time has moved since the call, is from the losing plan.
 
 ## Other rules
 - Only one plan will lose, so the two aren't added together. Each call has its own staircase, and the higher one is the most that waiting can cost.
 - A call and the staircase count whole costs, whatever a supplier may refund. A deposit is an arrangement of its own.
 - Something can be confirmed before the call. That doesn't change what a call costs, and if its plan loses, it goes on the list to cancel.
 - Before the call, a cost that's already lost can be edited or removed, so that mistakes can be put right. The call then looks that much cheaper, and nothing records it.
-- After the call, the staircase stays as of the call, and says so. A step that had passed by then is marked "(before the call)", and no other is marked.
-- A call saves neither its cost nor its staircase. So edits to the winning plan redraw the other call's line, and an upgrade that rewrote costs or times would change the bill.
+- After the call, the staircase stays as of the call, and says so. Its steps follow any new times, and it then says that too. A step whose time is before the call is marked "(before the call)", and no other is marked.
+- A call saves neither its cost nor its staircase. So edits to the winning plan redraw the other call's line, and an upgrade that rewrote costs or times would change the bill. An arrangement whose time moves keeps the one that it had at the call, for the bill.
 - At the very moment of its last free time, an arrangement is still free to cancel. The server's clock decides.
 - Times are typed and shown in the device's time zone. Emails use the zone that the fair was started in, and name it.
 - A last free time is shown without its year. The time that's left is counted from the start of the current minute.
 - A last free time may be in the past, or after the fair opens. The form points that out, and accepts it.
 - The weather can still be called after the fair has opened.
 - The organizer's limit on losses is only advice. It never stops or makes a call.
-- After the call, the winning plan can still be added to and edited. In the losing plan, only names, contacts and who looks after an arrangement can be edited.
+- After the call, the winning plan can still be added to and edited. In the losing plan, only names, contacts, last free times and who looks after an arrangement can be edited.
+- A losing arrangement's time can move later or earlier, any number of times, even once it has passed. The lists, the account, the charge for marking it canceled and a refused delete go by the new time. While it's canceled, a new time is refused, and the refusal points to "Correct charge".
 - Marking something confirmed or canceled only records it, and can be undone. The app never contacts a supplier.
 - Marking something canceled records who did it, when, and a charge: nothing up to and including its last free time, and its whole cost after that. Edits and someone's leaving keep that record. Undoing the tick discards it, and marking again starts afresh.
 - Whoever looks after a canceled arrangement, or the organizer, can correct its charge. That changes nothing else, and sends no email. A correction or an undo is refused if the arrangement, or its record, has changed since they saw it.
 - What was canceled before records were kept has no name or time, even once it's corrected. Until then, its charge is its cost if it's on the call's bill, and otherwise nothing.
 - After the call, the outlook has the losing plan's account, by the server's clock. Saved is the cost of what's canceled, less its charges. Still to save is the cost of what isn't canceled and is still free to cancel. Lost is the rest, and is pointed out when it's above the limit, but not at it.
-- Lost is explained as the cost of the call, plus what's lost off its bill ("Lost since the call"), less what's saved on it ("Refunded"). Their lines go largest first, then in the order that they were added, and none is for zero. A part with no lines is left out, but the cost of the call is always shown.
+- Lost is explained as the cost of the call, plus what's lost off its bill ("Lost since the call"), less what's saved on it ("Refunded"), less what's on it and is still to save because its time has moved ("Free to cancel again"). Their lines go largest first, then in the order that they were added, and none is for zero. A part with no lines is left out, but the cost of the call is always shown.
 - If the server's clock is set back to before the call, the account is as of the call.
 - Any change to the name or cost of a confirmed arrangement undoes its confirmation, whoever makes it, and even if it's only a capital letter. Other edits keep the tick. The form warns first, but one that hasn't yet heard of the tick can't, and is still saved.
 - The call's email goes to whoever is on the crew at that moment, and leaves out what they've already ticked off.
-- After the call, "Your list has changed" goes to anyone for whom another person's act makes new work: giving them something that's still to do, adding it for them, or undoing its tick, by hand or by an edit. Nothing else sends it, not even a new name or cost for what's already to do.
+- After the call, "Your list has changed" goes to anyone for whom another person's act makes new work: giving them something that's still to do, adding it for them, or undoing its tick, by hand or by an edit. Nothing else sends it, not even a new name, cost or time for what's already to do.
 - That email goes at once, laid out like the call's, with the list as it stands then, even if nothing is left. Changes share one only while it's waiting to go.
 - If either email fails or is refused, it's tried again until three days after the call, or after the latest change that it's for. Neither goes to someone who has left by then, or whose account is disabled.
-- After the call, a losing arrangement that costs something and isn't canceled gets two reminders, headed "Cancel soon". One is due 24 hours before its last free time, to whoever looks after it, and the other two hours before, to them and the organizer. Any that fell due before the call are skipped.
+- After the call, a losing arrangement that costs something and isn't canceled gets two reminders, headed "Cancel soon". One is due 24 hours before its last free time, to whoever looks after it, and the other two hours before, to them and the organizer. Any that fell due before the call are skipped, unless its time has moved since.
+- Each change of time starts both reminders afresh, even a change back to an earlier value. One that's already due goes at once, unless the new time has passed.
 - A reminder goes within five minutes. A person's reminders for one fair that are ready together share an email, which names each arrangement once.
 - A reminder that's held up is tried about every minute, until the last free time. That includes one that fell due after an earlier release's call, before there were reminders.
 - A reminder can arrive twice if the relay takes it without answering, or the server is killed before it has recorded the answer.
