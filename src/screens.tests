@@ -63,6 +63,18 @@ test "on a phone, a refused delete's words are clear of the edges of their box" 
   })
 }
 
+// The look fills a button in unless it has one of these classes.
+test "Correct charge and Undo are filled in, unlike the label beside them" {
+  play(() => {
+    Scene { id, ann, bo, .. } = spring_fair()
+    ann.send(calling(id, :wet, 0))
+    tick(bo, id, "Ice cream van", :canceled)
+    tab = bo.open_tab("/fairs/{id}/list")
+    expect tab.texts(css("#to-cancel button:not(.ghost, .link, .plain)"))
+      == ["Correct charge", "Undo"]
+  })
+}
+
 test "clicking and typing at random breaks nothing" {
   set_time_limit(120s)
   play(() => {

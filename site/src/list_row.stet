@@ -28,7 +28,7 @@ pub view ListRow(fair: Fair, row: Listed, goal: Status) {
         <StatusLabel status={goal}/>
         if row.may_change and row.charge is not none {
           <button
-            class="ghost small"
+            class="small"
             aria-label="Correct charge: {@details.title}"
             on.click={@is_correcting = true}
           >
@@ -37,7 +37,7 @@ pub view ListRow(fair: Fair, row: Listed, goal: Status) {
         }
         if row.may_change {
           <button
-            class="ghost small"
+            class="small"
             aria-label="Undo {@details.title}"
             on.click={await Server.lists.mark(fair.id, @decision.seen, :held)}
           >
