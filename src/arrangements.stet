@@ -7,6 +7,7 @@ import ../share/weather { Need }
 import ./access { Viewer }
 import ./account
 import ./call_mail
+import ./costs { Terms }
 import ./saved_rows
 import ./state { State }
 
@@ -15,6 +16,7 @@ const max_arrangements = 500
 pub type Details = state.ArrangementDetails
 pub type Status = state.Status
 pub type Cancellation = state.Cancellation
+pub type Moves = state.Moves
 
 // An arrangement as someone saw it. A mutation that acts on one refuses if it has changed since.
 pub data Arrangement {
@@ -22,6 +24,7 @@ pub data Arrangement {
   details: Details,
   status: Status,
   cancellation: Cancellation? = none,
+  moves: Moves? = none,
 }
 
 // An arrangement, with the rest of what's shown for it. It has a `charge` just if it's canceled.
@@ -36,14 +39,23 @@ pub data Listed {
 }
 
 pub fn shown(id: Str, saved: state.Arrangement) -> Arrangement {
-  Arrangement { id, details: saved.details, status: saved.status, cancellation: saved.cancellation }
+  Arrangement {
+    id,
+    details: saved.details,
+    status: saved.status,
+    cancellation: saved.cancellation,
+    moves: saved.moves,
+  }
 }
 
-// Whether the fair has this arrangement, with these details, this status and this record.
+// Whether the fair has this arrangement, with these details, this status and these records.
 pub spec fn Arrangement.is_saved(self, db: State, fair_id: Text) -> Bool {
   stored = db.arrangements.row((fair_id, @id)) else return false
   saved = saved_rows.opened(stored)
-  saved.details == @details and saved.status == @status and saved.cancellation == @cancellation
+  saved.details == @details
+    and saved.status == @status
+    and saved.cancellation == @cancellation
+    and saved.moves == @moves
 }
 
 // The one whose free cancellation ends soonest comes first.
@@ -107,7 +119,8 @@ export mutation update(
       and db.fairs.row(fair_id)?.has_lost(result.terms.need) == false
       and (result.title != was.details.title or result.terms.cost != was.details.terms.cost)
     status: Status = if is_undone { :held } else { was.status }
-    Arrangement { id, details: result, status, cancellation: was.cancellation }.is_saved(
+    moves = saved_rows.opened(db.arrangements.row((fair_id, id)) else never).moves
+    Arrangement { id, details: result, status, cancellation: was.cancellation, moves }.is_saved(
       db, fair_id,
     )
   }
@@ -116,20 +129,41 @@ export mutation update(
   saved = access.arrangement_to_change(db, viewer, id)
   details = change.over(saved.details)
   access.check_may_assign(db, viewer, details.owner_id)
-  if details.terms != saved.details.terms {
-    check_plan_is_open(viewer.fair, saved.details.terms.need)
-    check_plan_is_open(viewer.fair, details.terms.need)
-  }
+  check_may_change_terms(viewer.fair, saved, details.terms)
 
+  is_move = viewer.fair.has_lost(details.terms.need)
+    and details.terms.free_until != saved.details.terms.free_until
   edited = state.Arrangement {
     ..saved,
     details,
     status: status_after_edit(viewer.fair, saved, details),
+    moves: if is_move { one_more_move(saved) } else { saved.moves },
   }
 
   db.arrangements.put((fair_id, id), Private(fair_id, edited))
   call_mail.queue_if_new_work(edit tx, viewer, saved, edited)
   details
+}
+
+fn check_may_change_terms(fair: state.Fair, saved: state.Arrangement, terms: Terms) {
+  was = saved.details.terms
+  if terms.need != was.need or terms.cost != was.cost {
+    check_plan_is_open(fair, was.need)
+    check_plan_is_open(fair, terms.need)
+  }
+
+  if terms.free_until != was.free_until and saved.status is :canceled {
+    fail calls.invalid(
+      "“{saved.details.title}” is marked as canceled, so its last free time can't be changed. To change what the supplier charged, use “Correct charge” on its list."
+    )
+  }
+}
+
+fn one_more_move(saved: state.Arrangement) -> Moves {
+  Moves {
+    count: (saved.moves?.count else 0) + 1,
+    free_until_at_call: saved.billed_terms().free_until,
+  }
 }
 
 // What was confirmed with the supplier was that thing, at that price.
@@ -150,7 +184,7 @@ export mutation remove(user: User, edit db: State, fair_id: Text, seen: Seen<Arr
 fn check_plan_is_open(fair: state.Fair, need: Need) {
   if fair.has_lost(need) {
     fail calls.invalid(
-      "The weather has been called, and the {need.name} plan is closed. Nothing can join it or leave it, and its costs and times stay as they were."
+      "The weather has been called, and the {need.name} plan is closed. Nothing can join it or leave it, and its costs stay as they were."
     )
   }
 }

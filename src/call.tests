@@ -60,7 +60,7 @@ test "a call isn't made at a cost that the organizer hasn't seen" {
   })
 }
 
-test "after the call, nothing joins the losing plan, leaves it or changes its terms" {
+test "after the call, nothing joins the losing plan, leaves it or changes its cost" {
   play(() => {
     Scene { id, ann, bo, .. } = spring_fair()
     (van, marquee) = (find(bo, id, "Ice cream van"), find(bo, id, "Marquee"))

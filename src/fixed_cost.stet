@@ -8,7 +8,7 @@ import ./state { Arrangement, State, WeatherCall }
 
 spec fn loss(row: Private<Arrangement>?, weather: Weather, at: Moment) -> Int {
   stored = row else return 0
-  terms = saved_rows.opened(stored).details.terms
+  terms = saved_rows.opened(stored).billed_terms()
   if terms.is_wasted(weather, at) { terms.cost.units } else { 0 }
 }
 
@@ -38,8 +38,8 @@ pub proof fn a_made_call_keeps_its_cost(
   require before.fairs.row(fair_id)?.call == made and after.fairs.row(fair_id) is not none
   claim after.fairs.row(fair_id)?.call == made
   claim after.fairs.row(fair_id)?.details.currency == before.fairs.row(fair_id)?.details.currency
-  claim costs.real_cost(saved_rows.plan(after, fair_id), made.weather, made.at)
-    == costs.real_cost(saved_rows.plan(before, fair_id), made.weather, made.at)
+  claim costs.real_cost(saved_rows.billed_plan(after, fair_id), made.weather, made.at)
+    == costs.real_cost(saved_rows.billed_plan(before, fair_id), made.weather, made.at)
 
   equal_losses_have_equal_sums(before, after, fair_id, made.weather, made.at)
 }
@@ -63,8 +63,8 @@ proof fn equal_losses_have_equal_sums(
         == loss(before.arrangements.row(key), weather, at)
   }
 
-  claim costs.real_cost(saved_rows.plan(after, fair_id), weather, at)
-    == costs.real_cost(saved_rows.plan(before, fair_id), weather, at)
+  claim costs.real_cost(saved_rows.billed_plan(after, fair_id), weather, at)
+    == costs.real_cost(saved_rows.billed_plan(before, fair_id), weather, at)
 
   about_wasted_keys(before, fair_id, weather, at)
   about_wasted_keys(after, fair_id, weather, at)
@@ -89,7 +89,7 @@ proof fn about_wasted_keys(db: State, fair_id: Str, weather: Weather, at: Moment
   }
 
   claim keys.sum(key => loss(db.arrangements.row(key), weather, at))
-    == costs.real_cost(saved_rows.plan(db, fair_id), weather, at)
+    == costs.real_cost(saved_rows.billed_plan(db, fair_id), weather, at)
 
   rows = saved_rows.under(db, fair_id)
   wasted = rows.filter(row => loss(row.1, weather, at) != 0)

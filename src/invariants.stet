@@ -9,6 +9,7 @@ pub spec fn is_valid(db: State) -> Bool {
     and crews_have_fairs(db)
     and codes_match_fairs(db)
     and canceled_rows_have_lost(db)
+    and moved_rows_have_lost(db)
     and reminders_have_fairs(db)
 }
 
@@ -143,6 +144,34 @@ pub fn keeps_canceled_rows_lost(before: State, after: State) -> Bool {
     // A proof starts from any rows at all, so it needs this exception. No saved row can meet it.
     old_row?.read(reader) is some(was)
       and was.status == :canceled
+      and not fair.has_lost(was.details.terms.need)
+  })
+}
+
+// ## A moved time is from the losing plan
+
+// So a call is billed by the times that its quote went by.
+spec fn moved_rows_have_lost(db: State) -> Bool {
+  every key: (Text, Text) {
+    if db.arrangements.row(key)?.read(private_rows.read_as(key.0)) is some(saved)
+        and saved.moves is not none
+        and db.fairs.row(key.0) is some(fair) {
+      fair.has_lost(saved.details.terms.need)
+    }
+  }
+}
+
+pub fn keeps_moved_rows_lost(before: State, after: State) -> Bool {
+  claim if result and is_start(before, after) { moved_rows_have_lost(after) }
+
+  after.arrangements.all_changes(before.arrangements, ((fair_id, _), old_row, new_row) => {
+    (fair, reader) = (after.fairs.get(fair_id) else return true, private_rows.read_as(fair_id))
+    saved = new_row?.read(reader) else return true
+    if saved.moves is none or fair.has_lost(saved.details.terms.need) { return true }
+
+    // As above, only a proof can meet this exception.
+    old_row?.read(reader) is some(was)
+      and was.moves is not none
       and not fair.has_lost(was.details.terms.need)
   })
 }

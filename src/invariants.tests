@@ -5,7 +5,7 @@ import server/rules
 import server/saved_state
 import server/store
 import ./scene { entry, march }
-import ./state { Alarm, Arrangement, Fair, FairDetails, Member, WeatherCall }
+import ./state { Alarm, Arrangement, Fair, FairDetails, Member, Moves, WeatherCall }
 
 with Fs, Disk, FileInfo, FileControl = system.FakeDisk.new()
 with Env = system.FakeEnv.new()
@@ -38,6 +38,7 @@ table Flaw           | rule: Str {
   code_of_other_fair | "each fair has its own link"
   call_lost          | "a canceled arrangement is from the losing plan"
   call_reversed      | "a canceled arrangement is from the losing plan"
+  winner_moved       | "a moved time is from the losing plan"
   stray_alarm        | "an alarm's or a reminder's fair exists"
   stray_reminder     | "an alarm's or a reminder's fair exists"
 }
@@ -65,6 +66,12 @@ fn save_fair(flaw: Flaw?) {
 
       if flaw == :stray_alarm { db.alarms.put("other", Alarm { at: none }) }
       if flaw == :stray_reminder { db.settled_reminders.put(("other", "van", "first"), "bo") }
+
+      if flaw == :winner_moved {
+        moves = Moves { count: 1, free_until_at_call: march(2, 12) }
+        tent = Arrangement { details: entry("bo", "Tent", :wet, 600, march(3, 12)), moves }
+        db.arrangements.put(("fair", "tent"), Private("fair", tent))
+      }
 
       van = Arrangement { details: entry("bo", "Van", :dry, 150, march(3, 12)), status: :canceled }
       db.arrangements.put(

@@ -13,6 +13,7 @@ import ./state { Arrangement, State, WeatherCall }
 // One arrangement's part in the explanation of what's lost.
 pub data Entry { key id: Text, title: Text, owner: Text, is_canceled: Bool, amount: Int }
 
+// `free_again` has what's on the call's bill, but is still to save because its time has moved.
 pub data Ledger {
   saved: Int,
   still_to_save: Int,
@@ -21,6 +22,7 @@ pub data Ledger {
   cost_of_call: Int,
   lost_since_call: List<Entry>,
   refunded: List<Entry>,
+  free_again: List<Entry>,
 }
 
 // It's none until the call.
@@ -60,6 +62,7 @@ fn tally(db: State, rows: [Row], call: WeatherCall, now: Moment, limit: Amount?)
     cost_of_call: rows.sum(((_, row)) => billed(row, call)),
     lost_since_call: entries(db, rows, row => lost_off_bill(row, call, at)),
     refunded: entries(db, rows, row => saved_on_bill(row, call, at)),
+    free_again: entries(db, rows, row => to_save_on_bill(row, call, at)),
   }
 }
 
@@ -79,7 +82,7 @@ fn split(row: Arrangement, call: WeatherCall, at: Moment) -> Split {
 }
 
 fn billed(row: Arrangement, call: WeatherCall) -> Int {
-  row.details.terms.loss(call.weather, call.at)
+  row.billed_terms().loss(call.weather, call.at)
 }
 
 fn lost_off_bill(row: Arrangement, call: WeatherCall, at: Moment) -> Int {
@@ -88,6 +91,10 @@ fn lost_off_bill(row: Arrangement, call: WeatherCall, at: Moment) -> Int {
 
 fn saved_on_bill(row: Arrangement, call: WeatherCall, at: Moment) -> Int {
   if billed(row, call) > 0 { split(row, call, at).saved } else { 0 }
+}
+
+fn to_save_on_bill(row: Arrangement, call: WeatherCall, at: Moment) -> Int {
+  if billed(row, call) > 0 { split(row, call, at).still_to_save } else { 0 }
 }
 
 // The largest comes first, and none is for zero.
@@ -117,7 +124,10 @@ spec fn Ledger.adds_up(self, rows: [Row], call: WeatherCall) -> Bool {
     and @saved + @still_to_save + @lost == rows.sum(((_, row)) => losing_cost(row, call))
     and @cost_of_call == real_cost_of_call(rows, call)
     and @lost
-      == @cost_of_call + @lost_since_call.sum(it => it.amount) - @refunded.sum(it => it.amount)
+      == @cost_of_call
+        + @lost_since_call.sum(it => it.amount)
+        - @refunded.sum(it => it.amount)
+        - @free_again.sum(it => it.amount)
 }
 
 // The totals as the ticket defines them. With `adds_up`, that fixes the rest.
@@ -125,6 +135,7 @@ spec fn Ledger.is_right(self, rows: [Row], call: WeatherCall, now: Moment, limit
   @saved == rows.sum(((_, row)) => real_saving(row, call))
     and @still_to_save == rows.sum(((_, row)) => real_chance_to_save(row, call, now))
     and @refunded.sum(it => it.amount) == rows.sum(((_, row)) => real_refund(row, call))
+    and @free_again.sum(it => it.amount) == rows.sum(((_, row)) => real_reprieve(row, call, now))
     and @is_above_limit == (limit is some(most) and most.units < @lost)
 }
 
@@ -149,9 +160,17 @@ spec fn real_chance_to_save(row: Arrangement, call: WeatherCall, now: Moment) ->
 }
 
 spec fn real_refund(row: Arrangement, call: WeatherCall) -> Int {
-  if row.details.terms.is_wasted(call.weather, call.at) { real_saving(row, call) } else { 0 }
+  if row.billed_terms().is_wasted(call.weather, call.at) { real_saving(row, call) } else { 0 }
+}
+
+spec fn real_reprieve(row: Arrangement, call: WeatherCall, now: Moment) -> Int {
+  if row.billed_terms().is_wasted(call.weather, call.at) {
+    real_chance_to_save(row, call, now)
+  } else {
+    0
+  }
 }
 
 spec fn real_cost_of_call(rows: [Row], call: WeatherCall) -> Int {
-  costs.real_cost(rows.map(((_, saved)) => saved.details.terms), call.weather, call.at)
+  costs.real_cost(rows.map(((_, saved)) => saved.billed_terms()), call.weather, call.at)
 }

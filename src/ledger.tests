@@ -13,7 +13,7 @@ pub fn totals(tab: BrowserTab) -> List<Text> {
   tab.texts(css(".totals dd"))
 }
 
-fn explanation(tab: BrowserTab) -> Text {
+pub fn explanation(tab: BrowserTab) -> Text {
   tab.texts(css(".explanation span, .explanation small")).join(" | ")
 }
 

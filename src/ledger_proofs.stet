@@ -13,6 +13,7 @@ proof fn the_parts_add_up(rows: [Row], call: WeatherCall, at: Moment) {
     == rows.sum(((_, row)) => billed(row, call))
       + rows.sum(((_, row)) => lost_off_bill(row, call, at))
       - rows.sum(((_, row)) => saved_on_bill(row, call, at))
+      - rows.sum(((_, row)) => to_save_on_bill(row, call, at))
 
   if rows.size > 0 { the_parts_add_up(rows[..rows.size - 1], call, at) }
 }
@@ -26,6 +27,8 @@ proof fn the_parts_are_right(rows: [Row], call: WeatherCall, now: Moment, at: Mo
     == rows.sum(((_, row)) => real_chance_to_save(row, call, now))
   claim rows.sum(((_, row)) => saved_on_bill(row, call, at))
     == rows.sum(((_, row)) => real_refund(row, call))
+  claim rows.sum(((_, row)) => to_save_on_bill(row, call, at))
+    == rows.sum(((_, row)) => real_reprieve(row, call, now))
 
   if rows.size > 0 { the_parts_are_right(rows[..rows.size - 1], call, now, at) }
 }

@@ -20,11 +20,14 @@ pub data Choice { quote: Quote, wasted: List<Stake>, needed: Int, unneeded: Int 
 // How waiting stands against the most that the organizer is willing to lose.
 pub type Limit = never_reached | call_by(Moment) | passed(Moment)
 
-// Once the call is made, time stops at that moment. Edits to the winning plan still show.
+// Once the call is made, time stops at that moment. Edits to the winning plan still show, and new
+// times in the losing plan move its steps, but not its bill.
 pub data Outlook { as_of: Moment, choices: List<Choice>, stairs: List<Stair>, limit: Limit? }
 
 export query of(user: User, db: State, now: Now, fair_id: Text) -> Outlook {
   spec plan = saved_rows.plan(db, fair_id)
+  spec is_called = db.fairs.row(fair_id)?.call is not none
+  spec quoted_plan = if is_called { saved_rows.billed_plan(db, fair_id) } else { plan }
   spec moment = db.fairs.row(fair_id)?.call?.at else now
   claim succeeds == (db.fairs.has(fair_id) and db.crew.has((fair_id, user.id)))
   claim if succeeds { result.as_of == moment.round_down(1m) }
@@ -36,7 +39,7 @@ export query of(user: User, db: State, now: Now, fair_id: Text) -> Outlook {
   // A quote covers all of this fair's arrangements, and no others.
   claim if succeeds {
     every it in result.choices {
-      it.quote.cost == costs.real_cost(plan, it.quote.weather, moment)
+      it.quote.cost == costs.real_cost(quoted_plan, it.quote.weather, moment)
         and db.fairs.row(fair_id)?.details.currency == it.quote.currency
     }
   }
@@ -44,8 +47,11 @@ export query of(user: User, db: State, now: Now, fair_id: Text) -> Outlook {
   // The bill names just what's wasted, and its lines add up to the quote.
   claim if succeeds {
     every it in result.choices {
-      it.wasted == bill(saved_stakes(db, fair_id), it.quote.weather, moment)
-        and it.wasted.sum(line => line.terms.cost.units) == it.quote.cost
+      it.wasted == bill(
+        if is_called { billed_stakes(db, fair_id) } else { saved_stakes(db, fair_id) },
+        it.quote.weather,
+        moment,
+      ) and it.wasted.sum(line => line.terms.cost.units) == it.quote.cost
     }
   }
 
@@ -61,13 +67,19 @@ export query of(user: User, db: State, now: Now, fair_id: Text) -> Outlook {
 
   viewer = access.viewer(db, user, fair_id)
   at = viewer.fair.call?.at else now
-  stakes = access.arrangements(db, viewer)
-    .map(((id, saved)) => Stake { id, title: saved.details.title, terms: saved.details.terms })
+  rows = access.arrangements(db, viewer)
+  stakes =
+    rows.map(((id, saved)) => Stake { id, title: saved.details.title, terms: saved.details.terms })
   prove stakes == saved_stakes(db, fair_id)
+  quoted = if viewer.fair.call is none {
+    copy stakes
+  } else {
+    rows.map(((id, saved)) => Stake { id, title: saved.details.title, terms: saved.billed_terms() })
+  }
 
   Outlook {
     as_of: at.round_down(1m),  // An exact time would have every open page drawn again and again.
-    choices: Weather.all.map(weather => choice(stakes, viewer.fair.details.currency, weather, at)),
+    choices: Weather.all.map(weather => choice(quoted, viewer.fair.details.currency, weather, at)),
     stairs: stairs(stakes, at),
     limit: viewer.fair.details.loss_limit.map(most => limit(plan_of(stakes), most.units, at)),
   }
@@ -76,6 +88,11 @@ export query of(user: User, db: State, now: Now, fair_id: Text) -> Outlook {
 spec fn saved_stakes(db: State, fair_id: Str) -> [Stake] {
   saved_rows.arrangements(db, fair_id)
     .map(((id, saved)) => Stake { id, title: saved.details.title, terms: saved.details.terms })
+}
+
+spec fn billed_stakes(db: State, fair_id: Str) -> [Stake] {
+  saved_rows.arrangements(db, fair_id)
+    .map(((id, saved)) => Stake { id, title: saved.details.title, terms: saved.billed_terms() })
 }
 
 spec fn bill(stakes: [Stake], weather: Weather, at: Moment) -> [Stake] {

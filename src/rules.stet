@@ -78,10 +78,14 @@ fn losing_terms(db: State, fair_id: Str, row: Private<Arrangement>?) -> Terms? {
   if (try db.fairs.get(fair_id)).has_lost(terms.need) { terms } else { none }
 }
 
+fn billed_terms(db: State, fair_id: Str, row: Private<Arrangement>?) -> Terms? {
+  if losing_terms(db, fair_id, row) is none { none } else { opened(row)?.billed_terms() }
+}
+
 // This is what keeps the cost of a call from changing once it's made.
 pub fn losing_plan_is_closed(before: State, after: State) -> Bool {
   after.arrangements.all_changes(before.arrangements, ((fair_id, _), old_row, new_row) => {
-    losing_terms(after, fair_id, old_row) == losing_terms(after, fair_id, new_row)
+    billed_terms(after, fair_id, old_row) == billed_terms(after, fair_id, new_row)
   })
 }
 
@@ -171,6 +175,13 @@ pub fn cancellations_are_recorded(before: State, after: State, user_id: Str, now
     (terms, record) = (saved.details.terms, saved.cancellation else return false)
     record.marked == Marking { person_id: user_id, at: now }
       and record.charge == if terms.free_until < now { terms.cost } else { 0 }
+  })
+}
+
+pub fn canceled_rows_keep_their_time(before: State, after: State) -> Bool {
+  after.arrangements.all_changes(before.arrangements, (_, old_row, new_row) => {
+    (some(was), some(now)) = (opened(old_row), opened(new_row)) else return true
+    was.status != :canceled or was.details.terms.free_until == now.details.terms.free_until
   })
 }
 

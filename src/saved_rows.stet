@@ -23,6 +23,10 @@ pub spec fn plan(db: State, fair_id: Str) -> [Terms] {
   arrangements(db, fair_id).map(((_, saved)) => saved.details.terms)
 }
 
+pub spec fn billed_plan(db: State, fair_id: Str) -> [Terms] {
+  arrangements(db, fair_id).map(((_, saved)) => saved.billed_terms())
+}
+
 // Whether canceling can no longer save money on any of them.
 pub spec fn none_can_be_saved(db: State, fair_id: Str, now: Moment) -> Bool {
   every key: (Text, Text) {

@@ -117,6 +117,10 @@ pub fn revise(
   _ = person.send(Server.arrangements.update(fair_id, item.id, Edit.of(item.details, details)))
 }
 
+pub fn move(person: TestClient, fair_id: Str, title: Str, until: When) {
+  revise(person, fair_id, title, details => { details.terms.free_until = until })
+}
+
 pub fn give(organizer: TestClient, fair_id: Str, title: Str, taker: TestClient) {
   revise(organizer, fair_id, title, details => { details.owner_id = own_id(taker, fair_id) })
 }

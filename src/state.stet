@@ -72,28 +72,37 @@ pub data Marking { person_id: Text, at: Moment }
 // `charge` is what the supplier kept.
 pub data Cancellation { charge: Amount, marked: Marking? }
 
+// How often a losing arrangement's last free time has changed since the call, and what it was then.
+pub data Moves { count: Int, free_until_at_call: When }
+
 // What was canceled before records were kept has no `cancellation` until its charge is corrected,
 // and never has a `marked`.
 pub data Arrangement {
   details: ArrangementDetails,
   status: Status = :held,
   cancellation: Cancellation? = none,
+  moves: Moves? = none,
 }
   where cancellation is not some(record)
     or (status == :canceled and record.charge <= details.terms.cost)
+
+// What the call's bill goes by, so that a new time can't change it.
+pub fn Arrangement.billed_terms(self) -> Terms {
+  Terms { ..@details.terms, free_until: @moves?.free_until_at_call else @details.terms.free_until }
+}
 
 // What the supplier charged for canceling, or none if it isn't canceled.
 pub fn Arrangement.charge(self, call: WeatherCall) -> Amount? {
   claim (result is not none) == (@status == :canceled)
   claim if result is some(charge) {
-    is_on_bill = @details.terms.is_wasted(call.weather, call.at)
+    is_on_bill = @billed_terms().is_wasted(call.weather, call.at)
     charge <= @details.terms.cost
       and charge == (@cancellation?.charge else if is_on_bill { @details.terms.cost } else { 0 })
   }
 
   if @status != :canceled { return none }
   if @cancellation is some(record) { return record.charge }
-  if @details.terms.loss(call.weather, call.at) > 0 { @details.terms.cost } else { 0 }
+  if @billed_terms().loss(call.weather, call.at) > 0 { @details.terms.cost } else { 0 }
 }
 
 pub fn Arrangement.given_to(self, owner_id: Str) -> Arrangement {
@@ -223,7 +232,7 @@ pub State is saved_state.Stored {
     proved require kept_call
 
     kept_losing_plan = tx.keeps_rule(
-      "nothing joins the losing plan, leaves it or changes its terms",
+      "nothing joins the losing plan, leaves it or changes what it's billed by",
       rules.losing_plan_is_closed(before, after),
     )
     proved require kept_losing_plan
@@ -269,6 +278,12 @@ pub State is saved_state.Stored {
       rules.cancellations_are_recorded(before, after, tx.user_id, tx.now),
     )
     proved require kept_markings
+
+    kept_times = tx.keeps_rule(
+      "what's canceled keeps its last free time",
+      rules.canceled_rows_keep_their_time(before, after),
+    )
+    proved require kept_times
 
     kept_alarms = tx.keeps_rule(
       "a call sets the alarm for its reminders",
@@ -316,6 +331,10 @@ pub State is saved_state.Stored {
       checks.keeps_rule("a canceled arrangement is from the losing plan", statuses_pass)
     proved require kept_statuses
 
+    moves_pass = invariants.keeps_moved_rows_lost(before, after)
+    kept_moves = checks.keeps_rule("a moved time is from the losing plan", moves_pass)
+    proved require kept_moves
+
     reminders_pass = invariants.keeps_reminders_with_fairs(before, after)
     kept_reminders = checks.keeps_rule("an alarm's or a reminder's fair exists", reminders_pass)
     proved require kept_reminders
@@ -326,6 +345,7 @@ pub State is saved_state.Stored {
         and crews_pass
         and codes_pass
         and statuses_pass
+        and moves_pass
         and reminders_pass
     }
 

@@ -130,7 +130,7 @@ test "a call keeps its currency" {
   expect not is_allowed_once_wet("ann", db => switch_to_euros(edit db))
 }
 
-test "nothing joins the losing plan, leaves it or changes its terms" {
+test "nothing joins the losing plan, leaves it or changes its cost" {
   var cheaper = booking("bo", :dry)
   cheaper.details.terms.cost = 1
   expect not is_allowed_once_wet("bo", db => put(edit db, "van", cheaper))
@@ -275,6 +275,31 @@ test "a cancellation records who, when and the charge, and keeps who and when" {
   expect first_broken(before, "bo", 0, db => put(edit db, "van", forged)) == rule
   charged = canceled_van(record_of("bo", noon, 10))
   expect (first_broken(before, "bo", 0, db => put(edit db, "van", charged)) is none) == is_canceled
+}
+
+// The van, once its time has moved from noon to an hour later.
+fn moved_van(status: Status = :held) -> Arrangement {
+  var van = booking("bo", :dry, status)
+  van.details.terms.free_until = noon + 1h
+  van.moves = Moves { count: 1, free_until_at_call: noon }
+  van
+}
+
+test "a losing time only moves if the one at the call is kept" {
+  expect is_allowed_once_wet("bo", db => put(edit db, "van", moved_van()))
+  moves: Moves? = each(none, some(Moves { count: 1, free_until_at_call: noon - 1s }))
+  expect not is_allowed_once_wet("bo", db => put(edit db, "van", Arrangement {
+    ..moved_van(),
+    moves,
+  }))
+}
+
+test "what's canceled keeps its last free time" {
+  var before = open_fair()
+  call(edit before, :wet, noon)
+  put(edit before, "van", booking("bo", :dry, :canceled))
+  expect first_broken(before, "bo", 0, db => put(edit db, "van", moved_van(:canceled)))
+    == "what's canceled keeps its last free time"
 }
 
 test "a call sets the alarm for its reminders" {

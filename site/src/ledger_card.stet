@@ -40,6 +40,12 @@ pub view LedgerCard(fair: Details, ledger: Ledger) {
           currency={fair.currency}
         />
         <Part label="Refunded" sign="−" entries={ledger.refunded} currency={fair.currency}/>
+        <Part
+          label="Free to cancel again"
+          sign="−"
+          entries={ledger.free_again}
+          currency={fair.currency}
+        />
         <p class="part outcome"><span>"Lost"</span><span class="amount">{@lost}</span></p>
       </div>
     </div>

@@ -17,13 +17,15 @@ view OutlookScreen(fair_id: Text) at "/fairs/{fair_id}" in FairLayout {
   live ahead = await Server.outlook.of(fair_id)
   live checklists = await Server.lists.all(fair_id)
   live account = await Server.ledger.of(fair_id)
+  live has_new_times =
+    @checklists.any(list => list.to_cancel.any(row => row.item.moves is not none))
 
   if @fair.call is some(call) {
     <Aftermath fair={@fair} call={call} ahead={@ahead} checklists={@checklists} account={@account}/>
   } else {
     <Undecided fair={@fair} ahead={@ahead}/>
   }
-  <CostOfWaiting fair={@fair} ahead={@ahead}/>
+  <CostOfWaiting fair={@fair} ahead={@ahead} has_new_times={@has_new_times}/>
 }
 
 view Undecided(fair: Fair, ahead: Outlook) {
@@ -47,7 +49,7 @@ view Undecided(fair: Fair, ahead: Outlook) {
   </div>
 }
 
-view CostOfWaiting(fair: Fair, ahead: Outlook) {
+view CostOfWaiting(fair: Fair, ahead: Outlook, has_new_times: Bool) {
   if not ahead.stairs.is_empty() {
     <section class="card stack">
       <header>
@@ -55,6 +57,11 @@ view CostOfWaiting(fair: Fair, ahead: Outlook) {
           <h2>"The cost of keeping both plans alive"</h2>
           if fair.call is some(call) {
             <p>"The staircase is as of the call, on {words.time(call.at)}."</p>
+            if has_new_times {
+              <p>
+                "Its steps follow the times that have moved since. The cost of the call doesn't."
+              </p>
+            }
           } else {
             <p>"It's best to call a little before a step, so that the crew has time to cancel."</p>
           }
