@@ -8,6 +8,7 @@ import ./access { Viewer }
 import ./account
 import ./call_mail
 import ./costs { Terms }
+import ./reminders
 import ./saved_rows
 import ./state { State }
 
@@ -141,6 +142,7 @@ export mutation update(
   }
 
   db.arrangements.put((fair_id, id), Private(fair_id, edited))
+  if is_move { reminders.start_afresh(edit db, fair_id, id, tx.now) }
   call_mail.queue_if_new_work(edit tx, viewer, saved, edited)
   details
 }

@@ -41,10 +41,14 @@ pub fn ring_alarms() {
   jobs.when_due(database, db => db.alarms.times(it => it.rings), ring)
 }
 
+// It's none if the fair has been deleted.
+fn organizer_of(db: State, fair_id: Str) -> Viewer? {
+  fair = try db.fairs.get(fair_id)
+  access.viewer_by_id(db, fair.organizer_id, fair_id) else panic("an organizer is on the crew")
+}
+
 fn ring(edit db: State, edit tx: Tx, fair_id: Str) {
-  fair = db.fairs.get(fair_id) else panic("an alarm doesn't outlive its fair")
-  viewer =
-    access.viewer_by_id(db, fair.organizer_id, fair_id) else panic("an organizer is on the crew")
+  viewer = organizer_of(db, fair_id) else panic("an alarm doesn't outlive its fair")
   ready = reminders.ready(db, viewer, tx.now)
   for reminder in ready {
     // A person has one job at a time for a fair, or two could send the same reminder.
@@ -127,8 +131,11 @@ fn address_of(person_id: Str) -> smtp.Address? {
 }
 
 fn settle(edit db: State, edit _tx: Tx, nudge: Nudge, covered: List<Reminder>) {
-  if not db.fairs.has(nudge.fair_id) { return }
+  viewer = organizer_of(db, nudge.fair_id) else return
+  moves = Set.of(access.arrangements(db, viewer).map(((id, saved)) => (id, saved.moves)))
   for reminder in covered {
+    // Its time may have moved while the email was on its way, and the new time's is still owed.
+    if not moves.has((reminder.id, reminder.moves)) { continue }
     key: (Text, Text, Text) = (nudge.fair_id, reminder.id, reminder.kind.name)
     if not db.settled_reminders.has(key) { db.settled_reminders.put(key, nudge.person_id) }
   }

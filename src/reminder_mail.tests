@@ -1,16 +1,18 @@
 // What a reminder says, and its delivery.
-import calls { Seen }
+import calls { Edit, Seen }
 import server/scenarios {
   Behavior, PeerResponse, checkpoint, kill, listen_at, write_bytes, set_peer, set_peer_behavior,
   start, wait,
 }
 import ./account { signed_in }
+import ./arrangements
 import ./fairs
 import ./main { play }
 import ./people
 import ./reminders { reminders_since }
 import ./scene {
-  Scene, arrange, calling, give, march, own_id, revise, run_until, spring_fair, tick, wait_until,
+  Scene, arrange, calling, find, give, march, move, own_id, revise, run_until, spring_fair, tick,
+  wait_until,
 }
 import ./turnover
 
@@ -154,6 +156,56 @@ test "a reminder that falls due while another is on its way gets an email of its
   })
 }
 
+test "a reminder that's held up is only sent for the latest time" {
+  play(() => {
+    Scene { id, bo, .. } = wet_wednesday()
+    set_peer("smtp", :status(450))
+    wait_until(march(3, 11))
+    move(bo, id, "Ice cream van", march(3, 15))
+    since = checkpoint()
+    set_peer("smtp", :ok)
+    wait(10m)
+    expect reminders_since(since) == ["Wed 11:00 Bo: Ice cream van"]
+    expect since.outgoing_calls("MAIL")[0].contains("until Wed, Mar 3, 10:00 AM EST")
+  })
+}
+
+test "an email that the relay has already taken doesn't count for a new time, even the same again" {
+  play(() => {
+    Scene { id, ann, bo, .. } = spring_fair()
+    ann.send(calling(id, :wet, 0))
+    move(bo, id, "Ice cream van", march(3, 13))
+    wait_until(march(2, 13) - 1m)
+    since = checkpoint()
+    set_peer("smtp", :slow(90s))
+    wait_until(march(2, 13) + 30s)
+    move(bo, id, "Ice cream van", march(3, 11))
+    is_moved_back = each(false, true)
+    if is_moved_back { move(bo, id, "Ice cream van", march(3, 13)) }
+    wait(10m)
+    expect reminders_since(since) == ["Tue 13:00 Bo: Ice cream van", "Tue 13:00 Bo: Ice cream van"]
+    expect since.outgoing_calls("MAIL")[1]
+      .contains(if is_moved_back { "8:00 AM" } else { "6:00 AM" })
+  })
+}
+
+test "a move that's due a reminder gets it, even if the server crashes or its disk fails" {
+  set_time_limit(120s)
+  play(() => {
+    Scene { id, bo, .. } = wet_wednesday()
+    van = find(bo, id, "Ice cream van")
+    var later = copy van.details
+    later.terms.free_until = march(3, 15)
+    moving = Server.arrangements.update(id, van.id, Edit.of(van.details, later))
+    (same_call, since) = (bo.with_header("idempotency-key", "the-move"), checkpoint())
+    _ = simulate(() => same_call.post_call(moving))
+    _ = same_call.send(moving)
+    wait(5m)
+    mails = since.outgoing_calls("MAIL Bo@example.com")
+    expect not mails.is_empty() and mails.all(it => it.contains("until Wed, Mar 3, 10:00 AM EST"))
+  })
+}
+
 test "an email isn't completed if it goes stale while a slow relay is answering" {
   play(() => {
     Scene { id, bo, .. } = wet_wednesday()
@@ -164,8 +216,9 @@ test "an email isn't completed if it goes stale while a slow relay is answering"
     start(["SMTP=127.0.0.1:2525"])
     for code in [220, 250, 250, 250] { _ = write_bytes("relay", "{code} ok\r\n", 5s) }
 
-    meanwhile = each("nothing", "canceled", "too late")
+    meanwhile = each("nothing", "canceled", "moved", "too late")
     if meanwhile == "canceled" { tick(bo, id, "Ice cream van", :canceled) }
+    if meanwhile == "moved" { move(bo, id, "Ice cream van", march(3, 13)) }
     if meanwhile == "too late" { wait_until(march(3, 12) + 1s) }
     rest = write_bytes("relay", "354 go on\r\n", 5s).bytes()
     expect rest.ends_with("\r\n.\r\n") == (meanwhile == "nothing")

@@ -1,9 +1,8 @@
 // Which reminders to cancel are ready, and for whom. Only those that are settled are saved, so who
 // gets the rest, and whether they're needed, always go by the rows as they are now.
 import ./access { Viewer }
-import ./arrangements { Arrangement, Listed }
-import ./costs { Terms }
-import ./state { Fair, State }
+import ./arrangements { Arrangement, Listed, Moves }
+import ./state { Alarm, Fair, State }
 
 // `notice` is how long before the last free time it's due. The names are saved in keys.
 pub table Kind      | notice: Duration {
@@ -12,18 +11,29 @@ pub table Kind      | notice: Duration {
   last_to_organizer | 2h
 }
 
-// `id` is its arrangement's.
-pub data Reminder { id: Text, kind: Kind, person_id: Text }
+// `id` and `moves` are its arrangement's.
+pub data Reminder { id: Text, moves: Moves?, kind: Kind, person_id: Text }
 
 // It's none if the arrangement gets no such reminder.
-fn due_time(fair: Fair, terms: Terms, kind: Kind) -> Moment? {
+fn due_time(fair: Fair, item: Arrangement, kind: Kind) -> Moment? {
+  terms = item.details.terms
   (call, due) = (try fair.call, terms.free_until - kind.notice)
-  if fair.has_lost(terms.need) and terms.cost > 0 and call.at <= due { due } else { none }
+
+  // The call's email stands in for those that fell due before it, but it didn't give a new time.
+  is_skipped = due < call.at and item.moves is none
+  if fair.has_lost(terms.need) and terms.cost > 0 and not is_skipped { due } else { none }
+}
+
+// Call this in the change that moves an arrangement's time.
+pub fn start_afresh(edit db: State, fair_id: Str, id: Str, now: Moment) {
+  _ = db.settled_reminders.remove_range(:under((fair_id, id)))
+  db.alarms.put(fair_id, Alarm { at: now })
 }
 
 pub fn next_due_time(db: State, viewer: Viewer, now: Moment) -> Moment? {
-  access.plan(db, viewer)
-    .flat_map(terms => Kind.all.filter_map(kind => due_time(viewer.fair, terms, kind)))
+  access.arrangements(db, viewer)
+    .map(((id, saved)) => arrangements.shown(id, saved))
+    .flat_map(item => Kind.all.filter_map(kind => due_time(viewer.fair, item, kind)))
     .filter(due => due > now)
     .min()
 }
@@ -34,6 +44,7 @@ pub fn ready(db: State, viewer: Viewer, now: Moment) -> List<Reminder> {
   arrangements.listed(db, viewer, now).flat_map(row => {
     Kind.all.filter(kind => is_ready(db, viewer, row.item, kind, now)).map(kind => Reminder {
       id: row.item.id,
+      moves: row.item.moves,
       kind,
       person_id: recipient(viewer.fair, row.item, kind),
     })
@@ -70,9 +81,8 @@ fn should_name(db: State, viewer: Viewer, item: Arrangement, now: Moment) -> Boo
 }
 
 fn is_ready(db: State, viewer: Viewer, item: Arrangement, kind: Kind, now: Moment) -> Bool {
-  terms = item.details.terms
-  due = due_time(viewer.fair, terms, kind) else return false
-  due <= now and terms.is_free_at(now) and settled_for(db, viewer, item, kind) is none
+  due = due_time(viewer.fair, item, kind) else return false
+  due <= now and item.details.terms.is_free_at(now) and settled_for(db, viewer, item, kind) is none
 }
 
 fn recipient(fair: Fair, item: Arrangement, kind: Kind) -> Text {
@@ -90,8 +100,13 @@ spec fn is_owed(db: State, viewer: Viewer, item: Arrangement, now: Moment) -> Bo
   first = settled_for(db, viewer, item, :first)
   owners = settled_for(db, viewer, item, :last)
   organizers = settled_for(db, viewer, item, :last_to_organizer)
-  gets_first = call.at <= terms.free_until - 24h <= now and is_owner and first is none
-  gets_last = call.at <= terms.free_until - 2h <= now
+  has_moved = item.moves is not none
+  gets_first = terms.free_until - 24h <= now
+    and (has_moved or call.at <= terms.free_until - 24h)
+    and is_owner
+    and first is none
+  gets_last = terms.free_until - 2h <= now
+    and (has_moved or call.at <= terms.free_until - 2h)
     and ((is_owner and owners is none)
       or (viewer.id == viewer.fair.organizer_id and organizers is none))
   viewer.fair.has_lost(terms.need)

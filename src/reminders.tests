@@ -3,9 +3,10 @@ import server/scenarios { Checkpoint, checkpoint, kill, start, wait }
 import ./account { signed_in }
 import ./ledger
 import ./main { play }
+import ./moves { wet_monday }
 import ./people
 import ./scene {
-  Scene, arrange, calling, correct, give, march, own_id, spring_fair, tick, run_until,
+  Scene, arrange, calling, correct, give, march, move, own_id, revise, spring_fair, tick, run_until,
 }
 
 with scenarios
@@ -124,10 +125,109 @@ test "a reminder that wasn't needed in its turn doesn't come back, but the next 
 }
 
 test "a reminder that falls due at the very moment of the call isn't skipped" {
-  terms = Terms { need: :dry, cost: 150, free_until: march(3, 12) }
+  van = Arrangement {
+    id: "van",
+    details: scene.entry("bo", "Van", :dry, 150, march(3, 12)),
+    status: :held,
+  }
+
   details = state.FairDetails { name: "Spring Fair", opens: march(6, 10) }
   late = each(0us, 1us)
   call = state.WeatherCall { weather: :wet, at: march(2, 12) + late }
-  expect (due_time(Fair { details, organizer_id: "ann", call }, terms, :first) is none)
+  expect (due_time(Fair { details, organizer_id: "ann", call }, van, :first) is none)
     == (late > 0us)
+}
+
+// ## After a change of time
+
+test "a new time is reminded of afresh, even if the old one's have gone and the server restarts" {
+  play(() => {
+    Scene { id, bo, .. } = wet_monday()
+    run_until(march(3, 15))
+    since = checkpoint()
+    move(bo, id, "Ice cream van", march(5, 12))
+    if each(false, true) { run_until(march(3, 16)) }
+    kill()
+    start([])
+    expect reminders_all_week(since) == [
+      "Thu 10:00 Ann: Outdoor stage",
+      "Thu 10:00 Cy: Outdoor stage",
+      "Thu 12:00 Bo: Ice cream van",
+      "Fri 10:00 Ann: Ice cream van",
+      "Fri 10:00 Bo: Ice cream van",
+    ]
+  })
+}
+
+test "only the latest time is reminded of, and moving it sends no other email" {
+  play(() => {
+    Scene { id, ann, .. } = wet_monday()
+    run_until(march(1, 10))
+    since = checkpoint()
+    move(ann, id, "Outdoor stage", march(5, 18))
+    move(ann, id, "Outdoor stage", march(2, 18))
+    run_until(march(1, 17))
+    expect since.outgoing_calls("MAIL").is_empty()
+    run_until(march(2, 18))
+    expect ann.send(Server.ledger.of(id)).map(it => (it.saved, it.still_to_save, it.lost))
+      == (0, 15_000, 90_000)
+    expect reminders_all_week(since).filter(it => it.contains("stage")) == [
+      "Mon 18:00 Cy: Outdoor stage",
+      "Tue 16:00 Ann: Outdoor stage",
+      "Tue 16:00 Cy: Outdoor stage",
+    ]
+  })
+}
+
+test "one that's already due for a new time goes at once, and a new name sends no more" {
+  play(() => {
+    Scene { id, cy, .. } = wet_monday()
+    run_until(march(3, 11))
+    before = checkpoint()
+    run_until(march(3, 20))
+    since = checkpoint()
+    move(cy, id, "Outdoor stage", march(4, 15))
+    wait(1m)
+    [mail] = since.outgoing_calls("MAIL") else panic("there's one email")
+    expect mail.contains("Free to cancel until Thu, Mar 4, 10:00 AM EST")
+    revise(cy, id, "Outdoor stage", details => { details.title = "Main stage" })
+    run_until(march(4, 14))
+    revise(cy, id, "Main stage", details => { details.title = "Big stage" })
+    expect reminders_all_week(before) == [
+      "Wed 12:00 Cy: Outdoor stage",
+      "Wed 20:00 Cy: Outdoor stage",
+      "Thu 13:00 Ann: Main stage",
+      "Thu 13:00 Cy: Main stage",
+    ]
+  })
+}
+
+test "a new time is reminded of even after the fair's last reminder" {
+  play(() => {
+    Scene { id, cy, .. } = wet_monday()
+    run_until(march(5, 9))
+    since = checkpoint()
+    move(cy, id, "Outdoor stage", march(5, 17))
+    expect reminders_all_week(since) == [
+      "Fri 09:00 Cy: Outdoor stage",
+      "Fri 15:00 Ann: Outdoor stage",
+      "Fri 15:00 Cy: Outdoor stage",
+    ]
+  })
+}
+
+test "a new time's reminders aren't skipped for being due before the call, only for being too late" {
+  play(() => {
+    Scene { id, ann, .. } = wet_monday()
+    (since, hour) = (checkpoint(), each(8, 10))
+    move(ann, id, "Outdoor stage", march(1, hour))
+    run_until(march(1, 12))
+    expected: List<Text> = if hour == 8 {
+      []
+    } else {
+      ["Mon 09:00 Ann: Outdoor stage", "Mon 09:00 Cy: Outdoor stage"]
+    }
+
+    expect reminders_since(since) == expected
+  })
 }

@@ -191,8 +191,39 @@ pub fn calls_set_alarms(before: State, after: State, now: Moment) -> Bool {
   })
 }
 
+// Whether this is a losing arrangement whose last free time has changed.
+fn is_move(
+  db: State,
+  fair_id: Str,
+  old_row: Private<Arrangement>?,
+  new_row: Private<Arrangement>?,
+) -> Bool {
+  was = losing_terms(db, fair_id, old_row) else return false
+  now = losing_terms(db, fair_id, new_row) else return false
+  was.free_until != now.free_until
+}
+
+pub fn moves_restart_reminders(before: State, after: State, now: Moment) -> Bool {
+  after.arrangements.all_changes(before.arrangements, ((fair_id, id), old_row, new_row) => {
+    saved = opened(new_row) else return true
+    earlier = opened(old_row)?.moves
+    if not is_move(after, fair_id, old_row, new_row) { return saved.moves == earlier }
+    saved.moves?.count == (earlier?.count else 0) + 1
+      and after.alarms.get(fair_id)?.at == now
+      and after.settled_reminders.count_under((fair_id, id)) == 0
+  })
+}
+
 pub fn reminders_stay_settled(before: State, after: State) -> Bool {
-  after.settled_reminders.all_changes(before.settled_reminders, ((fair_id, _, _), was, now) => {
-    was is none or was == now or not after.fairs.has(fair_id)
+  after.settled_reminders.all_changes(before.settled_reminders, ((fair_id, id, _), was, now) => {
+    was is none
+      or was == now
+      or not after.fairs.has(fair_id)
+      or is_move(
+        after,
+        fair_id,
+        before.arrangements.get((fair_id, id)),
+        after.arrangements.get((fair_id, id)),
+      )
   })
 }

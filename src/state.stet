@@ -145,7 +145,7 @@ pub type State {
   pub alarms: store.Table<Text, Alarm, store.InMemory, AlarmIndexes> = store.Table(),  // by fair
 
   // Each reminder that has gone or wasn't needed, and who it was for. By fair, arrangement and
-  // kind.
+  // kind. An arrangement's are removed when its time moves.
   pub settled_reminders: store.Table<(Text, Text, Text), Text> = store.Table(),
 }
 
@@ -291,8 +291,14 @@ pub State is saved_state.Stored {
     )
     proved require kept_alarms
 
+    kept_moves = tx.keeps_rule(
+      "each change of a losing time is counted, and starts its reminders afresh",
+      rules.moves_restart_reminders(before, after, tx.now),
+    )
+    proved require kept_moves
+
     kept_reminders = tx.keeps_rule(
-      "a reminder that's settled stays so",
+      "a reminder that's settled stays so, until its time moves",
       rules.reminders_stay_settled(before, after),
     )
     proved require kept_reminders

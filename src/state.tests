@@ -309,9 +309,29 @@ test "a call sets the alarm for its reminders" {
   }) == "a call sets the alarm for its reminders"
 }
 
-test "a reminder that's settled stays so" {
+test "a reminder that's settled stays so, until its time moves" {
   var before = open_fair()
   before.settled_reminders.put(("fair", "van", "first"), "bo")
   expect first_broken(before, "ann", 0, db => db.settled_reminders.remove(("fair", "van", "first")))
-    == "a reminder that's settled stays so"
+    == "a reminder that's settled stays so, until its time moves"
+}
+
+test "each change of a losing time is counted, and starts its reminders afresh" {
+  slip = each("none", "not counted", "no alarm", "still settled", "forgets another's")
+  var before = open_fair(), van = moved_van()
+  call(edit before, :wet, noon)
+  put(edit before, "van", van)
+  before.alarms.put("fair", Alarm { at: none })
+  for id in ["van", "stage"] { before.settled_reminders.put(("fair", id, "first"), "bo") }
+
+  van.details.terms.free_until = noon + 2h
+  if slip != "not counted" { van.moves = Moves { count: 2, free_until_at_call: noon } }
+  broken = first_broken(before, "bo", 0, db => {
+    put(edit db, "van", van)
+    if slip != "no alarm" { db.alarms.put("fair", Alarm { at: noon }) }
+    if slip != "still settled" { db.settled_reminders.remove(("fair", "van", "first")) }
+    if slip == "forgets another's" { db.settled_reminders.remove(("fair", "stage", "first")) }
+  })
+
+  expect (broken is none) == (slip == "none")
 }
