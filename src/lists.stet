@@ -13,6 +13,7 @@ import ./costs { Terms }
 import ./crew { Person }
 import ./fairs
 import ./invariants
+import ./reminders
 import ./state { Cancellation, Marking, State }
 
 // `on_hold` has what depends on a call that hasn't been made.
@@ -207,6 +208,7 @@ export mutation mark(
   check_fits_call(viewer.fair, saved.details, status)
   seen.check_unchanged(arrangements.shown(id, saved))
   if status == saved.status { return }
+  if saved.status is :canceled { reminders.drop_missed(edit db, viewer, seen.value, tx.now) }
 
   cancellation: Cancellation? = if status is :canceled {
     canceling(saved.details.terms, viewer.id, tx.now)

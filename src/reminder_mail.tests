@@ -123,6 +123,34 @@ test "who gets a reminder that was held up, and whether it's needed, are decided
   })
 }
 
+test "an undo doesn't bring back a reminder that fell due while it was canceled and mail was down" {
+  play(() => {
+    Scene { id, ann, bo, .. } = spring_fair()
+    arrange(bo, id, "Parasols", :dry, 40, march(3, 12))
+    ann.send(calling(id, :wet, 0))
+    run_until(march(2, 11))
+    set_peer("smtp", :status(450))
+    was_due_first = each(false, true)
+    if was_due_first { run_until(march(2, 12)) }
+    tick(bo, id, "Ice cream van", :canceled)
+    run_until(march(2, 13))
+    tick(bo, id, "Ice cream van", :held)
+    since = checkpoint()
+    set_peer("smtp", :ok)
+    wait(5m)
+    run_until(march(3, 11))
+    expect reminders_since(since) == [
+      if was_due_first {
+        "Tue 13:00 Bo: Ice cream van, Parasols"
+      } else {
+        "Tue 13:00 Bo: Parasols"
+      },
+      "Wed 10:00 Ann: Ice cream van, Parasols",
+      "Wed 10:00 Bo: Ice cream van, Parasols",
+    ]
+  })
+}
+
 test "one full mailbox neither delays nor repeats another's reminder, even if they take it over" {
   play(() => {
     Scene { id, ann, cy, .. } = wet_wednesday()

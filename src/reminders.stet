@@ -30,6 +30,21 @@ pub fn start_afresh(edit db: State, fair_id: Str, id: Str, now: Moment) {
   db.alarms.put(fair_id, Alarm { at: now })
 }
 
+// Call this as a cancellation is undone. What fell due since the tick has usually been settled by
+// then, but not if it was waiting to share an email that's held up.
+pub fn drop_missed(edit db: State, viewer: Viewer, item: Arrangement, now: Moment) {
+  for kind in Kind.all {
+    due = due_time(viewer.fair, item, kind) else continue
+    is_from_before_tick = item.cancellation?.marked is some(marked) and due < marked.at
+    if is_ready(db, viewer, item, kind, now) and not is_from_before_tick {
+      db.settled_reminders.put(
+        (viewer.fair_id, item.id, kind.name),
+        recipient(viewer.fair, item, kind),
+      )
+    }
+  }
+}
+
 pub fn next_due_time(db: State, viewer: Viewer, now: Moment) -> Moment? {
   access.arrangements(db, viewer)
     .map(((id, saved)) => arrangements.shown(id, saved))
