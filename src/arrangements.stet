@@ -2,7 +2,7 @@
 import calls { Edit, Seen }
 import server/backend { Now, Tx, User }
 import server/private_rows { Private }
-import ../share/values { Amount }
+import ../share/values { Amount, When }
 import ../share/weather { Need }
 import ./access { Viewer }
 import ./account
@@ -111,6 +111,24 @@ export mutation update(
   id: Text,
   change: Edit<Details>,
 ) -> Details {
+  // The rules would hold if every new time were refused, so this says exactly which are accepted.
+  spec fair = (old db).fairs.row(fair_id)
+  claim if (old db).arrangements.row((fair_id, id)) is some(stored) {
+    was = saved_rows.opened(stored)
+    every free_until: When {
+      moved = Details { ..was.details, terms: Terms { ..was.details.terms, free_until } }
+      if identical(change, Edit.of(was.details, moved)) and moved != was.details {
+        succeeds
+            == (fair is not none
+              and (old db).crew.has((fair_id, user.id))
+              and (old db).crew.has((fair_id, was.details.owner_id))
+              and (user.id == was.details.owner_id or user.id == fair?.organizer_id)
+              and was.status != :canceled)
+          and if succeeds { result == moved }
+      }
+    }
+  }
+
   // An edit saves the details that it returns. It never makes a tick, and only undoes a
   // confirmation that's outside the losing plan and was for another name or cost. It keeps the
   // record of a cancellation.

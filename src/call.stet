@@ -6,6 +6,8 @@ import ../share/weather { Weather }
 import ./access
 import ./call_mail
 import ./costs
+import ./fixed_cost
+import ./invariants
 import ./saved_rows
 import ./state { Alarm, State, WeatherCall }
 
@@ -41,6 +43,11 @@ export mutation make(
       and db.fairs.row(fair_id)?.details.currency == quote.currency
   }
 
+  // That's what the bill comes to as well. Saved rows are always valid (state.stet).
+  claim if succeeds and invariants.is_valid(old db) {
+    costs.real_cost(saved_rows.billed_plan(db, fair_id), quote.weather, old tx.now) == quote.cost
+  }
+
   viewer = access.organizer(db, user, fair_id, "call the weather")
   if viewer.fair.call is some(made) {
     fail calls.invalid(
@@ -54,6 +61,12 @@ export mutation make(
     Quote { weather, cost, currency: viewer.fair.details.currency },
     message: "The cost has changed since you saw it, so no call was made. Check it, and call again.",
   )
+
+  prove if invariants.is_valid(db) {
+    saved_rows.billed_plan(db, fair_id) == saved_rows.plan(db, fair_id)
+  } by {
+    if invariants.is_valid(db) { fixed_cost.the_bill_starts_as_the_plan(db, fair_id) }
+  }
 
   call = WeatherCall { weather, at: tx.now, message }
   db.fairs.put(fair_id, state.Fair { ..viewer.fair, call })

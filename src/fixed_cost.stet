@@ -3,6 +3,7 @@
 import server/private_rows { Private }
 import ../share/weather { Weather }
 import ./costs
+import ./invariants
 import ./saved_rows
 import ./state { Arrangement, State, WeatherCall }
 
@@ -42,6 +43,16 @@ pub proof fn a_made_call_keeps_its_cost(
     == costs.real_cost(saved_rows.billed_plan(before, fair_id), made.weather, made.at)
 
   equal_losses_have_equal_sums(before, after, fair_id, made.weather, made.at)
+}
+
+// Until the call, no time has moved, so the bill starts out as the quote.
+pub proof fn the_bill_starts_as_the_plan(db: State, fair_id: Str) {
+  require invariants.is_valid(db) and db.fairs.row(fair_id) is some(fair) and fair.call is none
+  claim saved_rows.billed_plan(db, fair_id) == saved_rows.plan(db, fair_id)
+
+  prove every (_, stored) in saved_rows.under(db, fair_id) {
+    saved_rows.opened(stored).moves is none
+  }
 }
 
 // ## From single rows to their sum

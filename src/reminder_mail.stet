@@ -132,10 +132,15 @@ fn address_of(person_id: Str) -> smtp.Address? {
 
 fn settle(edit db: State, edit _tx: Tx, nudge: Nudge, covered: List<Reminder>) {
   viewer = organizer_of(db, nudge.fair_id) else return
-  moves = Set.of(access.arrangements(db, viewer).map(((id, saved)) => (id, saved.moves)))
-  for reminder in covered {
-    // Its time may have moved while the email was on its way, and the new time's is still owed.
-    if not moves.has((reminder.id, reminder.moves)) { continue }
+
+  // A time may have moved while the email was on its way, and the new one's reminders are still
+  // owed.
+  current = Set.of(access.arrangements(db, viewer).map(((id, saved)) => (id, saved.moves)))
+  for reminder in covered.filter(it => current.has((it.id, it.moves))) {
+    invariant every key: (Text, Text, Text) {
+      if (old db).settled_reminders.row(key) is some(was) { db.settled_reminders.row(key) == was }
+    }
+
     key: (Text, Text, Text) = (nudge.fair_id, reminder.id, reminder.kind.name)
     if not db.settled_reminders.has(key) { db.settled_reminders.put(key, nudge.person_id) }
   }
