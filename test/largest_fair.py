@@ -1,6 +1,6 @@
 #!/usr/bin/env python3
 """Fills a fair to its limit on the built server, and checks its staircase, its call, its list and its end.
-Then it fills a losing plan, and checks its reminder and its account."""
+Then it fills a losing plan, and checks its reminders, before and after every time moves, and its account."""
 import datetime
 import json
 import os
@@ -119,6 +119,21 @@ def run_losing_plan(seconds_to_fill, log):
         time.sleep(0.1)
     print(f"The reminder took {(time.time() - due) * 1000:.0f} ms.")
 
+    assert log.read_text().count("Cancel soon") == 1 and log.read_text().count("Looked after by") == LIMIT
+
+    due = time.time() + 5 + 10 * seconds_to_fill
+    free_until = datetime.datetime.fromtimestamp(due + 86400, datetime.timezone.utc).isoformat()
+    began = time.monotonic()
+    for row in call("arrangements/list", fair_id=fair_id):
+        was = row["item"]["details"]
+        moved = {**was, "terms": {**terms, "free_until": free_until}}
+        call("arrangements/update", fair_id=fair_id, id=row["item"]["id"], change={"was": was, "now": moved})
+    print(f"Moving every time took {(time.monotonic() - began) * 1000:.0f} ms.")
+    assert time.time() < due, "the moves came too late to share a reminder"
+    while log.read_text().count("Looked after by") < 2 * LIMIT:
+        assert time.time() < due + 90, "no reminder came for the new times"
+        time.sleep(0.1)
+
     for row in call("arrangements/list", fair_id=fair_id):
         call("lists/mark", fair_id=fair_id, seen=row["item"], status="canceled")
     for dollars, row in enumerate(call("arrangements/list", fair_id=fair_id), 1):
@@ -128,7 +143,7 @@ def run_losing_plan(seconds_to_fill, log):
     print(f"The account took {(time.monotonic() - began) * 1000:.0f} ms.")
     assert [line["amount"] for line in ledger["lost_since_call"]] == list(range(LIMIT * 100, 0, -100))
     assert (ledger["saved"], ledger["still_to_save"], ledger["lost"]) == (499_987_475_000, 0, 12_525_000)
-    assert log.read_text().count("Cancel soon") == 1 and log.read_text().count("Looked after by") == LIMIT
+    assert log.read_text().count("Cancel soon") == 2 and log.read_text().count("Looked after by") == 2 * LIMIT
 
 
 with tempfile.TemporaryDirectory() as folder, tempfile.NamedTemporaryFile() as output:
