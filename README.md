@@ -1,6 +1,6 @@
 # The Rain Plan
 
-A web app for the people who run an outdoor fair. Each enters their part's arrangements for dry weather, wet weather or both, with a cost and a last time to cancel free. A staircase shows how long the organizer can put off choosing, and what waiting will cost. When the organizer calls the weather, each person gets a list of what to confirm and what to cancel, on the page and by email. They're emailed again if someone else adds to it, and reminded before a free cancellation runs out. Each cancellation records the supplier's charge, and the outlook keeps an account of what's saved and what's really lost.
+A web app for the people who run an outdoor fair. Each enters their part's arrangements for dry weather, wet weather or both, with a cost and a last time to cancel free. A staircase shows how long the organizer can put off choosing, and what waiting will cost. When the organizer calls the weather, each person gets a list of what to confirm and what to cancel, on the page and by email. They're emailed again if someone else adds to it, and reminded before a free cancellation runs out. If a supplier's deadline moves, it can be changed after the call too. Each cancellation records the supplier's charge, and the outlook keeps an account of what's saved and what's really lost.
 
     stet run --watch    # serves it at http://127.0.0.1:8081, and prints the mail that it would send
     stet prove
@@ -13,10 +13,11 @@ Every proof is about calls that return, and takes the word of Stet's store and i
 
 For every mutation, including any that's added later (src/rules.stet and src/fixed_cost.stet):
 - Only the organizer makes the call, or changes the fair. A call can't be changed or backdated.
-- After the call, nobody confirms an arrangement from the losing plan. Nothing joins that plan, leaves it, or has its cost or time changed, and the cost of the call stays the same, in the same currency, unless the whole fair is deleted.
+- After the call, nobody confirms an arrangement from the losing plan. Nothing joins that plan, leaves it, or has its cost changed, and the cost of the call stays the same however its times move, in the same currency, unless the whole fair is deleted.
 - Only an arrangement from the losing plan can be marked as canceled.
 - Marking something canceled records who did it, the server's time, and a charge of nothing up to and including its last free time, or its whole cost after that. Who and when stay the same for as long as it's canceled.
-- A call is saved with an alarm for its reminders, and the record that a reminder has gone lasts as long as its fair.
+- The last free time of something canceled never changes while it's canceled.
+- A call is saved with an alarm for its reminders. So is each new time in the losing plan, along with the clearing of that arrangement's records of reminders. Otherwise, the record that a reminder has gone lasts as long as its fair.
 - Outside the losing plan, nothing stays confirmed through a change to its name, its cost or the fair's currency.
 - After the call, a change that gives someone else something to do is saved with an email waiting for them.
 - A called fair isn't deleted while anything in its losing plan costs something, can still be canceled free, and isn't marked as canceled.
@@ -27,24 +28,24 @@ For every mutation, including any that's added later (src/rules.stet and src/fix
 Of the saved rows, after any mutation (src/invariants.stet):
 - The organizer, and anyone who looks after an arrangement, is on the fair's crew.
 - Each fair has its own link to join. No crew, link or arrangement outlives its fair, or is private to a different one. No alarm or record of a reminder outlives its fair.
-- Every canceled arrangement is from the losing plan.
+- Every arrangement that's canceled, or whose time has moved since the call, is from the losing plan.
 
 For what the outlook sends to the page (src/outlook.stet and src/costs.stet):
-- Each call's quote is the sum of the unneeded arrangements whose free cancellation time has passed, out of all of that fair's arrangements and no others. Waiting never lowers it. After the call, it's as of the call's moment.
+- Each call's quote is the sum of the unneeded arrangements whose free cancellation time has passed, out of all of that fair's arrangements and no others. Waiting never lowers it. After the call, it's as of the call's moment, and goes by the times as they were then.
 - The bill lists just those arrangements, less any that cost nothing, and its lines add up to the quote.
-- The staircase has one step at each time that a call gets dearer, in order, and no others. Each step has the real cost of both calls.
+- The staircase has one step at each time that a call gets dearer, in order, and no others. Each step has the real cost of both calls, by the times as they are now.
 - The time to call by is exactly the last one at which both calls are within the organizer's limit.
 - At the very moment of a last free time, its step hasn't passed, and nor has a time to call by that falls there.
 
 For the account (src/ledger.stet):
-- Saved, Still to save and Lost are never negative, and add up to the cost of the whole losing plan. Lost is the cost of the call, plus the lines of "Lost since the call", less those of "Refunded".
-- Saved is the cost of what's canceled, less its charges, and "Refunded" adds up to the part of that on the call's bill. Still to save is the cost of what isn't canceled and is still free, by the server's clock or the call's time, whichever is later.
+- Saved, Still to save and Lost are never negative, and add up to the cost of the whole losing plan. Lost is the cost of the call, plus the lines of "Lost since the call", less those of "Refunded" and "Free to cancel again".
+- Saved is the cost of what's canceled, less its charges, and "Refunded" adds up to the part of that on the call's bill. Still to save is the cost of what isn't canceled and is still free, by the server's clock or the call's time, whichever is later, and "Free to cancel again" adds up to the part of that on the bill.
 - Something canceled that has no record is charged its cost if it's on the call's bill, and otherwise nothing.
 - Lost is flagged just when it's above the limit. The lines go largest first, and none is for zero.
 
 For reminders (src/reminders.stet):
 - What's picked for someone's email is never canceled or past its last free time, and has no arrangement twice.
-- It's just the losing arrangements that cost something and have a reminder for that person that's due, didn't fall due before the call, and isn't recorded as dealt with. It leaves out any whose two-hour reminder has been dealt with for them. Sending the email, and then recording that, are only tested.
+- It's just the losing arrangements that cost something and have a reminder for that person that's due by their current time and isn't recorded as dealt with. One that fell due before the call only counts if the time has moved since. It leaves out any whose two-hour reminder has been dealt with for them. Sending the email, and then recording that, are only tested.
 
 For the call and the lists (src/call.stet, src/lists.stet, src/arrangements.stet and src/fairs.stet):
 - The organizer's first call is accepted if the cost that they saw is its real cost at that moment, in the fair's currency, and every other call is refused.
@@ -52,6 +53,7 @@ For the call and the lists (src/call.stet, src/lists.stet, src/arrangements.stet
 - Before the call, an arrangement is to confirm if both plans need it, and otherwise on hold. Afterward, it's to confirm if it's needed, and otherwise to cancel.
 - Ticking one off is accepted just if it's by that person or the organizer, fits the call, and the arrangement is as they saw it.
 - Editing an arrangement undoes its confirmation just if that changes its name or cost, outside the losing plan. It changes a tick in no other way, and keeps a cancellation's record. So does taking someone off the crew. Undoing a tick discards the record.
+- An edit to just the last free time is accepted just if it's by that person or the organizer and the arrangement isn't canceled, given that the edit began from its saved details. It saves that time.
 - A correction is accepted just if it's by that person or the organizer, the arrangement is canceled and as they saw it, and the charge is from zero to its cost. It saves that charge, and changes nothing else about any fair.
 - A delete is accepted just if it's by the organizer, the fair's settings are as they saw them, and no call has left anything that canceling could still save.
 
@@ -64,16 +66,16 @@ For who sees what (src/access.stet, src/crew.stet and src/privacy.stet):
 - A server that starts on rows from an upgrade or another release tests them for the three points on saved rows above, and doesn't start if one is false. It's proved that this test misses nothing. It can't tell whether an upgrade changed a call or a cost, since it sees only the new rows.
 - That the queue holds an email about new work, once it's been added. The proof that one is waiting rests on this check.
 - That only what's canceled has a charge, and that it's no more than the cost. A row can't be made or read otherwise, and the account's proof rests on that.
-- That a reminder is still true, at the last moment before the mail relay accepts it.
+- That a reminder is still true, and its time hasn't been replaced, at the last moment before the mail relay accepts it.
 - Only staff can set someone else's name. That's checked on every change.
 
 ## What's only tested
 - Everything on the page, including the drawing and which quote it sends with a call. The tests read back figures and lines that were worked out by hand.
 - The emails: that they're sent, and how soon, that nothing else sends one, who gets which list, its wording, and trying again when the mail relay fails.
-- Reminders: that they go on time, share an email, skip disabled accounts, reach fairs that an earlier release called, and aren't repeated by a restart. A plain model checks them and the account over random weeks.
+- Reminders: that they go on time, share an email, skip disabled accounts, reach fairs that an earlier release called, and aren't repeated by a restart or brought back by an undo. That a new time's reminders go, and that an email for the old time isn't counted as one of them. A plain model checks them and the account over random weeks.
 - Which arrangements the account's lines name, and the name and charge that a list shows for a cancellation.
 - That adding, editing and removing arrangements, and changing a fair or its crew, accept a valid request and save what was asked for. The limits of 500 arrangements and of 5,000 changes a day too.
-- The number and the total that a refused delete gives.
+- The number and the total that a refused delete gives, and the wording of every refusal but an outsider's.
 - That an old link stops working when it's replaced, or when someone is taken off the crew.
 - The names, the counts and the order of rows in a reply, and whether a list shows a row as lost, as free to cancel or as theirs to change.
 - No other reply tells an outsider what's been arranged, and only staff can tell what someone's email address is.
@@ -89,7 +91,7 @@ Admins and staff only manage accounts, and can't see a fair unless they're on it
 ## Putting it online
 Stet's pages are experimental, and `stet doc KNOWN.pages` lists their known bugs.
 
-For a hosting service, run `stet release --verify --target x86_64-linux-gnu` and then `stet deploy docker`, which adds a Dockerfile and out/backup. Ship everything in out/, and give it these settings. `stet doc DEPLOY BACKUPS` has the rest. A release from before charges and reminders won't start on this one's data once any fair has been called, so take a backup first.
+For a hosting service, run `stet release --verify --target x86_64-linux-gnu` and then `stet deploy docker`, which adds a Dockerfile and out/backup. Ship everything in out/, and give it these settings. `stet doc DEPLOY BACKUPS` has the rest. An earlier release may refuse this one's data, since it doesn't know of moved times, so take a backup first.
 - HOST=0.0.0.0 serves other machines, and PORT is 8080 by default. HOSTS lists the names that people call it by, separated by commas, such as notes.example.com or a router's nas.lan or nas.fritz.box. The server refuses any other, apart from an address or a local name such as localhost.
 - STET_BEHIND_PROXY=https says that a proxy in front of it handles TLS. With no proxy, as on a local network, set it to `none`. Passwords and cookies then travel unencrypted.
 - DATA is the folder that it saves in, which has to be on a disk that lasts. After the first start, set DATA_THERE=1, so that it won't start empty if that disk is missing. Back it up with `out/backup --from FOLDER --to NEW_FOLDER`, and never with cp.
