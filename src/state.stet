@@ -88,6 +88,14 @@ pub data Arrangement {
 
 // What the call's bill goes by, so that a new time can't change it.
 pub fn Arrangement.billed_terms(self) -> Terms {
+  // The rules and the bill both call this, so only these claims would notice a mistake in it.
+  claim result.need == @details.terms.need and result.cost == @details.terms.cost
+  claim if @moves is some(moves) {
+    result.free_until == moves.free_until_at_call
+  } else {
+    result == @details.terms
+  }
+
   Terms { ..@details.terms, free_until: @moves?.free_until_at_call else @details.terms.free_until }
 }
 
