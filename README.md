@@ -9,29 +9,31 @@ A web app for the people who run an outdoor fair. Each enters their part's arran
 It needs no settings. Create an account with the code that's printed, plan a fair, and send your crew the link from its Crew screen. Those commands need Node 22.15 or later, and the tests also need Chromium and Python 3.
 
 ## What's proved
-Every proof is about calls that return, and takes the word of Stet's store and its sign-in.
+The proofs are about the server, and not the page or the emails. Each is about requests that finish, and trusts Stet's store and its sign-in. Where one says that a request is accepted, it's still refused if the account has made its 5,000 changes that day, or the server is out of memory. That goes for the weather call too.
 
-For every mutation, including any that's added later (src/rules.stet and src/fixed_cost.stet):
+For every change to the saved data, including any kind that's added later (src/rules.stet and src/fixed_cost.stet):
 - Only the organizer makes the call, or changes the fair. A call can't be changed or backdated.
-- After the call, nobody confirms an arrangement from the losing plan. Nothing joins that plan, leaves it, or has its cost changed, and the cost of the call stays the same however its times move, in the same currency, unless the whole fair is deleted.
+- After the call, nobody confirms an arrangement from the losing plan. Nothing joins that plan, leaves it, or has its cost changed, unless the whole fair is deleted.
+- The cost of a call and its currency stay the same, even if last free times move afterward.
 - Only an arrangement from the losing plan can be marked as canceled.
 - Marking something canceled records who did it, the server's time, and a charge of nothing up to and including its last free time, or its whole cost after that. Who and when stay the same for as long as it's canceled.
 - The last free time of something canceled never changes while it's canceled.
-- A call is saved with an alarm for its reminders. So is each new time in the losing plan, along with the clearing of that arrangement's records of reminders. Otherwise, the record that a reminder has gone lasts as long as its fair.
+- The call, and each new time in the losing plan, is saved with a note to look for reminders at once. A new time also clears the record of which reminders that arrangement has had. Nothing else clears it, short of deleting the fair.
 - Outside the losing plan, nothing stays confirmed through a change to its name, its cost or the fair's currency.
-- After the call, a change that gives someone else something to do is saved with an email waiting for them.
+- After the call, a change that gives someone else something to do queues an email. That the queue then holds it is checked on every such change, and who it goes to is only tested.
 - A called fair isn't deleted while anything in its losing plan costs something, can still be canceled free, and isn't marked as canceled.
 - An arrangement is only changed by the person who looks after it or by the organizer.
 - Nobody is put on a crew by someone else, and only the organizer takes someone else off.
 - Nobody who organizes 100 fairs starts another, or is handed one.
 
-Of the saved rows, after any mutation (src/invariants.stet):
+Of the saved rows, after any change (src/invariants.stet):
 - The organizer, and anyone who looks after an arrangement, is on the fair's crew.
-- Each fair has its own link to join. No crew, link or arrangement outlives its fair, or is private to a different one. No alarm or record of a reminder outlives its fair.
+- Each fair has one link to join. Its link and its arrangements are private to that fair, and no other.
+- A deleted fair leaves no crew, link, arrangement or reminder record behind.
 - Every arrangement that's canceled, or whose time has moved since the call, is from the losing plan.
 
 For what the outlook sends to the page (src/outlook.stet and src/costs.stet):
-- Each call's quote is the sum of the unneeded arrangements whose free cancellation time has passed, out of all of that fair's arrangements and no others. Waiting never lowers it. After the call, it's as of the call's moment, and goes by the times as they were then.
+- Each call's quote is the sum of the unneeded arrangements whose free cancellation time has passed, out of all of that fair's arrangements and no others. Waiting never lowers it, though an edit can. Once a call is made, its cost goes by that moment, and by the times as they were then.
 - The bill lists just those arrangements, less any that cost nothing, and its lines add up to the quote.
 - The staircase has one step at each time that a call gets dearer, in order, and no others. Each step has the real cost of both calls, by the times as they are now.
 - The time to call by is exactly the last one at which both calls are within the organizer's limit.
@@ -39,31 +41,34 @@ For what the outlook sends to the page (src/outlook.stet and src/costs.stet):
 
 For the account (src/ledger.stet):
 - Saved, Still to save and Lost are never negative, and add up to the cost of the whole losing plan. Lost is the cost of the call, plus the lines of "Lost since the call", less those of "Refunded" and "Free to cancel again".
-- Saved is the cost of what's canceled, less its charges, and "Refunded" adds up to the part of that on the call's bill. Still to save is the cost of what isn't canceled and is still free, by the server's clock or the call's time, whichever is later, and "Free to cancel again" adds up to the part of that on the bill.
-- Something canceled that has no record is charged its cost if it's on the call's bill, and otherwise nothing.
-- Lost is flagged just when it's above the limit. The lines go largest first, and none is for zero.
+- Saved is the cost of what's canceled, less its charges. "Refunded" is the part of that which is on the call's bill.
+- Still to save is the cost of what isn't canceled and is still free to cancel. "Free to cancel again" is the part of that which is on the bill. If the server's clock is set back to before the call, both go by the time of the call.
+- Something that was canceled before charges were recorded is charged its cost if it's on the call's bill, and otherwise nothing.
+- Lost is flagged just when it's above the limit.
 
 For reminders (src/reminders.stet):
 - What's picked for someone's email is never canceled or past its last free time, and has no arrangement twice.
-- It's just the losing arrangements that cost something and have a reminder for that person that's due by their current time and isn't recorded as dealt with. One that fell due before the call only counts if the time has moved since. It leaves out any whose two-hour reminder has been dealt with for them. Sending the email, and then recording that, are only tested.
+- Otherwise, a losing arrangement that costs something is picked for whoever looks after it from 24 hours before its last free time, and for them and the organizer from two hours before. Nothing else is picked.
+- A reminder is skipped if it fell due before the call and the time hasn't moved since. It's also skipped if it, or that person's two-hour one, has been dealt with already. Recording which have been, and looking that up, are only tested.
 
 For the call and the lists (src/call.stet, src/lists.stet, src/arrangements.stet and src/fairs.stet):
 - The organizer's first call is accepted if the cost that they saw is its real cost at that moment, in the fair's currency, and every other call is refused.
 - Each member of the crew has one list, and each arrangement is listed exactly once, for the person who looks after it.
 - Before the call, an arrangement is to confirm if both plans need it, and otherwise on hold. Afterward, it's to confirm if it's needed, and otherwise to cancel.
-- Ticking one off is accepted just if it's by that person or the organizer, fits the call, and the arrangement is as they saw it.
-- Editing an arrangement undoes its confirmation just if that changes its name or cost, outside the losing plan. It changes a tick in no other way, and keeps a cancellation's record. So does taking someone off the crew. Undoing a tick discards the record.
-- An edit to just the last free time is accepted just if it's by that person or the organizer and the arrangement isn't canceled, given that the edit began from its saved details. It saves that time.
-- A correction is accepted just if it's by that person or the organizer, the arrangement is canceled and as they saw it, and the charge is from zero to its cost. It saves that charge, and changes nothing else about any fair.
+- Ticking one off is accepted just if it's by that person or the organizer, the arrangement is as they saw it, and the tick fits: "canceled" if its plan has lost, and "confirmed" if not.
+- An edit undoes a confirmation just if it changes the name or cost of something outside the losing plan. It changes a tick in no other way.
+- An edit keeps a cancellation's record, and undoing the tick discards it.
+- A new last free time, with no other change, is accepted from an up-to-date form just if it's by that person or the organizer and the arrangement isn't canceled. It saves that time.
+- A corrected charge is accepted just if it's by that person or the organizer, the arrangement is canceled and as they saw it, and the charge is from zero to its cost. It saves that charge, and changes nothing else about any fair.
 - A delete is accepted just if it's by the organizer, the fair's settings are as they saw them, and no call has left anything that canceling could still save.
 
 For who sees what (src/access.stet, src/crew.stet and src/privacy.stet):
-- Arrangements are private rows. A query can only open one with a `Viewer`, and only someone on the fair's crew gets that. The rules and the function that checks a link are let off, so it's only tested that they show none.
+- The server only reads an arrangement for someone on its fair's crew. The code that checks the rules or a link may read any, so it's only tested that it shows none.
 - The six queries for a fair, its crew, arrangements, outlook, account and lists answer its crew. Anyone else who is signed in gets one fixed refusal, whether or not the fair exists.
-- `crew.join` takes the current link, which works unless the crew is full. The crew's query shows it only to the organizer. No rule makes a later mutation ask for the link.
+- Joining takes the current link, which works unless the crew is full. The crew's query shows it only to the organizer. It isn't proved that a link can't be guessed, or that a way of joining that's added later would ask for one.
 
 ## What's checked at run time
-- A server that starts on rows from an upgrade or another release tests them for the three points on saved rows above, and doesn't start if one is false. It's proved that this test misses nothing. It can't tell whether an upgrade changed a call or a cost, since it sees only the new rows.
+- A server that starts on rows from an upgrade or another release tests them for the points on saved rows above, and doesn't start if one is false. It's proved that this test misses nothing. It can't tell whether an upgrade changed a call or a cost, since it sees only the new rows.
 - That the queue holds an email about new work, once it's been added. The proof that one is waiting rests on this check.
 - That only what's canceled has a charge, and that it's no more than the cost. A row can't be made or read otherwise, and the account's proof rests on that.
 - That a reminder is still true, and its time hasn't been replaced, at the last moment before the mail relay accepts it.
@@ -73,12 +78,13 @@ For who sees what (src/access.stet, src/crew.stet and src/privacy.stet):
 - Everything on the page, including the drawing and which quote it sends with a call. The tests read back figures and lines that were worked out by hand.
 - The emails: that they're sent, and how soon, that nothing else sends one, who gets which list, its wording, and trying again when the mail relay fails.
 - Reminders: that they go on time, share an email, skip disabled accounts, reach fairs that an earlier release called, and aren't repeated by a restart or brought back by an undo. That a new time's reminders go, and that an email for the old time isn't counted as one of them. A plain model checks them and the account over random weeks.
-- Which arrangements the account's lines name, and the name and charge that a list shows for a cancellation.
+- Which arrangements the account's lines name, that they go largest first, and that none is for zero. The name and charge that a list shows for a cancellation too.
 - That adding, editing and removing arrangements, and changing a fair or its crew, accept a valid request and save what was asked for. The limits of 500 arrangements and of 5,000 changes a day too.
 - The number and the total that a refused delete gives, and the wording of every refusal but an outsider's.
+- That taking someone off the crew keeps their ticks and charges. Only the step that gives their arrangements to the organizer is proved to.
 - That an old link stops working when it's replaced, or when someone is taken off the crew.
 - The names, the counts and the order of rows in a reply, and whether a list shows a row as lost, as free to cancel or as theirs to change.
-- No other reply tells an outsider what's been arranged, and only staff can tell what someone's email address is.
+- That no other reply tells an outsider what's been arranged, and that only staff can tell what someone's email address is.
 - Accounts, people acting at once, lost replies, crashes and restarts.
 
 ## Reading the code
