@@ -1,11 +1,17 @@
 // When a last free time is written with its year.
-import test_tabs { css }
+import calls { Edit, Seen }
+import sim
+import test_tabs { BrowserTab, css }
 import time
+import tzdata
 import server/scenarios { checkpoint, wait }
 import ../share/values { When }
+import ./call
+import ./fairs
 import ./main { play }
 import ./moves { wet_monday }
-import ./scene { Scene, calling, move, spring_fair }
+import ./outlook
+import ./scene { Scene, arrange, calling, empty_fair, march, move, spring_fair }
 
 with scenarios, test_tabs
 
@@ -53,6 +59,62 @@ test "the year appears just past 180 days from the opening, on either side" {
       move(cy, id, "Outdoor stage", utc(typed))
       wait(3s)
       expect tab.texts(css("#to-cancel .stakes")) == ["$900 · {shown}"]
+    }
+  })
+}
+
+// Whether `text` gives this time, always with its year or always without. It's none if it has
+// neither.
+fn has_year(text: Str, at: Moment, zone_name: Str = "UTC") -> Bool? {
+  local_zone = tzdata.load(zone_name) else panic("no such zone")
+  is_with = text.contains(local_zone.format("%b %-d, %Y, %-I:%M %p", at))
+  is_without = text.contains(local_zone.format("%b %-d, %-I:%M %p", at))
+  expect not (is_with and is_without)
+  if is_with or is_without { is_with } else { none }
+}
+
+fn all_words(tab: BrowserTab) -> Text {
+  tip = if tab.count(css(".dot")) > 0 { tab.attribute(css(".dot"), "data-tip") } else { none }
+  "{tab.screen()} {tip else ""}"
+}
+
+// The time may be past, due a reminder or far off, and the fair opens near it or years away.
+test "every screen and email gives a time's year just when it's far from the opening" (days: i8) {
+  set_time_limit(3m)
+  play(() => {
+    Scene { id, ann, .. } = empty_fair()
+    until = march(1, 20) + 37m + 24h * sim.one_of([0, Int(days), Int(days) * 50])
+    gap = sim.one_of([4320h, 4320h + 1m, 24h * Sim.below(180), 24h * Sim.below(2000)])
+    opens = if Sim.below(2) == 0 { until + gap } else { until - gap }
+    is_far = gap > 24h * 180
+    was = ann.send(Server.fairs.one(id)).details
+    _ = ann.send(Server.fairs.update(id, Edit.of(was, fairs.Details { ..was, opens })))
+    arrange(ann, id, "Stage", :dry, 900, until)
+
+    (tab, since) = (ann.open_tab("/"), checkpoint())
+    expect (has_year(all_words(tab), until) else is_far) == is_far
+    for is_called in [false, true] {
+      if is_called {
+        quote = copy ann.send(Server.outlook.of(id)).choices[1].quote
+        ann.send(Server.call.make(id, Seen.of(quote), ""))
+      }
+
+      for section in ["", "/arrangements", "/list"] {
+        address: Text = "/fairs/{id}{section}"
+        tab.visit(address)
+        expect has_year(all_words(tab), until) == is_far
+      }
+    }
+
+    // Moving it away and back brings any reminder that's due.
+    wait(5s)
+    move(ann, id, "Stage", march(1, 8))
+    move(ann, id, "Stage", until)
+    wait(5s)
+    mails = since.outgoing_calls("MAIL Ann@example.com")
+    expect not mails.is_empty()
+    for mail in mails {
+      expect has_year(mail.body, until, zone_name: "America/New_York") == is_far
     }
   })
 }
