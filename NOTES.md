@@ -32,6 +32,7 @@ The call:
 
 The lists:
 
+- A last free time that's written out without its year is within 180 days of the fair's opening.
 - After the call, nobody is given something to do by someone else without an email being owed to them, and a restart doesn't lose that email.
 - Outside the losing plan, whatever shows as confirmed has the name and cost that it had when it was confirmed.
 - An edit never makes a tick, and in the losing plan it never changes one.
@@ -63,7 +64,8 @@ The saved data. The server doesn't start on rows from an upgrade that break one 
 - A call saves neither its cost nor its staircase. So edits to the winning plan redraw the other call's line, and an upgrade that rewrote costs or times would change the bill. An arrangement whose time moves keeps the one that it had at the call, for the bill.
 - At the very moment of its last free time, an arrangement is still free to cancel. The server's clock decides.
 - Times are typed and shown in the device's time zone. Emails use the zone that the fair was started in, and name it.
-- A last free time is shown without its year. The time that's left is counted from the start of the current minute.
+- A last free time is written with its year just if it's more than 180 days of 24 hours before or after the fair opens, on the page and in emails. The drawing's day labels have no year, and nor has the time of a call or a cancellation.
+- The time that's left is counted from the start of the current minute.
 - A last free time may be in the past, or after the fair opens. The form points that out, and accepts it.
 - The weather can still be called after the fair has opened.
 - The organizer's limit on losses is only advice. It never stops or makes a call.

@@ -10,6 +10,7 @@ import zone { Zone }
 import server/backend { Tx }
 import server/jobs
 import server/mail
+import ../share/years
 import ./access { Viewer }
 import ./arrangements { Listed }
 import ./lists { Checklist }
@@ -157,9 +158,9 @@ pub fn entry_for(fair: Fair, local_zone: Zone, row: Listed, goal: Status) -> Tex
       "Free cancellation ended"
     }
 
-    text.add(
-      "  {standing} {local_zone.format("%a, %b %-d, %-I:%M %p %Z", details.terms.free_until)}\n"
-    )
+    until = details.terms.free_until
+    day = if years.needs_year(until, fair.details.opens) { "%a, %b %-d, %Y" } else { "%a, %b %-d" }
+    text.add("  {standing} {local_zone.format("{day}, %-I:%M %p %Z", until)}\n")
   }
 
   text

@@ -17,7 +17,7 @@ pub fn headline(fair: Details, outlook: Outlook) -> Text {
 
   is_free = not outlook.stairs.any(stair => stair.is_past)
   if next_stair(outlook) is some(next) and next.step.after < fair.opens {
-    when = words.time(next.step.after)
+    when = words.last_free_time(next.step.after, fair)
     return if is_free {
       "Waiting is free until {when}"
     } else {
@@ -50,7 +50,7 @@ pub fn about_limit(fair: Details, outlook: Outlook) -> Text? {
   most = words.money((try fair.loss_limit).units, fair.currency)
   match try outlook.limit {
     :never_reached => "Neither call ever costs more than the limit of {most}."
-    :call_by(last) => "To be sure of losing no more than {most}, call by {words.time(last)}."
-    :passed(last) => "Since {words.time(last)}, a call can cost more than the limit of {most}."
+    :call_by(last) => "To be sure of losing no more than {most}, call by {words.last_free_time(last, fair)}."
+    :passed(last) => "Since {words.last_free_time(last, fair)}, a call can cost more than the limit of {most}."
   }
 }

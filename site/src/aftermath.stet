@@ -46,7 +46,7 @@ view StillToSave(fair: Fair, checklists: List<Checklist>) {
   if @savable.map(terms => terms.free_until).min() is some(soonest) {
     amount = words.money(@savable.sum(terms => terms.cost.units), fair.details.currency)
     <p class="alert warning">
-      "Canceling in time will save another {amount}. The next free cancellation ends on {words.time(soonest)}."
+      "Canceling in time will save another {amount}. The next free cancellation ends on {words.last_free_time(soonest, fair.details)}."
     </p>
   }
 }

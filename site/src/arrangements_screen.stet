@@ -94,7 +94,7 @@ Row is fields.Fields
 
 fn Row.new(fair: fairs.Fair, listed: Listed) -> Row {
   details = listed.item.details
-  time = words.time(details.terms.free_until)
+  time = words.last_free_time(details.terms.free_until, fair.details)
   Row {
     id: listed.item.id,
     title: details.title,

@@ -20,7 +20,7 @@ pub view ListRow(fair: Fair, row: Listed, goal: Status) {
     <div class="what">
       <p class="row"><strong>{@details.title}</strong><NeedBadge need={@details.terms.need}/></p>
       if not @details.contact.is_blank() { <p class="contact">{@details.contact}</p> }
-      <Stakes row={row} currency={fair.details.currency}/>
+      <Stakes fair={fair} row={row}/>
       <Record row={row} currency={fair.details.currency}/>
     </div>
     if @is_done {
@@ -90,15 +90,15 @@ pub view ListRow(fair: Fair, row: Listed, goal: Status) {
   </li>
 }
 
-view Stakes(row: Listed, currency: Currency) {
+view Stakes(fair: Fair, row: Listed) {
   live terms = row.item.details.terms
   live is_to_cancel = row.has_lost and row.item.status != :canceled
 
   <p class="stakes" class.urgent={@is_to_cancel and row.is_free_to_cancel}>
-    {words.money(@terms.cost.units, currency)}
+    {words.money(@terms.cost.units, fair.details.currency)}
     if row.item.status != :canceled {
       if row.is_free_to_cancel { " · Free to cancel until " } else { " · Free cancellation ended " }
-      {words.time(@terms.free_until)}
+      {words.last_free_time(@terms.free_until, fair.details)}
     }
     if @is_to_cancel and row.item.status is :confirmed { " · It was confirmed before the call" }
   </p>

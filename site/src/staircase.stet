@@ -101,7 +101,7 @@ view Dots(fair: Fair, stairs: List<Stair>, columns: List<Column>, top: Int) {
         class="dot {weather.name}"
         style.left="{axes.x(columns, stair.step.after)}%"
         style.top="{axes.y(top, cost)}%"
-        data-tip="{locale.list(lost.map(stake => stake.title))}: after {words.time(stair.step.after)}, a {weather.name} call costs {words.money(cost, fair.details.currency)}"
+        data-tip="{locale.list(lost.map(stake => stake.title))}: after {words.last_free_time(stair.step.after, fair.details)}, a {weather.name} call costs {words.money(cost, fair.details.currency)}"
       >
         "{i + 1}"
       </span>

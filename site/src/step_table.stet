@@ -38,7 +38,7 @@ view StepCell(fair: Fair, number: Int, stair: Stair) {
   <div class="step">
     <p class="when" class.muted={stair.is_past}>
       <b>"{number}"</b>
-      " {words.time(stair.step.after)}"
+      " {words.last_free_time(stair.step.after, fair.details)}"
       if stair.is_past {
         if fair.call is none { " (passed)" } else { " (before the call)" }
       }

@@ -1,6 +1,8 @@
 // How the page writes times and money.
 import locale
 import ../../share/values { Currency, Money }
+import ../../share/years
+import ../../src/fairs { Details }
 
 // As in "Sat, Mar 6".
 pub fn day(at: Moment) -> Text {
@@ -12,8 +14,14 @@ pub fn full_time(at: Moment) -> Text {
   "{locale.moment_date(at, :full)} at {locale.moment_time(at)}"
 }
 
-// As in "Sat, Mar 6, 10:00 AM".
+// When something was done, as in "Sat, Mar 6, 10:00 AM". Don't use it for a last free time.
 pub fn time(at: Moment) -> Text { "{day(at)}, {locale.moment_time(at)}" }
+
+// Like `time`, or as in "Sun, Mar 5, 2028, 12:00 PM" if it's far from the fair.
+pub fn last_free_time(at: Moment, fair: Details) -> Text {
+  if not years.needs_year(at, fair.opens) { return time(at) }
+  "{locale.moment_date(at, :short_weekday)}, {locale.moment_date(at)}, {locale.moment_time(at)}"
+}
 
 // Times are typed and shown in the device's zone, which may not be the fair's.
 pub fn zone_hint() -> Text {
