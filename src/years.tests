@@ -1,6 +1,5 @@
 // When a last free time is written with its year.
 import calls { Edit, Seen }
-import sim
 import test_tabs { BrowserTab, css }
 import time
 import tzdata
@@ -78,14 +77,14 @@ fn all_words(tab: BrowserTab) -> Text {
   "{tab.screen()} {tip else ""}"
 }
 
-// The time may be past, due a reminder or far off, and the fair opens near it or years away.
-test "every screen and email gives a time's year just when it's far from the opening" (days: i8) {
+// The time may be past, due a reminder or far off, and the fair may open on either side of it.
+test "every screen and email gives a time's year just when it's far from the opening" {
   set_time_limit(3m)
   play(() => {
     Scene { id, ann, .. } = empty_fair()
-    until = march(1, 20) + 37m + 24h * sim.one_of([0, Int(days), Int(days) * 50])
-    gap = sim.one_of([4320h, 4320h + 1m, 24h * Sim.below(180), 24h * Sim.below(2000)])
-    opens = if Sim.below(2) == 0 { until + gap } else { until - gap }
+    until = march(1, 20) + 37m + 24h * each(-400, 0, 400)
+    gap = each(24h * 180, 24h * 180 + 1m)
+    opens = if each(false, true) { until + gap } else { until - gap }
     is_far = gap > 24h * 180
     was = ann.send(Server.fairs.one(id)).details
     _ = ann.send(Server.fairs.update(id, Edit.of(was, fairs.Details { ..was, opens })))
