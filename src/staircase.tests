@@ -1,5 +1,5 @@
 import calls { Edit, Seen }
-import test_tabs { BrowserTab, css, open_blank_tab }
+import test_tabs { BoundingBox, BrowserTab, css, open_blank_tab }
 import server/scenarios { wait }
 import ../share/values { Money }
 import ./account { sign_in_by_form }
@@ -7,7 +7,7 @@ import ./call
 import ./fairs
 import ./main { play }
 import ./outlook
-import ./scene { Scene, arrange, calling, empty_fair, march, spring_fair }
+import ./scene { Scene, arrange, calling, empty_fair, march, revise, spring_fair }
 
 with scenarios, test_tabs
 
@@ -153,5 +153,68 @@ test "the limit's label is clear of the whole drawing, and is shown just when it
         expect not tab.bounding_box(label).overlaps(tab.bounding_box(css(".drawing")))
       }
     }
+  })
+}
+
+// ## A drawing that's wider than the screen
+
+// With these, the drawing has ten columns before Monday's.
+fn add_old_deposits(fair: Scene) {
+  for days_ago in [42, 28, 21, 14, 7] {
+    arrange(fair.bo, fair.id, "Deposit {days_ago}", :dry, 50, march(1, 8) - 24h * days_ago)
+  }
+}
+
+fn is_inside(tab: BrowserTab, box: BoundingBox) -> Bool {
+  frame = tab.bounding_box(css(".scroller"))
+  frame.x <= box.x and box.x + box.width <= frame.x + frame.width
+}
+
+// The number of each dot that's in view and to the right of the amounts.
+fn dots_in_view(tab: BrowserTab) -> List<Text> {
+  amount = tab.bounding_boxes(css(".level span"))[0]
+  var numbers = List<Text>()
+  labels = tab.texts(css(".dot"))
+  for i, dot in tab.bounding_boxes(css(".dot")) {
+    if is_inside(tab, dot) and dot.x >= amount.x + amount.width { numbers.push(labels[i]) }
+  }
+
+  numbers
+}
+
+fn shows_scale(tab: BrowserTab) -> Bool {
+  tab.bounding_boxes(css(".level span")).all(amount => is_inside(tab, amount))
+}
+
+fn shows_marker(tab: BrowserTab) -> Bool {
+  (label, amounts) = (tab.bounding_box(css(".now span")), tab.bounding_boxes(css(".level span")))
+  is_inside(tab, label)
+    and tab.bounding_box(css(".now")).x >= amounts[0].x + amounts[0].width
+    and not amounts.any(amount => amount.overlaps(label))
+}
+
+test "on a phone, old deposits don't hide the steps to come, and can still be scrolled to" {
+  set_time_limit(120s)
+  play(() => {
+    fair = spring_fair()
+    add_old_deposits(fair)
+    tab = fair.ann.open_tab("/")
+    tab.resize(390, 800)
+    tab.visit("/fairs/{fair.id}")
+    expect tab.texts(css(".now")) == ["Now"] and shows_marker(tab) and shows_scale(tab)
+    expect dots_in_view(tab).ends_with(["6", "7", "8", "8", "9"])
+
+    tab.scroll_by(css(".scroller"), -1000.0, 0.0)
+    wait(2m)
+    revise(fair.bo, fair.id, "Marquee", details => { details.title = "Big tent" })
+    wait(3s)
+    expect tab.is_visible("Big tent, $600")
+    expect dots_in_view(tab)[0] == "1" and shows_scale(tab) and not shows_marker(tab)
+
+    fair.ann.send(calling(fair.id, :wet, 250))
+    tab.click("Arrangements")
+    tab.click("Outlook")
+    expect tab.texts(css(".now")) == ["Called"] and shows_marker(tab) and shows_scale(tab)
+    expect dots_in_view(tab).ends_with(["6", "7", "8", "8", "9"])
   })
 }
