@@ -218,3 +218,47 @@ test "on a phone, old deposits don't hide the steps to come, and can still be sc
     expect dots_in_view(tab).ends_with(["6", "7", "8", "8", "9"])
   })
 }
+
+// Either its far end is in view, or there's hardly anything before the marker.
+fn shows_all_that_fits(tab: BrowserTab) -> Bool {
+  amount = tab.bounding_boxes(css(".level span"))[0]
+  last_day = tab.bounding_box(css(".day:last-child"))
+  is_inside(tab, last_day) or tab.bounding_box(css(".now")).x - (amount.x + amount.width) <= 30.0
+}
+
+test "however long it is, the drawing opens at Now, keeps its scale, and stays where it's put" {
+  set_time_limit(3m)
+  play(() => {
+    Scene { id, ann, bo, .. } = spring_fair()
+    (width, days_before, days_after) =
+      each((320, 0, 12), (320, 12, 0), (390, 12, 12), (800, 30, 30))
+    tab = bo.open_tab("/fairs/{id}")
+
+    // Until it's been scrolled, it keeps up with new steps and a new width.
+    for day in -days_before..days_after by 3 {
+      arrange(bo, id, "Deposit", :dry, 9_999_999, march(1, 20) + 24h * day)
+    }
+
+    wait(3s)
+    tab.resize(width, 1400)
+    expect shows_marker(tab) and shows_scale(tab) and shows_all_that_fits(tab)
+    tab.reload()
+    expect shows_marker(tab) and shows_scale(tab) and shows_all_that_fits(tab)
+
+    for (distance, day) in [(5000.0, ".day:last-child"), (-5000.0, ".day:first-child")] {
+      tab.scroll_by(css(".scroller"), distance, 0.0)
+      wait(1s)
+      expect shows_scale(tab) and is_inside(tab, tab.bounding_box(css(day)))
+    }
+
+    tab.scroll_by(css(".scroller"), 30.0, 0.0)
+    wait(1s)
+    left_at = tab.bounding_box(css(".plot")).x
+    wait(5h)
+    revise(bo, id, "Marquee", details => { details.terms.free_until = march(3, 9) })
+    ann.send(Server.call.make(id, Seen.of(ann.send(Server.outlook.of(id)).choices[0].quote), ""))
+    tab.resize(width, 1300)
+    wait(3s)
+    expect tab.texts(css(".now")) == ["Called"] and tab.bounding_box(css(".plot")).x == left_at
+  })
+}
