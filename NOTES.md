@@ -98,5 +98,6 @@ The saved data. The server doesn't start on rows from an upgrade that break one 
 - A fair has one currency. Changing it doesn't convert any cost, and undoes all of the fair's confirmations, which Settings warns of. After the call it can't be changed.
 - A fair has up to 100 people and 500 arrangements. A cost is from 0 to 10,000,000, and a year from 2000 to 2099.
 - One person organizes up to 100 fairs, counting old ones until they're deleted. An account makes up to 5,000 changes in a day, and the call counts as one. Nothing limits the number of accounts.
+- A staircase that's too wide for the screen opens at "Now", or "Called", with as much of what follows as fits, and its amounts stay in view. It keeps to that through edits and new widths until the reader scrolls or touches it, and is then left alone.
 - The staircase folds three or more days on which nothing happens into one column.
 - The limit's dashed line is labeled in the legend, where no line can cross it. Both are left out if the limit is above the top of the drawing.

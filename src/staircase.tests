@@ -254,7 +254,7 @@ test "however long it is, the drawing opens at Now, keeps its scale, and stays w
     tab.scroll_by(css(".scroller"), 30.0, 0.0)
     wait(1s)
     left_at = tab.bounding_box(css(".plot")).x
-    wait(5h)
+    wait(2h)  // long enough for Now to move two pixels
     revise(bo, id, "Marquee", details => { details.terms.free_until = march(3, 9) })
     ann.send(Server.call.make(id, Seen.of(ann.send(Server.outlook.of(id)).choices[0].quote), ""))
     tab.resize(width, 1300)

@@ -1,5 +1,5 @@
 .scroller { overflow-x: auto }
-.drawing { padding: 2.9rem 0.75rem 0; font-size: 0.75rem }
+.drawing { padding-top: 3.3rem; font-size: 0.75rem }
 .plot { position: relative; height: clamp(13rem, 30vw, 18rem) }
 .plot > *, .plot span { position: absolute; white-space: nowrap }
 
@@ -11,15 +11,28 @@ svg { inset: 0; width: 100%; height: 100%; overflow: visible }
 .line.dry { stroke-width: 5 }
 
 .gone { inset: 0 auto 0 0; background: repeating-linear-gradient(135deg, var(--border) 0 1px, transparent 1px 8px) }
-.level { inset-inline: 0; border-top: 1px solid var(--border) }
-.level span { right: calc(100% + 0.5rem); translate: 0 -50%; color: var(--muted-foreground) }
+.grid-line { inset-inline: 0; border-top: 1px solid var(--border) }
 .limit { inset-inline: 0; border-top: 1px dashed var(--destructive) }
+
+/* The rest of the drawing scrolls behind the amounts, and the markers' labels pass above them. */
+.plot > .scale { position: sticky; left: 0; z-index: 2; height: 100% }
+
+.scale::before {
+  content: "";
+  position: absolute;
+  inset: -0.6rem 0.3rem 0 0;
+  background: var(--card);
+  box-shadow: 0 6rem var(--card); /* This covers the days, without making the drawing taller. */
+}
+
+.level { position: absolute; right: 0.5rem }
+.level span { right: 0; translate: 0 -50%; color: var(--muted-foreground) }
 
 .marker { bottom: 0 }
 .marker span { bottom: 100%; padding: 0 0.5rem; border-radius: 1rem; font-weight: 600 }
-.now { top: -0.2rem; border-left: 2px solid var(--foreground) }
+.now { top: -0.6rem; border-left: 2px solid var(--foreground) }
 .now span { translate: -50%; background: var(--foreground); color: var(--background) }
-.opening { top: -1.6rem; border-left: 2px dotted var(--success) }
+.opening { top: -2rem; border-left: 2px dotted var(--success) }
 .opening span { right: -0.4rem; background: var(--success-soft); color: var(--success) }
 
 .dot {

@@ -8,6 +8,11 @@ import ./advice { cost_after }
 import ./axes { Column }
 import ./words
 
+// In pixels. A drawing that has to scroll is as narrow as these allow.
+const narrowest_column = 25
+const right_margin = 12
+const room_before_now = 16
+
 pub view Staircase(fair: Fair, ahead: Outlook) {
   live times = ahead.stairs.map(stair => stair.step.after) + [ahead.as_of, fair.details.opens]
   live columns = axes.columns_for(@times.map(at => axes.local_day(at)))
@@ -15,24 +20,50 @@ pub view Staircase(fair: Fair, ahead: Outlook) {
   live top = @levels.last() else panic("there are always levels")
   live label_room = words.money(@top, fair.details.currency).char_count() * 8 + 8  // in pixels
   live now_x = axes.x(@columns, ahead.as_of)
+  live narrowest = @columns.size * narrowest_column
+  live now_left = (@now_x / 100.0 * F64(@narrowest - right_margin)).to_int_clamped(0, @narrowest)
+
+  // Once the reader has touched it, it stays where they put it. A scroll event wouldn't say who
+  // scrolled.
+  var is_touched = false
+
+  task keep_now_in_view {
+    run while not @is_touched
+    restart on @now_left, @narrowest
+
+    loop {
+      Window.scroll("staircase", @now_left - room_before_now, 0)
+      await Window.wait_for(["resize"])
+    }
+  }
 
   <div
+    id="staircase"
     class="scroller"
     tabindex="0"
     role="img"
     aria-label="The staircase of costs, which the table below lists"
+    on.pointerdown={@is_touched = true}
+    on.wheel={@is_touched = true}
+    on.keydown={@is_touched = true}
   >
     <div
       class="drawing"
-      style.min-width="{@columns.size * 25 + @label_room}px"
+      style.min-width="{@narrowest + @label_room}px"
       style.padding-left="{@label_room}px"
+      style.padding-right="{right_margin}px"
     >
       <div class="plot">
         <div class="gone" style.width="{@now_x}%"></div>
+        <div class="scale" style.width="{@label_room}px" style.margin-left="{-@label_room}px">
+          for level in @levels {
+            <div class="level" style.top="{axes.y(@top, level)}%">
+              <span>{words.money(level, fair.details.currency)}</span>
+            </div>
+          }
+        </div>
         for level in @levels {
-          <div class="level" style.top="{axes.y(@top, level)}%">
-            <span>{words.money(level, fair.details.currency)}</span>
-          </div>
+          <div class="grid-line" style.top="{axes.y(@top, level)}%"></div>
         }
         <Lines stairs={ahead.stairs} columns={@columns} top={@top}/>
         if drawn_limit(fair, ahead) is some(limit) {
