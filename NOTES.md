@@ -42,6 +42,7 @@ Canceling:
 
 - A charge is from zero to its arrangement's cost, and only what's canceled has one.
 - Who canceled something, and when, stay as they were recorded for as long as it's canceled.
+- The page never undoes a cancellation without asking first.
 - The last free time of something canceled never changes while it's canceled.
 - Saved, Still to save and Lost are never negative, and add up to the cost of the whole losing plan. Lost always equals its explanation.
 - Nobody is reminded of something that's canceled or no longer free to cancel.
@@ -73,6 +74,7 @@ The saved data. The server doesn't start on rows from an upgrade that break one 
 - A losing arrangement's time can move later or earlier, any number of times, even once it has passed. The lists, the account, the charge for marking it canceled and a refused delete go by the new time. While it's canceled, a new time is refused, and the refusal points to "Correct charge".
 - Marking something confirmed or canceled only records it, and can be undone. The app never contacts a supplier.
 - Marking something canceled records who did it, when, and a charge: nothing up to and including its last free time, and its whole cost after that. Edits and someone's leaving keep that record. Undoing the tick discards it, and marking again starts afresh.
+- The question before an undo shows the record and the charge as they were when Undo was pressed, and warns that marking it again after its last free time is charged the whole cost. Accepting is refused if the arrangement or its record is no longer as it was then. Undoing a confirmation takes one tap.
 - Whoever looks after a canceled arrangement, or the organizer, can correct its charge. That changes nothing else, and sends no email. A correction or an undo is refused if the arrangement, or its record, has changed since they saw it.
 - What was canceled before records were kept has no name or time, even once it's corrected. Until then, its charge is its cost if it's on the call's bill, and otherwise nothing.
 - After the call, the outlook has the losing plan's account, by the server's clock. Saved is the cost of what's canceled, less its charges. Still to save is the cost of what isn't canceled and is still free to cancel. Lost is the rest, and is pointed out when it's above the limit, but not at it.

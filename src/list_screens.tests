@@ -37,7 +37,10 @@ test "someone works through their list, and takes back a slip" {
     expect tab.is_visible("Stage · All done") and tab.count(css(".count")) == 0
     expect tab.texts(css(".status")) == ["Canceled", "Confirmed"]
     tab.click("Undo Outdoor stage")
+    tab.click("Discard the record")
     expect tab.is_visible("Stage · 1 to cancel")
+    tab.click("Mark canceled: Outdoor stage")
+    expect tab.is_visible("Stage · All done")
   })
 }
 

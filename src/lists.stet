@@ -206,7 +206,9 @@ export mutation mark(
   (viewer, id) = (access.viewer(db, user, fair_id), seen.value.id)
   saved = access.arrangement_to_change(db, viewer, id)
   check_fits_call(viewer.fair, saved.details, status)
-  seen.check_unchanged(arrangements.shown(id, saved))
+  is_undoing_cancellation = seen.value.status is :canceled and status is :held
+  stale_answer: Text = "“{saved.details.title}” has changed since you were asked, so nothing was undone."
+  seen.check_unchanged(arrangements.shown(id, saved), message: if is_undoing_cancellation { stale_answer } else { none })
   if status == saved.status { return }
   if saved.status is :canceled { reminders.drop_missed(edit db, viewer, seen.value, tx.now) }
 

@@ -19,8 +19,11 @@ test "undoing a cancellation asks first, and undoing a confirmation doesn't" {
     tab.click("Undo Outdoor stage")
     expect find(cy, id, "Outdoor stage").status is :canceled
     expect tab.texts(css("dialog h2, dialog p")) == [
-      "Undo the cancellation of Outdoor stage?",
-      "Canceled by Cy on Mon, Mar 1, 9:00 AM. Charge: $0. This record will be discarded. If it's marked as canceled again after its last free time, Thu, Mar 4, 12:00 PM, it's charged the whole cost of $900.",
+      "Undo the cancellation?",
+      "Outdoor stage",
+      "Canceled by Cy on Mon, Mar 1, 9:00 AM",
+      "Charge: $0",
+      "This record and its charge will be discarded. If it's marked as canceled again after its last free time, Thu, Mar 4, 12:00 PM, it's charged the whole cost of $900.",
     ]
     tab.click("Keep it canceled")
     expect totals(outlook) == ["$900", "$0", "$150"]
@@ -34,7 +37,7 @@ test "undoing a cancellation asks first, and undoing a confirmation doesn't" {
     expect totals(outlook) == ["$800", "$0", "$250"]
 
     tab.click("Undo Outdoor stage")
-    expect tab.has_text(css("dialog"), "Charge: $100.")
+    expect tab.has_text(css("dialog"), "Charge: $100")
     tab.click("Discard the record")
     expect totals(outlook)[..3] == ["$0", "$0", "$1,050"]
 
@@ -93,7 +96,7 @@ test "a change from before the question is shown in it, and doesn't refuse it" {
     correct(ann, id, "Outdoor stage", 25)
     wait(3s)
     tab.click("Undo Outdoor stage")
-    expect tab.has_text(css("dialog"), "Charge: $25.")
+    expect tab.has_text(css("dialog"), "Charge: $25")
     tab.click("Discard the record")
     expect find(cy, id, "Outdoor stage").status is :held
   })

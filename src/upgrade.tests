@@ -77,6 +77,9 @@ test "what was already canceled has no name or time, is charged by the bill, and
       record = css("#to-cancel .record, #to-cancel .status")
       expect bos.texts(record) == ["Charge: $150", "Canceled"]
       expect cys.texts(record) == ["Charge: $0", "Canceled"]
+      bos.click("Undo Ice cream van")
+      expect bos.texts(css("dialog .record")) == ["Charge: $150"]
+      bos.click("Keep it canceled")
       outlook = ann.open_tab("/fairs/{id}")
       expect totals(outlook) == ["$900", "$0", "$150"]
 

@@ -10,7 +10,7 @@ import ./fairs
 import ./main { play }
 import ./moves { wet_monday }
 import ./outlook
-import ./scene { Scene, arrange, calling, empty_fair, march, move, spring_fair }
+import ./scene { Scene, arrange, calling, empty_fair, march, move, spring_fair, tick }
 
 with scenarios, test_tabs
 
@@ -59,6 +59,11 @@ test "the year appears just past 180 days from the opening, on either side" {
       wait(3s)
       expect tab.texts(css("#to-cancel .stakes")) == ["$900 · {shown}"]
     }
+
+    tick(cy, id, "Outdoor stage", :canceled)
+    wait(3s)
+    tab.click("Undo Outdoor stage")
+    expect tab.has_text(css("dialog"), "its last free time, Mon, Sep 7, 2026, 9:59 AM,")
   })
 }
 

@@ -3,14 +3,14 @@ import calls
 import icons { Icon }
 import widgets/dialog
 import ../../share/values { Currency }
-import ../../src/arrangements { Listed, Status }
+import ../../src/arrangements { Arrangement, Listed, Status }
 import ../../src/fairs { Fair }
 import ../../src/lists
 import ./layout { Field }
 import ./pieces { NeedBadge, StatusLabel }
 import ./words
 
-pub view ListRow(fair: Fair, row: Listed, goal: Status) {
+pub view ListRow(fair: Fair, row: Listed, goal: Status, on.ask_to_undo) {
   live decision = calls.deciding_on(row.item)
   live details = row.item.details
   live is_done = row.item.status == goal
@@ -39,7 +39,13 @@ pub view ListRow(fair: Fair, row: Listed, goal: Status) {
           <button
             class="small"
             aria-label="Undo {@details.title}"
-            on.click={await Server.lists.mark(fair.id, @decision.seen, :held)}
+            on.click={
+              if row.item.status is :canceled {
+                on.ask_to_undo()
+              } else {
+                await Server.lists.mark(fair.id, @decision.seen, :held)
+              }
+            }
           >
             "Undo"
           </button>
@@ -88,6 +94,29 @@ pub view ListRow(fair: Fair, row: Listed, goal: Status) {
       </dialog.AlertDialog>
     }
   </li>
+}
+
+// `row` is as it was when Undo was pressed, so the answer is refused if it has changed since.
+pub view UndoQuestion(fair: Fair, row: Listed, on.accept: calls.Seen<Arrangement>, on.close) {
+  live decision = calls.deciding_on(row.item)
+  live terms = row.item.details.terms
+
+  <dialog.AlertDialog aria-label="Undo the cancellation" on.close={on.close()}>
+    <form on.submit={on.accept(@decision.seen)}>
+      <h2>"Undo the cancellation?"</h2>
+      <div>
+        <p><strong>{row.item.details.title}</strong></p>
+        <Record row={row} currency={fair.details.currency}/>
+      </div>
+      <p>
+        "This record and its charge will be discarded. If it's marked as canceled again after its last free time, {words.last_free_time(@terms.free_until, fair.details)}, it's charged the whole cost of {words.money(@terms.cost.units, fair.details.currency)}."
+      </p>
+      <footer>
+        <button type="button" autofocus on.click={on.close()}>"Keep it canceled"</button>
+        <button class="danger">"Discard the record"</button>
+      </footer>
+    </form>
+  </dialog.AlertDialog>
 }
 
 view Stakes(fair: Fair, row: Listed) {

@@ -1,10 +1,11 @@
 // One person's list of what to cancel and what to confirm.
+import calls
 import icons { Icon }
-import ../../src/arrangements { Listed, Status }
+import ../../src/arrangements { Arrangement, Listed, Status }
 import ../../src/fairs { Fair }
 import ../../src/lists { Checklist }
 import ./fair_layout { FairLayout }
-import ./list_row { ListRow }
+import ./list_row { ListRow, UndoQuestion }
 import ./pieces { CallBanner }
 import ./progress
 
@@ -88,12 +89,27 @@ view Group(
   // Where canceling can still save money, that comes first.
   live ordered = rows.sorted_by(row => goal is :canceled and not row.is_free_to_cancel)
 
+  // This isn't in the row's view, so that the question outlasts a row that's given to someone else.
+  var undoing: Listed? = none
+
+  action undo(seen: calls.Seen<Arrangement>) {
+    overlap if running
+
+    @undoing = none
+    await Server.lists.mark(fair.id, seen, :held)
+  }
+
   if not rows.is_empty() {
     <section class="card stack" ...>
       <hgroup><h3>{heading}</h3><p>children()</p></hgroup>
       <ul class="list">
-        for row in @ordered key row.item.id { <ListRow fair={fair} row={row} goal={goal}/> }
+        for row in @ordered key row.item.id {
+          <ListRow fair={fair} row={row} goal={goal} on.ask_to_undo={@undoing = row}/>
+        }
       </ul>
     </section>
+  }
+  if @undoing is some(row) {
+    <UndoQuestion fair={fair} row={row} on.accept={undo(value)} on.close={@undoing = none}/>
   }
 }
