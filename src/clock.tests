@@ -1,9 +1,10 @@
 // Reminders, when the server's clock is wrong for a while.
-import server/scenarios { checkpoint, kill, move_clock, start, wait }
+import sim
+import server/scenarios { checkpoint, kill, move_clock, set_peer, start, wait }
 import ./main { play }
 import ./moves { wet_monday }
-import ./reminders { reminders_all_week }
-import ./scene { march, run_until, wait_until }
+import ./reminders { reminders_all_week, reminders_since }
+import ./scene { Scene, calling, march, move, run_until, spring_fair, wait_until }
 
 with scenarios
 
@@ -64,5 +65,90 @@ test "once the clock is right, a reminder that's overdue goes, unless it's too l
       "Thu 10:00 Ann: Outdoor stage",
       "Thu 10:00 Cy: Outdoor stage",
     ]
+  })
+}
+
+// ## Any wrong clock, against a plain model
+
+// What else goes wrong while the clock is.
+type Trouble = nothing | restart_during | restart_after | relay_down
+
+// Times are in hours from the start of Monday.
+data Owed { person: Text, title: Text, due: Int, free_until: Int }
+
+const all_owed: List<Owed> = [
+  Owed { person: "Bo", title: "Ice cream van", due: 36, free_until: 60 },
+  Owed { person: "Bo", title: "Ice cream van", due: 58, free_until: 60 },
+  Owed { person: "Ann", title: "Ice cream van", due: 58, free_until: 60 },
+  Owed { person: "Cy", title: "Outdoor stage", due: 60, free_until: 84 },
+  Owed { person: "Cy", title: "Outdoor stage", due: 82, free_until: 84 },
+  Owed { person: "Ann", title: "Outdoor stage", due: 82, free_until: 84 },
+]
+
+// Takes out what goes when it's really just after `hour`, and the clock is `ahead` by so many more.
+fn emails_at(edit owed: List<Owed>, hour: Int, ahead: Int) -> List<Text> {
+  going = owed.filter(it => it.due <= hour + ahead < it.free_until)
+  owed.retain(it => not going.has(it))
+  time = "{["Mon", "Tue", "Wed", "Thu"][hour / 24]} {(hour % 24).zero_pad(2)}:00"
+  Set.of(going.map(it => Text("{time} {it.person}: {it.title}"))).keys()
+}
+
+test "each reminder goes once, as soon as the clock and the relay allow" (troubles: [Trouble; 3]) {
+  set_time_limit(5m)
+  play(() => {
+    _ = wet_monday()
+    since = checkpoint()
+    var owed = copy all_owed, expected = List<Text>(), hour = 9
+    for trouble in troubles {
+      for _ in 0..=Sim.below(14) {
+        hour += 1
+        run_until(march(1, 0) + 1h * hour)
+        expected += emails_at(edit owed, hour, 0)
+      }
+
+      ahead = sim.one_of([-9000, -30, -1, 1, 3, 27, 52, 168, 9000])
+      if trouble is :relay_down { set_peer("smtp", :down, optional: true) }
+      move_clock(1h * ahead)
+      wait(30s)
+      if trouble is :restart_during { restart() }
+      for extra in 0..=sim.one_of([0, 0, 2, 13]) {
+        if extra > 0 {
+          hour += 1
+          run_until(march(1, 0) + 1h * (hour + ahead))
+        }
+
+        if trouble != :relay_down { expected += emails_at(edit owed, hour, ahead) }
+      }
+
+      move_clock(-1h * ahead)
+      if trouble is :restart_after { restart() }
+      set_peer("smtp", :ok, optional: true)
+      wait(4m)
+      expected += emails_at(edit owed, hour, 0)
+    }
+
+    run_until(march(4, 23))
+    for later in hour + 1..96 { expected += emails_at(edit owed, later, 0) }
+    expect reminders_since(since).sorted() == expected.sorted()
+  })
+}
+
+test "a call or a move that's made while the clock is ahead still gets its reminders" {
+  play(() => {
+    Scene { id, ann, cy, .. } = spring_fair()
+    (since, is_call_early) = (checkpoint(), each(true, false))
+    move(cy, id, "Outdoor stage", march(4, if is_call_early { 15 } else { 12 }))
+    if is_call_early { ann.send(calling(id, :wet, 0)) }
+    move_clock(100h)
+    wait(10s)
+    if is_call_early {
+      move(cy, id, "Outdoor stage", march(4, 12))
+    } else {
+      ann.send(calling(id, :wet, 1_050))
+    }
+
+    wait(each(0s, 10s))
+    move_clock(-100h)
+    expect reminders_all_week(since) == usual_reminders
   })
 }
