@@ -47,6 +47,7 @@ Canceling:
 - Saved, Still to save and Lost are never negative, and add up to the cost of the whole losing plan. Lost always equals its explanation.
 - Nobody is reminded of something that's canceled or no longer free to cancel.
 - A reminder that's recorded as gone isn't repeated, even after a restart. Only a change of time starts an arrangement's reminders afresh.
+- A reminder that's still owed isn't lost because the server's clock was wrong for a while.
 - Nobody is sent a reminder for a time that has been replaced, and a restart doesn't lose the reminders for the new one.
 - Undoing a tick doesn't bring back a reminder that fell due while it was canceled. A later one still goes.
 
@@ -89,6 +90,7 @@ The saved data. The server doesn't start on rows from an upgrade that break one 
 - Each change of time starts both reminders afresh, even a change back to an earlier value. One that's already due goes at once, unless the new time has passed.
 - A reminder goes within five minutes. A person's reminders for one fair that are ready together share an email, which names each arrangement once.
 - A reminder that's held up is tried about every minute, until the last free time. That includes one that fell due after an earlier release's call, before there were reminders.
+- Once a wrong clock is put right, what's still owed goes as usual, with no restart or edit, and what's already due goes within five minutes, unless its last free time has passed. One that went, or was dropped for a tick or a disabled account, while the clock was wrong isn't sent again.
 - A reminder can arrive twice if the relay takes it without answering, or the server is killed before it has recorded the answer.
 - Who gets a reminder, and whether it's needed, are decided when it's sent. One that has gone, or was dropped for a tick or a disabled account, isn't sent again for a new owner, a new organizer or an account that's enabled again. Nobody gets the two-hour one twice by changing roles.
 - A delete is refused while anything in the losing plan costs something, can still be canceled free, and isn't marked as canceled. The refusal gives their number and total cost. Any other fair can be deleted, and its lists go with it.

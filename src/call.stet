@@ -70,6 +70,6 @@ export mutation make(
 
   call = WeatherCall { weather, at: tx.now, message }
   db.fairs.put(fair_id, state.Fair { ..viewer.fair, call })
-  db.alarms.put(fair_id, Alarm { at: tx.now })
+  db.alarms.put(fair_id, Alarm.at_once(tx.now))
   call_mail.queue_for_crew(db, edit tx, viewer)
 }

@@ -1,6 +1,6 @@
 // Reminders, when the server's clock is wrong for a while.
 import sim
-import server/scenarios { checkpoint, kill, move_clock, set_peer, start, wait }
+import server/scenarios { PeerResponse, checkpoint, kill, move_clock, set_peer, start, wait }
 import ./main { play }
 import ./moves { wet_monday }
 import ./reminders { reminders_all_week, reminders_since }
@@ -65,6 +65,22 @@ test "once the clock is right, a reminder that's overdue goes, unless it's too l
       "Thu 10:00 Ann: Outdoor stage",
       "Thu 10:00 Cy: Outdoor stage",
     ]
+  })
+}
+
+test "an email that the relay held up while the clock was ahead doesn't hold up the real ones" {
+  play(() => {
+    _ = wet_monday()
+    wait(1m)
+    set_peer("smtp", each(PeerResponse.stall, PeerResponse.status(450)))
+    move_clock(52h)
+    wait(10s)
+    kill()
+    move_clock(-52h)
+    set_peer("smtp", :ok)
+    since = checkpoint()
+    start([])
+    expect reminders_all_week(since) == usual_reminders
   })
 }
 

@@ -3,6 +3,7 @@
 import json { Json }
 import logging
 import smtp
+import tasks
 import server/backend { Tx }
 import server/jobs
 import server/mail
@@ -25,15 +26,34 @@ Nudges is jobs.Queue {
   Value = Nudge
 }
 
-// A fair that an earlier release called has no alarm. Run this at each start.
+// A fair that an earlier release called has no alarm, or one that may have been set by a wrong clock. Run this at each start.
 pub fn set_missing_alarms() {
   database.change(rules.no_caller(), (db, tx) => {
     for id in db.fairs.all().keys() {
-      if db.fairs.get(id)?.call is not none and not db.alarms.has(id) {
-        db.alarms.put(id, Alarm { at: tx.now })
+      if db.fairs.get(id)?.call is not none and db.alarms.get(id)?.set_at is none {
+        db.alarms.put(id, Alarm.at_once(tx.now))
       }
     }
   })
+}
+
+// An alarm that was set while the clock was ahead has passed over reminders that are still to come.
+// Runs until the server stops.
+pub fn reset_alarms_when_clock_goes_back() {
+  loop {
+    if not set_after(database.state(), Clock.now()).is_empty() {
+      database.change(rules.no_caller(), (db, tx) => {
+        for id in set_after(db, tx.now) { db.alarms.put(id, Alarm.at_once(tx.now)) }
+      })
+    }
+
+    if tasks.sleep(10s) != :woke { return }
+  }
+}
+
+// The fairs whose alarms were set later than `now`.
+fn set_after(db: State, now: Moment) -> List<Text> {
+  db.alarms.all_by(it => it.set_at).after(now).keys()
 }
 
 // Runs until the server stops.
@@ -65,7 +85,7 @@ fn ring(edit db: State, edit tx: Tx, fair_id: Str) {
     tx.now + 1m
   }
 
-  db.alarms.put(fair_id, Alarm { at })
+  db.alarms.put(fair_id, Alarm { at, set_at: tx.now })
 }
 
 // Runs until the server stops.

@@ -27,7 +27,7 @@ fn due_time(fair: Fair, item: Arrangement, kind: Kind) -> Moment? {
 // Call this in the change that moves an arrangement's time.
 pub fn start_afresh(edit db: State, fair_id: Str, id: Str, now: Moment) {
   _ = db.settled_reminders.remove_range(:under((fair_id, id)))
-  db.alarms.put(fair_id, Alarm { at: now })
+  db.alarms.put(fair_id, Alarm.at_once(now))
 }
 
 // Call this as a cancellation is undone. What fell due since the tick has usually been settled by

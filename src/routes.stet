@@ -41,6 +41,7 @@ pub fn add(edit router: backend.Router) {
   router.background(() => account_mail.send_links(database))
   router.background(() => call_mail.send_queued())
   router.background(() => reminder_mail.set_missing_alarms())
+  router.background(() => reminder_mail.reset_alarms_when_clock_goes_back())
   router.background(() => reminder_mail.ring_alarms())
   router.background(() => reminder_mail.send_queued())
 }

@@ -191,6 +191,11 @@ pub fn calls_set_alarms(before: State, after: State, now: Moment) -> Bool {
   })
 }
 
+// This is how an alarm that was set by a wrong clock is found again.
+pub fn alarms_are_dated(before: State, after: State, now: Moment) -> Bool {
+  after.alarms.all_changes(before.alarms, (_, _, alarm) => alarm is none or alarm?.set_at == now)
+}
+
 // Whether this is a losing arrangement whose last free time has changed.
 fn is_move(
   db: State,

@@ -129,13 +129,19 @@ pub ArrangementIndexes is store.Indexes<(Text, Text), Private<Arrangement>> {
 pub type Arrangements =
   store.Table<(Text, Text), Private<Arrangement>, store.InMemory, ArrangementIndexes>
 
-// When to look for a called fair's reminders next. It's none once there are no more.
-pub data Alarm { at: Moment? }
+// When to look for a called fair's reminders next. It's none once there are no more. That only
+// holds from `set_at` on, which is what the clock said then. An earlier release didn't record it.
+pub data Alarm { at: Moment?, set_at: Moment? = none }
 
-pub data AlarmIndexes { rings: store.Due }
+pub fn Alarm.at_once(now: Moment) -> Alarm { Alarm { at: now, set_at: now } }
+
+pub data AlarmIndexes { rings: store.Due, set_at: store.Index<Moment> }
 
 pub AlarmIndexes is store.Indexes<Text, Alarm> {
-  fn add_keys(edit self, _fair_id: Text, alarm: Alarm) { @rings.add(alarm.at) }
+  fn add_keys(edit self, _fair_id: Text, alarm: Alarm) {
+    @rings.add(alarm.at)
+    if alarm.set_at is some(time) { @set_at.add(time) }
+  }
 }
 
 // The owner of each private row is its fair.
@@ -298,6 +304,12 @@ pub State is saved_state.Stored {
       rules.calls_set_alarms(before, after, tx.now),
     )
     proved require kept_alarms
+
+    kept_dates = tx.keeps_rule(
+      "an alarm records when it was set",
+      rules.alarms_are_dated(before, after, tx.now),
+    )
+    proved require kept_dates
 
     kept_moves = tx.keeps_rule(
       "each change of a losing time is counted, and starts its reminders afresh",

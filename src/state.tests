@@ -42,7 +42,7 @@ fn start_fair(edit db: State, organizer_id: Str, id: Str = "other") {
 
 fn call(edit db: State, weather: Weather, at: Moment) {
   db.fairs.put("fair", fair_of("ann", WeatherCall { weather, at }))
-  db.alarms.put("fair", Alarm { at: noon })
+  db.alarms.put("fair", Alarm.at_once(noon))
 }
 
 fn switch_to_euros(edit db: State) {
@@ -91,7 +91,7 @@ test "nobody takes on more than 100 fairs, but someone who has more can still ru
   called = fair_of("bo", WeatherCall { weather: :wet, at: noon })
   expect first_broken(before, "bo", 0, db => {
     db.fairs.put("market 0", called)
-    db.alarms.put("market 0", Alarm { at: noon })
+    db.alarms.put("market 0", Alarm.at_once(noon))
   }) is none
 }
 
@@ -309,6 +309,12 @@ test "a call sets the alarm for its reminders" {
   }) == "a call sets the alarm for its reminders"
 }
 
+test "an alarm records when it was set" {
+  set_at: Moment? = each(none, some(noon - 1s), some(noon))
+  expect is_allowed_once_wet("ann", db => db.alarms.put("fair", Alarm { at: none, set_at }))
+    == (set_at == noon)
+}
+
 test "a reminder that's settled stays so, until its time moves" {
   var before = open_fair()
   before.settled_reminders.put(("fair", "van", "first"), "bo")
@@ -328,7 +334,7 @@ test "each change of a losing time is counted, and starts its reminders afresh" 
   if slip != "not counted" { van.moves = Moves { count: 2, free_until_at_call: noon } }
   broken = first_broken(before, "bo", 0, db => {
     put(edit db, "van", van)
-    if slip != "no alarm" { db.alarms.put("fair", Alarm { at: noon }) }
+    if slip != "no alarm" { db.alarms.put("fair", Alarm.at_once(noon)) }
     if slip != "still settled" { db.settled_reminders.remove(("fair", "van", "first")) }
     if slip == "forgets another's" { db.settled_reminders.remove(("fair", "stage", "first")) }
   })

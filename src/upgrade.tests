@@ -16,12 +16,14 @@ import ./state { ArrangementDetails, Fair, FairDetails, Member, Status, WeatherC
 with scenarios, test_tabs
 
 data EarlierArrangement { details: ArrangementDetails, status: Status = :held }
+data EarlierAlarm { at: Moment? }
 
 type EarlierRelease {
   fairs: store.Table<Text, Fair> = store.Table(),
   join_codes: store.Table<Text, Private<Text>> = store.Table(),
   crew: store.Table<(Text, Text), Member> = store.Table(),
   arrangements: store.Table<(Text, Text), Private<EarlierArrangement>> = store.Table(),
+  alarms: store.Table<Text, EarlierAlarm> = store.Table(),
 }
 
 EarlierRelease is store.Tables
@@ -35,7 +37,7 @@ const earlier = saved_state.Database<EarlierRelease>.new()
 const id = "spring"
 
 // Ann has called it wet, and the van and the stage have this status.
-fn save_fair(called_at: Moment, status: Status) {
+fn save_fair(called_at: Moment, status: Status, alarm: EarlierAlarm? = none) {
   {
     with saved_state.Store = earlier.open(saved_state.Options { members: members.Options {} }) {
       password = members.hash_password("a-password", earlier)
@@ -51,6 +53,7 @@ fn save_fair(called_at: Moment, status: Status) {
         call = WeatherCall { weather: :wet, at: called_at }
         db.fairs.put(id, Fair { details, organizer_id: crew[0], call })
         db.join_codes.put(id, Private(id, "secret"))
+        if alarm is some(saved) { db.alarms.put(id, saved) }
         van = entry(crew[1], "Ice cream van", :dry, 150, march(3, 12))
         stage = entry(crew[2], "Outdoor stage", :dry, 900, march(4, 12))
         for it in [van, stage] {
@@ -93,8 +96,11 @@ test "what was already canceled has no name or time, is charged by the bill, and
 }
 
 test "a fair that was already called gets its reminders, including one that's overdue, once each" {
+  // The last two are what a clock that was ahead could leave behind.
+  alarm: EarlierAlarm? =
+    each(none, some(EarlierAlarm { at: none }), some(EarlierAlarm { at: march(9, 9) }))
   play_after(
-    () => save_fair(march(1, 9), :held),
+    () => save_fair(march(1, 9), :held, alarm: alarm),
     () => {
       since = checkpoint()
       wait_until(march(3, 14))
