@@ -86,7 +86,7 @@ The saved data. The server doesn't start on rows from an upgrade that break one 
 - After the call, "Your list has changed" goes to anyone for whom another person's act makes new work: giving them something that's still to do, adding it for them, or undoing its tick, by hand or by an edit. Nothing else sends it, not even a new name, cost or time for what's already to do.
 - That email goes at once, laid out like the call's, with the list as it stands then, even if nothing is left. Changes share one only while it's waiting to go.
 - If either email fails or is refused, it's tried again until three days after the call, or after the latest change that it's for. Neither goes to someone who has left by then, or whose account is disabled.
-- After the call, a losing arrangement that costs something and isn't canceled gets two reminders, headed "Cancel soon". One is due 24 hours before its last free time, to whoever looks after it, and the other two hours before, to them and the organizer. Any that fell due before the call are skipped, unless its time has moved since.
+- After the call, a losing arrangement that costs something and isn't canceled gets two reminders, headed "Cancel soon". One is due 24 hours before its last free time, to whoever looks after it, and the other two hours before, to them and the organizer. Any that fell due before the call are skipped, unless its time has moved since, or the server's clock is now before the call.
 - Each change of time starts both reminders afresh, even a change back to an earlier value. One that's already due goes at once, unless the new time has passed.
 - A reminder goes within five minutes. A person's reminders for one fair that are ready together share an email, which names each arrangement once.
 - A reminder that's held up is tried about every minute, until the last free time. That includes one that fell due after an earlier release's call, before there were reminders.

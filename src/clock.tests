@@ -84,6 +84,19 @@ test "an email that the relay held up while the clock was ahead doesn't hold up 
   })
 }
 
+test "what a late call skipped stays skipped through a clock that's briefly a week out" {
+  play(() => {
+    Scene { id, ann, .. } = spring_fair()
+    wait_until(march(4, 11))
+    (since, by) = (checkpoint(), each(168h, -168h))
+    ann.send(calling(id, :wet, 150))
+    move_clock(by)
+    wait(30s)
+    move_clock(0s - by)
+    expect reminders_all_week(since).is_empty()
+  })
+}
+
 // ## Any wrong clock, against a plain model
 
 // What else goes wrong while the clock is.

@@ -15,12 +15,14 @@ pub table Kind      | notice: Duration {
 pub data Reminder { id: Text, moves: Moves?, kind: Kind, person_id: Text }
 
 // It's none if the arrangement gets no such reminder.
-fn due_time(fair: Fair, item: Arrangement, kind: Kind) -> Moment? {
+fn due_time(fair: Fair, item: Arrangement, kind: Kind, now: Moment) -> Moment? {
   terms = item.details.terms
   (call, due) = (try fair.call, terms.free_until - kind.notice)
 
   // The call's email stands in for those that fell due before it, but it didn't give a new time.
-  is_skipped = due < call.at and item.moves is none
+  // A call that seems to be in the future may have been timed by a wrong clock, so it skips
+  // nothing.
+  is_skipped = due < call.at and call.at <= now and item.moves is none
   if fair.has_lost(terms.need) and terms.cost > 0 and not is_skipped { due } else { none }
 }
 
@@ -34,7 +36,7 @@ pub fn start_afresh(edit db: State, fair_id: Str, id: Str, now: Moment) {
 // then, but not if it was waiting to share an email that's held up.
 pub fn drop_missed(edit db: State, viewer: Viewer, item: Arrangement, now: Moment) {
   for kind in Kind.all {
-    due = due_time(viewer.fair, item, kind) else continue
+    due = due_time(viewer.fair, item, kind, now) else continue
     is_from_before_tick = item.cancellation?.marked is some(marked) and due < marked.at
     if is_ready(db, viewer, item, kind, now) and not is_from_before_tick {
       db.settled_reminders.put(
@@ -48,7 +50,7 @@ pub fn drop_missed(edit db: State, viewer: Viewer, item: Arrangement, now: Momen
 pub fn next_due_time(db: State, viewer: Viewer, now: Moment) -> Moment? {
   access.arrangements(db, viewer)
     .map(((id, saved)) => arrangements.shown(id, saved))
-    .flat_map(item => Kind.all.filter_map(kind => due_time(viewer.fair, item, kind)))
+    .flat_map(item => Kind.all.filter_map(kind => due_time(viewer.fair, item, kind, now)))
     .filter(due => due > now)
     .min()
 }
@@ -96,7 +98,7 @@ fn should_name(db: State, viewer: Viewer, item: Arrangement, now: Moment) -> Boo
 }
 
 fn is_ready(db: State, viewer: Viewer, item: Arrangement, kind: Kind, now: Moment) -> Bool {
-  due = due_time(viewer.fair, item, kind) else return false
+  due = due_time(viewer.fair, item, kind, now) else return false
   due <= now and item.details.terms.is_free_at(now) and settled_for(db, viewer, item, kind) is none
 }
 
@@ -115,13 +117,13 @@ spec fn is_owed(db: State, viewer: Viewer, item: Arrangement, now: Moment) -> Bo
   first = settled_for(db, viewer, item, :first)
   owners = settled_for(db, viewer, item, :last)
   organizers = settled_for(db, viewer, item, :last_to_organizer)
-  has_moved = item.moves is not none
+  skips_none = item.moves is not none or now < call.at
   gets_first = terms.free_until - 24h <= now
-    and (has_moved or call.at <= terms.free_until - 24h)
+    and (skips_none or call.at <= terms.free_until - 24h)
     and is_owner
     and first is none
   gets_last = terms.free_until - 2h <= now
-    and (has_moved or call.at <= terms.free_until - 2h)
+    and (skips_none or call.at <= terms.free_until - 2h)
     and ((is_owner and owners is none)
       or (viewer.id == viewer.fair.organizer_id and organizers is none))
   viewer.fair.has_lost(terms.need)

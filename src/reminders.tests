@@ -134,7 +134,7 @@ test "a reminder that falls due at the very moment of the call isn't skipped" {
   details = state.FairDetails { name: "Spring Fair", opens: march(6, 10) }
   late = each(0us, 1us)
   call = state.WeatherCall { weather: :wet, at: march(2, 12) + late }
-  expect (due_time(Fair { details, organizer_id: "ann", call }, van, :first) is none)
+  expect (due_time(Fair { details, organizer_id: "ann", call }, van, :first, march(2, 13)) is none)
     == (late > 0us)
 }
 
