@@ -1,6 +1,6 @@
 // What an edit does to a tick.
 import test_tabs { css }
-import server/scenarios
+import server/scenarios { wait }
 import ./main { play }
 import ./scene { Scene, calling, find, revise, spring_fair, tick }
 
@@ -78,5 +78,36 @@ test "a cost that was confirmed in dollars doesn't show as confirmed in euros" {
     expect tab.has_text(css("form"), "Anything that's confirmed will need confirming again.")
     tab.click("Save")
     for title in ["Toilets", "Marquee"] { expect find(ann, id, title).status is :held }
+  })
+}
+
+test "a late confirmation is refused if the currency has changed, but not for a new name" {
+  play(() => {
+    Scene { id, ann, bo, .. } = spring_fair()
+    (tab, settings) = (bo.open_tab("/fairs/{id}/list"), ann.open_tab("/fairs/{id}/settings"))
+    is_in_pounds = each(true, false)
+    if is_in_pounds {
+      settings.type("Currency", "Pounds sterling")
+    } else {
+      settings.type("Name of the fair", "March Fair")
+    }
+
+    tab.set_network(:late_request(5s))
+    tab.click("Mark confirmed: Marquee")
+    settings.click("Save")
+    tab.set_network(:ok)
+    wait(20s)
+    if is_in_pounds {
+      expect find(bo, id, "Marquee").status is :held
+      expect tab.has_text(
+        css("body"),
+        "The fair's currency has changed from USD to GBP, so “Marquee” wasn't confirmed. Check its cost, and confirm it again.",
+      )
+      tab.click("Mark confirmed: Marquee")
+    }
+
+    expect find(bo, id, "Marquee").status is :confirmed
+    expect tab.texts(css(".done .stakes"))[0]
+      .starts_with(if is_in_pounds { "£600 " } else { "$600 " })
   })
 }
