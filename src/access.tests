@@ -10,7 +10,9 @@ import ./lists
 import ./main { play }
 import ./people { invited }
 import ./reset
-import ./scene { arrange, calling, correct, entry, find, link_code, march, own_id, spring_fair }
+import ./scene {
+  arrange, calling, correct, entry, find, link_code, march, own_id, priced, spring_fair,
+}
 import ./turnover
 
 // This fails if one crew can see or change what's another's, or use what's only for staff. It finds
@@ -125,7 +127,7 @@ fn run_fairs(name: Str, organizer: TestClient, helper: TestClient, spare: TestCl
     marquee = find(helper, id, "Marquee of {name}")
     if is_called {
       organizer.send(calling(id, :dry, 0))
-      helper.send(Server.lists.mark(id, calls.Seen.of(marquee), :canceled))
+      helper.send(Server.lists.mark(id, priced(marquee), :canceled))
       correct(helper, id, "Marquee of {name}", 25)
       _ = helper.send(Server.ledger.of(id))
     } else {

@@ -9,7 +9,7 @@ import ./call { Quote }
 import ./crew
 import ./main { play }
 import ./people
-import ./scene { Scene, arrange, calling, entry, find, march, own_id, spring_fair }
+import ./scene { Scene, arrange, calling, entry, find, march, own_id, priced, spring_fair }
 import ./turnover
 
 with scenarios
@@ -23,7 +23,7 @@ fn mail_to(name: Str, since: Checkpoint) -> List<Text> {
 test "each person is emailed what they still have to do, in the fair's own time zone" {
   play(() => {
     Scene { id, ann, .. } = spring_fair()
-    ann.send(Server.lists.mark(id, Seen.of(find(ann, id, "Toilets")), :confirmed))
+    ann.send(Server.lists.mark(id, priced(find(ann, id, "Toilets")), :confirmed))
     wait(33h)
     since = checkpoint()
     quote = Quote { weather: :dry, cost: 60_000, currency: :usd }

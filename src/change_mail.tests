@@ -12,7 +12,7 @@ import ./lists
 import ./main { play }
 import ./people
 import ./scene {
-  Scene, arrange, calling, entry, find, give, march, own_id, revise, spring_fair, tick,
+  Scene, arrange, calling, entry, find, give, march, own_id, priced, revise, spring_fair, tick,
 }
 import ./turnover
 
@@ -163,7 +163,7 @@ test "of two changes at once, neither is left out" {
     titles = ["Outdoor stage", "Village hall"]
     tick(cy, id, titles[0], :canceled)
     tick(cy, id, titles[1], :confirmed)
-    undoing = titles.map(title => Server.lists.mark(id, Seen.of(find(ann, id, title)), :held))
+    undoing = titles.map(title => Server.lists.mark(id, priced(find(ann, id, title)), :held))
     (devices, since) = ([ann, signed_in("Ann")], checkpoint())
     _ = simulate(only: [], () => tasks.map_index(2, i => devices[i].post_call(undoing[i])))
     wait(5m)
@@ -241,10 +241,10 @@ fn attempt(
     :tick_all => for row in actor.send(Server.arrangements.list(fair_id)) {
       goal: Status = if row.has_lost { :canceled } else { :confirmed }
       if row.may_change {
-        actor.send(Server.lists.mark(fair_id, Seen.of(row.item), goal))
+        actor.send(Server.lists.mark(fair_id, priced(row.item), goal))
       }
     }
-    :mark(status) => actor.send(Server.lists.mark(fair_id, Seen.of(item), status))
+    :mark(status) => actor.send(Server.lists.mark(fair_id, priced(item), status))
     :remove => actor.send(Server.arrangements.remove(fair_id, Seen.of(item)))
     :hand_over => actor.send(Server.turnover.hand_over(fair_id, other_id))
     :take_off => actor.send(Server.turnover.remove(fair_id, other_id))

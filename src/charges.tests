@@ -8,7 +8,7 @@ import ./account { joined }
 import ./lists
 import ./main { play }
 import ./scene {
-  Scene, calling, correct, find, give, march, own_id, revise, spring_fair, tick, wait_until,
+  Scene, calling, correct, find, give, march, own_id, priced, revise, spring_fair, tick, wait_until,
 }
 import ./turnover
 
@@ -150,7 +150,8 @@ test "a correction or an undo is refused after any change that it hasn't seen" {
 
     expect cy.send(Server.lists.correct_charge(id, seen, 5)) fails e
       and e.code == "changed_elsewhere"
-    expect cy.send(Server.lists.mark(id, seen, :held)) fails e and e.code == "changed_elsewhere"
+    expect cy.send(Server.lists.mark(id, priced(seen.value), :held)) fails e
+      and e.code == "changed_elsewhere"
   })
 }
 

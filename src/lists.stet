@@ -4,7 +4,7 @@ part list_proofs
 import calls { Seen }
 import server/backend { Now, Tx, User }
 import server/private_rows { Private }
-import ../share/values { Money }
+import ../share/values { Currency, Money }
 import ../share/weather { Weather }
 import ./access
 import ./arrangements { Arrangement, Listed, Status }
@@ -14,6 +14,7 @@ import ./crew { Person }
 import ./fairs
 import ./invariants
 import ./reminders
+import ./saved_rows
 import ./state { Cancellation, Marking, State }
 
 // `on_hold` has what depends on a call that hasn't been made.
@@ -172,21 +173,32 @@ export query all(user: User, db: State, now: Now, fair_id: Text) -> List<Checkli
   checklists(db, access.viewer(db, user, fair_id), now)
 }
 
+// An arrangement as a list showed it. Its cost is only a number without the fair's currency.
+pub data Priced { item: Arrangement, currency: Currency }
+
 // Records that an arrangement has been confirmed or canceled, or with `:held` takes that back.
 export mutation mark(
   user: User,
   edit db: State,
   edit tx: Tx,
   fair_id: Text,
-  seen: Seen<Arrangement>,
+  seen: Seen<Priced>,
   status: Status,
 ) {
-  spec item = seen.value
+  spec item = seen.value.item
   spec is_allowed = (old db).fairs.row(fair_id) is some(fair)
     and (old db).crew.has((fair_id, user.id))
     and (user.id == item.details.owner_id or user.id == fair.organizer_id)
     and (status == :held or (status == :canceled) == fair.has_lost(item.details.terms.need))
+    and (status != :confirmed or fair.details.currency == seen.value.currency)
   claim succeeds == (is_allowed and item.is_saved(old db, fair_id))
+
+  // Nobody confirms a cost, or a currency, other than the one that they were shown.
+  claim if succeeds and status == :confirmed {
+    db.fairs.row(fair_id)?.details.currency == seen.value.currency
+      and db.arrangements.row((fair_id, item.id)) is some(stored)
+      and saved_rows.opened(stored).details.terms.cost == item.details.terms.cost
+  }
 
   // Only a new cancellation gets a new record, and only an undo discards one.
   claim if succeeds {
@@ -203,14 +215,20 @@ export mutation mark(
     Arrangement { ..item, status, cancellation }.is_saved(db, fair_id)
   }
 
-  (viewer, id) = (access.viewer(db, user, fair_id), seen.value.id)
+  (viewer, id) = (access.viewer(db, user, fair_id), seen.value.item.id)
   saved = access.arrangement_to_change(db, viewer, id)
   check_fits_call(viewer.fair, saved.details, status)
-  is_undoing_cancellation = seen.value.status is :canceled and status is :held
-  stale_answer: Text = "“{saved.details.title}” has changed since you were asked, so nothing was undone."
-  seen.check_unchanged(arrangements.shown(id, saved), message: if is_undoing_cancellation { stale_answer } else { none })
+  is_undoing_cancellation = seen.value.item.status is :canceled and status is :held
+  stale_answer: Text =
+    "“{saved.details.title}” has changed since you were asked, so nothing was undone."
+  seen.check_unchanged(
+    Priced { ..seen.value, item: arrangements.shown(id, saved) },
+    message: if is_undoing_cancellation { stale_answer } else { none },
+  )
   if status == saved.status { return }
-  if saved.status is :canceled { reminders.drop_missed(edit db, viewer, seen.value, tx.now) }
+  if saved.status is :canceled {
+    reminders.drop_missed(edit db, viewer, seen.value.item, tx.now)
+  }
 
   cancellation: Cancellation? = if status is :canceled {
     canceling(saved.details.terms, viewer.id, tx.now)

@@ -3,7 +3,7 @@ import tasks
 import server/scenarios { kill, start }
 import ./account { joined }
 import ./main { play }
-import ./scene { Scene, calling, find, march, own_id, spring_fair }
+import ./scene { Scene, calling, find, march, own_id, priced, spring_fair }
 import ./turnover
 
 with scenarios
@@ -40,7 +40,7 @@ test "each call gives each person the right things to confirm and to cancel" {
 test "nobody confirms from the losing plan, not the organizer, and not after a restart" {
   play(() => {
     Scene { id, ann, bo, .. } = spring_fair()
-    from_old_screen = Server.lists.mark(id, Seen.of(find(bo, id, "Ice cream van")), :confirmed)
+    from_old_screen = Server.lists.mark(id, priced(find(bo, id, "Ice cream van")), :confirmed)
     ann.send(calling(id, :wet, 0))
     kill()
     start([])
@@ -55,13 +55,13 @@ test "nobody confirms from the losing plan, not the organizer, and not after a r
 test "something that was confirmed before it lost has to be canceled, and can't be confirmed again" {
   play(() => {
     Scene { id, ann, bo, .. } = spring_fair()
-    bo.send(Server.lists.mark(id, Seen.of(find(bo, id, "Ice cream van")), :confirmed))
+    bo.send(Server.lists.mark(id, priced(find(bo, id, "Ice cream van")), :confirmed))
     ann.send(calling(id, :wet, 0))
     expect titles(bo.send(Server.lists.all(id))[1].to_cancel) == "Ice cream van"
     for status in [Status.canceled, Status.held] {
-      bo.send(Server.lists.mark(id, Seen.of(find(bo, id, "Ice cream van")), status))
+      bo.send(Server.lists.mark(id, priced(find(bo, id, "Ice cream van")), status))
       expect bo.send(
-        Server.lists.mark(id, Seen.of(find(bo, id, "Ice cream van")), :confirmed)
+        Server.lists.mark(id, priced(find(bo, id, "Ice cream van")), :confirmed)
       ) fails e and e.message.contains("the dry plan is off")
     }
   })
@@ -70,7 +70,7 @@ test "something that was confirmed before it lost has to be canceled, and can't 
 test "a confirmation that races the call is saved just if it's accepted, and is to cancel either way" {
   play(() => {
     Scene { id, ann, bo, .. } = spring_fair()
-    confirming = Server.lists.mark(id, Seen.of(find(bo, id, "Ice cream van")), :confirmed)
+    confirming = Server.lists.mark(id, priced(find(bo, id, "Ice cream van")), :confirmed)
     replies = simulate(only: [], () => {
       tasks.map_index(2, i => if i == 0 {
         ann.post_call(calling(id, :wet, 0))
@@ -88,7 +88,7 @@ test "a confirmation that races the call is saved just if it's accepted, and is 
 test "nothing is canceled while the fair needs it or may need it" {
   play(() => {
     Scene { id, ann, bo, .. } = spring_fair()
-    canceling = Server.lists.mark(id, Seen.of(find(bo, id, each("Marquee", "Toilets"))), :canceled)
+    canceling = Server.lists.mark(id, priced(find(bo, id, each("Marquee", "Toilets"))), :canceled)
     expect ann.send(canceling) fails e and e.message.contains("no call has gone against it")
     ann.send(calling(id, :wet, 0))
     expect ann.send(canceling) fails e and e.message.contains("no call has gone against it")
@@ -98,7 +98,7 @@ test "nothing is canceled while the fair needs it or may need it" {
 test "nobody ticks off someone else's list but the organizer" {
   play(() => {
     Scene { id, ann, bo, cy } = spring_fair()
-    confirming = Server.lists.mark(id, Seen.of(find(bo, id, "Marquee")), :confirmed)
+    confirming = Server.lists.mark(id, priced(find(bo, id, "Marquee")), :confirmed)
     expect cy.send(confirming) fails e and e.kind is :forbidden
     expect joined("Mal").send(confirming) fails e and e.kind is :not_found
     ann.send(confirming)
@@ -110,7 +110,7 @@ test "a tick lasts through an edit, and when its owner is taken off the crew" {
   play(() => {
     Scene { id, ann, bo, .. } = spring_fair()
     ann.send(calling(id, :wet, 0))
-    bo.send(Server.lists.mark(id, Seen.of(find(bo, id, "Ice cream van")), :canceled))
+    bo.send(Server.lists.mark(id, priced(find(bo, id, "Ice cream van")), :canceled))
     van = find(bo, id, "Ice cream van")
     with_number = arrangements.Details { ..van.details, contact: "555 0100" }
     _ = bo.send(Server.arrangements.update(id, van.id, Edit.of(van.details, with_number)))

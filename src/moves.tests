@@ -9,7 +9,7 @@ import ./fairs
 import ./ledger { explanation, totals }
 import ./lists
 import ./main { play }
-import ./scene { Scene, calling, find, march, move, revise, spring_fair, tick, wait_until }
+import ./scene { Scene, calling, find, march, move, priced, revise, spring_fair, tick, wait_until }
 
 with scenarios, test_tabs
 
@@ -201,7 +201,7 @@ test "of a move and a tick at once, just the one that's saved is accepted" {
       tasks.map_index(2, i => if i == 0 {
         ann.post_call(Server.arrangements.update(id, van.id, Edit.of(van.details, later)))
       } else {
-        bo.post_call(Server.lists.mark(id, Seen.of(van), :canceled))
+        bo.post_call(Server.lists.mark(id, priced(van), :canceled))
       })
     })
 

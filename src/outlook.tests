@@ -4,7 +4,9 @@ import server/scenarios { TestClient, wait }
 import ./fairs
 import ./lists
 import ./main { play }
-import ./scene { Scene, arrange, calling, empty_fair, find, march, set_currency, spring_fair }
+import ./scene {
+  Scene, arrange, calling, empty_fair, find, march, priced, set_currency, spring_fair,
+}
 
 with scenarios, test_tabs
 
@@ -166,7 +168,7 @@ test "the cost of a call stays as it was made, while the crew's progress moves o
     Scene { id, ann, bo, cy } = spring_fair()
     wait(33h)
     ann.send(calling(id, :dry, 600))
-    cy.send(Server.lists.mark(id, Seen.of(find(cy, id, "Outdoor stage")), :confirmed))
+    cy.send(Server.lists.mark(id, priced(find(cy, id, "Outdoor stage")), :confirmed))
     wait(43h)  // Thursday at 13:00, when the hall is no longer free to cancel
     tab = ann.open_tab("/fairs/{id}")
     expect tab.texts(css(".bill dt, .bill dd")) == ["Marquee", "$600", "Cost of the call", "$600"]
@@ -177,7 +179,7 @@ test "the cost of a call stays as it was made, while the crew's progress moves o
     ]
 
     for title in ["Marquee", "Soup urns"] {
-      bo.send(Server.lists.mark(id, Seen.of(find(bo, id, title)), :canceled))
+      bo.send(Server.lists.mark(id, priced(find(bo, id, title)), :canceled))
     }
 
     wait(3s)

@@ -26,7 +26,8 @@ Nudges is jobs.Queue {
   Value = Nudge
 }
 
-// A fair that an earlier release called has no alarm, or one that may have been set by a wrong clock. Run this at each start.
+// A fair that an earlier release called has no alarm, or one that may have been set by a wrong
+// clock. Run this at each start.
 pub fn set_missing_alarms() {
   database.change(rules.no_caller(), (db, tx) => {
     for id in db.fairs.all().keys() {

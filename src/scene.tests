@@ -97,8 +97,13 @@ pub fn find(person: TestClient, fair_id: Str, title: Str) -> Arrangement {
   rows.first_where(row => row.item.details.title == title)?.item else panic("it isn't listed")
 }
 
+// The arrangement as a list in dollars would show it.
+pub fn priced(item: Arrangement) -> Seen<lists.Priced> {
+  Seen.of(lists.Priced { item, currency: :usd })
+}
+
 pub fn tick(person: TestClient, fair_id: Str, title: Str, status: Status) {
-  person.send(Server.lists.mark(fair_id, Seen.of(find(person, fair_id, title)), status))
+  person.send(Server.lists.mark(fair_id, priced(find(person, fair_id, title)), status))
 }
 
 pub fn correct(person: TestClient, fair_id: Str, title: Str, charge: Money) {

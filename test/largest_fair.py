@@ -79,7 +79,7 @@ def run_fair():
     assert len(stairs) == LIMIT and stairs[-1]["step"]["if_dry"] == 250 * 10**9
 
     for row in call("arrangements/list", fair_id=fair_id):
-        call("lists/mark", fair_id=fair_id, seen=row["item"], status="confirmed")
+        call("lists/mark", fair_id=fair_id, seen={"item": row["item"], "currency": "usd"}, status="confirmed")
     details = call("fairs/update", fair_id=fair_id, change={"was": details, "now": {**details, "currency": "eur"}})
     assert [row["item"]["status"] for row in call("arrangements/list", fair_id=fair_id)] == ["held"] * LIMIT
 
@@ -97,7 +97,7 @@ def run_fair():
     for section, goal in [("to_cancel", "canceled"), ("to_confirm", "confirmed")]:
         for status in [goal, "held", goal]:
             for row in call("lists/all", fair_id=fair_id)[0][section]:
-                call("lists/mark", fair_id=fair_id, seen=row["item"], status=status)
+                call("lists/mark", fair_id=fair_id, seen={"item": row["item"], "currency": "eur"}, status=status)
     call("fairs/delete", fair_id=fair_id, seen=details)
     return seconds_to_fill
 
@@ -135,7 +135,7 @@ def run_losing_plan(seconds_to_fill, log):
         time.sleep(0.1)
 
     for row in call("arrangements/list", fair_id=fair_id):
-        call("lists/mark", fair_id=fair_id, seen=row["item"], status="canceled")
+        call("lists/mark", fair_id=fair_id, seen={"item": row["item"], "currency": "usd"}, status="canceled")
     for dollars, row in enumerate(call("arrangements/list", fair_id=fair_id), 1):
         call("lists/correct_charge", fair_id=fair_id, seen=row["item"], charge=dollars)
     began = time.monotonic()

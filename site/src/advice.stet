@@ -50,7 +50,9 @@ pub fn about_limit(fair: Details, outlook: Outlook) -> Text? {
   most = words.money((try fair.loss_limit).units, fair.currency)
   match try outlook.limit {
     :never_reached => "Neither call ever costs more than the limit of {most}."
-    :call_by(last) => "To be sure of losing no more than {most}, call by {words.last_free_time(last, fair)}."
-    :passed(last) => "Since {words.last_free_time(last, fair)}, a call can cost more than the limit of {most}."
+    :call_by(last) =>
+      "To be sure of losing no more than {most}, call by {words.last_free_time(last, fair)}."
+    :passed(last) =>
+      "Since {words.last_free_time(last, fair)}, a call can cost more than the limit of {most}."
   }
 }

@@ -3,15 +3,16 @@ import calls
 import icons { Icon }
 import widgets/dialog
 import ../../share/values { Currency }
-import ../../src/arrangements { Arrangement, Listed, Status }
+import ../../src/arrangements { Listed, Status }
 import ../../src/fairs { Fair }
-import ../../src/lists
+import ../../src/lists { Priced }
 import ./layout { Field }
 import ./pieces { NeedBadge, StatusLabel }
 import ./words
 
 pub view ListRow(fair: Fair, row: Listed, goal: Status, on.ask_to_undo) {
-  live decision = calls.deciding_on(row.item)
+  live decision = calls.deciding_on(Priced { item: row.item, currency: fair.details.currency })
+  live correction = calls.deciding_on(row.item)
   live details = row.item.details
   live is_done = row.item.status == goal
   var is_correcting = false
@@ -66,7 +67,7 @@ pub view ListRow(fair: Fair, row: Listed, goal: Status, on.ask_to_undo) {
       <dialog.AlertDialog aria-label="Correct the charge" on.close={@is_correcting = false}>
         <form
           on.submit={
-            await Server.lists.correct_charge(fair.id, @decision.seen, form)
+            await Server.lists.correct_charge(fair.id, @correction.seen, form)
             @is_correcting = false
           }
         >
@@ -97,8 +98,8 @@ pub view ListRow(fair: Fair, row: Listed, goal: Status, on.ask_to_undo) {
 }
 
 // `row` is as it was when Undo was pressed, so the answer is refused if it has changed since.
-pub view UndoQuestion(fair: Fair, row: Listed, on.accept: calls.Seen<Arrangement>, on.close) {
-  live decision = calls.deciding_on(row.item)
+pub view UndoQuestion(fair: Fair, row: Listed, on.accept: calls.Seen<Priced>, on.close) {
+  live decision = calls.deciding_on(Priced { item: row.item, currency: fair.details.currency })
   live terms = row.item.details.terms
 
   <dialog.AlertDialog aria-label="Undo the cancellation" on.close={on.close()}>

@@ -1,9 +1,9 @@
 // One person's list of what to cancel and what to confirm.
 import calls
 import icons { Icon }
-import ../../src/arrangements { Arrangement, Listed, Status }
+import ../../src/arrangements { Listed, Status }
 import ../../src/fairs { Fair }
-import ../../src/lists { Checklist }
+import ../../src/lists { Checklist, Priced }
 import ./fair_layout { FairLayout }
 import ./list_row { ListRow, UndoQuestion }
 import ./pieces { CallBanner }
@@ -92,7 +92,7 @@ view Group(
   // This isn't in the row's view, so that the question outlasts a row that's given to someone else.
   var undoing: Listed? = none
 
-  action undo(seen: calls.Seen<Arrangement>) {
+  action undo(seen: calls.Seen<Priced>) {
     overlap if running
 
     @undoing = none
