@@ -34,6 +34,7 @@ The lists:
 
 - A last free time that's written out without its year is within 180 days of the fair's opening.
 - After the call, nobody is given something to do by someone else without an email being owed to them, and a restart doesn't lose that email.
+- Nobody confirms a cost, or a currency, other than the one that they were shown.
 - Outside the losing plan, whatever shows as confirmed has the name and cost that it had when it was confirmed.
 - An edit never makes a tick, and in the losing plan it never changes one.
 - A called fair can't be deleted while canceling something could still save money.
@@ -100,6 +101,7 @@ The saved data. The server doesn't start on rows from an upgrade that break one 
 - The link to join outlasts someone's leaving, and a handover. Whoever left can come back until the organizer replaces it.
 - A disabled account keeps its arrangements, can be given more, and gets no email. The crew isn't told. If it's the organizer's, nobody can make the call until staff enable it again.
 - A fair has one currency. Changing it doesn't convert any cost, and undoes all of the fair's confirmations, which Settings warns of. After the call it can't be changed.
+- A confirmation from a screen that showed another currency is refused, and names both. No other change to the fair's settings refuses one.
 - A fair has up to 100 people and 500 arrangements. A cost is from 0 to 10,000,000, and a year from 2000 to 2099.
 - One person organizes up to 100 fairs, counting old ones until they're deleted. An account makes up to 5,000 changes in a day, and the call counts as one. Nothing limits the number of accounts.
 - A staircase that's too wide for the screen opens at "Now", or "Called", with as much of what follows as fits, and its amounts stay in view. It keeps to that through edits and new widths until the reader scrolls or touches it, and is then left alone.

@@ -36,6 +36,9 @@ test "someone works through their list, and takes back a slip" {
     tab.click("Mark confirmed: Village hall")
     expect tab.is_visible("Stage · All done") and tab.count(css(".count")) == 0
     expect tab.texts(css(".status")) == ["Canceled", "Confirmed"]
+    tab.click("Correct charge: Outdoor stage")
+    tab.type("What the supplier charged", "25")
+    tab.click("Save")
     tab.click("Undo Outdoor stage")
     tab.click("Discard the record")
     expect tab.is_visible("Stage · 1 to cancel")

@@ -218,13 +218,11 @@ export mutation mark(
   (viewer, id) = (access.viewer(db, user, fair_id), seen.value.item.id)
   saved = access.arrangement_to_change(db, viewer, id)
   check_fits_call(viewer.fair, saved.details, status)
-  is_undoing_cancellation = seen.value.item.status is :canceled and status is :held
-  stale_answer: Text =
-    "“{saved.details.title}” has changed since you were asked, so nothing was undone."
-  seen.check_unchanged(
-    Priced { ..seen.value, item: arrangements.shown(id, saved) },
-    message: if is_undoing_cancellation { stale_answer } else { none },
-  )
+
+  // Only a confirmation depends on the currency.
+  currency = if status is :confirmed { viewer.fair.details.currency } else { seen.value.currency }
+  current = Priced { item: arrangements.shown(id, saved), currency }
+  seen.check_unchanged(current, message: if_changed(seen.value, current, status))
   if status == saved.status { return }
   if saved.status is :canceled {
     reminders.drop_missed(edit db, viewer, seen.value.item, tx.now)
@@ -239,6 +237,18 @@ export mutation mark(
   marked = state.Arrangement { ..saved, status, cancellation }
   db.arrangements.put((fair_id, id), Private(fair_id, marked))
   call_mail.queue_if_new_work(edit tx, viewer, saved, marked)
+}
+
+// What to say if a tick is refused for a change. It's none where the usual words will do.
+fn if_changed(seen: Priced, current: Priced, status: Status) -> Text? {
+  title = current.item.details.title
+  if seen.currency != current.currency {
+    "The fair's currency has changed from {seen.currency.code} to {current.currency.code}, so “{title}” wasn't confirmed. Check its cost, and confirm it again."
+  } else if seen.item.status is :canceled and status is :held {
+    "“{title}” has changed since you were asked, so nothing was undone."
+  } else {
+    none
+  }
 }
 
 fn canceling(terms: Terms, person_id: Str, at: Moment) -> Cancellation {

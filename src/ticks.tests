@@ -1,8 +1,12 @@
 // What an edit does to a tick.
+import calls { Edit }
+import tasks
 import test_tabs { css }
 import server/scenarios { wait }
+import ./fairs
+import ./lists
 import ./main { play }
-import ./scene { Scene, calling, find, revise, spring_fair, tick }
+import ./scene { Scene, calling, find, priced, revise, set_currency, spring_fair, tick }
 
 with scenarios, test_tabs
 
@@ -109,5 +113,36 @@ test "a late confirmation is refused if the currency has changed, but not for a 
     expect find(bo, id, "Marquee").status is :confirmed
     expect tab.texts(css(".done .stakes"))[0]
       .starts_with(if is_in_pounds { "£600 " } else { "$600 " })
+  })
+}
+
+test "a currency that changes on the screen just before a press doesn't slip by, as a cost wouldn't" {
+  play(() => {
+    Scene { id, ann, bo, .. } = spring_fair()
+    tab = bo.open_tab("/fairs/{id}/list")
+    set_currency(ann, id, :gbp)
+    wait(3s)
+    tab.click("Mark confirmed: Marquee")
+    expect find(bo, id, "Marquee").status is :held and tab.has_text(css("#notices"), "changed")
+    tab.click("Mark confirmed: Marquee")
+    expect find(bo, id, "Marquee").status is :confirmed
+  })
+}
+
+test "a confirmation that races a new currency never ends up confirmed in it" {
+  play(() => {
+    Scene { id, ann, bo, .. } = spring_fair()
+    confirming = Server.lists.mark(id, priced(find(bo, id, "Marquee")), :confirmed)
+    was = ann.send(Server.fairs.one(id)).details
+    changing = Server.fairs.update(id, Edit.of(was, fairs.Details { ..was, currency: :gbp }))
+    replies = simulate(only: [], () => {
+      tasks.map_index(2, i => if i == 0 {
+        ann.post_call(changing)
+      } else {
+        bo.post_call(confirming)
+      })
+    })
+
+    expect replies[0].status() == 200 and find(bo, id, "Marquee").status is :held
   })
 }
