@@ -44,7 +44,10 @@ pub fn reset_alarms_when_clock_goes_back() {
   loop {
     if not set_after(database.state(), Clock.now()).is_empty() {
       database.change(rules.no_caller(), (db, tx) => {
-        for id in set_after(db, tx.now) { db.alarms.put(id, Alarm.at_once(tx.now)) }
+        for id in set_after(db, tx.now) {
+          if not db.fairs.has(id) { panic("an alarm doesn't outlive its fair") }
+          db.alarms.put(id, Alarm.at_once(tx.now))
+        }
       })
     }
 
