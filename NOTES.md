@@ -3,8 +3,8 @@
 ## Open questions
 The ticket leaves these open. Each says what the app does today.
 
-- **Should a new time change the cost of the call, if it moves from before the call to after it, or back?** It doesn't, since that cost always stays as it was. The bill goes by the times at the call, and the account and the staircase by the new one. So the staircase can differ from the bill where it's marked "Called", and the outlook says why.
-- **Should a new time's reminder be skipped if it would have been due before the call?** It isn't, and goes within five minutes, since the call's email gave the old time.
+- **Which reminders does a call skip, if the clock was wrong when it was made?** The server can't tell a call that was timed too late from a clock that's now too early. So while the clock is before the call's time, it skips none, and may send one that it had skipped. Once the clock has passed that time, it goes by it. The call's cost always does.
+- **Should the call's email, and "Your list has changed", outlast a wrong clock as reminders do?** They don't if the relay fails while the clock is more than three days ahead, and are then given up.
 
 ## Rules that always hold
 Who may see and do what:
@@ -22,7 +22,7 @@ The call:
 - Only the organizer makes the call.
 - A call is made once. It can't be changed or backdated.
 - The cost of a call is the sum of the unneeded arrangements whose free cancellation time has passed, by the times as they stand at the call.
-- The cost of a call stays as it was when the call was made, and its bill adds up to it. No cancellation, charge or new time changes either.
+- The cost of a call stays as it was when the call was made, and its bill adds up to it. No cancellation, charge or new time changes either, even a time that moves from before the call to after it, or back.
 - Waiting never makes a call cheaper, and the staircase shows what a call would really cost, by the times as they stand now.
 - The organizer is never held to a cost that they weren't shown.
 - After the call, nobody can confirm an arrangement from the losing plan, even from an old screen.
@@ -49,6 +49,7 @@ Canceling:
 - Nobody is reminded of something that's canceled or no longer free to cancel.
 - A reminder that's recorded as gone isn't repeated, even after a restart. Only a change of time starts an arrangement's reminders afresh.
 - A reminder that's still owed isn't lost because the server's clock was wrong for a while.
+- A new time's reminder isn't skipped for having been due before the call.
 - Nobody is sent a reminder for a time that has been replaced, and a restart doesn't lose the reminders for the new one.
 - Undoing a tick doesn't bring back a reminder that fell due while it was canceled. A later one still goes.
 
@@ -63,7 +64,7 @@ The saved data. The server doesn't start on rows from an upgrade that break one 
 - A call and the staircase count whole costs, whatever a supplier may refund. A deposit is an arrangement of its own.
 - Something can be confirmed before the call. That doesn't change what a call costs, and if its plan loses, it goes on the list to cancel.
 - Before the call, a cost that's already lost can be edited or removed, so that mistakes can be put right. The call then looks that much cheaper, and nothing records it.
-- After the call, the staircase stays as of the call, and says so. Its steps follow any new times, and it then says that too. A step whose time is before the call is marked "(before the call)", and no other is marked.
+- After the call, the staircase stays as of the call, and says so. Its steps follow any new times, and it then says that too. So it can differ from the bill where it's marked "Called". A step whose time is before the call is marked "(before the call)", and no other is marked.
 - A call saves neither its cost nor its staircase. So edits to the winning plan redraw the other call's line, and an upgrade that rewrote costs or times would change the bill. An arrangement whose time moves keeps the one that it had at the call, for the bill.
 - At the very moment of its last free time, an arrangement is still free to cancel. The server's clock decides.
 - Times are typed and shown in the device's time zone. Emails use the zone that the fair was started in, and name it.

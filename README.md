@@ -19,6 +19,7 @@ For every change to the saved data, including any kind that's added later (src/r
 - Marking something canceled records who did it, the server's time, and a charge of nothing up to and including its last free time, or its whole cost after that. Who and when stay the same for as long as it's canceled.
 - The last free time of something canceled never changes while it's canceled.
 - The call, and each new time in the losing plan, is saved with a note to look for reminders at once. A new time also clears the record of which reminders that arrangement has had. Nothing else clears it, short of deleting the fair.
+- Each note of when to look for reminders records the time by the clock that set it. Looking again when the clock goes back is only tested.
 - Outside the losing plan, nothing stays confirmed through a change to its name, its cost or the fair's currency.
 - After the call, a change that gives someone else something to do queues an email. That the queue then holds it is checked on every such change, and who it goes to is only tested.
 - A called fair isn't deleted while anything in its losing plan costs something, can still be canceled free, and isn't marked as canceled.
@@ -49,13 +50,14 @@ For the account (src/ledger.stet):
 For reminders (src/reminders.stet):
 - What's picked for someone's email is never canceled or past its last free time, and has no arrangement twice.
 - Otherwise, a losing arrangement that costs something is picked for whoever looks after it from 24 hours before its last free time, and for them and the organizer from two hours before. Nothing else is picked.
-- A reminder is skipped if it fell due before the call and the time hasn't moved since. It's also skipped if it, or that person's two-hour one, has been dealt with already. Recording which have been, and looking that up, are only tested.
+- A reminder is skipped if it fell due before the call, the time hasn't moved since, and the server's clock isn't before the call. It's also skipped if it, or that person's two-hour one, has been dealt with already. Recording which have been, and looking that up, are only tested.
 
 For the call and the lists (src/call.stet, src/lists.stet, src/arrangements.stet and src/fairs.stet):
 - The organizer's first call is accepted if the cost that they saw is its real cost at that moment, in the fair's currency, and every other call is refused.
 - Each member of the crew has one list, and each arrangement is listed exactly once, for the person who looks after it.
 - Before the call, an arrangement is to confirm if both plans need it, and otherwise on hold. Afterward, it's to confirm if it's needed, and otherwise to cancel.
-- Ticking one off is accepted just if it's by that person or the organizer, the arrangement is as they saw it, and the tick fits: "canceled" if its plan has lost, and "confirmed" if not.
+- Ticking one off is accepted just if it's by that person or the organizer, the arrangement is as they saw it, and the tick fits: "canceled" if its plan has lost, and "confirmed" if not. A confirmation also needs the fair's currency to be the one that they saw.
+- What's confirmed has the cost and the currency that came with the request. That the page sends the ones that it showed is only tested.
 - An edit undoes a confirmation just if it changes the name or cost of something outside the losing plan. It changes a tick in no other way.
 - An edit keeps a cancellation's record, and undoing the tick discards it.
 - A new last free time, with no other change, is accepted from an up-to-date form just if it's by that person or the organizer and the arrangement isn't canceled. It saves that time.
@@ -75,9 +77,11 @@ For who sees what (src/access.stet, src/crew.stet and src/privacy.stet):
 - Only staff can set someone else's name. That's checked on every change.
 
 ## What's only tested
-- Everything on the page, including the drawing and which quote it sends with a call. The tests read back figures and lines that were worked out by hand.
+- Everything on the page, including the drawing and where it's scrolled to, the question before an undo, and which quote it sends with a call. The tests read back figures and lines that were worked out by hand.
+- That a last free time has its year just when it's far from the fair, on the page and in emails.
 - The emails: that they're sent, and how soon, that nothing else sends one, who gets which list, its wording, and trying again when the mail relay fails.
 - Reminders: that they go on time, share an email, skip disabled accounts, reach fairs that an earlier release called, and aren't repeated by a restart or brought back by an undo. That a new time's reminders go, and that an email for the old time isn't counted as one of them. A plain model checks them and the account over random weeks.
+- That a wrong clock neither loses nor repeats a reminder. Another model checks that, with clocks that are ahead or behind, restarts and a relay that's down.
 - Which arrangements the account's lines name, that they go largest first, and that none is for zero. The name and charge that a list shows for a cancellation too.
 - That adding, editing and removing arrangements, and changing a fair or its crew, accept a valid request and save what was asked for. The limits of 500 arrangements and of 5,000 changes a day too.
 - The number and the total that a refused delete gives, and the wording of every refusal but an outsider's.
@@ -90,14 +94,14 @@ For who sees what (src/access.stet, src/crew.stet and src/privacy.stet):
 ## Reading the code
 NOTES.md has the rules and the open questions. Start at src/state.stet, which has the saved data, and then read rules, invariants, access and costs beside it. Only proofs use saved_rows, fixed_cost, list_proofs, ledger_proofs and privacy. The account is in ledger, since account is about signing in. Most other files in src/ export what the screens in site/src/ call. Most tests start from the fair in src/scene.tests.
 
-The page uses Stet's look, data tables, dialogs, menus, toasts and tooltips. It leaves out tabs, since each of a fair's sections has its own address and so is a link, and the combobox, since its two choices are short enough for a select. It leaves out relative_time, since the time that's left has to go by the server's clock. Stet has no part for charts, so the staircase is drawn by hand. The account, like the bill, is a sum in a fixed order, and so isn't a data table.
+The page uses Stet's look, data tables, dialogs, menus, toasts and tooltips. It leaves out tabs, since each of a fair's sections has its own address and so is a link, and the combobox, since its two choices are short enough for a select. It leaves out relative_time, since the time that's left has to go by the server's clock. The question before an undo is a dialog and not `dialog.confirm`, whose question vanishes if someone else undoes the tick first. Stet has no part for charts, so the staircase is drawn by hand. The account, like the bill, is a sum in a fixed order, and so isn't a data table.
 
 Admins and staff only manage accounts, and can't see a fair unless they're on its crew. Any admin can demote or disable another.
 
 ## Putting it online
 Stet's pages are experimental, and `stet doc KNOWN.pages` lists their known bugs.
 
-For a hosting service, run `stet release --verify --target x86_64-linux-gnu` and then `stet deploy docker`, which adds a Dockerfile and out/backup. Ship everything in out/, and give it these settings. `stet doc DEPLOY BACKUPS` has the rest. An earlier release may refuse this one's data, since it doesn't know of moved times, so take a backup first.
+For a hosting service, run `stet release --verify --target x86_64-linux-gnu` and then `stet deploy docker`, which adds a Dockerfile and out/backup. Ship everything in out/, and give it these settings. `stet doc DEPLOY BACKUPS` has the rest. An earlier release may refuse this one's data, since it doesn't know of moved times or of when a reminder's alarm was set, so take a backup first.
 - HOST=0.0.0.0 serves other machines, and PORT is 8080 by default. HOSTS lists the names that people call it by, separated by commas, such as notes.example.com or a router's nas.lan or nas.fritz.box. The server refuses any other, apart from an address or a local name such as localhost.
 - STET_BEHIND_PROXY=https says that a proxy in front of it handles TLS. With no proxy, as on a local network, set it to `none`. Passwords and cookies then travel unencrypted.
 - DATA is the folder that it saves in, which has to be on a disk that lasts. After the first start, set DATA_THERE=1, so that it won't start empty if that disk is missing. Back it up with `out/backup --from FOLDER --to NEW_FOLDER`, and never with cp.

@@ -1,4 +1,5 @@
 # Reviews
+Each says what was found at the time. Both bugs have since been fixed, and so have the phone's staircase, the one-tap undo and the missing year.
 
 ## 2027-01-08, of cd8a04d
 This looked where the review below didn't. **It found two bugs, and neither is likely in an ordinary week.** "The Spring Fair" is the one in src/scene.tests, and times are in UTC.
