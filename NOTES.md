@@ -1,11 +1,5 @@
 # Notes
 
-## Open questions
-The ticket leaves these open. Each says what the app does today.
-
-- **Which reminders does a call skip, if the clock was wrong when it was made?** The server can't tell a call that was timed too late from a clock that's now too early. So while the clock is before the call's time, it skips none, and may send one that it had skipped. Once the clock has passed that time, it goes by it. The call's cost always does.
-- **Should the call's email, and "Your list has changed", outlast a wrong clock as reminders do?** They don't if the relay fails while the clock is more than three days ahead, and are then given up.
-
 ## Rules that always hold
 Who may see and do what:
 
@@ -87,13 +81,13 @@ The saved data. The server doesn't start on rows from an upgrade that break one 
 - The call's email goes to whoever is on the crew at that moment, and leaves out what they've already ticked off.
 - After the call, "Your list has changed" goes to anyone for whom another person's act makes new work: giving them something that's still to do, adding it for them, or undoing its tick, by hand or by an edit. Nothing else sends it, not even a new name, cost or time for what's already to do.
 - That email goes at once, laid out like the call's, with the list as it stands then, even if nothing is left. Changes share one only while it's waiting to go.
-- If either email fails or is refused, it's tried again until three days after the call, or after the latest change that it's for. Neither goes to someone who has left by then, or whose account is disabled.
+- If either email fails or is refused, it's tried again until three days after the call, or after the latest change that it's for. That goes by the server's clock, right or wrong. Neither goes to someone who has left by then, or whose account is disabled.
 - After the call, a losing arrangement that costs something and isn't canceled gets two reminders, headed "Cancel soon". One is due 24 hours before its last free time, to whoever looks after it, and the other two hours before, to them and the organizer. Any that fell due before the call are skipped, unless its time has moved since, or the server's clock is now before the call.
 - Each change of time starts both reminders afresh, even a change back to an earlier value. One that's already due goes at once, unless the new time has passed.
 - A reminder goes within five minutes. A person's reminders for one fair that are ready together share an email, which names each arrangement once.
 - A reminder that's held up is tried about every minute, until the last free time. That includes one that fell due after an earlier release's call, before there were reminders.
 - Once a wrong clock is put right, what's still owed goes as usual, with no restart or edit, and what's already due goes within five minutes, unless its last free time has passed. One that went, or was dropped for a tick or a disabled account, while the clock was wrong isn't sent again.
-- A reminder can arrive twice if the relay takes it without answering, or the server is killed before it has recorded the answer.
+- A reminder can arrive more than once. A relay that takes it and never answers gets a copy at each try, and there's another if the server is killed before it has recorded the answer.
 - Who gets a reminder, and whether it's needed, are decided when it's sent. One that has gone, or was dropped for a tick or a disabled account, isn't sent again for a new owner, a new organizer or an account that's enabled again. Nobody gets the two-hour one twice by changing roles.
 - A delete is refused while anything in the losing plan costs something, can still be canceled free, and isn't marked as canceled. The refusal gives their number and total cost. Any other fair can be deleted, and its lists go with it.
 - Only the organizer gives an arrangement to someone else.
