@@ -12,7 +12,8 @@ import ./lists
 import ./main { play }
 import ./people
 import ./scene {
-  Scene, arrange, calling, entry, find, give, march, own_id, priced, revise, spring_fair, tick,
+  Scene, arrange, calling, entry, find, give, march, move, own_id, priced, revise, spring_fair,
+  tick, utc,
 }
 import ./turnover
 
@@ -92,6 +93,25 @@ test "someone is emailed when an arrangement is added for them" {
     ann.send(Server.arrangements.add(id, entry(own_id(cy, id), "Mats", :both, 0, march(5, 9))))
     expect counts_in_five_minutes(since) == [0, 0, 1]
     expect changes_mailed_to("Cy", since)[0].has("- Mats, 0.00 USD")
+  })
+}
+
+test "its list goes by a time that has moved, with the year if that's far from the fair" {
+  play(() => {
+    Scene { id, ann, bo, cy } = wet_fair()
+    wait(1m)
+    since = checkpoint()
+    move(cy, id, "Outdoor stage", utc("2028-06-05T12:00"))
+    give(ann, id, "Outdoor stage", bo)
+    expect counts_in_five_minutes(since) == [0, 1, 0]
+    expect changes_mailed_to("Bo", since)[0][2..8] == [
+      "To cancel:",
+      "- Ice cream van, 150.00 USD",
+      "  Free to cancel until Wed, Mar 3, 7:00 AM EST",
+      "- Outdoor stage, 900.00 USD",
+      "  Free to cancel until Mon, Jun 5, 2028, 8:00 AM EDT",
+      "",
+    ]
   })
 }
 

@@ -1,10 +1,11 @@
 // Reminders, when the server's clock is wrong for a while.
 import sim
 import server/scenarios { PeerResponse, checkpoint, kill, move_clock, set_peer, start, wait }
+import ./fairs
 import ./main { play }
 import ./moves { wet_monday }
 import ./reminders { reminders_all_week, reminders_since }
-import ./scene { Scene, calling, march, move, run_until, spring_fair, wait_until }
+import ./scene { Scene, arrange, calling, march, move, run_until, spring_fair, wait_until }
 
 with scenarios
 
@@ -94,6 +95,47 @@ test "what a late call skipped stays skipped through a clock that's briefly a we
     wait(30s)
     move_clock(0s - by)
     expect reminders_all_week(since).is_empty()
+  })
+}
+
+test "what a late call skipped goes once if the clock is set back to before the call" {
+  play(() => {
+    Scene { id, ann, .. } = spring_fair()
+    wait_until(march(4, 11))
+    since = checkpoint()
+    ann.send(calling(id, :wet, 150))
+    wait(10m)
+    expect reminders_since(since).is_empty()
+
+    move_clock(-30m)
+    wait(5m)
+    sent: List<Text> = ["Thu 11:10 Ann: Outdoor stage", "Thu 11:10 Cy: Outdoor stage"]
+    expect reminders_since(since) == sent
+    move_clock(30m)
+    expect reminders_all_week(since) == sent
+  })
+}
+
+test "two fairs both keep their reminders through a wrong clock, though one's zone is unknown" {
+  play(() => {
+    Scene { bo, .. } = wet_monday()
+    wait(10s)
+    details = fairs.Details { name: "Mars Fair", opens: march(6, 10) }
+    other = bo.send(Server.fairs.start("Mars/Olympus", details))
+    arrange(bo, other, "Gazebo", :wet, 80, march(3, 15))
+    since = checkpoint()
+    bo.send(calling(other, :dry, 0))
+    wait(1m)
+    [mail] = since.outgoing_calls("MAIL") else panic("only Bo is on its crew")
+    expect mail.body.lines().has("  Free to cancel until Wed, Mar 3, 3:00 PM UTC")
+
+    move_clock(168h)
+    wait(10s)
+    move_clock(-168h)
+    found = reminders_all_week(since)
+    expect found.filter(it => it.contains("Gazebo"))
+      == ["Tue 15:00 Bo: Gazebo", "Wed 13:00 Bo: Gazebo"]
+    expect found.filter(it => not it.contains("Gazebo")) == usual_reminders
   })
 }
 

@@ -2,9 +2,12 @@ import test_tabs { css, open_tab }
 import server/private_rows { Private }
 import server/scenarios
 import ./account { join_by_form, joined }
+import ./ledger { totals }
 import ./main { play }
 import ./crew
-import ./scene { Scene, arrange, calling, entry, link_code, march, own_id, spring_fair, tick }
+import ./scene {
+  Scene, arrange, calling, entry, link_code, march, own_id, set_currency, spring_fair, tick,
+}
 import ./turnover
 
 with scenarios, test_tabs
@@ -118,6 +121,24 @@ test "a called fair isn't deleted while canceling could save money, even from an
     scenarios.wait(2s)
     delete_fair(ann, id)
     expect bo.send(Server.fairs.mine()).is_empty()
+  })
+}
+
+test "in pounds, a refused charge, a refused delete and the totals show pence only if there are any" {
+  play(() => {
+    Scene { id, ann, bo, .. } = spring_fair()
+    set_currency(ann, id, :gbp)
+    ann.send(calling(id, :dry, 0, currency: :gbp))
+    tab = bo.open_tab("/fairs/{id}/list")
+    tab.click("Mark canceled: Soup urns")
+    tab.click("Correct charge: Soup urns")
+    tab.type("What the supplier charged", "41")
+    tab.click("Save")
+    expect tab.texts(css(".field-error")) == ["Enter a charge from zero to £40.50."]
+    expect delete_fair(ann, id) fails e
+      and e.message
+        == "This fair can't be deleted yet. Canceling 2 arrangements in time would still save £850."
+    expect totals(ann.open_tab("/fairs/{id}")) == ["£40.50", "£850", "£0"]
   })
 }
 

@@ -53,6 +53,25 @@ test "its owner is reminded a day before, and with the organizer two hours befor
   })
 }
 
+test "a dry call has the wet plan's reminders, and no others" {
+  play(() => {
+    Scene { id, ann, .. } = spring_fair()
+    since = checkpoint()
+    ann.send(calling(id, :dry, 0))
+    expect reminders_all_week(since) == [
+      "Mon 17:00 Bo: Marquee",
+      "Tue 15:00 Ann: Marquee",
+      "Tue 15:00 Bo: Marquee",
+      "Wed 12:00 Cy: Village hall",
+      "Thu 10:00 Ann: Village hall",
+      "Thu 10:00 Cy: Village hall",
+      "Thu 18:00 Bo: Soup urns",
+      "Fri 16:00 Ann: Soup urns",
+      "Fri 16:00 Bo: Soup urns",
+    ]
+  })
+}
+
 test "there are no reminders without a call, or if they all fell due before it" {
   play(() => {
     Scene { id, ann, bo, cy } = spring_fair()

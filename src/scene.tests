@@ -16,9 +16,10 @@ import ./lists
 // Ann is the organizer, Bo looks after the food, and Cy the stage.
 pub data Scene { id: Text, ann: TestClient, bo: TestClient, cy: TestClient }
 
-pub fn march(day: Int, hour: Int) -> When {
-  time.parse("2027-03-{day.zero_pad(2)}T{hour.zero_pad(2)}:00:00Z") else panic("no such time")
-}
+// As in "2028-06-05T12:00".
+pub fn utc(written: Str) -> When { time.parse("{written}:00Z") else panic("no such time") }
+
+pub fn march(day: Int, hour: Int) -> When { utc("2027-03-{day.zero_pad(2)}T{hour.zero_pad(2)}:00") }
 
 pub fn wait_until(at: Moment) { wait(at - Moment.from_ms(checkpoint().at)) }
 
@@ -130,12 +131,18 @@ pub fn give(organizer: TestClient, fair_id: Str, title: Str, taker: TestClient) 
   revise(organizer, fair_id, title, details => { details.owner_id = own_id(taker, fair_id) })
 }
 
-pub fn set_currency(organizer: TestClient, fair_id: Str, currency: Currency) {
+pub fn change_fair(organizer: TestClient, fair_id: Str, make_edit: fn(edit fairs.Details)) {
   was = organizer.send(Server.fairs.one(fair_id)).details
-  _ = organizer.send(Server.fairs.update(fair_id, Edit.of(was, fairs.Details { ..was, currency })))
+  var details = copy was
+  make_edit(edit details)
+  _ = organizer.send(Server.fairs.update(fair_id, Edit.of(was, details)))
+}
+
+pub fn set_currency(organizer: TestClient, fair_id: Str, currency: Currency) {
+  change_fair(organizer, fair_id, details => { details.currency = currency })
 }
 
 // The call, from a screen that showed it as costing `cost`.
-pub fn calling(fair_id: Str, weather: Weather, cost: Amount) -> ExportCall<()> {
-  Server.call.make(fair_id, Seen.of(call.Quote { weather, cost: cost.units, currency: :usd }), "")
+pub fn calling(fair_id: Str, weather: Weather, cost: Amount, currency: Currency = :usd) -> ExportCall<()> {
+  Server.call.make(fair_id, Seen.of(call.Quote { weather, cost: cost.units, currency }), "")
 }

@@ -1,20 +1,18 @@
 // When a last free time is written with its year.
 import calls { Edit, Seen }
 import test_tabs { BrowserTab, css }
-import time
 import tzdata
 import server/scenarios { checkpoint, wait }
-import ../share/values { When }
 import ./call
 import ./fairs
 import ./main { play }
 import ./moves { wet_monday }
 import ./outlook
-import ./scene { Scene, arrange, calling, empty_fair, march, move, spring_fair, tick }
+import ./scene {
+  Scene, arrange, calling, change_fair, empty_fair, march, move, spring_fair, tick, utc,
+}
 
 with scenarios, test_tabs
-
-fn utc(written: Str) -> When { time.parse("{written}:00Z") else panic("no such time") }
 
 test "a time in the wrong year shows it on the list, the table, the outlook and the email" {
   play(() => {
@@ -64,6 +62,20 @@ test "the year appears just past 180 days from the opening, on either side" {
     wait(3s)
     tab.click("Undo Outdoor stage")
     expect tab.has_text(css("dialog"), "its last free time, Mon, Sep 7, 2026, 9:59 AM,")
+  })
+}
+
+test "an open list gains a year when the fair's opening moves away" {
+  play(() => {
+    Scene { id, ann, bo, .. } = spring_fair()
+    tab = bo.open_tab("/fairs/{id}/list")
+    change_fair(ann, id, details => { details.opens = utc("2027-08-30T12:00") })
+    wait(3s)
+    expect tab.texts(css(".stakes")) == [
+      "$600 · Free to cancel until Tue, Mar 2, 2027, 5:00 PM",
+      "$150 · Free to cancel until Wed, Mar 3, 12:00 PM",  // exactly 180 days before
+      "$40.50 · Free to cancel until Fri, Mar 5, 6:00 PM",
+    ]
   })
 }
 
