@@ -3,18 +3,15 @@
 import error
 import json { Json }
 import logging
-import smtp
-import tzdata
-import unicode
-import zone { Zone }
 import server/backend { Tx }
 import server/jobs
 import server/mail
-import ../share/years
 import ./access { Viewer }
 import ./arrangements { Listed }
 import ./lists { Checklist }
 import ./mail_settings { Mailer }
+import ./mail_words { entry_for, one_line, zone_of }
+import ./mailboxes
 import ./state { Arrangement, database, Fair, State, Status, WeatherCall }
 
 const keep_trying_for = 72h
@@ -50,7 +47,7 @@ pub fn queue_if_new_work(edit tx: Tx, viewer: Viewer, was: Arrangement?, now: Ar
 // This replaces any that's waiting, so they can't pile up while mail is down. It can't rely on that
 // one instead, which may have read the list already.
 fn queue_change(edit tx: Tx, fair_id: Str, person_id: Str) {
-  owner = tray(fair_id, person_id)
+  owner = mailboxes.tray(fair_id, person_id)
   Letters {}.remove_for(edit tx, owner)
   Letters {}.add(edit tx, owner, Letter { fair_id, person_id, is_about_change: true })
 
@@ -62,12 +59,9 @@ fn is_done(fair: Fair, saved: Arrangement) -> Bool {
   saved.status == if fair.has_lost(saved.details.terms.need) { :canceled } else { :confirmed }
 }
 
-// A queue files a person's mail about a fair under this name.
-pub fn tray(fair_id: Str, person_id: Str) -> Text { "{fair_id}/{person_id}" }
-
 // Whether an email is waiting to tell this person that their list has changed.
 pub fn is_owed(tx: Tx, fair_id: Str, person_id: Str) -> Bool {
-  Letters {}.count_for(tx, tray(fair_id, person_id)) > 0
+  Letters {}.count_for(tx, mailboxes.tray(fair_id, person_id)) > 0
 }
 
 // Runs until the server stops.
@@ -89,24 +83,16 @@ pub fn send_queued() {
 // If this fails, it's called again later. By then the person may have left, and gets nothing.
 fn send(mailer: Mailer, site_url: Href, letter: Letter) {
   Letter { fair_id, person_id, .. } = letter
-  member = database.members().get(person_id) else return
-  if member.disabled { return }
-  address =
-    smtp.Address.parse_international(member.name) else fail jobs.give_up(error.other("bad address"))
+  address = match mailboxes.of(person_id) {
+    :open(found) => found
+    :closed => return
+    :bad_address => fail jobs.give_up(error.other("bad address"))
+  }
 
   link: Href = "{site_url}/fairs/{fair_id}/list"
   (subject, text) = letter_for(database.state(), letter, link, Clock.now()) else return
   with mail.Transport = mailer.relay {
-    jobs.require_sent(mail.try_send("", message(mailer, address, subject, text)))
-  }
-}
-
-pub fn message(mailer: Mailer, address: smtp.Address, subject: Str, text: Str) -> smtp.Mail {
-  smtp.Mail {
-    sender: smtp.Mailbox { name: "The Rain Plan", address: mailer.sender },
-    to: [smtp.Mailbox { name: "", address }],
-    subject,
-    text,
+    jobs.require_sent(mail.try_send("", mailboxes.message(mailer, address, subject, text)))
   }
 }
 
@@ -144,27 +130,3 @@ fn lines(fair: Fair, rows: [Listed], goal: Status) -> Text {
 
   if text.is_empty() { "Nothing.\n" } else { text }
 }
-
-pub fn zone_of(fair: Fair) -> Zone { tzdata.load(fair.zone) else Zone.new_utc() }
-
-pub fn entry_for(fair: Fair, local_zone: Zone, row: Listed, goal: Status) -> Text {
-  details = row.item.details
-  var text = "- {one_line(details.title)}, {details.terms.cost} {fair.details.currency.code}\n"
-  if not details.contact.is_blank() { text.add("  {one_line(details.contact)}\n") }
-  if goal is :canceled {
-    standing = if row.is_free_to_cancel {
-      "Free to cancel until"
-    } else {
-      "Free cancellation ended"
-    }
-
-    until = details.terms.free_until
-    day = if years.needs_year(until, fair.details.opens) { "%a, %b %-d, %Y" } else { "%a, %b %-d" }
-    text.add("  {standing} {local_zone.format("{day}, %-I:%M %p %Z", until)}\n")
-  }
-
-  text
-}
-
-// What follows a line break in a title could pass for a heading of the list.
-pub fn one_line(typed: Str) -> Text { unicode.words(typed).join(" ") }

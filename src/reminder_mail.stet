@@ -2,7 +2,6 @@
 // queues a job for each person who has any. The job works out what to say as it's sent.
 import json { Json }
 import logging
-import smtp
 import tasks
 import server/backend { Tx }
 import server/jobs
@@ -10,8 +9,9 @@ import server/mail
 import server/rules
 import ./access { Viewer }
 import ./arrangements { Listed }
-import ./call_mail { one_line }
 import ./mail_settings { Mailer }
+import ./mail_words { entry_for, one_line, zone_of }
+import ./mailboxes
 import ./reminders { Reminder }
 import ./state { Alarm, database, State }
 
@@ -76,7 +76,7 @@ fn ring(edit db: State, edit tx: Tx, fair_id: Str) {
   ready = reminders.ready(db, viewer, tx.now)
   for reminder in ready {
     // A person has one job at a time for a fair, or two could send the same reminder.
-    tray = call_mail.tray(fair_id, reminder.person_id)
+    tray = mailboxes.tray(fair_id, reminder.person_id)
     if Nudges {}.count_for(tx, tray) == 0 {
       Nudges {}.add(edit tx, tray, Nudge { fair_id, person_id: reminder.person_id })
     }
@@ -115,9 +115,9 @@ pub fn send_queued() {
 fn send(mailer: Mailer, site_url: Href, nudge: Nudge) -> List<Reminder> {
   draft = draft_for(database.state(), nudge, Clock.now()) else return []
   if draft.rows.is_empty() { return draft.covers }
-  address = address_of(nudge.person_id) else return draft.covers
+  :open(address) = mailboxes.of(nudge.person_id) else return draft.covers
   text = body(draft.viewer, draft.rows, site_url)
-  message = call_mail.message(mailer, address, "Cancel soon", text)
+  message = mailboxes.message(mailer, address, "Cancel soon", text)
 
   // A relay that hangs would otherwise hold a reminder up for ten minutes.
   options = mail.Options { final_reply_timeout: 3m }
@@ -137,7 +137,7 @@ fn send(mailer: Mailer, site_url: Href, nudge: Nudge) -> List<Reminder> {
 
 fn is_still_true(draft: Draft, nudge: Nudge) -> Bool {
   latest = draft_for(database.state(), nudge, Clock.now()) else return false
-  address_of(nudge.person_id) is not none and draft.rows.all(row => latest.rows.has(row))
+  mailboxes.of(nudge.person_id) is :open(_) and draft.rows.all(row => latest.rows.has(row))
 }
 
 data Draft { viewer: Viewer, rows: List<Listed>, covers: List<Reminder> }
@@ -146,12 +146,6 @@ fn draft_for(db: State, nudge: Nudge, now: Moment) -> Draft? {
   viewer = try access.viewer_by_id(db, nudge.person_id, nudge.fair_id)
   covers = reminders.ready(db, viewer, now).filter(it => it.person_id == viewer.id)
   Draft { rows: reminders.to_name(db, viewer, now), covers, viewer }
-}
-
-// It's none if they can't be sent anything.
-fn address_of(person_id: Str) -> smtp.Address? {
-  member = try database.members().get(person_id)
-  if member.disabled { none } else { smtp.Address.parse_international(member.name) }
 }
 
 fn settle(edit db: State, edit _tx: Tx, nudge: Nudge, covered: List<Reminder>) {
@@ -171,10 +165,10 @@ fn settle(edit db: State, edit _tx: Tx, nudge: Nudge, covered: List<Reminder>) {
 }
 
 fn body(viewer: Viewer, rows: [Listed], site_url: Href) -> Text {
-  (fair, local_zone) = (viewer.fair, call_mail.zone_of(viewer.fair))
+  (fair, local_zone) = (viewer.fair, zone_of(viewer.fair))
   var text = "Time is running out to cancel what {one_line(fair.details.name)} no longer needs.\n\nTo cancel:\n"
   for row in rows {
-    text.add(call_mail.entry_for(fair, local_zone, row, :canceled))
+    text.add(entry_for(fair, local_zone, row, :canceled))
     text.add("  Looked after by {one_line(row.owner)}\n")
   }
 
