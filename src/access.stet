@@ -17,7 +17,7 @@ pub check Viewer {
   reader: Reader,
 }
 
-// This takes anyone's id, so main.stet limits it to `viewer` and to the jobs that send mail.
+// This takes anyone's id, so main.stet limits it to `viewer` and to the jobs behind the emails.
 pub fn viewer_by_id(db: State, id: Str, fair_id: Str) -> Viewer? {
   claim (result is not none) == (db.fairs.has(fair_id) and db.crew.has((fair_id, id)))
   claim if result is some(found) { found.id == id and found.reader.owner == fair_id }
@@ -28,6 +28,13 @@ pub fn viewer_by_id(db: State, id: Str, fair_id: Str) -> Viewer? {
   fair = try db.fairs.get(fair_id)
   if not db.crew.has((fair_id, id)) { return none }
   Viewer { id, fair_id, fair, reader: private_rows.read_as(fair_id) }
+}
+
+// For a job that works on a whole fair. It's none if the fair has been deleted. It calls
+// `viewer_by_id`, so the same limit applies.
+pub fn organizer_as_viewer(db: State, fair_id: Str) -> Viewer? {
+  fair = try db.fairs.get(fair_id)
+  viewer_by_id(db, fair.organizer_id, fair_id) else panic("an organizer is on the crew")
 }
 
 pub const no_such_fair = "That fair has been deleted, or you aren't on its crew."

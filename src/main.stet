@@ -13,6 +13,7 @@ import server/http
 import server/private_rows
 import server/saved_state
 import ./access
+import ./alarms
 import ./call_mail
 import ./people
 import ./privacy
@@ -31,7 +32,7 @@ claim never uses private_rows.read_as except [
 claim never uses access.viewer_by_id except [
   access.viewer,
   call_mail.send_queued,
-  reminder_mail.ring_alarms,
+  alarms.ring_when_due,
   reminder_mail.send_queued,
 ]
 

@@ -1,19 +1,17 @@
-// The email that says "Cancel soon". A called fair's alarm rings when a reminder falls due, and
-// queues a job for each person who has any. The job works out what to say as it's sent.
+// The email that says "Cancel soon". A fair's alarm queues a job for each person who has a reminder
+// ready, and the job works out what to say as it's sent.
 import json { Json }
 import logging
-import tasks
 import server/backend { Tx }
 import server/jobs
 import server/mail
-import server/rules
 import ./access { Viewer }
 import ./arrangements { Listed }
 import ./mail_settings { Mailer }
 import ./mail_words { entry_for, one_line, zone_of }
 import ./mailboxes
 import ./reminders { Reminder }
-import ./state { Alarm, database, State }
+import ./state { database, State }
 
 data Nudge { fair_id: Text, person_id: Text }
 
@@ -26,70 +24,12 @@ Nudges is jobs.Queue {
   Value = Nudge
 }
 
-// A fair that an earlier release called has no alarm, or one that may have been set by a wrong
-// clock. Run this at each start.
-pub fn set_missing_alarms() {
-  database.change(rules.no_caller(), (db, tx) => {
-    for id in db.fairs.all().keys() {
-      if db.fairs.get(id)?.call is not none and db.alarms.get(id)?.set_at is none {
-        db.alarms.put(id, Alarm.at_once(tx.now))
-      }
-    }
-  })
-}
-
-// An alarm that was set while the clock was ahead has passed over reminders that are still to come.
-// Runs until the server stops.
-pub fn reset_alarms_when_clock_goes_back() {
-  loop {
-    if not set_after(database.state(), Clock.now()).is_empty() {
-      database.change(rules.no_caller(), (db, tx) => {
-        for id in set_after(db, tx.now) {
-          if not db.fairs.has(id) { panic("an alarm doesn't outlive its fair") }
-          db.alarms.put(id, Alarm.at_once(tx.now))
-        }
-      })
-    }
-
-    if tasks.sleep(10s) != :woke { return }
+// A person has one job at a time for a fair, or two could send the same reminder.
+pub fn queue_for(edit tx: Tx, fair_id: Str, person_id: Str) {
+  tray = mailboxes.tray(fair_id, person_id)
+  if Nudges {}.count_for(tx, tray) == 0 {
+    Nudges {}.add(edit tx, tray, Nudge { fair_id, person_id })
   }
-}
-
-// The fairs whose alarms were set later than `now`.
-fn set_after(db: State, now: Moment) -> List<Text> {
-  db.alarms.all_by(it => it.set_at).after(now).keys()
-}
-
-// Runs until the server stops.
-pub fn ring_alarms() {
-  jobs.when_due(database, db => db.alarms.times(it => it.rings), ring)
-}
-
-// It's none if the fair has been deleted.
-fn organizer_of(db: State, fair_id: Str) -> Viewer? {
-  fair = try db.fairs.get(fair_id)
-  access.viewer_by_id(db, fair.organizer_id, fair_id) else panic("an organizer is on the crew")
-}
-
-fn ring(edit db: State, edit tx: Tx, fair_id: Str) {
-  viewer = organizer_of(db, fair_id) else panic("an alarm doesn't outlive its fair")
-  ready = reminders.ready(db, viewer, tx.now)
-  for reminder in ready {
-    // A person has one job at a time for a fair, or two could send the same reminder.
-    tray = mailboxes.tray(fair_id, reminder.person_id)
-    if Nudges {}.count_for(tx, tray) == 0 {
-      Nudges {}.add(edit tx, tray, Nudge { fair_id, person_id: reminder.person_id })
-    }
-  }
-
-  // It keeps ringing until they're settled, since one that's held up may become someone else's.
-  at: Moment? = if ready.is_empty() {
-    reminders.next_due_time(db, viewer, tx.now)
-  } else {
-    tx.now + 1m
-  }
-
-  db.alarms.put(fair_id, Alarm { at, set_at: tx.now })
 }
 
 // Runs until the server stops.
@@ -149,7 +89,7 @@ fn draft_for(db: State, nudge: Nudge, now: Moment) -> Draft? {
 }
 
 fn settle(edit db: State, edit _tx: Tx, nudge: Nudge, covered: List<Reminder>) {
-  viewer = organizer_of(db, nudge.fair_id) else return
+  viewer = access.organizer_as_viewer(db, nudge.fair_id) else return
 
   // A time may have moved while the email was on its way, and the new one's reminders are still
   // owed.

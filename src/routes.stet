@@ -3,6 +3,7 @@ import server/backend
 import server/http
 import ./account
 import ./account_mail
+import ./alarms
 import ./arrangements
 import ./call
 import ./call_mail
@@ -40,9 +41,9 @@ pub fn add(edit router: backend.Router) {
   router.background(() => account_mail.send_codes(database))
   router.background(() => account_mail.send_links(database))
   router.background(() => call_mail.send_queued())
-  router.background(() => reminder_mail.set_missing_alarms())
-  router.background(() => reminder_mail.reset_alarms_when_clock_goes_back())
-  router.background(() => reminder_mail.ring_alarms())
+  router.background(() => alarms.reset_missing_or_undated())
+  router.background(() => alarms.reset_when_clock_goes_back())
+  router.background(() => alarms.ring_when_due())
   router.background(() => reminder_mail.send_queued())
 }
 
