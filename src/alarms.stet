@@ -16,7 +16,9 @@ pub fn ring_when_due() {
 fn ring(edit db: State, edit tx: Tx, fair_id: Str) {
   viewer = access.organizer_as_viewer(db, fair_id) else panic("an alarm doesn't outlive its fair")
   ready = reminders.ready(db, viewer, tx.now)
-  for reminder in ready { reminder_mail.queue_for(edit tx, fair_id, reminder.person_id) }
+  for reminder in ready {
+    reminder_mail.queue_for(edit tx, fair_id, reminder.person_id)
+  }
 
   // It keeps ringing until they're settled, since one that's held up may become someone else's.
   at: Moment? = if ready.is_empty() {

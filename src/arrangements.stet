@@ -6,8 +6,8 @@ import ../share/values { Amount, When }
 import ../share/weather { Need }
 import ./access { Viewer }
 import ./account
-import ./call_mail
 import ./costs { Terms }
+import ./list_mail
 import ./reminders
 import ./saved_rows
 import ./state { State }
@@ -100,7 +100,7 @@ export mutation add(user: User, edit db: State, edit tx: Tx, fair_id: Text, deta
 
   added = state.Arrangement { details }
   db.arrangements.insert((fair_id, tx.new_id()), Private(fair_id, added))
-  call_mail.queue_if_new_work(edit tx, viewer, none, added)
+  list_mail.queue_if_new_work(edit tx, viewer, none, added)
 }
 
 export mutation update(
@@ -161,7 +161,7 @@ export mutation update(
 
   db.arrangements.put((fair_id, id), Private(fair_id, edited))
   if is_move { reminders.start_afresh(edit db, fair_id, id, tx.now) }
-  call_mail.queue_if_new_work(edit tx, viewer, saved, edited)
+  list_mail.queue_if_new_work(edit tx, viewer, saved, edited)
   details
 }
 

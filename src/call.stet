@@ -4,10 +4,10 @@ import server/backend { Tx, User }
 import ../share/values { Currency, Message }
 import ../share/weather { Weather }
 import ./access
-import ./call_mail
 import ./costs
 import ./fixed_cost
 import ./invariants
+import ./list_mail
 import ./saved_rows
 import ./state { Alarm, State, WeatherCall }
 
@@ -71,5 +71,5 @@ export mutation make(
   call = WeatherCall { weather, at: tx.now, message }
   db.fairs.put(fair_id, state.Fair { ..viewer.fair, call })
   db.alarms.put(fair_id, Alarm.at_once(tx.now))
-  call_mail.queue_for_crew(db, edit tx, viewer)
+  list_mail.queue_for_crew(db, edit tx, viewer)
 }

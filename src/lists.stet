@@ -8,11 +8,11 @@ import ../share/values { Currency, Money }
 import ../share/weather { Weather }
 import ./access
 import ./arrangements { Arrangement, Listed, Status }
-import ./call_mail
 import ./costs { Terms }
 import ./crew { Person }
 import ./fairs
 import ./invariants
+import ./list_mail
 import ./reminders
 import ./saved_rows
 import ./state { Cancellation, Marking, State }
@@ -236,7 +236,7 @@ export mutation mark(
 
   marked = state.Arrangement { ..saved, status, cancellation }
   db.arrangements.put((fair_id, id), Private(fair_id, marked))
-  call_mail.queue_if_new_work(edit tx, viewer, saved, marked)
+  list_mail.queue_if_new_work(edit tx, viewer, saved, marked)
 }
 
 // What to say if a tick is refused for a change. It's none where the usual words will do.

@@ -14,7 +14,7 @@ import server/private_rows
 import server/saved_state
 import ./access
 import ./alarms
-import ./call_mail
+import ./list_mail
 import ./people
 import ./privacy
 import ./reminder_mail
@@ -31,7 +31,7 @@ claim never uses private_rows.read_as except [
 
 claim never uses access.viewer_by_id except [
   access.viewer,
-  call_mail.send_queued,
+  list_mail.send_queued,
   alarms.ring_when_due,
   reminder_mail.send_queued,
 ]

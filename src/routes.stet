@@ -6,10 +6,10 @@ import ./account_mail
 import ./alarms
 import ./arrangements
 import ./call
-import ./call_mail
 import ./crew
 import ./fairs
 import ./ledger
+import ./list_mail
 import ./lists
 import ./outlook
 import ./people
@@ -40,7 +40,7 @@ pub fn add(edit router: backend.Router) {
   backend.add_sign_out(edit router, database)
   router.background(() => account_mail.send_codes(database))
   router.background(() => account_mail.send_links(database))
-  router.background(() => call_mail.send_queued())
+  router.background(() => list_mail.send_queued())
   router.background(() => alarms.reset_missing_or_undated())
   router.background(() => alarms.reset_when_clock_goes_back())
   router.background(() => alarms.ring_when_due())

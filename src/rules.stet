@@ -2,8 +2,8 @@
 // the State after it, and `user_id` is whoever made the change.
 import server/private_rows { Private }
 import server/saved_state { Tx }
-import ./call_mail
 import ./costs { Terms }
+import ./list_mail
 import ./saved_rows
 import ./state { Arrangement, Marking, State, Status }
 
@@ -143,7 +143,7 @@ pub fn new_work_is_owed_an_email(before: State, after: State, tx: Tx) -> Bool {
     person_id = left_to(after, fair_id, new_row) else return true
     person_id == tx.user_id
       or left_to(before, fair_id, old_row) == person_id
-      or call_mail.is_owed(tx, fair_id, person_id)
+      or list_mail.is_change_waiting(tx, fair_id, person_id)
   })
 }
 

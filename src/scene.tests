@@ -143,6 +143,11 @@ pub fn set_currency(organizer: TestClient, fair_id: Str, currency: Currency) {
 }
 
 // The call, from a screen that showed it as costing `cost`.
-pub fn calling(fair_id: Str, weather: Weather, cost: Amount, currency: Currency = :usd) -> ExportCall<()> {
+pub fn calling(
+  fair_id: Str,
+  weather: Weather,
+  cost: Amount,
+  currency: Currency = :usd,
+) -> ExportCall<()> {
   Server.call.make(fair_id, Seen.of(call.Quote { weather, cost: cost.units, currency }), "")
 }

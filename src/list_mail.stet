@@ -1,5 +1,6 @@
-// The email that brings each person their list when the call is made, and again if someone else
-// adds to it. It's queued in the same change as its cause, so a crash can't lose it.
+// The email that brings each person their list: when the call is made, and as "Your list has
+// changed" if someone else adds to it. It's queued in the same change as its cause, so a crash
+// can't lose it.
 import error
 import json { Json }
 import logging
@@ -23,7 +24,7 @@ Letter is Json { is_saved = true }
 data Letters {}
 
 Letters is jobs.Queue {
-  name = "call-mail"
+  name = "call-mail"  // Waiting letters are saved under this name, so it has to stay.
   Value = Letter
 }
 
@@ -34,9 +35,9 @@ pub fn queue_for_crew(db: State, edit tx: Tx, viewer: Viewer) {
 }
 
 // Call this when the viewer saves an arrangement. `was` is none if it's new.
-pub fn queue_if_new_work(edit tx: Tx, viewer: Viewer, was: Arrangement?, now: Arrangement) {
-  (fair, person_id) = (viewer.fair, now.details.owner_id)
-  if fair.call is none or person_id == viewer.id or is_done(fair, now) { return }
+pub fn queue_if_new_work(edit tx: Tx, viewer: Viewer, was: Arrangement?, saved: Arrangement) {
+  (fair, person_id) = (viewer.fair, saved.details.owner_id)
+  if fair.call is none or person_id == viewer.id or is_done(fair, saved) { return }
   if was is some(earlier) and earlier.details.owner_id == person_id and not is_done(fair, earlier) {
     return
   }
@@ -52,7 +53,9 @@ fn queue_change(edit tx: Tx, fair_id: Str, person_id: Str) {
   Letters {}.add(edit tx, owner, Letter { fair_id, person_id, is_about_change: true })
 
   // A proof can't see inside the queue, so the proof of `State.rules` rests on this test.
-  if not is_owed(tx, fair_id, person_id) { panic("a letter that's just been added is waiting") }
+  if not is_change_waiting(tx, fair_id, person_id) {
+    panic("a letter that's just been added is waiting")
+  }
 }
 
 fn is_done(fair: Fair, saved: Arrangement) -> Bool {
@@ -60,7 +63,7 @@ fn is_done(fair: Fair, saved: Arrangement) -> Bool {
 }
 
 // Whether an email is waiting to tell this person that their list has changed.
-pub fn is_owed(tx: Tx, fair_id: Str, person_id: Str) -> Bool {
+pub fn is_change_waiting(tx: Tx, fair_id: Str, person_id: Str) -> Bool {
   Letters {}.count_for(tx, mailboxes.tray(fair_id, person_id)) > 0
 }
 
