@@ -133,6 +133,27 @@ test "a correction that was begun before an undo is refused, and the next tick s
   })
 }
 
+test "a change that reached the row before its dialog opened stops the first save" {
+  play(() => {
+    Scene { id, ann, cy, .. } = spring_fair()
+    ann.send(calling(id, :wet, 0))
+    tick(cy, id, "Outdoor stage", :canceled)
+    tab = cy.open_tab("/fairs/{id}/list")
+    tab.click("Correct charge: Outdoor stage")
+    tab.click("Close")
+    correct(ann, id, "Outdoor stage", 25)
+    wait(3s)
+    tab.click("Correct charge: Outdoor stage")
+    tab.type("What the supplier charged", "30")
+    tab.click("Save")
+    expect tab.has_text(css("dialog"), "changed")
+    expect find(cy, id, "Outdoor stage").cancellation?.charge == 25
+    tab.click("Save")
+    expect find(cy, id, "Outdoor stage").cancellation?.charge == 30
+    expect tab.count(css("dialog")) == 0
+  })
+}
+
 test "a correction or an undo is refused after any change that it hasn't seen" {
   play(() => {
     Scene { id, ann, cy, .. } = spring_fair()
