@@ -6,7 +6,7 @@ import server/backend { Now, Tx, User }
 import server/private_rows { Private }
 import ../share/values { Currency, Money }
 import ../share/weather { Weather }
-import ./access
+import ./access { Viewer }
 import ./arrangements { Arrangement, Listed, Status }
 import ./costs { Terms }
 import ./crew { Person }
@@ -148,7 +148,7 @@ pub proof fn each_arrangement_is_listed_once(
     == lists.count(list => list.person.id == owner_id)
 }
 
-pub fn checklists(db: State, viewer: access.Viewer, now: Moment) -> List<Checklist> {
+pub fn checklists(db: State, viewer: Viewer, now: Moment) -> List<Checklist> {
   proved require db.fairs.row(viewer.fair_id) == viewer.fair
   claim are_right(result, db, viewer.fair_id)
   claim every list in result { list.person.is_me == (list.person.id == viewer.id) }
@@ -215,40 +215,64 @@ export mutation mark(
     Arrangement { ..item, status, cancellation }.is_saved(db, fair_id)
   }
 
-  (viewer, id) = (access.viewer(db, user, fair_id), seen.value.item.id)
-  saved = access.arrangement_to_change(db, viewer, id)
+  (viewer, shown) = (access.viewer(db, user, fair_id), seen.value)
+  saved = access.arrangement_to_change(db, viewer, shown.item.id)
   check_fits_call(viewer.fair, saved.details, status)
-
-  // Only a confirmation depends on the currency.
-  currency = if status is :confirmed { viewer.fair.details.currency } else { seen.value.currency }
-  current = Priced { item: arrangements.shown(id, saved), currency }
-  seen.check_unchanged(current, message: if_changed(seen.value, current, status))
-  if status == saved.status { return }
-  if saved.status is :canceled {
-    reminders.drop_missed(edit db, viewer, seen.value.item, tx.now)
+  match status {
+    :confirmed => confirm(edit db, viewer, saved, shown)
+    :canceled => cancel(edit db, viewer, saved, shown.item, tx.now)
+    :held => undo(edit db, edit tx, viewer, saved, shown.item)
   }
-
-  cancellation: Cancellation? = if status is :canceled {
-    canceling(saved.details.terms, viewer.id, tx.now)
-  } else {
-    none
-  }
-
-  marked = state.Arrangement { ..saved, status, cancellation }
-  db.arrangements.put((fair_id, id), Private(fair_id, marked))
-  list_mail.queue_if_new_work(edit tx, viewer, saved, marked)
 }
 
-// What to say if a tick is refused for a change. It's none where the usual words will do.
-fn if_changed(seen: Priced, current: Priced, status: Status) -> Text? {
-  title = current.item.details.title
-  if seen.currency != current.currency {
-    "The fair's currency has changed from {seen.currency.code} to {current.currency.code}, so “{title}” wasn't confirmed. Check its cost, and confirm it again."
-  } else if seen.item.status is :canceled and status is :held {
-    "“{title}” has changed since you were asked, so nothing was undone."
+fn confirm(edit db: State, viewer: Viewer, saved: state.Arrangement, seen: Priced) {
+  currency = viewer.fair.details.currency
+  Seen.of(seen.currency).check_unchanged(
+    currency,
+    message: "The fair's currency has changed from {seen.currency.code} to {currency.code}, so “{saved.details.title}” wasn't confirmed. Check its cost, and confirm it again.",
+  )
+  check_is_as_seen(saved, seen.item)
+  if saved.status is :confirmed { return }
+
+  confirmed = state.Arrangement { ..saved, status: :confirmed, cancellation: none }
+  db.arrangements.put((viewer.fair_id, seen.item.id), Private(viewer.fair_id, confirmed))
+}
+
+fn cancel(
+  edit db: State,
+  viewer: Viewer,
+  saved: state.Arrangement,
+  seen: Arrangement,
+  now: Moment,
+) {
+  check_is_as_seen(saved, seen)
+  if saved.status is :canceled { return }
+
+  cancellation = canceling(saved.details.terms, viewer.id, now)
+  canceled = state.Arrangement { ..saved, status: :canceled, cancellation }
+  db.arrangements.put((viewer.fair_id, seen.id), Private(viewer.fair_id, canceled))
+}
+
+fn undo(edit db: State, edit tx: Tx, viewer: Viewer, saved: state.Arrangement, seen: Arrangement) {
+  // The page asks before it undoes a cancellation.
+  message: Text? = if seen.status is :canceled {
+    "“{saved.details.title}” has changed since you were asked, so nothing was undone."
   } else {
     none
   }
+
+  check_is_as_seen(saved, seen, message: message)
+  if saved.status is :held { return }
+  if saved.status is :canceled { reminders.drop_missed(edit db, viewer, seen, tx.now) }
+
+  undone = state.Arrangement { ..saved, status: :held, cancellation: none }
+  db.arrangements.put((viewer.fair_id, seen.id), Private(viewer.fair_id, undone))
+  list_mail.queue_if_new_work(edit tx, viewer, saved, undone)
+}
+
+// With no `message`, a refusal has the usual words.
+fn check_is_as_seen(saved: state.Arrangement, seen: Arrangement, message: Str? = none) {
+  Seen.of(seen).check_unchanged(arrangements.shown(seen.id, saved), message: message)
 }
 
 fn canceling(terms: Terms, person_id: Str, at: Moment) -> Cancellation {
