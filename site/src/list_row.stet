@@ -2,7 +2,7 @@
 import calls
 import icons { Icon }
 import widgets/dialog
-import ../../share/values { Currency }
+import ../../share/values { Currency, Money }
 import ../../src/arrangements { Listed, Status }
 import ../../src/fairs { Fair }
 import ../../src/lists { Priced }
@@ -11,10 +11,12 @@ import ./pieces { NeedBadge, StatusLabel }
 import ./words
 
 pub view ListRow(fair: Fair, row: Listed, goal: Status, on.ask_to_undo) {
-  live decision = calls.deciding_on(Priced { item: row.item, currency: fair.details.currency })
-  live correction = calls.deciding_on(row.item)
+  live decision = calls.deciding_on(priced(fair, row))
   live details = row.item.details
   live is_done = row.item.status == goal
+
+  // This isn't in the dialog's view, which would miss a change from before it opened.
+  live correction = calls.deciding_on(row.item)
   var is_correcting = false
 
   <li class.done={@is_done}>
@@ -64,42 +66,57 @@ pub view ListRow(fair: Fair, row: Listed, goal: Status, on.ask_to_undo) {
 
     // This stays open if someone undoes the tick, so that a save is refused with the reason.
     if @is_correcting {
-      <dialog.AlertDialog aria-label="Correct the charge" on.close={@is_correcting = false}>
-        <form
-          on.submit={
-            await Server.lists.correct_charge(fair.id, @correction.seen, form)
-            @is_correcting = false
-          }
-        >
-          <h2>"Correct the charge"</h2>
-          <div>
-            <p><strong>{@details.title}</strong></p>
-            <Record row={row} currency={fair.details.currency}/>
-          </div>
-          if row.charge is none {
-            <p class="alert warning" role="alert">"It's no longer marked as canceled."</p>
-          }
-          <Field
-            label="What the supplier charged"
-            hint="From zero to its cost of {words.money(@details.terms.cost.units, fair.details.currency)}."
-            name="charge"
-            inputmode="decimal"
-            required
-            autofocus
-          />
-          <footer>
-            <button type="button" on.click={@is_correcting = false}>"Close"</button>
-            <button class="primary">"Save"</button>
-          </footer>
-        </form>
-      </dialog.AlertDialog>
+      <ChargeDialog
+        row={row}
+        currency={fair.details.currency}
+        on.save={await Server.lists.correct_charge(fair.id, @correction.seen, value.charge)}
+        on.close={@is_correcting = false}
+      />
     }
   </li>
 }
 
+fn priced(fair: Fair, row: Listed) -> Priced {
+  Priced { item: row.item, currency: fair.details.currency }
+}
+
+data Correction { charge: Money }
+
+view ChargeDialog(row: Listed, currency: Currency, on.save: Correction, on.close) {
+  <dialog.AlertDialog aria-label="Correct the charge" on.close={on.close()}>
+    <form
+      on.submit={
+        await on.save(form)
+        await on.close()
+      }
+    >
+      <h2>"Correct the charge"</h2>
+      <div>
+        <p><strong>{row.item.details.title}</strong></p>
+        <Record row={row} currency={currency}/>
+      </div>
+      if row.charge is none {
+        <p class="alert warning" role="alert">"It's no longer marked as canceled."</p>
+      }
+      <Field
+        label="What the supplier charged"
+        hint="From zero to its cost of {words.money(row.item.details.terms.cost.units, currency)}."
+        name="charge"
+        inputmode="decimal"
+        required
+        autofocus
+      />
+      <footer>
+        <button type="button" on.click={on.close()}>"Close"</button>
+        <button class="primary">"Save"</button>
+      </footer>
+    </form>
+  </dialog.AlertDialog>
+}
+
 // `row` is as it was when Undo was pressed, so the answer is refused if it has changed since.
 pub view UndoQuestion(fair: Fair, row: Listed, on.accept: calls.Seen<Priced>, on.close) {
-  live decision = calls.deciding_on(Priced { item: row.item, currency: fair.details.currency })
+  live decision = calls.deciding_on(priced(fair, row))
   live terms = row.item.details.terms
 
   <dialog.AlertDialog aria-label="Undo the cancellation" on.close={on.close()}>
