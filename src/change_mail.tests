@@ -13,19 +13,13 @@ import ./main { play }
 import ./people
 import ./scene {
   Scene, arrange, calling, entry, find, give, march, move, own_id, priced, revise, spring_fair,
-  tick, utc,
+  tick, utc, wet_fair,
 }
 import ./turnover
 
 with scenarios
 
-// Ann has called it wet, and the call's emails have gone.
-fn wet_fair() -> Scene {
-  fair = spring_fair()
-  fair.ann.send(calling(fair.id, :wet, 0))
-  wait(10s)
-  fair
-}
+const after_the_calls_emails = march(1, 9) + 15s
 
 // The lines of each such email to this person.
 fn changes_mailed_to(name: Str, since: Checkpoint) -> List<List<Text>> {
@@ -42,7 +36,7 @@ fn counts_in_five_minutes(since: Checkpoint) -> List<Int> {
 
 test "someone who's given an arrangement after the call is emailed, even if the server restarts" {
   play(() => {
-    Scene { id, ann, bo, .. } = wet_fair()
+    Scene { id, ann, bo, .. } = wet_fair(until: after_the_calls_emails)
     since = checkpoint()
     give(ann, id, "Outdoor stage", bo)
     kill()
@@ -88,7 +82,7 @@ test "nobody is emailed for their own act, for what's done, or before the call" 
 
 test "someone is emailed when an arrangement is added for them" {
   play(() => {
-    Scene { id, ann, cy, .. } = wet_fair()
+    Scene { id, ann, cy, .. } = wet_fair(until: after_the_calls_emails)
     since = checkpoint()
     ann.send(Server.arrangements.add(id, entry(own_id(cy, id), "Mats", :both, 0, march(5, 9))))
     expect counts_in_five_minutes(since) == [0, 0, 1]
@@ -98,7 +92,7 @@ test "someone is emailed when an arrangement is added for them" {
 
 test "its list goes by a time that has moved, with the year if that's far from the fair" {
   play(() => {
-    Scene { id, ann, bo, cy } = wet_fair()
+    Scene { id, ann, bo, cy } = wet_fair(until: after_the_calls_emails)
     wait(1m)
     since = checkpoint()
     move(cy, id, "Outdoor stage", utc("2028-06-05T12:00"))
@@ -118,7 +112,7 @@ test "its list goes by a time that has moved, with the year if that's far from t
 test "a form that was opened before a confirmation undoes it too, and its owner is emailed"
     with test_tabs {
   play(() => {
-    Scene { id, ann, bo, .. } = wet_fair()
+    Scene { id, ann, bo, .. } = wet_fair(until: after_the_calls_emails)
     (since, tab) = (checkpoint(), ann.open_tab("/fairs/{id}/arrangements"))
     tab.click("Edit Marquee")
     tick(bo, id, "Marquee", :confirmed)
@@ -164,7 +158,7 @@ test "changes share an email while the relay fails, and it has the list as it st
 
 test "a change that's made while an email is on its way gets another" {
   play(() => {
-    Scene { id, ann, bo, .. } = wet_fair()
+    Scene { id, ann, bo, .. } = wet_fair(until: after_the_calls_emails)
     since = checkpoint()
     set_peer("smtp", :slow(20s))
     give(ann, id, "Outdoor stage", bo)
@@ -179,7 +173,7 @@ test "a change that's made while an email is on its way gets another" {
 test "of two changes at once, neither is left out" {
   set_time_limit(120s)
   play(() => {
-    Scene { id, ann, cy, .. } = wet_fair()
+    Scene { id, ann, cy, .. } = wet_fair(until: after_the_calls_emails)
     titles = ["Outdoor stage", "Village hall"]
     tick(cy, id, titles[0], :canceled)
     tick(cy, id, titles[1], :confirmed)
@@ -194,7 +188,7 @@ test "of two changes at once, neither is left out" {
 
 test "a refused email is tried for three days from the change, however long ago the call was" {
   play(() => {
-    Scene { id, ann, bo, .. } = wet_fair()
+    Scene { id, ann, bo, .. } = wet_fair(until: after_the_calls_emails)
     wait(96h)
     set_peer("smtp", :status(550))
     give(ann, id, "Village hall", bo)
@@ -212,7 +206,7 @@ test "a refused email is tried for three days from the change, however long ago 
 
 test "one that's still waiting isn't sent to someone who has lost access" {
   play(() => {
-    Scene { id, ann, bo, cy } = wet_fair()
+    Scene { id, ann, bo, cy } = wet_fair(until: after_the_calls_emails)
     set_peer("smtp", :status(450))
     give(ann, id, "Village hall", bo)
     give(ann, id, "Toilets", cy)

@@ -9,6 +9,7 @@ import ./lists
 import ./main { play }
 import ./scene {
   Scene, calling, correct, find, give, march, own_id, priced, revise, spring_fair, tick, wait_until,
+  wet_fair,
 }
 import ./turnover
 
@@ -41,8 +42,7 @@ test "one tap records who canceled it, when, and a charge of nothing or its whol
 
 test "the record lasts through edits, a repeated tick and its maker's leaving, until an undo" {
   play(() => {
-    Scene { id, ann, bo, cy } = spring_fair()
-    ann.send(calling(id, :wet, 0))
+    Scene { id, ann, bo, cy } = wet_fair()
     tick(cy, id, "Outdoor stage", :canceled)
     wait_until(march(4, 13))
     tick(ann, id, "Outdoor stage", :canceled)
@@ -62,9 +62,7 @@ test "the record lasts through edits, a repeated tick and its maker's leaving, u
 
 test "a correction changes only the charge, sends no email, and is refused unless it fits" {
   play(() => {
-    Scene { id, ann, bo, cy } = spring_fair()
-    ann.send(calling(id, :wet, 0))
-    wait_until(march(5, 9))
+    Scene { id, ann, bo, cy } = wet_fair(until: march(5, 9))
     (mal, since) = (joined("Mal"), checkpoint())
     tab = cy.open_tab("/fairs/{id}/list")
     tab.click("Mark canceled: Outdoor stage")
@@ -102,8 +100,7 @@ test "a correction changes only the charge, sends no email, and is refused unles
 
 test "a correction that was begun before an undo is refused, and the next tick starts afresh" {
   play(() => {
-    Scene { id, ann, bo, cy } = spring_fair()
-    ann.send(calling(id, :wet, 0))
+    Scene { id, ann, bo, cy } = wet_fair()
     tick(cy, id, "Outdoor stage", :canceled)
     correct(cy, id, "Outdoor stage", 25)
     revise(ann, id, "Outdoor stage", details => { details.title = "Main stage" })
@@ -135,8 +132,7 @@ test "a correction that was begun before an undo is refused, and the next tick s
 
 test "a change that reached the row before its dialog opened stops the first save" {
   play(() => {
-    Scene { id, ann, cy, .. } = spring_fair()
-    ann.send(calling(id, :wet, 0))
+    Scene { id, ann, cy, .. } = wet_fair()
     tick(cy, id, "Outdoor stage", :canceled)
     tab = cy.open_tab("/fairs/{id}/list")
     tab.click("Correct charge: Outdoor stage")
@@ -156,8 +152,7 @@ test "a change that reached the row before its dialog opened stops the first sav
 
 test "a correction or an undo is refused after any change that it hasn't seen" {
   play(() => {
-    Scene { id, ann, cy, .. } = spring_fair()
-    ann.send(calling(id, :wet, 0))
+    Scene { id, ann, cy, .. } = wet_fair()
     tick(cy, id, "Outdoor stage", :canceled)
     seen = Seen.of(find(cy, id, "Outdoor stage"))
     match each("corrected", "edited", "marked again") {
@@ -178,8 +173,7 @@ test "a correction or an undo is refused after any change that it hasn't seen" {
 
 test "of two corrections at once, just the one that's saved is accepted" {
   play(() => {
-    Scene { id, ann, cy, .. } = spring_fair()
-    ann.send(calling(id, :wet, 0))
+    Scene { id, ann, cy, .. } = wet_fair()
     tick(cy, id, "Outdoor stage", :canceled)
     (seen, people) = (Seen.of(find(cy, id, "Outdoor stage")), [copy ann, cy])
     charges: List<Money> = [25, 37.50]

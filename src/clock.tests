@@ -3,9 +3,10 @@ import sim
 import server/scenarios { PeerResponse, checkpoint, kill, move_clock, set_peer, start, wait }
 import ./fairs
 import ./main { play }
-import ./moves { wet_monday }
 import ./reminders { reminders_all_week, reminders_since }
-import ./scene { Scene, arrange, calling, march, move, run_until, spring_fair, wait_until }
+import ./scene {
+  Scene, arrange, calling, march, move, run_until, spring_fair, wait_until, wet_fair,
+}
 
 with scenarios
 
@@ -25,7 +26,7 @@ fn restart() {
 
 test "ten seconds of a clock that's a week ahead lose no reminder, with or without a restart" {
   play(() => {
-    _ = wet_monday()
+    _ = wet_fair()
     (since, restarted) = (checkpoint(), each("never", "during", "after"))
     wait(1m)
     move_clock(168h)
@@ -40,7 +41,7 @@ test "ten seconds of a clock that's a week ahead lose no reminder, with or witho
 
 test "a reminder that went while the clock was ahead isn't sent again, and the rest go as usual" {
   play(() => {
-    _ = wet_monday()
+    _ = wet_fair()
     since = checkpoint()
     wait(1m)
     move_clock(52h)
@@ -54,7 +55,7 @@ test "a reminder that went while the clock was ahead isn't sent again, and the r
 
 test "once the clock is right, a reminder that's overdue goes, unless it's too late" {
   play(() => {
-    _ = wet_monday()
+    _ = wet_fair()
     since = checkpoint()
     wait(1m)
     move_clock(168h)
@@ -71,7 +72,7 @@ test "once the clock is right, a reminder that's overdue goes, unless it's too l
 
 test "an email that the relay held up while the clock was ahead doesn't hold up the real ones" {
   play(() => {
-    _ = wet_monday()
+    _ = wet_fair()
     wait(1m)
     set_peer("smtp", each(PeerResponse.stall, PeerResponse.status(450)))
     move_clock(52h)
@@ -118,7 +119,7 @@ test "what a late call skipped goes once if the clock is set back to before the 
 
 test "two fairs both keep their reminders through a wrong clock, though one's zone is unknown" {
   play(() => {
-    Scene { bo, .. } = wet_monday()
+    Scene { bo, .. } = wet_fair()
     wait(10s)
     details = fairs.Details { name: "Mars Fair", opens: march(6, 10) }
     other = bo.send(Server.fairs.start("Mars/Olympus", details))
@@ -167,7 +168,7 @@ fn emails_at(edit owed: List<Owed>, hour: Int, ahead: Int) -> List<Text> {
 test "each reminder goes once, as soon as the clock and the relay allow" (troubles: [Trouble; 3]) {
   set_time_limit(5m)
   play(() => {
-    _ = wet_monday()
+    _ = wet_fair()
     since = checkpoint()
     var owed = copy all_owed, expected = List<Text>(), hour = 9
     for trouble in troubles {

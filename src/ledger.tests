@@ -2,7 +2,7 @@ import test_tabs { BrowserTab, css }
 import server/scenarios { move_clock, wait }
 import ./main { play }
 import ./scene {
-  Scene, arrange, calling, correct, empty_fair, give, march, revise, spring_fair, tick, wait_until,
+  Scene, calling, correct, empty_fair, give, march, revise, spring_fair, tick, wait_until, wet_fair,
 }
 
 with scenarios, test_tabs
@@ -74,9 +74,7 @@ test "a part refund comes off what's lost, and not off the call's bill" {
 
 test "a late tick can be put right, and a loss that's just at the limit isn't above it" {
   play(() => {
-    Scene { id, ann, cy, .. } = spring_fair()
-    ann.send(calling(id, :wet, 0))
-    wait_until(march(5, 9))
+    Scene { id, ann, cy, .. } = wet_fair(until: march(5, 9))
     tick(cy, id, "Outdoor stage", :canceled)
     correct(cy, id, "Outdoor stage", 0)
     tab = ann.open_tab("/fairs/{id}")
@@ -90,8 +88,7 @@ test "a late tick can be put right, and a loss that's just at the limit isn't ab
 
 test "a charge for canceling in time is lost since the call, until the tick is undone" {
   play(() => {
-    Scene { id, ann, bo, cy } = spring_fair()
-    ann.send(calling(id, :wet, 0))
+    Scene { id, ann, bo, cy } = wet_fair()
     tick(cy, id, "Outdoor stage", :canceled)
     correct(cy, id, "Outdoor stage", 25)
     revise(ann, id, "Outdoor stage", details => { details.title = "Main stage" })

@@ -1,7 +1,7 @@
 import test_tabs { css }
 import server/scenarios { becomes_true, wait }
 import ./main { play }
-import ./scene { Scene, calling, empty_fair, find, own_id, spring_fair }
+import ./scene { Scene, calling, empty_fair, find, own_id, spring_fair, wet_fair }
 
 with scenarios, test_tabs
 
@@ -28,8 +28,7 @@ test "an open list turns into what to cancel and confirm when the call is made" 
 
 test "someone works through their list, and takes back a slip" {
   play(() => {
-    Scene { id, ann, cy, .. } = spring_fair()
-    ann.send(calling(id, :wet, 0))
+    Scene { id, cy, .. } = wet_fair()
     tab = cy.open_tab("/fairs/{id}/list")
     tab.click("Mark canceled: Outdoor stage")
     expect tab.is_visible("Stage · 1 to confirm")

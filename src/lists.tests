@@ -4,7 +4,7 @@ import server/scenarios { kill, start }
 import ./account { joined }
 import ./main { play }
 import ./scene {
-  Scene, calling, find, march, own_id, priced, revise, set_currency, spring_fair, tick,
+  Scene, calling, find, march, own_id, priced, revise, set_currency, spring_fair, tick, wet_fair,
 }
 import ./turnover
 
@@ -144,8 +144,7 @@ test "only a confirmation minds the currency, and each kind of stale tick has it
 
 test "a tick lasts through an edit, and when its owner is taken off the crew" {
   play(() => {
-    Scene { id, ann, bo, .. } = spring_fair()
-    ann.send(calling(id, :wet, 0))
+    Scene { id, ann, bo, .. } = wet_fair()
     bo.send(Server.lists.mark(id, priced(find(bo, id, "Ice cream van")), :canceled))
     van = find(bo, id, "Ice cream van")
     with_number = arrangements.Details { ..van.details, contact: "555 0100" }

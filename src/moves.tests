@@ -9,19 +9,15 @@ import ./fairs
 import ./ledger { explanation, totals }
 import ./lists
 import ./main { play }
-import ./scene { Scene, calling, find, march, move, priced, revise, spring_fair, tick, wait_until }
+import ./scene {
+  Scene, calling, find, march, move, priced, revise, spring_fair, tick, wait_until, wet_fair,
+}
 
 with scenarios, test_tabs
 
-pub fn wet_monday() -> Scene {
-  fair = spring_fair()
-  fair.ann.send(calling(fair.id, :wet, 0))
-  fair
-}
-
 test "the list, the staircase, the account and the charge all go by a new time" {
   play(() => {
-    Scene { id, cy, .. } = wet_monday()
+    Scene { id, cy, .. } = wet_fair()
     remark = "Its steps follow the times that have moved since. The cost of the call doesn't."
     tab = cy.open_tab("/fairs/{id}")
     expect not tab.is_visible(remark)
@@ -54,8 +50,7 @@ test "the list, the staircase, the account and the charge all go by a new time" 
 
 test "what was lost since the call is still to save once its time moves, on an open outlook too" {
   play(() => {
-    Scene { id, ann, bo, .. } = wet_monday()
-    wait_until(march(3, 15))
+    Scene { id, ann, bo, .. } = wet_fair(until: march(3, 15))
     left_open = ann.open_tab("/fairs/{id}")
     expect totals(left_open) == ["$0", "$900", "$150"]
     move(bo, id, "Ice cream van", march(5, 12))
@@ -97,7 +92,7 @@ test "what's on the bill stays there when its time moves, and the account explai
 
 test "a time that moves to before the call is lost since the call, and isn't added to the bill" {
   play(() => {
-    Scene { id, ann, bo, .. } = wet_monday()
+    Scene { id, ann, bo, .. } = wet_fair()
     move(bo, id, "Ice cream van", march(1, 8))
     tab = ann.open_tab("/fairs/{id}")
     expect totals(tab) == ["$0", "$900", "$150"]
@@ -120,7 +115,7 @@ test "a time that's changed before the call counts in its cost" {
 
 test "a refused delete goes by the new time" {
   play(() => {
-    Scene { id, ann, cy, .. } = wet_monday()
+    Scene { id, ann, cy, .. } = wet_fair()
     deleting = Server.fairs.delete(id, Seen.of(ann.send(Server.fairs.one(id)).details))
     wait_until(march(5, 9))
     move(cy, id, "Outdoor stage", march(5, 17))
@@ -136,7 +131,7 @@ test "a refused delete goes by the new time" {
 
 test "what's canceled can't be moved until that's undone, even from a form that was open" {
   play(() => {
-    Scene { id, ann, bo, .. } = wet_monday()
+    Scene { id, ann, bo, .. } = wet_fair()
     refusal = "“Ice cream van” is marked as canceled, so its last free time can't be changed. To change what the supplier charged, use “Correct charge” on its list."
     tab = ann.open_tab("/fairs/{id}/arrangements")
     tab.click("Edit Ice cream van")
@@ -158,7 +153,7 @@ test "what's canceled can't be moved until that's undone, even from a form that 
 
 test "only its owner or the organizer moves a time, and never along with a new cost or plan" {
   play(() => {
-    Scene { id, bo, cy, .. } = wet_monday()
+    Scene { id, bo, cy, .. } = wet_fair()
     stage = find(cy, id, "Outdoor stage")
     expect move(bo, id, "Outdoor stage", march(5, 12)) fails e
       and e.message == "Only Cy or the organizer can change that."
@@ -193,7 +188,7 @@ test "renaming something in the form leaves its time alone, even if that has sec
 
 test "of a move and a tick at once, just the one that's saved is accepted" {
   play(() => {
-    Scene { id, ann, bo, .. } = wet_monday()
+    Scene { id, ann, bo, .. } = wet_fair()
     van = find(bo, id, "Ice cream van")
     var later = copy van.details
     later.terms.free_until = march(5, 12)

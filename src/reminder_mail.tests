@@ -12,11 +12,14 @@ import ./people
 import ./reminders { reminders_since }
 import ./scene {
   Scene, arrange, calling, find, give, march, move, own_id, revise, run_until, spring_fair, tick,
-  wait_until,
+  wait_until, wet_fair,
 }
 import ./turnover
 
 with scenarios
+
+// Bo has had its first by then.
+const before_vans_last_reminder = march(3, 9)
 
 test "a reminder gives each arrangement as the call's email does, and who looks after it" {
   play(() => {
@@ -46,19 +49,9 @@ test "a reminder gives each arrangement as the call's email does, and who looks 
   })
 }
 
-// It's Wednesday at 09:00, an hour before the van's last reminder. Bo has had its first.
-fn wet_wednesday() -> Scene {
-  fair = spring_fair()
-  fair.ann.send(calling(fair.id, :wet, 0))
-  wait_until(march(3, 9))
-  fair
-}
-
 test "however the relay fails, both reminders go in one email as soon as it works again" {
   play(() => {
-    Scene { id, ann, .. } = spring_fair()
-    ann.send(calling(id, :wet, 0))
-    wait_until(march(2, 11))
+    _ = wet_fair(until: march(2, 11))
     refusals = [421, 450, 452, 550, 552, 553, 554].map(code => PeerResponse.status(code))
     set_peer("smtp", each(refusals + [:down, :drop, :stall]), optional: true)
     wait_until(march(3, 11))
@@ -72,7 +65,7 @@ test "however the relay fails, both reminders go in one email as soon as it work
 
 test "who gets a reminder that was held up, and whether it's needed, are decided as it's sent" {
   play(() => {
-    Scene { id, ann, bo, cy } = wet_wednesday()
+    Scene { id, ann, bo, cy } = wet_fair(until: before_vans_last_reminder)
     set_peer("smtp", :status(450))
     wait_until(march(3, 11))
     names: List<Text> = match each(
@@ -153,7 +146,7 @@ test "an undo doesn't bring back a reminder that fell due while it was canceled 
 
 test "one full mailbox neither delays nor repeats another's reminder, even if they take it over" {
   play(() => {
-    Scene { id, ann, cy, .. } = wet_wednesday()
+    Scene { id, ann, cy, .. } = wet_fair(until: before_vans_last_reminder)
     set_peer_behavior("smtp", Behavior { response: :status(552), path: "Bo@example.com" })
     before = checkpoint()
     run_until(march(3, 11))
@@ -186,7 +179,7 @@ test "a reminder that falls due while another is on its way gets an email of its
 
 test "a reminder that's held up is only sent for the latest time" {
   play(() => {
-    Scene { id, bo, .. } = wet_wednesday()
+    Scene { id, bo, .. } = wet_fair(until: before_vans_last_reminder)
     set_peer("smtp", :status(450))
     wait_until(march(3, 11))
     move(bo, id, "Ice cream van", march(3, 15))
@@ -200,8 +193,7 @@ test "a reminder that's held up is only sent for the latest time" {
 
 test "an email that the relay has already taken doesn't count for a new time, even the same again" {
   play(() => {
-    Scene { id, ann, bo, .. } = spring_fair()
-    ann.send(calling(id, :wet, 0))
+    Scene { id, bo, .. } = wet_fair()
     move(bo, id, "Ice cream van", march(3, 13))
     wait_until(march(2, 13) - 1m)
     since = checkpoint()
@@ -220,7 +212,7 @@ test "an email that the relay has already taken doesn't count for a new time, ev
 test "a move that's due a reminder gets it, even if the server crashes or its disk fails" {
   set_time_limit(120s)
   play(() => {
-    Scene { id, bo, .. } = wet_wednesday()
+    Scene { id, bo, .. } = wet_fair(until: before_vans_last_reminder)
     van = find(bo, id, "Ice cream van")
     var later = copy van.details
     later.terms.free_until = march(3, 15)
@@ -236,7 +228,7 @@ test "a move that's due a reminder gets it, even if the server crashes or its di
 
 test "an email isn't completed if it goes stale while a slow relay is answering" {
   play(() => {
-    Scene { id, bo, .. } = wet_wednesday()
+    Scene { id, bo, .. } = wet_fair(until: before_vans_last_reminder)
     signed_in("admin").send(Server.people.set_disabled(own_id(signed_in("Ann"), id), true))
     kill()
     wait_until(march(3, 12) - 20s)

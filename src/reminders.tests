@@ -3,10 +3,10 @@ import server/scenarios { Checkpoint, checkpoint, kill, start, wait }
 import ./account { signed_in }
 import ./ledger
 import ./main { play }
-import ./moves { wet_monday }
 import ./people
 import ./scene {
-  Scene, arrange, calling, correct, give, march, move, own_id, revise, spring_fair, tick, run_until,
+  Scene, arrange, calling, correct, give, march, move, own_id, revise, run_until, spring_fair, tick,
+  wet_fair,
 }
 
 with scenarios
@@ -36,9 +36,8 @@ pub fn reminders_all_week(since: Checkpoint) -> List<Text> {
 
 test "its owner is reminded a day before, and with the organizer two hours before, once each" {
   play(() => {
-    Scene { id, ann, cy, .. } = spring_fair()
     since = checkpoint()
-    ann.send(calling(id, :wet, 0))
+    Scene { id, cy, .. } = wet_fair()
     run_until(march(2, 13))
     kill()
     start([])
@@ -126,9 +125,9 @@ test "reminders that a stopped server held up go together once it's back, unless
 
 test "a reminder that wasn't needed in its turn doesn't come back, but the next one goes" {
   play(() => {
-    Scene { id, ann, bo, cy } = spring_fair()
-    (since, bo_id) = (checkpoint(), own_id(bo, id))
-    ann.send(calling(id, :wet, 0))
+    since = checkpoint()
+    Scene { id, bo, cy, .. } = wet_fair()
+    bo_id = own_id(bo, id)
     tick(cy, id, "Outdoor stage", :canceled)
     signed_in("admin").send(Server.people.set_disabled(bo_id, true))
     run_until(march(3, 11))
@@ -161,7 +160,7 @@ test "a reminder that falls due at the very moment of the call isn't skipped" {
 
 test "a new time is reminded of afresh, even if the old one's have gone and the server restarts" {
   play(() => {
-    Scene { id, bo, .. } = wet_monday()
+    Scene { id, bo, .. } = wet_fair()
     run_until(march(3, 15))
     since = checkpoint()
     move(bo, id, "Ice cream van", march(5, 12))
@@ -180,7 +179,7 @@ test "a new time is reminded of afresh, even if the old one's have gone and the 
 
 test "only the latest time is reminded of, and moving it sends no other email" {
   play(() => {
-    Scene { id, ann, .. } = wet_monday()
+    Scene { id, ann, .. } = wet_fair()
     run_until(march(1, 10))
     since = checkpoint()
     move(ann, id, "Outdoor stage", march(5, 18))
@@ -200,7 +199,7 @@ test "only the latest time is reminded of, and moving it sends no other email" {
 
 test "one that's already due for a new time goes at once, and a new name sends no more" {
   play(() => {
-    Scene { id, cy, .. } = wet_monday()
+    Scene { id, cy, .. } = wet_fair()
     run_until(march(3, 11))
     before = checkpoint()
     run_until(march(3, 20))
@@ -223,7 +222,7 @@ test "one that's already due for a new time goes at once, and a new name sends n
 
 test "a new time is reminded of even after the fair's last reminder" {
   play(() => {
-    Scene { id, cy, .. } = wet_monday()
+    Scene { id, cy, .. } = wet_fair()
     run_until(march(5, 9))
     since = checkpoint()
     move(cy, id, "Outdoor stage", march(5, 17))
@@ -237,7 +236,7 @@ test "a new time is reminded of even after the fair's last reminder" {
 
 test "a new time's reminders aren't skipped for being due before the call, only for being too late" {
   play(() => {
-    Scene { id, ann, .. } = wet_monday()
+    Scene { id, ann, .. } = wet_fair()
     (since, hour) = (checkpoint(), each(8, 10))
     move(ann, id, "Outdoor stage", march(1, hour))
     run_until(march(1, 12))

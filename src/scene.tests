@@ -65,6 +65,15 @@ pub fn spring_fair() -> Scene {
   fair
 }
 
+// The Spring Fair, which Ann has called wet for $0 on Monday. Nobody does anything more `until`
+// then.
+pub fn wet_fair(until: Moment? = none) -> Scene {
+  fair = spring_fair()
+  fair.ann.send(calling(fair.id, :wet, 0))
+  if until is some(at) { wait_until(at) }
+  fair
+}
+
 pub fn arrange(
   person: TestClient,
   fair_id: Str,

@@ -4,7 +4,7 @@ import server/scenarios
 import ./account { joined }
 import ./crew
 import ./main { play }
-import ./scene { Scene, arrange, calling, correct, link_code, march, spring_fair, tick }
+import ./scene { Scene, arrange, calling, correct, link_code, march, spring_fair, tick, wet_fair }
 
 with scenarios, test_tabs
 
@@ -51,8 +51,7 @@ test "the account, a record and its form fit a phone, even with long names and l
 
 test "on a phone, a refused delete's words are clear of the edges of their box" {
   play(() => {
-    Scene { id, ann, .. } = spring_fair()
-    ann.send(calling(id, :wet, 0))
+    Scene { id, ann, .. } = wet_fair()
     tab = ann.open_tab("/fairs/{id}/settings")
     tab.resize(each(320, 390), 800)
     tab.click("Delete this fair")
@@ -66,8 +65,7 @@ test "on a phone, a refused delete's words are clear of the edges of their box" 
 // The look fills a button in unless it has one of these classes.
 test "Correct charge and Undo are filled in, unlike the label beside them" {
   play(() => {
-    Scene { id, ann, bo, .. } = spring_fair()
-    ann.send(calling(id, :wet, 0))
+    Scene { id, bo, .. } = wet_fair()
     tick(bo, id, "Ice cream van", :canceled)
     tab = bo.open_tab("/fairs/{id}/list")
     expect tab.texts(css("#to-cancel button:not(.ghost, .link, .plain)"))

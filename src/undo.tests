@@ -3,8 +3,7 @@ import test_tabs { css }
 import server/scenarios { wait }
 import ./ledger { totals }
 import ./main { play }
-import ./moves { wet_monday }
-import ./scene { Scene, correct, find, give, march, own_id, revise, tick, wait_until }
+import ./scene { Scene, correct, find, give, march, own_id, revise, tick, wait_until, wet_fair }
 
 with scenarios, test_tabs
 
@@ -12,7 +11,7 @@ const changed = "has changed since you were asked, so nothing was undone."
 
 test "undoing a cancellation asks first, and undoing a confirmation doesn't" {
   play(() => {
-    Scene { id, ann, cy, .. } = wet_monday()
+    Scene { id, ann, cy, .. } = wet_fair()
     tick(cy, id, "Outdoor stage", :canceled)
     wait_until(march(4, 13))
     (tab, outlook) = (cy.open_tab("/fairs/{id}/list"), ann.open_tab("/fairs/{id}"))
@@ -49,7 +48,7 @@ test "undoing a cancellation asks first, and undoing a confirmation doesn't" {
 
 test "no one tap on a canceled row discards its record, whoever taps and whenever" {
   play(() => {
-    Scene { id, ann, cy, .. } = wet_monday()
+    Scene { id, ann, cy, .. } = wet_fair()
     tick(cy, id, "Outdoor stage", :canceled)
     wait_until(march(each(2, 5), 9))
     (stage, person) = (find(cy, id, "Outdoor stage"), if each(false, true) { ann } else { copy cy })
@@ -67,7 +66,7 @@ test "no one tap on a canceled row discards its record, whoever taps and wheneve
 
 test "whatever changes while the question is open, accepting it is refused with the reason" {
   play(() => {
-    Scene { id, ann, bo, cy } = wet_monday()
+    Scene { id, ann, bo, cy } = wet_fair()
     tick(cy, id, "Outdoor stage", :canceled)
     tab = cy.open_tab("/fairs/{id}/list")
     tab.click("Undo Outdoor stage")
@@ -90,7 +89,7 @@ test "whatever changes while the question is open, accepting it is refused with 
 
 test "a change from before the question is shown in it, and doesn't refuse it" {
   play(() => {
-    Scene { id, ann, cy, .. } = wet_monday()
+    Scene { id, ann, cy, .. } = wet_fair()
     tick(cy, id, "Outdoor stage", :canceled)
     tab = cy.open_tab("/fairs/{id}/list")
     correct(ann, id, "Outdoor stage", 25)

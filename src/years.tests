@@ -6,10 +6,9 @@ import server/scenarios { checkpoint, wait }
 import ./call
 import ./fairs
 import ./main { play }
-import ./moves { wet_monday }
 import ./outlook
 import ./scene {
-  Scene, arrange, calling, change_fair, empty_fair, march, move, spring_fair, tick, utc,
+  Scene, arrange, calling, change_fair, empty_fair, march, move, spring_fair, tick, utc, wet_fair,
 }
 
 with scenarios, test_tabs
@@ -44,7 +43,7 @@ test "a time in the wrong year shows it on the list, the table, the outlook and 
 
 test "the year appears just past 180 days from the opening, on either side" {
   play(() => {
-    Scene { id, cy, .. } = wet_monday()
+    Scene { id, cy, .. } = wet_fair()
     tab = cy.open_tab("/fairs/{id}/list")
     for (typed, shown) in [
       ("2028-03-05T12:00", "Free to cancel until Sun, Mar 5, 2028, 12:00 PM"),
