@@ -1,11 +1,9 @@
-import calls { Seen }
 import test_tabs { BrowserTab, css, open_blank_tab, role }
 import server/scenarios { becomes_true, wait }
 import ./account { sign_in_by_form }
 import ./arrangements
-import ./lists
 import ./main { play }
-import ./scene { Scene, calling, empty_fair, find, march, priced, spring_fair }
+import ./scene { Scene, calling, empty_fair, find, march, spring_fair, tick }
 
 with scenarios, test_tabs
 
@@ -44,7 +42,7 @@ fn search(tab: BrowserTab, words: Str) -> List<Text> {
 test "a search finds what's to cancel, and doesn't pass it off as confirmed" {
   play(() => {
     Scene { id, ann, bo, .. } = spring_fair()
-    bo.send(Server.lists.mark(id, priced(find(bo, id, "Marquee")), :confirmed))
+    tick(bo, id, "Marquee", :confirmed)
     ann.send(calling(id, :dry, 0))
     tab = ann.open_tab("/fairs/{id}/arrangements")
     expect search(tab, "confirmed").is_empty()
@@ -55,13 +53,11 @@ test "a search finds what's to cancel, and doesn't pass it off as confirmed" {
 test "the table is searched and sorted by what its cells say" {
   play(() => {
     Scene { id, ann, .. } = spring_fair()
-    for title in ["Marquee", "Outdoor stage"] {
-      ann.send(Server.lists.mark(id, priced(find(ann, id, title)), :confirmed))
-    }
+    for title in ["Marquee", "Outdoor stage"] { tick(ann, id, title, :confirmed) }
 
     if each(false, true) {
       ann.send(calling(id, :dry, 0))
-      ann.send(Server.lists.mark(id, priced(find(ann, id, "Village hall")), :canceled))
+      tick(ann, id, "Village hall", :canceled)
     }
 
     wait(33h)

@@ -1,7 +1,7 @@
-import server/scenarios { anonymous, kill, start }
+import server/scenarios { anonymous }
 import ./account { joined }
 import ./main { play }
-import ./scene { Scene, empty_fair, entry, find, march, own_id, spring_fair }
+import ./scene { Scene, empty_fair, entry, find, march, own_id, restart, spring_fair }
 import ./fairs
 
 with scenarios
@@ -66,8 +66,7 @@ test "an arrangement is added once, even if it's sent again after the server is 
     adding = Server.arrangements.add(id, entry(own_id(bo, id), "Urns", :wet, 40, march(3, 12)))
     same_call = bo.with_header("idempotency-key", "k1")
     same_call.send(adding)
-    kill()
-    start([])
+    restart()
     same_call.send(adding)
     expect bo.send(Server.arrangements.list(id)).size == 1
   })

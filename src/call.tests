@@ -1,12 +1,12 @@
 import calls { Edit }
 import tasks
-import server/scenarios { kill, start, wait }
+import server/scenarios { wait }
 import ./account { joined, signed_in }
 import ./arrangements
 import ./fairs
 import ./main { play }
 import ./outlook
-import ./scene { Scene, arrange, calling, find, march, own_id, set_currency, spring_fair }
+import ./scene { Scene, arrange, calling, find, march, own_id, restart, set_currency, spring_fair }
 import ./turnover
 
 with scenarios
@@ -27,8 +27,7 @@ test "a call is final, even after a restart" {
   play(() => {
     Scene { id, ann, .. } = spring_fair()
     ann.send(calling(id, :wet, 0))
-    kill()
-    start([])
+    restart()
     expect ann.send(calling(id, :dry, 0)) fails e and e.message.contains("already been called wet")
   })
 }

@@ -3,17 +3,16 @@ import calls { Edit, Seen }
 import sim
 import tasks
 import test_tabs { css }
-import server/scenarios { Checkpoint, TestClient, checkpoint, kill, set_peer, start, wait }
+import server/scenarios { Checkpoint, TestClient, checkpoint, set_peer, wait }
 import ../share/weather { Need, Weather }
 import ./account { signed_in }
 import ./arrangements { Status }
 import ./fairs
 import ./lists
 import ./main { play }
-import ./people
 import ./scene {
-  Scene, arrange, calling, entry, find, give, march, move, own_id, priced, revise, spring_fair,
-  tick, utc, wet_fair,
+  Scene, arrange, calling, disable_account, entry, find, give, march, move, own_id, priced, restart,
+  revise, spring_fair, tick, utc, wet_fair,
 }
 import ./turnover
 
@@ -39,8 +38,7 @@ test "someone who's given an arrangement after the call is emailed, even if the 
     Scene { id, ann, bo, .. } = wet_fair(until: after_the_calls_emails)
     since = checkpoint()
     give(ann, id, "Outdoor stage", bo)
-    kill()
-    start([])
+    restart()
     expect counts_in_five_minutes(since) == [0, 1, 0] and since.outgoing_calls("MAIL").size == 1
     expect changes_mailed_to("Bo", since)[0] == [
       "Spring Fair is going ahead with the wet plan.",
@@ -211,7 +209,7 @@ test "one that's still waiting isn't sent to someone who has lost access" {
     give(ann, id, "Village hall", bo)
     give(ann, id, "Toilets", cy)
     ann.send(Server.turnover.remove(id, own_id(bo, id)))
-    signed_in("admin").send(Server.people.set_disabled(own_id(cy, id), true))
+    disable_account(own_id(cy, id))
     wait(1m)
     since = checkpoint()
     set_peer("smtp", :ok, optional: true)

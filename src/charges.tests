@@ -2,14 +2,14 @@
 import calls { Seen }
 import tasks
 import test_tabs { css }
-import server/scenarios { TestClient, checkpoint, kill, start, wait }
+import server/scenarios { TestClient, checkpoint, wait }
 import ../share/values { Money }
 import ./account { joined }
 import ./lists
 import ./main { play }
 import ./scene {
-  Scene, calling, correct, find, give, march, own_id, priced, revise, spring_fair, tick, wait_until,
-  wet_fair,
+  Scene, calling, correct, find, give, march, own_id, priced, restart, revise, spring_fair, tick,
+  wait_until, wet_fair,
 }
 import ./turnover
 
@@ -34,8 +34,7 @@ test "one tap records who canceled it, when, and a charge of nothing or its whol
     tab.click("Mark canceled: Outdoor stage")
     expect tab.texts(css(".record")) == ["Canceled by Cy on Thu, Mar 4, 11:30 AM", "Charge: $0"]
     tick(bo, id, "Ice cream van", :canceled)
-    kill()
-    start([])
+    restart()
     expect records_of(bo, id) == ["Canceled by Bo on Thu, Mar 4, 11:30 AM", "Charge: $150"]
   })
 }

@@ -5,7 +5,7 @@ import ./fairs
 import ./main { play }
 import ./reminders { reminders_all_week, reminders_since }
 import ./scene {
-  Scene, arrange, calling, march, move, run_until, spring_fair, wait_until, wet_fair,
+  Scene, arrange, calling, march, move, restart, run_until, spring_fair, wait_until, wet_fair,
 }
 
 with scenarios
@@ -18,11 +18,6 @@ const usual_reminders: List<Text> = [
   "Thu 10:00 Ann: Outdoor stage",
   "Thu 10:00 Cy: Outdoor stage",
 ]
-
-fn restart() {
-  kill()
-  start([])
-}
 
 test "ten seconds of a clock that's a week ahead lose no reminder, with or without a restart" {
   play(() => {

@@ -6,7 +6,8 @@ import ./ledger { totals }
 import ./main { play }
 import ./crew
 import ./scene {
-  Scene, arrange, calling, entry, link_code, march, own_id, set_currency, spring_fair, tick,
+  Scene, arrange, calling, delete_fair, entry, link_code, march, own_id, set_currency, spring_fair,
+  tick, wait_until,
 }
 import ./turnover
 
@@ -94,12 +95,6 @@ test "deleting a fair takes it from the whole crew, and ends its link" {
   })
 }
 
-fn delete_fair(organizer: scenarios.TestClient, fair_id: Str) {
-  organizer.send(
-    Server.fairs.delete(fair_id, Seen.of(organizer.send(Server.fairs.one(fair_id)).details))
-  )
-}
-
 test "a called fair isn't deleted while canceling could save money, even from an old screen" {
   play(() => {
     Scene { id, ann, bo, .. } = spring_fair()
@@ -115,7 +110,7 @@ test "a called fair isn't deleted while canceling could save money, even from an
     tick(bo, id, "Ice cream van", :canceled)
     expect delete_fair(ann, id) fails e
       and e.message.ends_with("1 arrangement in time would still save $900.")
-    scenarios.wait(march(4, 12) - 1s - Moment.from_ms(scenarios.checkpoint().at))
+    wait_until(march(4, 12) - 1s)
     expect delete_fair(ann, id) fails e
       and e.message.ends_with("1 arrangement in time would still save $900.")
     scenarios.wait(2s)

@@ -1,15 +1,15 @@
 import calls { Seen }
 import unicode
 import server/scenarios {
-  Checkpoint, PeerResponse, becomes_true, checkpoint, kill, last_as_reply, set_peer, start, wait,
+  Checkpoint, PeerResponse, becomes_true, checkpoint, last_as_reply, set_peer, wait,
 }
 import ../share/values { Title }
-import ./account { signed_in }
 import ./call { Quote }
 import ./crew
 import ./main { play }
-import ./people
-import ./scene { Scene, arrange, calling, entry, find, march, own_id, priced, spring_fair }
+import ./scene {
+  Scene, arrange, calling, disable_account, entry, march, own_id, restart, spring_fair, tick,
+}
 import ./turnover
 
 with scenarios
@@ -23,7 +23,7 @@ fn mail_to(name: Str, since: Checkpoint) -> List<Text> {
 test "each person is emailed what they still have to do, in the fair's own time zone" {
   play(() => {
     Scene { id, ann, .. } = spring_fair()
-    ann.send(Server.lists.mark(id, priced(find(ann, id, "Toilets")), :confirmed))
+    tick(ann, id, "Toilets", :confirmed)
     wait(33h)
     since = checkpoint()
     quote = Quote { weather: :dry, cost: 60_000, currency: :usd }
@@ -88,8 +88,7 @@ test "the emails go out even if the server is killed as the call is made" {
     Scene { id, ann, .. } = spring_fair()
     since = checkpoint()
     ann.send(calling(id, :wet, 0))
-    kill()
-    start([])
+    restart()
     for name in ["Ann", "Bo", "Cy"] { expect mail_to(name, since)[0].contains("the wet plan") }
   })
 }
@@ -129,7 +128,7 @@ test "a list that's still waiting isn't sent to someone who has lost access" {
     set_peer("smtp", :status(450))
     ann.send(calling(id, :wet, 0))
     ann.send(Server.turnover.remove(id, own_id(bo, id)))
-    signed_in("admin").send(Server.people.set_disabled(own_id(cy, id), true))
+    disable_account(own_id(cy, id))
     wait(1m)
     since = checkpoint()
     set_peer("smtp", :ok)

@@ -1,10 +1,11 @@
 import calls { Edit }
 import tasks
-import server/scenarios { kill, start }
+import server/scenarios
 import ./account { joined }
 import ./main { play }
 import ./scene {
-  Scene, calling, find, march, own_id, priced, revise, set_currency, spring_fair, tick, wet_fair,
+  Scene, calling, find, march, own_id, priced, restart, revise, set_currency, spring_fair, tick,
+  wet_fair,
 }
 import ./turnover
 
@@ -44,8 +45,7 @@ test "nobody confirms from the losing plan, not the organizer, and not after a r
     Scene { id, ann, bo, .. } = spring_fair()
     from_old_screen = Server.lists.mark(id, priced(find(bo, id, "Ice cream van")), :confirmed)
     ann.send(calling(id, :wet, 0))
-    kill()
-    start([])
+    restart()
     for person in [copy bo, ann] {
       expect person.send(from_old_screen) fails e and e.message.contains("the dry plan is off")
     }
@@ -57,14 +57,13 @@ test "nobody confirms from the losing plan, not the organizer, and not after a r
 test "something that was confirmed before it lost has to be canceled, and can't be confirmed again" {
   play(() => {
     Scene { id, ann, bo, .. } = spring_fair()
-    bo.send(Server.lists.mark(id, priced(find(bo, id, "Ice cream van")), :confirmed))
+    tick(bo, id, "Ice cream van", :confirmed)
     ann.send(calling(id, :wet, 0))
     expect titles(bo.send(Server.lists.all(id))[1].to_cancel) == "Ice cream van"
     for status in [Status.canceled, Status.held] {
-      bo.send(Server.lists.mark(id, priced(find(bo, id, "Ice cream van")), status))
-      expect bo.send(
-        Server.lists.mark(id, priced(find(bo, id, "Ice cream van")), :confirmed)
-      ) fails e and e.message.contains("the dry plan is off")
+      tick(bo, id, "Ice cream van", status)
+      expect tick(bo, id, "Ice cream van", :confirmed) fails e
+        and e.message.contains("the dry plan is off")
     }
   })
 }
@@ -145,7 +144,7 @@ test "only a confirmation minds the currency, and each kind of stale tick has it
 test "a tick lasts through an edit, and when its owner is taken off the crew" {
   play(() => {
     Scene { id, ann, bo, .. } = wet_fair()
-    bo.send(Server.lists.mark(id, priced(find(bo, id, "Ice cream van")), :canceled))
+    tick(bo, id, "Ice cream van", :canceled)
     van = find(bo, id, "Ice cream van")
     with_number = arrangements.Details { ..van.details, contact: "555 0100" }
     _ = bo.send(Server.arrangements.update(id, van.id, Edit.of(van.details, with_number)))

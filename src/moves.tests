@@ -1,16 +1,16 @@
 // Moving a losing arrangement's last free time after the call.
-import calls { Edit, Seen }
+import calls { Edit }
 import tasks
 import test_tabs { css }
-import server/scenarios { kill, start, wait }
+import server/scenarios { wait }
 import ./arrangements
 import ./costs
-import ./fairs
 import ./ledger { explanation, totals }
 import ./lists
 import ./main { play }
 import ./scene {
-  Scene, calling, find, march, move, priced, revise, spring_fair, tick, wait_until, wet_fair,
+  Scene, calling, delete_fair, find, march, move, priced, restart, revise, spring_fair, tick,
+  wait_until, wet_fair,
 }
 
 with scenarios, test_tabs
@@ -66,8 +66,7 @@ test "what's on the bill stays there when its time moves, and the account explai
     ann.send(calling(id, :wet, 150))
     move(bo, id, "Ice cream van", march(5, 12))
     move(bo, id, "Ice cream van", march(3, 13) + 1m)
-    kill()
-    start([])
+    restart()
     tab = ann.open_tab("/fairs/{id}")
     expect totals(tab) == ["$0", "$1,050", "$0"]
     expect explanation(tab)
@@ -115,15 +114,13 @@ test "a time that's changed before the call counts in its cost" {
 
 test "a refused delete goes by the new time" {
   play(() => {
-    Scene { id, ann, cy, .. } = wet_fair()
-    deleting = Server.fairs.delete(id, Seen.of(ann.send(Server.fairs.one(id)).details))
-    wait_until(march(5, 9))
+    Scene { id, ann, cy, .. } = wet_fair(until: march(5, 9))
     move(cy, id, "Outdoor stage", march(5, 17))
     wait_until(march(5, 16))
-    expect ann.send(deleting) fails e
+    expect delete_fair(ann, id) fails e
       and e.message.contains("Canceling 1 arrangement in time would still save $900.")
     wait_until(march(5, 17) + 1m)
-    ann.send(deleting)
+    delete_fair(ann, id)
   })
 }
 

@@ -1,12 +1,8 @@
-import calls { Seen }
 import test_tabs { BrowserTab, css }
 import server/scenarios { TestClient, wait }
 import ./fairs
-import ./lists
 import ./main { play }
-import ./scene {
-  Scene, arrange, calling, empty_fair, find, march, priced, set_currency, spring_fair,
-}
+import ./scene { Scene, arrange, calling, empty_fair, march, set_currency, spring_fair, tick }
 
 with scenarios, test_tabs
 
@@ -168,7 +164,7 @@ test "the cost of a call stays as it was made, while the crew's progress moves o
     Scene { id, ann, bo, cy } = spring_fair()
     wait(33h)
     ann.send(calling(id, :dry, 600))
-    cy.send(Server.lists.mark(id, priced(find(cy, id, "Outdoor stage")), :confirmed))
+    tick(cy, id, "Outdoor stage", :confirmed)
     wait(43h)  // Thursday at 13:00, when the hall is no longer free to cancel
     tab = ann.open_tab("/fairs/{id}")
     expect tab.texts(css(".bill dt, .bill dd")) == ["Marquee", "$600", "Cost of the call", "$600"]
@@ -178,9 +174,7 @@ test "the cost of a call stays as it was made, while the crew's progress moves o
       "Canceling in time will save another $40.50. The next free cancellation ends on Fri, Mar 5, 6:00 PM.",
     ]
 
-    for title in ["Marquee", "Soup urns"] {
-      bo.send(Server.lists.mark(id, priced(find(bo, id, title)), :canceled))
-    }
+    for title in ["Marquee", "Soup urns"] { tick(bo, id, title, :canceled) }
 
     wait(3s)
     expect tab.texts(css(".so-far a"))[1] == "1 to confirm" and tab.count(css(".alert")) == 0

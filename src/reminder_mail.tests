@@ -1,18 +1,16 @@
 // What a reminder says, and its delivery.
-import calls { Edit, Seen }
+import calls { Edit }
 import server/scenarios {
   Behavior, PeerResponse, checkpoint, kill, listen_at, write_bytes, set_peer, set_peer_behavior,
   start, wait,
 }
 import ./account { signed_in }
 import ./arrangements
-import ./fairs
 import ./main { play }
-import ./people
 import ./reminders { reminders_since }
 import ./scene {
-  Scene, arrange, calling, find, give, march, move, own_id, revise, run_until, spring_fair, tick,
-  wait_until, wet_fair,
+  Scene, arrange, calling, delete_fair, disable_account, find, give, march, move, own_id, restart,
+  revise, run_until, spring_fair, tick, wait_until, wet_fair,
 }
 import ./turnover
 
@@ -90,7 +88,7 @@ test "who gets a reminder that was held up, and whether it's needed, are decided
         ["Ann"]
       }
       "disable" => {
-        signed_in("admin").send(Server.people.set_disabled(own_id(ann, id), true))
+        disable_account(own_id(ann, id))
         ["Bo"]
       }
       "cancel" => {
@@ -99,7 +97,7 @@ test "who gets a reminder that was held up, and whether it's needed, are decided
       }
       "delete" => {
         for title in ["Ice cream van", "Outdoor stage"] { tick(ann, id, title, :canceled) }
-        ann.send(Server.fairs.delete(id, Seen.of(ann.send(Server.fairs.one(id)).details)))
+        delete_fair(ann, id)
         []
       }
       else => {
@@ -156,8 +154,7 @@ test "one full mailbox neither delays nor repeats another's reminder, even if th
     is_for_cy = each(false, true)
     give(ann, id, "Ice cream van", if is_for_cy { cy } else { ann })
     since = checkpoint()
-    kill()
-    start([])
+    restart()
     wait(10m)
     expect reminders_since(since).join("")
       == if is_for_cy { "Wed 11:00 Cy: Ice cream van" } else { "" }
@@ -229,7 +226,7 @@ test "a move that's due a reminder gets it, even if the server crashes or its di
 test "an email isn't completed if it goes stale while a slow relay is answering" {
   play(() => {
     Scene { id, bo, .. } = wet_fair(until: before_vans_last_reminder)
-    signed_in("admin").send(Server.people.set_disabled(own_id(signed_in("Ann"), id), true))
+    disable_account(own_id(signed_in("Ann"), id))
     kill()
     wait_until(march(3, 12) - 20s)
     listen_at("relay", 2525)

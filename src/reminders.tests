@@ -1,12 +1,10 @@
 // Who is reminded of what, and when.
 import server/scenarios { Checkpoint, checkpoint, kill, start, wait }
-import ./account { signed_in }
 import ./ledger
 import ./main { play }
-import ./people
 import ./scene {
-  Scene, arrange, calling, correct, give, march, move, own_id, revise, run_until, spring_fair, tick,
-  wet_fair,
+  Scene, arrange, calling, correct, disable_account, enable_account, give, march, move, own_id,
+  restart, revise, run_until, spring_fair, tick, wet_fair,
 }
 
 with scenarios
@@ -39,8 +37,7 @@ test "its owner is reminded a day before, and with the organizer two hours befor
     since = checkpoint()
     Scene { id, cy, .. } = wet_fair()
     run_until(march(2, 13))
-    kill()
-    start([])
+    restart()
     run_until(march(3, 15))
     tick(cy, id, "Outdoor stage", :canceled)
     expect reminders_all_week(since) == [
@@ -129,9 +126,9 @@ test "a reminder that wasn't needed in its turn doesn't come back, but the next 
     Scene { id, bo, cy, .. } = wet_fair()
     bo_id = own_id(bo, id)
     tick(cy, id, "Outdoor stage", :canceled)
-    signed_in("admin").send(Server.people.set_disabled(bo_id, true))
+    disable_account(bo_id)
     run_until(march(3, 11))
-    signed_in("admin").send(Server.people.set_disabled(bo_id, false))
+    enable_account(bo_id)
     run_until(march(3, 13))
     tick(cy, id, "Outdoor stage", :held)
     expect reminders_all_week(since) == [
@@ -165,8 +162,7 @@ test "a new time is reminded of afresh, even if the old one's have gone and the 
     since = checkpoint()
     move(bo, id, "Ice cream van", march(5, 12))
     if each(false, true) { run_until(march(3, 16)) }
-    kill()
-    start([])
+    restart()
     expect reminders_all_week(since) == [
       "Thu 10:00 Ann: Outdoor stage",
       "Thu 10:00 Cy: Outdoor stage",

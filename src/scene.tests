@@ -2,16 +2,17 @@
 // UTC, and the fair opens that Saturday.
 import calls { Edit, ExportCall, Seen }
 import time
-import server/scenarios { TestClient, checkpoint, wait }
+import server/scenarios { TestClient, checkpoint, kill, start, wait }
 import ../share/values { Amount, Currency, Money, Title, When }
 import ../share/weather { Need, Weather }
-import ./account { joined }
+import ./account { joined, signed_in }
 import ./arrangements { Arrangement, Status }
 import ./call
 import ./costs { Terms }
 import ./crew
 import ./fairs
 import ./lists
+import ./people
 
 // Ann is the organizer, Bo looks after the food, and Cy the stage.
 pub data Scene { id: Text, ann: TestClient, bo: TestClient, cy: TestClient }
@@ -32,6 +33,12 @@ pub fn run_until(at: Moment) {
     wait(next_hour - Moment.from_ms(checkpoint().at), jumps: 2)
     wait(5s)
   }
+}
+
+// Kills the server, and starts it again.
+pub fn restart() {
+  kill()
+  start([])
 }
 
 pub fn empty_fair() -> Scene {
@@ -149,6 +156,19 @@ pub fn change_fair(organizer: TestClient, fair_id: Str, make_edit: fn(edit fairs
 
 pub fn set_currency(organizer: TestClient, fair_id: Str, currency: Currency) {
   change_fair(organizer, fair_id, details => { details.currency = currency })
+}
+
+pub fn delete_fair(organizer: TestClient, fair_id: Str) {
+  details = organizer.send(Server.fairs.one(fair_id)).details
+  organizer.send(Server.fairs.delete(fair_id, Seen.of(details)))
+}
+
+pub fn disable_account(person_id: Str) {
+  signed_in("admin").send(Server.people.set_disabled(person_id, true))
+}
+
+pub fn enable_account(person_id: Str) {
+  signed_in("admin").send(Server.people.set_disabled(person_id, false))
 }
 
 // The call, from a screen that showed it as costing `cost`.

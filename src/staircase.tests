@@ -1,13 +1,12 @@
-import calls { Edit, Seen }
+import calls { Seen }
 import test_tabs { BoundingBox, BrowserTab, css, open_blank_tab }
 import server/scenarios { wait }
 import ../share/values { Money }
 import ./account { sign_in_by_form }
 import ./call
-import ./fairs
 import ./main { play }
 import ./outlook
-import ./scene { Scene, arrange, calling, empty_fair, march, revise, spring_fair }
+import ./scene { Scene, arrange, calling, change_fair, empty_fair, march, revise, spring_fair }
 
 with scenarios, test_tabs
 
@@ -143,9 +142,7 @@ test "the limit's label is clear of the whole drawing, and is shown just when it
     tab = ann.open_tab("/fairs/{id}")
     tab.resize(each(320, 1280), 800)
     for dollars in [0, 600, 1_500, 1_501] {
-      was = ann.send(Server.fairs.one(id)).details
-      details = fairs.Details { ..was, loss_limit: Money.units(dollars * 100) }
-      _ = ann.send(Server.fairs.update(id, Edit.of(was, details)))
+      change_fair(ann, id, details => { details.loss_limit = Money.units(dollars * 100) })
       tab.reload()
       (label, is_drawn) = (css("span", text: "Limit ${dollars.with_commas()}"), dollars <= 1_500)
       expect tab.is_visible(label) == is_drawn and (tab.count(css(".limit")) == 1) == is_drawn

@@ -1,11 +1,9 @@
 import test_tabs { css }
 import server/scenarios { becomes_true }
-import ./account { signed_in }
 import ./arrangements
 import ./fairs
 import ./main { play }
-import ./people
-import ./scene { Scene, calling, empty_fair, link_code, own_id, spring_fair }
+import ./scene { Scene, calling, disable_account, empty_fair, link_code, own_id, spring_fair }
 
 with scenarios
 
@@ -64,7 +62,7 @@ test "nobody walks out on their arrangements or on the call, or takes over the f
     expect bo.send(Server.turnover.hand_over(id, own_id(bo, id))) fails e and e.kind is :forbidden
 
     cy_id = own_id(cy, id)
-    signed_in("admin").send(Server.people.set_disabled(cy_id, true))
+    disable_account(cy_id)
     expect ann.send(Server.turnover.hand_over(id, cy_id)) fails e and e.message.contains("disabled")
   })
 }

@@ -1,14 +1,15 @@
 // Any week of ticks, corrections, new times and handovers, against a plain model of the tickets'
 // words.
 import sim
-import server/scenarios { Checkpoint, checkpoint, kill, start, wait }
+import server/scenarios { Checkpoint, checkpoint, wait }
 import ../share/values { Money }
 import ./ledger
 import ./main { play }
 import ./outlook
 import ./reminders { reminders_since }
 import ./scene {
-  Scene, calling, correct, give, march, move, own_id, run_until, spring_fair, tick, wait_until,
+  Scene, calling, correct, give, march, move, own_id, restart, run_until, spring_fair, tick,
+  wait_until,
 }
 import ./turnover
 
@@ -133,10 +134,7 @@ test "the account and the reminders agree with a plain model all week" (acts: [A
           actor.send(Server.turnover.hand_over(id, own_id(people[other], id)))
           organizer = other
         }
-        :restart => {
-          kill()
-          start([])
-        }
+        :restart => { restart() }
         :rest => {}
       }
 

@@ -1,10 +1,9 @@
 // When a last free time is written with its year.
-import calls { Edit, Seen }
+import calls { Seen }
 import test_tabs { BrowserTab, css }
 import tzdata
 import server/scenarios { checkpoint, wait }
 import ./call
-import ./fairs
 import ./main { play }
 import ./outlook
 import ./scene {
@@ -102,8 +101,7 @@ test "every screen and email gives a time's year just when it's far from the ope
     gap = each(24h * 180, 24h * 180 + 1m)
     opens = if each(false, true) { until + gap } else { until - gap }
     is_far = gap > 24h * 180
-    was = ann.send(Server.fairs.one(id)).details
-    _ = ann.send(Server.fairs.update(id, Edit.of(was, fairs.Details { ..was, opens })))
+    change_fair(ann, id, details => { details.opens = opens })
     arrange(ann, id, "Stage", :dry, 900, until)
 
     (tab, since) = (ann.open_tab("/"), checkpoint())
