@@ -8,6 +8,7 @@ import ../share/weather { Need, Weather }
 import ./account { signed_in }
 import ./arrangements { Status }
 import ./fairs
+import ./inbox { changes_mailed_to }
 import ./lists
 import ./main { play }
 import ./scene {
@@ -20,14 +21,7 @@ with scenarios
 
 const after_the_calls_emails = march(1, 9) + 15s
 
-// The lines of each such email to this person.
-fn changes_mailed_to(name: Str, since: Checkpoint) -> List<List<Text>> {
-  since.outgoing_calls("MAIL {name}@example.com")
-    .filter(mail => mail.header("Subject") == "Your list has changed")
-    .map(mail => mail.body.lines().map(line => Text(line)))
-}
-
-// How many Ann, Bo and Cy have had, five minutes from now.
+// How many such emails Ann, Bo and Cy have had, five minutes from now.
 fn counts_in_five_minutes(since: Checkpoint) -> List<Int> {
   wait(5m)
   ["Ann", "Bo", "Cy"].map(name => changes_mailed_to(name, since).size)

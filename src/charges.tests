@@ -5,6 +5,7 @@ import test_tabs { css }
 import server/scenarios { TestClient, checkpoint, wait }
 import ../share/values { Money }
 import ./account { joined }
+import ./inbox { emails_to }
 import ./lists
 import ./main { play }
 import ./scene {
@@ -120,8 +121,7 @@ test "a correction that was begun before an undo is refused, and the next tick s
       "“Main stage” isn't marked as canceled, so it has no charge.",
     )
     tab.close()
-    expect since.outgoing_calls("MAIL Bo@example.com").map(mail => mail.header("Subject"))
-      == ["Your list has changed"]
+    expect emails_to("Bo", since).map(mail => mail.header("Subject")) == ["Your list has changed"]
 
     wait_until(march(4, 13))
     tick(ann, id, "Main stage", :canceled)

@@ -2,8 +2,8 @@
 import sim
 import server/scenarios { PeerResponse, checkpoint, kill, move_clock, set_peer, start, wait }
 import ./fairs
+import ./inbox { reminders_all_week, reminders_since }
 import ./main { play }
-import ./reminders { reminders_all_week, reminders_since }
 import ./scene {
   Scene, arrange, calling, march, move, restart, run_until, spring_fair, wait_until, wet_fair,
 }

@@ -2,7 +2,7 @@ import test_tabs { css, open_tab }
 import server/private_rows { Private }
 import server/scenarios
 import ./account { join_by_form, joined }
-import ./ledger { totals }
+import ./ledger_page { totals }
 import ./main { play }
 import ./crew
 import ./scene {

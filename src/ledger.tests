@@ -1,21 +1,12 @@
-import test_tabs { BrowserTab, css }
+import test_tabs { css }
 import server/scenarios { move_clock, wait }
+import ./ledger_page { explanation, totals }
 import ./main { play }
 import ./scene {
   Scene, calling, correct, empty_fair, give, march, revise, spring_fair, tick, wait_until, wet_fair,
 }
 
 with scenarios, test_tabs
-
-// Saved, Still to save and Lost, and any remark about the limit, once the page has caught up.
-pub fn totals(tab: BrowserTab) -> List<Text> {
-  wait(3s)
-  tab.texts(css(".totals dd"))
-}
-
-pub fn explanation(tab: BrowserTab) -> Text {
-  tab.texts(css(".explanation span, .explanation small")).join(" | ")
-}
 
 test "if nobody cancels, an open outlook follows the losses, and the call still costs nothing" {
   play(() => {

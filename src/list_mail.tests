@@ -1,11 +1,10 @@
 import calls { Seen }
 import unicode
-import server/scenarios {
-  Checkpoint, PeerResponse, becomes_true, checkpoint, last_as_reply, set_peer, wait,
-}
+import server/scenarios { PeerResponse, checkpoint, set_peer, wait }
 import ../share/values { Title }
 import ./call { Quote }
 import ./crew
+import ./inbox { last_email_to }
 import ./main { play }
 import ./scene {
   Scene, arrange, calling, disable_account, entry, march, own_id, restart, spring_fair, tick,
@@ -13,12 +12,6 @@ import ./scene {
 import ./turnover
 
 with scenarios
-
-fn mail_to(name: Str, since: Checkpoint) -> List<Text> {
-  to_them: Text = "MAIL {name}@example.com"
-  expect becomes_true(2m, () => not since.outgoing_calls(to_them).is_empty())
-  last_as_reply(since.outgoing_calls(to_them)).body.lines().map(line => Text(line))
-}
 
 test "each person is emailed what they still have to do, in the fair's own time zone" {
   play(() => {
@@ -28,7 +21,7 @@ test "each person is emailed what they still have to do, in the fair's own time 
     since = checkpoint()
     quote = Quote { weather: :dry, cost: 60_000, currency: :usd }
     ann.send(Server.call.make(id, Seen.of(quote), "Bring hats."))
-    expect mail_to("Bo", since) == [
+    expect last_email_to("Bo", since) == [
       "Spring Fair is going ahead with the dry plan.",
       "",
       "The organizer says: Bring hats.",
@@ -44,8 +37,8 @@ test "each person is emailed what they still have to do, in the fair's own time 
       "",
       "Tick them off at https://app.example/fairs/{id}/list",
     ]
-    expect mail_to("Cy", since)[5] == "- Village hall, 250.00 USD"
-    expect mail_to("Ann", since).count(line => line == "Nothing.") == 2
+    expect last_email_to("Cy", since)[5] == "- Village hall, 250.00 USD"
+    expect last_email_to("Ann", since).count(line => line == "Nothing.") == 2
   })
 }
 
@@ -56,7 +49,7 @@ test "someone who's taken off the crew can't leave a false heading in the organi
     ann.send(Server.turnover.remove(id, own_id(bo, id)))
     since = checkpoint()
     ann.send(calling(id, :dry, 0))
-    expect mail_to("Ann", since).count(line => line == "To confirm:") == 1
+    expect last_email_to("Ann", since).count(line => line == "To confirm:") == 1
   })
 }
 
@@ -89,7 +82,9 @@ test "the emails go out even if the server is killed as the call is made" {
     since = checkpoint()
     ann.send(calling(id, :wet, 0))
     restart()
-    for name in ["Ann", "Bo", "Cy"] { expect mail_to(name, since)[0].contains("the wet plan") }
+    for name in ["Ann", "Bo", "Cy"] {
+      expect last_email_to(name, since)[0].contains("the wet plan")
+    }
   })
 }
 
@@ -103,7 +98,9 @@ test "however the mail relay fails, everyone gets their list once it works again
     since = checkpoint()
     set_peer("smtp", :ok)
     wait(15m)
-    for name in ["Ann", "Bo", "Cy"] { expect mail_to(name, since)[0].contains("the wet plan") }
+    for name in ["Ann", "Bo", "Cy"] {
+      expect last_email_to(name, since)[0].contains("the wet plan")
+    }
   })
 }
 
@@ -134,6 +131,6 @@ test "a list that's still waiting isn't sent to someone who has lost access" {
     set_peer("smtp", :ok)
     wait(15m)
     expect since.outgoing_calls("MAIL").size == 1
-    expect mail_to("Ann", since).has("- Ice cream van, 150.00 USD")
+    expect last_email_to("Ann", since).has("- Ice cream van, 150.00 USD")
   })
 }

@@ -5,7 +5,7 @@ import test_tabs { css }
 import server/scenarios { wait }
 import ./arrangements
 import ./costs
-import ./ledger { explanation, totals }
+import ./ledger_page { explanation, totals }
 import ./lists
 import ./main { play }
 import ./scene {

@@ -6,8 +6,8 @@ import server/scenarios {
 }
 import ./account { signed_in }
 import ./arrangements
+import ./inbox { emails_to, reminders_since }
 import ./main { play }
-import ./reminders { reminders_since }
 import ./scene {
   Scene, arrange, calling, delete_fair, disable_account, find, give, march, move, own_id, restart,
   revise, run_until, spring_fair, tick, wait_until, wet_fair,
@@ -28,7 +28,7 @@ test "a reminder gives each arrangement as the call's email does, and who looks 
     wait_until(march(3, 9))
     since = checkpoint()
     wait(65m)
-    [to_ann] = since.outgoing_calls("MAIL Ann@example.com") else panic("she gets one")
+    [to_ann] = emails_to("Ann", since) else panic("she gets one")
     expect to_ann.body.lines() == [
       "Time is running out to cancel what Spring Fair no longer needs.",
       "",
@@ -43,7 +43,7 @@ test "a reminder gives each arrangement as the call's email does, and who looks 
       "",
       "Tick them off at https://app.example/fairs/{id}",
     ]
-    expect since.outgoing_calls("MAIL Bo@example.com")[0].contains("/fairs/{id}/list")
+    expect emails_to("Bo", since)[0].contains("/fairs/{id}/list")
   })
 }
 
@@ -218,7 +218,7 @@ test "a move that's due a reminder gets it, even if the server crashes or its di
     _ = simulate(() => same_call.post_call(moving))
     _ = same_call.send(moving)
     wait(5m)
-    mails = since.outgoing_calls("MAIL Bo@example.com")
+    mails = emails_to("Bo", since)
     expect not mails.is_empty() and mails.all(it => it.contains("until Wed, Mar 3, 10:00 AM EST"))
   })
 }

@@ -1,5 +1,6 @@
 // Who is reminded of what, and when.
-import server/scenarios { Checkpoint, checkpoint, kill, start, wait }
+import server/scenarios { checkpoint, kill, start, wait }
+import ./inbox { reminders_all_week, reminders_since }
 import ./ledger
 import ./main { play }
 import ./scene {
@@ -8,29 +9,6 @@ import ./scene {
 }
 
 with scenarios
-
-// Each "Cancel soon", as in "Wed 10:00 Ann: Marquee, Van". Its time is rounded down to five
-// minutes.
-pub fn reminders_since(since: Checkpoint) -> List<Text> {
-  var found = List<(Int, Text)>()
-  for name in ["Ann", "Bo", "Cy"] {
-    for mail in since.outgoing_calls("MAIL {name}@example.com") {
-      if mail.header("Subject") != "Cancel soon" { continue }
-      minutes = (since.at + (mail.at - since.since) - march(1, 0).ms()) / 300_000 * 5
-      day = ["Mon", "Tue", "Wed", "Thu", "Fri", "Sat", "Sun"][minutes / 1440]
-      time = "{(minutes / 60 % 24).zero_pad(2)}:{(minutes % 60).zero_pad(2)}"
-      titles = mail.body.lines().filter_map(line => Text((try line.strip_prefix("- ")).cut(',').0))
-      found.push((minutes, "{day} {time} {name}: {titles.join(", ")}"))
-    }
-  }
-
-  found.sorted().map(((_, summary)) => summary)
-}
-
-pub fn reminders_all_week(since: Checkpoint) -> List<Text> {
-  run_until(march(7, 12))
-  reminders_since(since)
-}
 
 test "its owner is reminded a day before, and with the organizer two hours before, once each" {
   play(() => {

@@ -1,5 +1,5 @@
-// The fair that most scenes start from. A scene begins on Monday, March 1, 2027, just after 09:00
-// UTC, and the fair opens that Saturday.
+// The fair that most scenes start from, and the steps that they share. A scene begins on Monday,
+// March 1, 2027, just after 09:00 UTC, and the fair opens that Saturday.
 import calls { Edit, ExportCall, Seen }
 import time
 import server/scenarios { TestClient, checkpoint, kill, start, wait }

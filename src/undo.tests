@@ -1,7 +1,7 @@
 // Undoing a cancellation, which discards its record.
 import test_tabs { css }
 import server/scenarios { wait }
-import ./ledger { totals }
+import ./ledger_page { totals }
 import ./main { play }
 import ./scene { Scene, correct, find, give, march, own_id, revise, tick, wait_until, wet_fair }
 

@@ -7,9 +7,9 @@ import server/saved_state
 import server/scenarios { checkpoint, start }
 import server/store
 import ./account { signed_in }
-import ./ledger { totals }
+import ./inbox { reminders_all_week }
+import ./ledger_page { totals }
 import ./main { play_after }
-import ./reminders { reminders_all_week }
 import ./scene { correct, entry, march, run_until, wait_until }
 import ./state { ArrangementDetails, Fair, FairDetails, Member, Status, WeatherCall }
 

@@ -3,10 +3,10 @@
 import sim
 import server/scenarios { Checkpoint, checkpoint, wait }
 import ../share/values { Money }
+import ./inbox { reminders_since }
 import ./ledger
 import ./main { play }
 import ./outlook
-import ./reminders { reminders_since }
 import ./scene {
   Scene, calling, correct, give, march, move, own_id, restart, run_until, spring_fair, tick,
   wait_until,

@@ -4,6 +4,7 @@ import test_tabs { BrowserTab, css }
 import tzdata
 import server/scenarios { checkpoint, wait }
 import ./call
+import ./inbox { emails_to }
 import ./main { play }
 import ./outlook
 import ./scene {
@@ -34,7 +35,7 @@ test "a time in the wrong year shows it on the list, the table, the outlook and 
     since = checkpoint()
     ann.send(calling(id, :wet, 900))
     wait(10s)
-    expect since.outgoing_calls("MAIL Cy@example.com")[0].body
+    expect emails_to("Cy", since)[0].body
       .lines()
       .has("  Free cancellation ended Wed, Mar 4, 2026, 7:00 AM EST")
   })
@@ -124,7 +125,7 @@ test "every screen and email gives a time's year just when it's far from the ope
     move(ann, id, "Stage", march(1, 8))
     move(ann, id, "Stage", until)
     wait(5s)
-    mails = since.outgoing_calls("MAIL Ann@example.com")
+    mails = emails_to("Ann", since)
     expect not mails.is_empty()
     for mail in mails {
       expect has_year(mail.body, until, zone_name: "America/New_York") == is_far
