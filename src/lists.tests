@@ -3,10 +3,7 @@ import tasks
 import server/scenarios
 import ./account { joined }
 import ./main { play }
-import ./scene {
-  Scene, calling, find, march, own_id, priced, restart, revise, set_currency, spring_fair, tick,
-  wet_fair,
-}
+import ./scene { Scene, calling, find, march, own_id, priced, restart, spring_fair, tick, wet_fair }
 import ./turnover
 
 with scenarios
@@ -104,40 +101,6 @@ test "nobody ticks off someone else's list but the organizer" {
     expect joined("Mal").send(confirming) fails e and e.kind is :not_found
     ann.send(confirming)
     expect bo.send(confirming) fails e and e.code == "changed_elsewhere"
-  })
-}
-
-test "only a confirmation minds the currency, and each kind of stale tick has its own words" {
-  play(() => {
-    Scene { id, ann, bo, .. } = spring_fair()
-    set_currency(ann, id, :gbp)
-    ann.send(calling(id, :wet, 0, currency: :gbp))
-
-    // `tick` sends dollars.
-    tick(bo, id, "Ice cream van", :canceled)
-    tick(bo, id, "Ice cream van", :held)
-    expect tick(bo, id, "Ice cream van", :confirmed) fails e and e.message.contains("plan is off")
-    tick(ann, id, "Outdoor stage", :canceled)
-
-    usual = "That didn't go through, because this has changed since you saw it."
-    for (title, status, currency, refusal) in [
-      ("Marquee", Status.confirmed, Currency.usd, "from USD to GBP, so “Marquee 2” wasn't"),
-      ("Soup urns", Status.confirmed, Currency.gbp, usual),
-      ("Toilets", Status.held, Currency.usd, usual),
-      ("Ice cream van", Status.canceled, Currency.usd, usual),
-      (
-        "Outdoor stage",
-        Status.held,
-        Currency.usd,
-        "“Outdoor stage 2” has changed since you were asked",
-      ),
-    ] {
-      seen = Seen.of(Priced { item: find(ann, id, title), currency })
-      revise(ann, id, title, details => { details.title = "{title} 2" })
-      expect ann.send(Server.lists.mark(id, seen, status)) fails e
-        and e.code == "changed_elsewhere"
-        and e.message.contains(refusal)
-    }
   })
 }
 

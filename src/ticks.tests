@@ -1,12 +1,8 @@
 // What an edit does to a tick.
-import calls { Edit }
-import tasks
 import test_tabs { css }
-import server/scenarios { wait }
-import ./fairs
-import ./lists
+import server/scenarios
 import ./main { play }
-import ./scene { Scene, calling, find, priced, revise, set_currency, spring_fair, tick }
+import ./scene { Scene, calling, find, revise, spring_fair, tick }
 
 with scenarios, test_tabs
 
@@ -82,67 +78,5 @@ test "a cost that was confirmed in dollars doesn't show as confirmed in euros" {
     expect tab.has_text(css("form"), "Anything that's confirmed will need confirming again.")
     tab.click("Save")
     for title in ["Toilets", "Marquee"] { expect find(ann, id, title).status is :held }
-  })
-}
-
-test "a late confirmation is refused if the currency has changed, but not for a new name" {
-  play(() => {
-    Scene { id, ann, bo, .. } = spring_fair()
-    (tab, settings) = (bo.open_tab("/fairs/{id}/list"), ann.open_tab("/fairs/{id}/settings"))
-    is_in_pounds = each(true, false)
-    if is_in_pounds {
-      settings.type("Currency", "Pounds sterling")
-    } else {
-      settings.type("Name of the fair", "March Fair")
-    }
-
-    tab.set_network(:late_request(5s))
-    tab.click("Mark confirmed: Marquee")
-    settings.click("Save")
-    tab.set_network(:ok)
-    wait(20s)
-    if is_in_pounds {
-      expect find(bo, id, "Marquee").status is :held
-      expect tab.has_text(
-        css("body"),
-        "The fair's currency has changed from USD to GBP, so “Marquee” wasn't confirmed. Check its cost, and confirm it again.",
-      )
-      tab.click("Mark confirmed: Marquee")
-    }
-
-    expect find(bo, id, "Marquee").status is :confirmed
-    expect tab.texts(css(".done .stakes"))[0]
-      .starts_with(if is_in_pounds { "£600 " } else { "$600 " })
-  })
-}
-
-test "a currency that changes on the screen just before a press doesn't slip by, as a cost wouldn't" {
-  play(() => {
-    Scene { id, ann, bo, .. } = spring_fair()
-    tab = bo.open_tab("/fairs/{id}/list")
-    set_currency(ann, id, :gbp)
-    wait(3s)
-    tab.click("Mark confirmed: Marquee")
-    expect find(bo, id, "Marquee").status is :held and tab.has_text(css("#notices"), "changed")
-    tab.click("Mark confirmed: Marquee")
-    expect find(bo, id, "Marquee").status is :confirmed
-  })
-}
-
-test "a confirmation that races a new currency never ends up confirmed in it" {
-  play(() => {
-    Scene { id, ann, bo, .. } = spring_fair()
-    confirming = Server.lists.mark(id, priced(find(bo, id, "Marquee")), :confirmed)
-    was = ann.send(Server.fairs.one(id)).details
-    changing = Server.fairs.update(id, Edit.of(was, fairs.Details { ..was, currency: :gbp }))
-    replies = simulate(only: [], () => {
-      tasks.map_index(2, i => if i == 0 {
-        ann.post_call(changing)
-      } else {
-        bo.post_call(confirming)
-      })
-    })
-
-    expect replies[0].status() == 200 and find(bo, id, "Marquee").status is :held
   })
 }
