@@ -130,7 +130,8 @@ spec fn Ledger.adds_up(self, rows: [Row], call: WeatherCall) -> Bool {
         - @free_again.sum(it => it.amount)
 }
 
-// The totals as the ticket defines them. With `adds_up`, that fixes the rest.
+// Saved is what's canceled, less its charges, and Still to save is what can still be canceled free.
+// With `adds_up`, that fixes the rest.
 spec fn Ledger.is_right(self, rows: [Row], call: WeatherCall, now: Moment, limit: Amount?) -> Bool {
   @saved == rows.sum(((_, row)) => real_saving(row, call))
     and @still_to_save == rows.sum(((_, row)) => real_chance_to_save(row, call, now))

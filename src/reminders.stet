@@ -110,7 +110,8 @@ fn settled_for(db: State, viewer: Viewer, item: Arrangement, kind: Kind) -> Text
   db.settled_reminders.get((viewer.fair_id, item.id, kind.name))
 }
 
-// The ticket's rule, written without the code's times or its choice of people.
+// Who is reminded of what, as NOTES.md has it under "Reminders". It's written without the code's
+// times or its choice of people.
 spec fn is_owed(db: State, viewer: Viewer, item: Arrangement, now: Moment) -> Bool {
   call = viewer.fair.call else return false
   (terms, is_owner) = (item.details.terms, viewer.id == item.details.owner_id)

@@ -1,5 +1,5 @@
 // The rules that `State.rules` holds every change to. Each compares the State before a change with
-// the State after it, and `user_id` is whoever made the change.
+// the State after it, and `user_id` is whoever made the change. `now` is its time.
 import server/private_rows { Private }
 import server/saved_state { Tx }
 import ./costs { Terms }
@@ -11,6 +11,22 @@ fn opened(stored: Private<Arrangement>?) -> Arrangement? {
   row = try stored
   row.read(private_rows.read_as(row.owner))
 }
+
+fn rows_of(db: State, fair_id: Str) -> List<Private<Arrangement>> {
+  db.arrangements.all().under(fair_id).values()
+}
+
+// The row's terms, if it's from the losing plan.
+fn losing_terms(db: State, fair_id: Str, row: Private<Arrangement>?) -> Terms? {
+  terms = (try opened(row)).details.terms
+  if (try db.fairs.get(fair_id)).has_lost(terms.need) { terms } else { none }
+}
+
+fn becomes(status: Status, old_row: Private<Arrangement>?, new_row: Private<Arrangement>?) -> Bool {
+  opened(new_row)?.status == status and opened(old_row)?.status != status
+}
+
+// ## Who may change what
 
 fn is_organizer(db: State, fair_id: Str, user_id: Str) -> Bool {
   db.fairs.get(fair_id)?.organizer_id == user_id
@@ -59,7 +75,7 @@ pub fn only_owner_or_organizer_changes_arrangement(
   })
 }
 
-// ## The call
+// ## The call and its cost
 
 pub fn call_is_final(before: State, after: State, now: Moment) -> Bool {
   after.fairs.all_changes(before.fairs, (_, old_fair, new_fair) => {
@@ -70,12 +86,6 @@ pub fn call_is_final(before: State, after: State, now: Moment) -> Bool {
       fair.call is none or fair.call?.at == now
     }
   })
-}
-
-// The row's terms, if it's from the losing plan.
-fn losing_terms(db: State, fair_id: Str, row: Private<Arrangement>?) -> Terms? {
-  terms = (try opened(row)).details.terms
-  if (try db.fairs.get(fair_id)).has_lost(terms.need) { terms } else { none }
 }
 
 fn billed_terms(db: State, fair_id: Str, row: Private<Arrangement>?) -> Terms? {
@@ -89,9 +99,7 @@ pub fn losing_plan_is_closed(before: State, after: State) -> Bool {
   })
 }
 
-fn becomes(status: Status, old_row: Private<Arrangement>?, new_row: Private<Arrangement>?) -> Bool {
-  opened(new_row)?.status == status and opened(old_row)?.status != status
-}
+// ## Confirming
 
 pub fn losers_are_not_confirmed(before: State, after: State) -> Bool {
   after.arrangements.all_changes(before.arrangements, ((fair_id, _), old_row, new_row) => {
@@ -99,51 +107,51 @@ pub fn losers_are_not_confirmed(before: State, after: State) -> Bool {
   })
 }
 
+pub fn confirmed_rows_keep_name_and_cost(before: State, after: State) -> Bool {
+  after.arrangements.all_changes(before.arrangements, ((fair_id, _), old_row, new_row) => {
+    (some(was), some(saved)) = (opened(old_row), opened(new_row)) else return true
+    stays_confirmed = was.status == :confirmed and saved.status == :confirmed
+    is_same =
+      was.details.title == saved.details.title and was.details.terms.cost == saved.details.terms.cost
+    not stays_confirmed or is_same or losing_terms(after, fair_id, new_row) is not none
+  })
+}
+
+// The currency is part of a cost. It's fixed at the call, so there's no losing plan to leave out.
+pub fn confirmed_rows_keep_currency(before: State, after: State) -> Bool {
+  after.fairs.all_changes(before.fairs, (id, old_fair, new_fair) => {
+    (some(was), some(fair)) = (old_fair, new_fair) else return true
+    was.details.currency == fair.details.currency
+      or rows_of(after, id).all(row => opened(row)?.status != :confirmed)
+  })
+}
+
+// ## Canceling
+
 pub fn only_losers_are_canceled(before: State, after: State) -> Bool {
   after.arrangements.all_changes(before.arrangements, ((fair_id, _), old_row, new_row) => {
     not becomes(:canceled, old_row, new_row) or losing_terms(after, fair_id, new_row) is not none
   })
 }
 
-// ## Keeping the lists true
+pub fn cancellations_are_recorded(before: State, after: State, user_id: Str, now: Moment) -> Bool {
+  after.arrangements.all_changes(before.arrangements, (_, old_row, new_row) => {
+    saved = opened(new_row) else return true
+    if saved.status != :canceled { return true }
+    if opened(old_row) is some(was) and was.status == :canceled {
+      return saved.cancellation?.marked == was.cancellation?.marked
+    }
 
-pub fn confirmed_rows_keep_name_and_cost(before: State, after: State) -> Bool {
-  after.arrangements.all_changes(before.arrangements, ((fair_id, _), old_row, new_row) => {
-    (some(was), some(now)) = (opened(old_row), opened(new_row)) else return true
-    stays_confirmed = was.status == :confirmed and now.status == :confirmed
-    is_same =
-      was.details.title == now.details.title and was.details.terms.cost == now.details.terms.cost
-    not stays_confirmed or is_same or losing_terms(after, fair_id, new_row) is not none
+    (terms, record) = (saved.details.terms, saved.cancellation else return false)
+    record.marked == Marking { person_id: user_id, at: now }
+      and record.charge == if terms.free_until < now { terms.cost } else { 0 }
   })
 }
 
-fn rows_of(db: State, fair_id: Str) -> List<Private<Arrangement>> {
-  db.arrangements.all().under(fair_id).values()
-}
-
-// The currency is part of a cost. It's fixed at the call, so there's no losing plan to leave out.
-pub fn confirmed_rows_keep_currency(before: State, after: State) -> Bool {
-  after.fairs.all_changes(before.fairs, (id, old_fair, new_fair) => {
-    (some(was), some(now)) = (old_fair, new_fair) else return true
-    was.details.currency == now.details.currency
-      or rows_of(after, id).all(row => opened(row)?.status != :confirmed)
-  })
-}
-
-// Who still has to confirm or cancel this row, once the call is made.
-fn left_to(db: State, fair_id: Str, row: Private<Arrangement>?) -> Text? {
-  saved = try opened(row)
-  goal: Status = if losing_terms(db, fair_id, row) is none { :confirmed } else { :canceled }
-  if saved.status == goal { none } else { saved.details.owner_id }
-}
-
-pub fn new_work_is_owed_an_email(before: State, after: State, tx: Tx) -> Bool {
-  after.arrangements.all_changes(before.arrangements, ((fair_id, _), old_row, new_row) => {
-    if before.fairs.get(fair_id)?.call is none { return true }
-    person_id = left_to(after, fair_id, new_row) else return true
-    person_id == tx.user_id
-      or left_to(before, fair_id, old_row) == person_id
-      or list_mail.is_change_waiting(tx, fair_id, person_id)
+pub fn canceled_rows_keep_their_time(before: State, after: State) -> Bool {
+  after.arrangements.all_changes(before.arrangements, (_, old_row, new_row) => {
+    (some(was), some(saved)) = (opened(old_row), opened(new_row)) else return true
+    was.status != :canceled or was.details.terms.free_until == saved.details.terms.free_until
   })
 }
 
@@ -162,28 +170,26 @@ fn has_nothing_to_save(db: State, fair_id: Str, now: Moment) -> Bool {
   })
 }
 
-// ## Seeing the canceling through
+// ## Emailing a list
 
-pub fn cancellations_are_recorded(before: State, after: State, user_id: Str, now: Moment) -> Bool {
-  after.arrangements.all_changes(before.arrangements, (_, old_row, new_row) => {
-    saved = opened(new_row) else return true
-    if saved.status != :canceled { return true }
-    if opened(old_row) is some(was) and was.status == :canceled {
-      return saved.cancellation?.marked == was.cancellation?.marked
-    }
+// Who still has to confirm or cancel this row, once the call is made.
+fn left_to(db: State, fair_id: Str, row: Private<Arrangement>?) -> Text? {
+  saved = try opened(row)
+  goal: Status = if losing_terms(db, fair_id, row) is none { :confirmed } else { :canceled }
+  if saved.status == goal { none } else { saved.details.owner_id }
+}
 
-    (terms, record) = (saved.details.terms, saved.cancellation else return false)
-    record.marked == Marking { person_id: user_id, at: now }
-      and record.charge == if terms.free_until < now { terms.cost } else { 0 }
+pub fn new_work_is_owed_an_email(before: State, after: State, tx: Tx) -> Bool {
+  after.arrangements.all_changes(before.arrangements, ((fair_id, _), old_row, new_row) => {
+    if before.fairs.get(fair_id)?.call is none { return true }
+    person_id = left_to(after, fair_id, new_row) else return true
+    person_id == tx.user_id
+      or left_to(before, fair_id, old_row) == person_id
+      or list_mail.is_change_waiting(tx, fair_id, person_id)
   })
 }
 
-pub fn canceled_rows_keep_their_time(before: State, after: State) -> Bool {
-  after.arrangements.all_changes(before.arrangements, (_, old_row, new_row) => {
-    (some(was), some(now)) = (opened(old_row), opened(new_row)) else return true
-    was.status != :canceled or was.details.terms.free_until == now.details.terms.free_until
-  })
-}
+// ## Alarms and reminders
 
 pub fn calls_set_alarms(before: State, after: State, now: Moment) -> Bool {
   after.fairs.all_changes(before.fairs, (id, old_fair, new_fair) => {
@@ -204,8 +210,8 @@ fn is_move(
   new_row: Private<Arrangement>?,
 ) -> Bool {
   was = losing_terms(db, fair_id, old_row) else return false
-  now = losing_terms(db, fair_id, new_row) else return false
-  was.free_until != now.free_until
+  terms = losing_terms(db, fair_id, new_row) else return false
+  was.free_until != terms.free_until
 }
 
 pub fn moves_restart_reminders(before: State, after: State, now: Moment) -> Bool {
@@ -220,9 +226,9 @@ pub fn moves_restart_reminders(before: State, after: State, now: Moment) -> Bool
 }
 
 pub fn reminders_stay_settled(before: State, after: State) -> Bool {
-  after.settled_reminders.all_changes(before.settled_reminders, ((fair_id, id, _), was, now) => {
-    was is none
-      or was == now
+  after.settled_reminders.all_changes(before.settled_reminders, ((fair_id, id, _), old_row, new_row) => {
+    old_row is none
+      or old_row == new_row
       or not after.fairs.has(fair_id)
       or is_move(
         after,

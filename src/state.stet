@@ -196,7 +196,8 @@ pub State is saved_state.Stored {
   staff_role = Role.staff.rank()  // The lowest rank for an export that takes `Staff`.
 
   // This runs after every change, whichever mutation, job or sign-up made it. If a rule is broken,
-  // nothing is saved. To add a rule, copy one of these, and test it in state.tests.
+  // nothing is saved. The rules have the same groups and names as in rules.stet. To add one, copy
+  // one of its group, and test it in state.tests.
   fn rules(before: State, after: State, edit tx: saved_state.Tx) {
     // A new table won't compile until it's listed here. Give it a rule in rules.stet.
     State {
@@ -209,121 +210,135 @@ pub State is saved_state.Stored {
       settled_reminders: _,
     } = after
 
+    // ## Who may change what
+
     only_own_name = names.all_changes(before.names, (member_id, _, _) => member_id == tx.user_id)
     tx.guard_rule(
       "only staff can set someone else's name",
       only_own_name or tx.role >= Role.staff.rank(),
     )
 
-    kept_fairs = tx.keeps_rule(
+    only_organizer_changes_fair = tx.keeps_rule(
       "only its organizer changes a fair or makes its call",
       rules.only_organizer_changes_fair(before, after, tx.user_id),
     )
-    proved require kept_fairs
+    proved require only_organizer_changes_fair
 
-    kept_quota = tx.keeps_rule(
+    organizers_stay_within_quota = tx.keeps_rule(
       "nobody takes on more than 100 fairs",
       rules.organizers_stay_within_quota(before, after),
     )
-    proved require kept_quota
+    proved require organizers_stay_within_quota
 
-    kept_crew = tx.keeps_rule(
+    people_join_by_themselves = tx.keeps_rule(
       "people join by themselves, and only the organizer takes someone else off the crew",
       rules.people_join_by_themselves(before, after, tx.user_id),
     )
-    proved require kept_crew
+    proved require people_join_by_themselves
 
-    kept_owners = tx.keeps_rule(
+    only_owner_or_organizer_changes_arrangement = tx.keeps_rule(
       "an arrangement is only changed by its owner or the organizer",
       rules.only_owner_or_organizer_changes_arrangement(before, after, tx.user_id),
     )
-    proved require kept_owners
+    proved require only_owner_or_organizer_changes_arrangement
 
-    kept_call = tx.keeps_rule(
+    // ## The call and its cost
+
+    call_is_final = tx.keeps_rule(
       "a call is made once, and can't be changed or backdated",
       rules.call_is_final(before, after, tx.now),
     )
-    proved require kept_call
+    proved require call_is_final
 
-    kept_losing_plan = tx.keeps_rule(
+    losing_plan_is_closed = tx.keeps_rule(
       "nothing joins the losing plan, leaves it or changes what it's billed by",
       rules.losing_plan_is_closed(before, after),
     )
-    proved require kept_losing_plan
+    proved require losing_plan_is_closed
 
-    kept_confirming = tx.keeps_rule(
+    // ## Confirming
+
+    losers_are_not_confirmed = tx.keeps_rule(
       "nobody confirms an arrangement from the losing plan",
       rules.losers_are_not_confirmed(before, after),
     )
-    proved require kept_confirming
+    proved require losers_are_not_confirmed
 
-    kept_canceling = tx.keeps_rule(
-      "nothing that the fair may need is canceled",
-      rules.only_losers_are_canceled(before, after),
-    )
-    proved require kept_canceling
-
-    kept_confirmed = tx.keeps_rule(
+    confirmed_rows_keep_name_and_cost = tx.keeps_rule(
       "outside the losing plan, what's confirmed keeps its name and cost",
       rules.confirmed_rows_keep_name_and_cost(before, after),
     )
-    proved require kept_confirmed
+    proved require confirmed_rows_keep_name_and_cost
 
-    kept_currency = tx.keeps_rule(
+    confirmed_rows_keep_currency = tx.keeps_rule(
       "nothing stays confirmed in a new currency",
       rules.confirmed_rows_keep_currency(before, after),
     )
-    proved require kept_currency
+    proved require confirmed_rows_keep_currency
 
-    kept_mail = tx.keeps_rule(
-      "after the call, new work from someone else is owed an email",
-      rules.new_work_is_owed_an_email(before, after, tx),
+    // ## Canceling
+
+    only_losers_are_canceled = tx.keeps_rule(
+      "nothing that the fair may need is canceled",
+      rules.only_losers_are_canceled(before, after),
     )
-    proved require kept_mail
+    proved require only_losers_are_canceled
 
-    kept_savings = tx.keeps_rule(
-      "a called fair isn't deleted while canceling could still save money",
-      rules.fairs_outlast_their_savings(before, after, tx.now),
-    )
-    proved require kept_savings
-
-    kept_markings = tx.keeps_rule(
+    cancellations_are_recorded = tx.keeps_rule(
       "a cancellation records who, when and the charge, and keeps who and when",
       rules.cancellations_are_recorded(before, after, tx.user_id, tx.now),
     )
-    proved require kept_markings
+    proved require cancellations_are_recorded
 
-    kept_times = tx.keeps_rule(
+    canceled_rows_keep_their_time = tx.keeps_rule(
       "what's canceled keeps its last free time",
       rules.canceled_rows_keep_their_time(before, after),
     )
-    proved require kept_times
+    proved require canceled_rows_keep_their_time
 
-    kept_alarms = tx.keeps_rule(
+    fairs_outlast_their_savings = tx.keeps_rule(
+      "a called fair isn't deleted while canceling could still save money",
+      rules.fairs_outlast_their_savings(before, after, tx.now),
+    )
+    proved require fairs_outlast_their_savings
+
+    // ## Emailing a list
+
+    new_work_is_owed_an_email = tx.keeps_rule(
+      "after the call, new work from someone else is owed an email",
+      rules.new_work_is_owed_an_email(before, after, tx),
+    )
+    proved require new_work_is_owed_an_email
+
+    // ## Alarms and reminders
+
+    calls_set_alarms = tx.keeps_rule(
       "a call sets the alarm for its reminders",
       rules.calls_set_alarms(before, after, tx.now),
     )
-    proved require kept_alarms
+    proved require calls_set_alarms
 
-    kept_dates = tx.keeps_rule(
+    alarms_are_dated = tx.keeps_rule(
       "an alarm records when it was set",
       rules.alarms_are_dated(before, after, tx.now),
     )
-    proved require kept_dates
+    proved require alarms_are_dated
 
-    kept_moves = tx.keeps_rule(
+    moves_restart_reminders = tx.keeps_rule(
       "each change of a losing time is counted, and starts its reminders afresh",
       rules.moves_restart_reminders(before, after, tx.now),
     )
-    proved require kept_moves
+    proved require moves_restart_reminders
 
-    kept_reminders = tx.keeps_rule(
+    reminders_stay_settled = tx.keeps_rule(
       "a reminder that's settled stays so, until its time moves",
       rules.reminders_stay_settled(before, after),
     )
-    proved require kept_reminders
+    proved require reminders_stay_settled
 
-    // So the cost of a call never changes, as fixed_cost.stet goes on to prove.
+    // ## What follows from them
+
+    // The cost of a call never changes, as fixed_cost.stet goes on to prove.
     if not tx.skips_proof {
       proved require fixed_cost.calls_and_losses_are_kept(before, after)
     }

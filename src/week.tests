@@ -1,5 +1,5 @@
-// Any week of ticks, corrections, new times and handovers, against a plain model of the tickets'
-// words.
+// Any week of ticks, corrections, new times and handovers, against a plain model of the rules in
+// NOTES.md for the ledger and the reminders.
 import sim
 import server/scenarios { Checkpoint, checkpoint, wait }
 import ../share/values { Money }
