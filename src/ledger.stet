@@ -1,5 +1,5 @@
-// The account of the losing plan: what canceling has saved, and what's really lost. Amounts are in
-// cents.
+// The losing plan's ledger: what canceling has saved, and what's really lost. Amounts are in cents.
+// The page titles it "The losing plan's account", but in the code an account is for signing in.
 part ledger_proofs
 
 import server/backend { Now, User }

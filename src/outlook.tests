@@ -152,10 +152,10 @@ test "the first screen says where each fair stands" {
   play(() => {
     Scene { id, ann, bo, .. } = spring_fair()
     tab = bo.open_tab("/")
-    expect tab.texts(css(".standing")) == ["Waiting is free until Tue, Mar 2, 5:00 PM"]
+    expect tab.texts(css(".headline")) == ["Waiting is free until Tue, Mar 2, 5:00 PM"]
     ann.send(calling(id, :wet, 0))
     wait(3s)
-    expect tab.texts(css(".standing")) == ["It's the wet plan"]
+    expect tab.texts(css(".headline")) == ["It's the wet plan"]
   })
 }
 

@@ -14,11 +14,11 @@ pub view Aftermath(
   call: WeatherCall,
   ahead: Outlook,
   checklists: List<Checklist>,
-  account: Ledger?,
+  ledger: Ledger?,
 ) {
   <CallBanner call={call}/>
   <StillToSave fair={fair} checklists={checklists}/>
-  if account is some(found) { <LedgerCard fair={fair.details} ledger={found}/> }
+  if ledger is some(found) { <LedgerCard fair={fair.details} ledger={found}/> }
   <div class="columns">
     <section class="card stack wide">
       <h2>"Confirming and canceling"</h2>

@@ -12,6 +12,7 @@ import ../../src/fairs
 import ./arrangement_form { ArrangementEditor, NewArrangement }
 import ./fair_layout { FairLayout }
 import ./pieces { NeedBadge, WeatherIcon }
+import ./standing { StandingLabel, standing_of }
 import ./words
 
 view ArrangementsScreen(fair_id: Text) at "/fairs/{fair_id}/arrangements" in FairLayout {
@@ -56,24 +57,6 @@ view PlanTotal(weather: Weather, listed: List<Listed>, currency: Currency) {
     <dd class="total">{words.money(@needed.sum(it => it.cost.units), currency)}</dd>
     <dd class="muted">{@needed.size.with_noun("arrangement", "arrangements")}</dd>
   </div>
-}
-
-table Standing | label: Str   | tone: Literal {
-  on_hold      | "On hold"    | ""
-  to_confirm   | "To confirm" | "warning"
-  confirmed    | "Confirmed"  | "success"
-  to_cancel    | "To cancel"  | "warning"
-  canceled     | "Canceled"   | ""
-}
-
-fn standing_of(fair: fairs.Fair, listed: Listed) -> Standing {
-  match listed.item.status {
-    :canceled => :canceled
-    _ if listed.has_lost => :to_cancel
-    :confirmed => :confirmed
-    :held if fair.call is none and listed.item.details.terms.need != :both => :on_hold
-    :held => :to_confirm
-  }
 }
 
 // What the table sorts, filters and searches by. It has every cell's text, so a search finds it.
@@ -143,7 +126,7 @@ view ArrangementTable(fair: fairs.Fair, listed: List<Listed>, on.edit: Text) {
         "need" => <NeedBadge need={row.need}/>
         "owner" => "{row.owner}"
         "free_until" => <span class.muted={not whole.is_free_to_cancel}>{row.free_until_text}</span>
-        "status" => <span class="status {standing_of(fair, whole).tone}">{row.status}</span>
+        "status" => <StandingLabel standing={standing_of(fair, whole)}/>
         "cost" => "{row.cost_text}"
         else => if whole.may_change {
           <RowButtons fair_id={fair.id} listed={whole} on.edit={on.edit(row.id)}/>

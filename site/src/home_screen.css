@@ -3,7 +3,7 @@
 .fair-card:hover { border-color: var(--primary) }
 .fair-card h2 { font-size: 1.35rem }
 
-.standing {
+.headline {
   display: flex;
   align-items: center;
   gap: 0.5rem;

@@ -37,19 +37,19 @@ view FairCard(fair: Fair) {
       if fair.is_organizer { "You're the organizer" } else { "Organized by {fair.organizer}" }
     </p>
     if fair.call is some(call) {
-      <p class="standing {call.weather.name}">
+      <p class="headline {call.weather.name}">
         <WeatherIcon weather={call.weather}/>"It's the {call.weather.name} plan"
       </p>
     } else {
-      <Standing fair={fair}/>
+      <WaitingHeadline fair={fair}/>
     }
   </a>
 }
 
-view Standing(fair: Fair) {
+view WaitingHeadline(fair: Fair) {
   live ahead = Server.outlook.of(fair.id)
 
-  <p class="standing both">
+  <p class="headline both">
     <Icon name={icons.hourglass}/>
     if @ahead is some(ahead) {
       "{advice.headline(fair.details, ahead)}"

@@ -7,7 +7,8 @@ import ../../src/arrangements { Listed, Status }
 import ../../src/fairs { Fair }
 import ../../src/lists { Priced }
 import ./layout { Field }
-import ./pieces { NeedBadge, StatusLabel }
+import ./pieces { NeedBadge }
+import ./standing { StandingLabel, standing_of }
 import ./words
 
 pub view ListRow(fair: Fair, row: Listed, goal: Status, on.ask_to_undo) {
@@ -28,7 +29,7 @@ pub view ListRow(fair: Fair, row: Listed, goal: Status, on.ask_to_undo) {
     </div>
     if @is_done {
       <div class="row">
-        <StatusLabel status={goal}/>
+        <StandingLabel standing={standing_of(fair, row)}/>
         if row.may_change and row.charge is not none {
           <button
             class="small"

@@ -16,12 +16,12 @@ view OutlookScreen(fair_id: Text) at "/fairs/{fair_id}" in FairLayout {
   live fair = await Server.fairs.one(fair_id)
   live ahead = await Server.outlook.of(fair_id)
   live checklists = await Server.lists.all(fair_id)
-  live account = await Server.ledger.of(fair_id)
+  live ledger = await Server.ledger.of(fair_id)
   live has_new_times =
     @checklists.any(list => list.to_cancel.any(row => row.item.moves is not none))
 
   if @fair.call is some(call) {
-    <Aftermath fair={@fair} call={call} ahead={@ahead} checklists={@checklists} account={@account}/>
+    <Aftermath fair={@fair} call={call} ahead={@ahead} checklists={@checklists} ledger={@ledger}/>
   } else {
     <Undecided fair={@fair} ahead={@ahead}/>
   }

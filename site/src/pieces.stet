@@ -2,7 +2,6 @@
 import avatar { Avatar }
 import icons { Icon }
 import ../../share/weather { Need, Weather }
-import ../../src/arrangements { Status }
 import ../../src/crew { Person }
 import ../../src/fairs { WeatherCall }
 import ./words
@@ -28,14 +27,6 @@ pub view NeedIcon(need: Need) {
 
 pub view NeedBadge(need: Need) {
   <span class="badge need {need.name}"><NeedIcon need={need}/>{need.label}</span>
-}
-
-pub view StatusLabel(status: Status) {
-  match status {
-    :held => <span class="status">"On hold"</span>
-    :confirmed => <span class="status success">"Confirmed"</span>
-    :canceled => <span class="status">"Canceled"</span>
-  }
 }
 
 pub view CallBanner(call: WeatherCall) {
