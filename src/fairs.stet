@@ -1,9 +1,8 @@
 // Starting, finding, changing and deleting fairs.
 import calls { Edit, Seen }
-import locale
-import messages { Intl }
 import server/backend { Now, Tx, User }
-import ../share/values { Currency, Line, Money }
+import ../share/amounts
+import ../share/values { Line }
 import ./access { Viewer }
 import ./account
 import ./crew
@@ -134,19 +133,8 @@ fn check_nothing_to_save(db: State, viewer: Viewer, now: Moment) {
   if savable.is_empty() { return }
 
   count = savable.size.with_noun("arrangement", "arrangements")
-  total = in_english(savable.sum(terms => terms.cost.units), viewer.fair.details.currency)
+  total = amounts.in_english(savable.sum(terms => terms.cost.units), viewer.fair.details.currency)
   fail calls.invalid(
     "This fair can't be deleted yet. Canceling {count} in time would still save {total}."
   )
-}
-
-// As in "$1,200" or "$40.50". Only the page knows its reader's language.
-pub fn in_english(cents: Int, currency: Currency) -> Text {
-  with Intl = messages.English {} {
-    return locale.money(
-      Money.units(cents),
-      currency.code,
-      decimals: if cents % 100 == 0 { 0 } else { 2 },
-    )
-  }
 }

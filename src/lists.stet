@@ -4,13 +4,13 @@ part list_proofs
 import calls { Seen }
 import server/backend { Now, Tx, User }
 import server/private_rows { Private }
+import ../share/amounts
 import ../share/values { Currency, Money }
 import ../share/weather { Weather }
 import ./access { Viewer }
 import ./arrangements { Arrangement, Listed, Status }
 import ./costs { Terms }
 import ./crew { Person }
-import ./fairs
 import ./invariants
 import ./list_mail
 import ./reminders
@@ -330,7 +330,7 @@ export mutation correct_charge(
   }
 
   if charge < 0 or charge > saved.details.terms.cost {
-    most = fairs.in_english(saved.details.terms.cost.units, viewer.fair.details.currency)
+    most = amounts.in_english(saved.details.terms.cost.units, viewer.fair.details.currency)
     fail calls.invalid("Enter a charge from zero to {most}.", field: "charge")
   }
 

@@ -1,6 +1,7 @@
 // How the page writes times and money.
 import locale
-import ../../share/values { Currency, Money }
+import ../../share/amounts
+import ../../share/values { Currency }
 import ../../share/years
 import ../../src/fairs { Details }
 
@@ -31,9 +32,7 @@ pub fn zone_hint() -> Text {
 }
 
 // As in "$1,200" or "$40.50".
-pub fn money(cents: Int, currency: Currency) -> Text {
-  locale.money(Money.units(cents), currency.code, decimals: if cents % 100 == 0 { 0 } else { 2 })
-}
+pub fn money(cents: Int, currency: Currency) -> Text { amounts.written(cents, currency) }
 
 // As in "1 day and 8 hours".
 pub fn span(length: Duration) -> Text {
