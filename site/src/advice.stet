@@ -1,13 +1,9 @@
 // What the outlook comes to, in a sentence or two.
 import locale
-import ../../share/weather { Weather }
 import ../../src/fairs { Details }
 import ../../src/outlook { Outlook, Stair }
+import ./stair_heights { cost_after }
 import ./words
-
-pub fn cost_after(stair: Stair, weather: Weather) -> Int {
-  if weather is :dry { stair.step.if_dry } else { stair.step.if_wet }
-}
 
 fn next_stair(outlook: Outlook) -> Stair? { outlook.stairs.first_where(stair => not stair.is_past) }
 

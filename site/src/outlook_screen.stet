@@ -8,6 +8,7 @@ import ./advice
 import ./aftermath { Aftermath }
 import ./call_card { CallCard }
 import ./fair_layout { FairLayout }
+import ./measures { Measures }
 import ./staircase { Legend, Staircase }
 import ./step_table { StepTable }
 import ./words
@@ -50,6 +51,8 @@ view Undecided(fair: Fair, ahead: Outlook) {
 }
 
 view CostOfWaiting(fair: Fair, ahead: Outlook, has_new_times: Bool) {
+  live measures = Measures(fair.details, ahead)
+
   if not ahead.stairs.is_empty() {
     <section class="card stack">
       <header>
@@ -66,9 +69,9 @@ view CostOfWaiting(fair: Fair, ahead: Outlook, has_new_times: Bool) {
             <p>"It's best to call a little before a step, so that the crew has time to cancel."</p>
           }
         </hgroup>
-        <Legend fair={fair} ahead={ahead}/>
+        <Legend measures={@measures} currency={fair.details.currency}/>
       </header>
-      <Staircase fair={fair} ahead={ahead}/>
+      <Staircase fair={fair} stairs={ahead.stairs} measures={@measures}/>
       <StepTable fair={fair} stairs={ahead.stairs}/>
     </section>
   } else if fair.call is none {

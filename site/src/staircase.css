@@ -1,4 +1,3 @@
-.scroller { overflow-x: auto }
 .drawing { padding-top: 3.3rem; font-size: 0.75rem }
 .plot { position: relative; height: clamp(13rem, 30vw, 18rem) }
 .plot > *, .plot span { position: absolute; white-space: nowrap }

@@ -1,83 +1,36 @@
 // The drawing of what each call costs as the day approaches. Its lines stretch to fill the space,
 // so the words and dots are laid over them as ordinary elements, which keep their size.
 import locale
+import ../../share/values { Currency }
 import ../../share/weather { Weather }
 import ../../src/fairs { Fair }
-import ../../src/outlook { Outlook, Stair }
-import ./advice { cost_after }
+import ../../src/outlook { Stair }
 import ./axes { Column }
+import ./measures { Measures, right_margin }
+import ./scroller { Scroller }
+import ./stair_heights { cost_after, worst }
 import ./words
 
-// In pixels. A drawing that has to scroll is as narrow as these allow.
-const narrowest_column = 25
-const right_margin = 12
-const room_before_now = 16
+pub view Staircase(fair: Fair, stairs: List<Stair>, measures: Measures) {
+  live columns = measures.columns
+  live top = measures.top
 
-pub view Staircase(fair: Fair, ahead: Outlook) {
-  live times = ahead.stairs.map(stair => stair.step.after) + [ahead.as_of, fair.details.opens]
-  live columns = axes.columns_for(@times.map(at => axes.local_day(at)))
-  live levels = levels_for(ahead)
-  live top = @levels.last() else panic("there are always levels")
-  live label_room = words.money(@top, fair.details.currency).char_count() * 8 + 8  // in pixels
-  live now_x = axes.x(@columns, ahead.as_of)
-  live narrowest = @columns.size * narrowest_column
-  live now_left = (@now_x / 100.0 * F64(@narrowest - right_margin)).to_int_clamped(0, @narrowest)
-
-  // Once the reader has touched it, it stays where they put it. A scroll event wouldn't say who
-  // scrolled.
-  var is_touched = false
-
-  task keep_now_in_view {
-    run while not @is_touched
-    restart on @now_left, @narrowest
-
-    loop {
-      Window.scroll("staircase", @now_left - room_before_now, 0)
-      await Window.wait_for(["resize"])
-    }
-  }
-
-  <div
-    id="staircase"
-    class="scroller"
-    tabindex="0"
-    role="img"
-    aria-label="The staircase of costs, which the table below lists"
-    on.pointerdown={@is_touched = true}
-    on.wheel={@is_touched = true}
-    on.keydown={@is_touched = true}
-  >
+  <Scroller left={measures.scroll_to_now} width={measures.narrowest}>
     <div
       class="drawing"
-      style.min-width="{@narrowest + @label_room}px"
-      style.padding-left="{@label_room}px"
+      style.min-width="{measures.narrowest + measures.label_room}px"
+      style.padding-left="{measures.label_room}px"
       style.padding-right="{right_margin}px"
     >
       <div class="plot">
-        <div class="gone" style.width="{@now_x}%"></div>
-        <div class="scale" style.width="{@label_room}px" style.margin-left="{-@label_room}px">
-          for level in @levels {
-            <div class="level" style.top="{axes.y(@top, level)}%">
-              <span>{words.money(level, fair.details.currency)}</span>
-            </div>
-          }
-        </div>
-        for level in @levels {
-          <div class="grid-line" style.top="{axes.y(@top, level)}%"></div>
-        }
-        <Lines stairs={ahead.stairs} columns={@columns} top={@top}/>
-        if drawn_limit(fair, ahead) is some(limit) {
+        <div class="gone" style.width="{measures.now_x}%"></div>
+        <Scale measures={measures} currency={fair.details.currency}/>
+        <Lines stairs={stairs} columns={@columns} top={@top}/>
+        if measures.limit is some(limit) {
           <div class="limit" style.top="{axes.y(@top, limit)}%"></div>
         }
-        <div class="marker opening" style.left="{axes.x(@columns, fair.details.opens)}%">
-          <span>"Fair opens"</span>
-        </div>
-        <div class="marker now" style.left="{@now_x}%">
-          <span>
-            if fair.call is none { "Now" } else { "Called" }
-          </span>
-        </div>
-        <Dots fair={fair} stairs={ahead.stairs} columns={@columns} top={@top}/>
+        <Markers measures={measures} is_called={fair.call is not none}/>
+        <Dots fair={fair} stairs={stairs} columns={@columns} top={@top}/>
       </div>
       <div class="days">
         for i, column in @columns {
@@ -85,17 +38,34 @@ pub view Staircase(fair: Fair, ahead: Outlook) {
         }
       </div>
     </div>
-  </div>
+  </Scroller>
 }
 
-fn worst(stair: Stair) -> Int { max(stair.step.if_dry, stair.step.if_wet) }
+// The amounts, and a line across from each.
+view Scale(measures: Measures, currency: Currency) {
+  <div
+    class="scale"
+    style.width="{measures.label_room}px"
+    style.margin-left="{-measures.label_room}px"
+  >
+    for level in measures.levels {
+      <div class="level" style.top="{axes.y(measures.top, level)}%">
+        <span>{words.money(level, currency)}</span>
+      </div>
+    }
+  </div>
+  for level in measures.levels {
+    <div class="grid-line" style.top="{axes.y(measures.top, level)}%"></div>
+  }
+}
 
-fn levels_for(ahead: Outlook) -> List<Int> { axes.levels(ahead.stairs.map(worst).max() else 0) }
-
-// The organizer's limit in cents, unless it's above the top of the drawing.
-fn drawn_limit(fair: Fair, ahead: Outlook) -> Int? {
-  limit = (try fair.details.loss_limit).units
-  if levels_for(ahead).any(level => limit <= level) { limit } else { none }
+view Markers(measures: Measures, is_called: Bool) {
+  <div class="marker opening" style.left="{measures.opening_x}%"><span>"Fair opens"</span></div>
+  <div class="marker now" style.left="{measures.now_x}%">
+    <span>
+      if is_called { "Called" } else { "Now" }
+    </span>
+  </div>
 }
 
 // A path that runs level to each step, and then straight up.
@@ -153,12 +123,12 @@ view DayLabel(column: Column, has_month: Bool) {
 }
 
 // The limit is labeled here. In the drawing, its label would be crossed by a line or hide one.
-pub view Legend(fair: Fair, ahead: Outlook) {
+pub view Legend(measures: Measures, currency: Currency) {
   <ul class="legend">
     for weather in Weather.all { <li class="{weather.name}">"A {weather.name} call"</li> }
     <li class="shaded">"The most you could lose"</li>
-    if drawn_limit(fair, ahead) is some(limit) {
-      <li class="dashed"><span>"Limit {words.money(limit, fair.details.currency)}"</span></li>
+    if measures.limit is some(limit) {
+      <li class="dashed"><span>"Limit {words.money(limit, currency)}"</span></li>
     }
   </ul>
 }

@@ -1,0 +1,1 @@
+.scroller { overflow-x: auto }
