@@ -1,110 +1,93 @@
 # The Rain Plan
 
-A web app for the people who run an outdoor fair. Each enters their part's arrangements for dry weather, wet weather or both, with a cost and a last time to cancel free. A staircase shows how long the organizer can put off choosing, and what waiting will cost. When the organizer calls the weather, each person gets a list of what to confirm and what to cancel, on the page and by email. They're emailed again if someone else adds to it, and reminded before a free cancellation runs out. If a supplier's deadline moves, it can be changed after the call too. Each cancellation records the supplier's charge, and the outlook keeps an account of what's saved and what's really lost.
+The Rain Plan is a web app for the people who run an outdoor fair. It shows how long the organizer can put off choosing between a dry plan and a wet one, and what waiting will cost.
 
-    stet run --watch    # serves it at http://127.0.0.1:8081, and prints the mail that it would send
+Each person on the crew enters their arrangements as needed for dry weather, wet weather or both, with a cost and a last time to cancel free. The app draws a staircase of what each choice would waste as those times pass. When the organizer calls the weather, everyone gets a list of what to confirm and what to cancel, on the page and by email. The app then reminds them before a free cancellation runs out, and adds up what's been saved and what's really lost.
+
+## Try it
+You need Stet, and Node 22.15 or later. Start the server from this folder. It needs no settings, saves in data/, and prints each email instead of sending it.
+
+    stet run --watch
+
+1. Open http://127.0.0.1:8081 and press **Create an account**. Enter any email address, a name and a long password, and press **Join**. The terminal prints a code under "Your code to join". Enter it, and press **Join** again.
+2. Press **Plan a fair**. Name it Summer Fair, have it open on June 2, 2035 at 10:00 AM, and press **Start planning**.
+3. Go to **Arrangements**, and use **Add an arrangement** for each of these. The van's time has passed on purpose, and the form will point that out.
+
+   | What is it? | Needed for | Cost | Free to cancel until |
+   |-|-|-|-|
+   | Ice cream van | Dry only | 150 | January 5, 2026, 12:00 PM |
+   | Marquee | Wet only | 600 | May 29, 2035, 5:00 PM |
+   | Outdoor stage | Dry only | 900 | May 31, 2035, 12:00 PM |
+
+4. Go to **Outlook**. It says "The cost next goes up after Tue, May 29, 5:00 PM". A dry call now costs $0, and a wet call costs $150, since it's too late to cancel the van. The staircase shows that a dry call goes up to $600 after May 29, and a wet call to $1,050 after May 31.
+5. Press **Call it wet**, and then **Call it wet for $150**. The page says "It's the wet plan", and the terminal prints the email with your list.
+6. Go to **My list**, which has these rows.
+
+       To cancel
+         Outdoor stage   $900 · Free to cancel until Thu, May 31, 12:00 PM
+         Ice cream van   $150 · Free cancellation ended Mon, Jan 5, 2026, 12:00 PM
+       To confirm
+         Marquee         $600 · Free to cancel until Tue, May 29, 5:00 PM
+
+7. Press **Mark canceled** beside the stage, and go back to **Outlook**. Saved is $900, Still to save is $0, and Lost is $150.
+
+Those are the words that a browser in US English shows. For a real fair, send each person the link on the **Crew** screen, so that they can enter their own arrangements. Marking something only records it, since the app never contacts a supplier.
+
+## What's proved
+These six things are proved of the server, for every input.
+
+- **The costs are right.** Each call's quote is the sum of the fair's unneeded arrangements whose last free time has passed. The staircase has a step just where a call gets dearer, with the real cost of both calls.
+- **Only the organizer makes the call, and it's final.** Their first call is accepted just if the cost and the currency that come with it are the real ones at that moment. Nothing changes that cost afterward.
+- **After the call, nobody can confirm an arrangement from the losing plan,** even from an old screen. Only that plan's arrangements can be marked as canceled.
+- **Every arrangement is on exactly one list,** that of the person who looks after it. After the call, it's to confirm if it's needed, and otherwise to cancel.
+- **The money adds up.** Saved, Still to save and Lost are never negative, and together they're the cost of the whole losing plan.
+- **A fair's queries answer only its crew.** Anyone else who is signed in and asks for the fair, or its crew, arrangements, outlook, ledger or lists, gets one fixed refusal, whether or not it exists.
+
+The proofs don't cover the page or the emails. They're about requests that finish, and they trust Stet's store and its sign-in. A request that they say is accepted, even the call, is still refused if the server is out of memory or the account has made its 5,000 changes that day.
+
+Some finer points are proved too, and the claims in these files in src/ give them exactly.
+
+- rules.stet covers every change to the saved data, including any kind that's added later. It says who may change what, that the losing plan is closed, when a confirmation can't stand, what a cancellation records, and when a called fair can't be deleted.
+- invariants.stet says that the organizer and everyone who looks after an arrangement are on the crew, and that a deleted fair leaves no rows behind.
+- lists.stet, arrangements.stet, fairs.stet and crew.stet say just when a tick, a corrected charge, a new last free time, a delete or a link to join is accepted.
+- outlook.stet and ledger.stet say that the bill adds up to the quote, that the time to call by is exact, and that Lost equals its explanation.
+- reminders.stet says which arrangements are picked for someone's reminder, given the record of those that have been dealt with. Keeping that record and looking it up are only tested.
+
+## What's checked as it runs
+- A change that gives someone else new work after the call is only saved if an email for them is waiting. That's checked on every such change.
+- Only what's canceled has a charge, and it's no more than the cost. That's checked whenever a row is made or read, and the proof that the money adds up rests on it.
+- A reminder is checked again at the last moment before the mail relay accepts it, and is dropped if it's no longer true.
+- Only staff can set someone else's name.
+- The server doesn't start on rows from an upgrade or another release that break invariants.stet. It can't tell whether an upgrade changed a call or a cost.
+
+## What's only tested
+- Everything on the page is only tested. That includes the drawing, the question before an undo, and whether the page sends the cost and the currency that it showed. The tests compare it with figures that were worked out by hand, and one follows the example above.
+- So are the emails: who gets which, what they say, when they go, and what happens when the relay fails, the server restarts or its clock is wrong. Plain models check the reminders and the ledger over random weeks.
+- So is whether adding, editing or removing an arrangement, or changing a fair or its crew, accepts a valid request and saves what was asked for. That includes the limits of 500 arrangements and 5,000 changes a day.
+- So are the names, counts and order in a reply, which arrangements the ledger's lines name, and the wording and figures of a refusal.
+- So is the rest of privacy: that an old link stops working, that no other reply tells an outsider what's been arranged, and that only staff see an email address. Nothing proves that a link can't be guessed.
+- So are accounts, people acting at once, lost replies and crashes.
+
+These commands run the proofs and the tests. The tests also need Chromium and Python 3.
+
     stet prove
     stet test --scripts
 
-It needs no settings. Create an account with the code that's printed, plan a fair, and send your crew the link from its Crew screen. Those commands need Node 22.15 or later, and the tests also need Chromium and Python 3.
-
-## What's proved
-The proofs are about the server, and not the page or the emails. Each is about requests that finish, and trusts Stet's store and its sign-in. Where one says that a request is accepted, it's still refused if the account has made its 5,000 changes that day, or the server is out of memory. That goes for the weather call too.
-
-For every change to the saved data, including any kind that's added later (src/rules.stet and src/fixed_cost.stet):
-- Only the organizer makes the call, or changes the fair. A call can't be changed or backdated.
-- After the call, nobody confirms an arrangement from the losing plan. Nothing joins that plan, leaves it, or has its cost changed, unless the whole fair is deleted.
-- The cost of a call and its currency stay the same, even if last free times move afterward.
-- Only an arrangement from the losing plan can be marked as canceled.
-- Marking something canceled records who did it, the server's time, and a charge of nothing up to and including its last free time, or its whole cost after that. Who and when stay the same for as long as it's canceled.
-- The last free time of something canceled never changes while it's canceled.
-- The call, and each new time in the losing plan, is saved with a note to look for reminders at once. A new time also clears the record of which reminders that arrangement has had. Nothing else clears it, short of deleting the fair.
-- Each note of when to look for reminders records the time by the clock that set it. Looking again when the clock goes back is only tested.
-- Outside the losing plan, nothing stays confirmed through a change to its name, its cost or the fair's currency.
-- After the call, a change that gives someone else something to do queues an email. That the queue then holds it is checked on every such change, and who it goes to is only tested.
-- A called fair isn't deleted while anything in its losing plan costs something, can still be canceled free, and isn't marked as canceled.
-- An arrangement is only changed by the person who looks after it or by the organizer.
-- Nobody is put on a crew by someone else, and only the organizer takes someone else off.
-- Nobody who organizes 100 fairs starts another, or is handed one.
-
-Of the saved rows, after any change (src/invariants.stet):
-- The organizer, and anyone who looks after an arrangement, is on the fair's crew.
-- Each fair has one link to join. Its link and its arrangements are private to that fair, and no other.
-- A deleted fair leaves no crew, link, arrangement or reminder record behind.
-- Every arrangement that's canceled, or whose time has moved since the call, is from the losing plan.
-
-For what the outlook sends to the page (src/outlook.stet and src/costs.stet):
-- Each call's quote is the sum of the unneeded arrangements whose free cancellation time has passed, out of all of that fair's arrangements and no others. Waiting never lowers it, though an edit can. Once a call is made, its cost goes by that moment, and by the times as they were then.
-- The bill lists just those arrangements, less any that cost nothing, and its lines add up to the quote.
-- The staircase has one step at each time that a call gets dearer, in order, and no others. Each step has the real cost of both calls, by the times as they are now.
-- The time to call by is exactly the last one at which both calls are within the organizer's limit.
-- At the very moment of a last free time, its step hasn't passed, and nor has a time to call by that falls there.
-
-For the account (src/ledger.stet):
-- Saved, Still to save and Lost are never negative, and add up to the cost of the whole losing plan. Lost is the cost of the call, plus the lines of "Lost since the call", less those of "Refunded" and "Free to cancel again".
-- Saved is the cost of what's canceled, less its charges. "Refunded" is the part of that which is on the call's bill.
-- Still to save is the cost of what isn't canceled and is still free to cancel. "Free to cancel again" is the part of that which is on the bill. If the server's clock is set back to before the call, both go by the time of the call.
-- Something that was canceled before charges were recorded is charged its cost if it's on the call's bill, and otherwise nothing.
-- Lost is flagged just when it's above the limit.
-
-For reminders (src/reminders.stet):
-- What's picked for someone's email is never canceled or past its last free time, and has no arrangement twice.
-- Otherwise, a losing arrangement that costs something is picked for whoever looks after it from 24 hours before its last free time, and for them and the organizer from two hours before. Nothing else is picked.
-- A reminder is skipped if it fell due before the call, the time hasn't moved since, and the server's clock isn't before the call. It's also skipped if it, or that person's two-hour one, has been dealt with already. Recording which have been, and looking that up, are only tested.
-
-For the call and the lists (src/call.stet, src/lists.stet, src/arrangements.stet and src/fairs.stet):
-- The organizer's first call is accepted if the cost that they saw is its real cost at that moment, in the fair's currency, and every other call is refused.
-- Each member of the crew has one list, and each arrangement is listed exactly once, for the person who looks after it.
-- Before the call, an arrangement is to confirm if both plans need it, and otherwise on hold. Afterward, it's to confirm if it's needed, and otherwise to cancel.
-- Ticking one off is accepted just if it's by that person or the organizer, the arrangement is as they saw it, and the tick fits: "canceled" if its plan has lost, and "confirmed" if not. A confirmation also needs the fair's currency to be the one that they saw.
-- What's confirmed has the cost and the currency that came with the request. That the page sends the ones that it showed is only tested.
-- An edit undoes a confirmation just if it changes the name or cost of something outside the losing plan. It changes a tick in no other way.
-- An edit keeps a cancellation's record, and undoing the tick discards it.
-- A new last free time, with no other change, is accepted from an up-to-date form just if it's by that person or the organizer and the arrangement isn't canceled. It saves that time.
-- A corrected charge is accepted just if it's by that person or the organizer, the arrangement is canceled and as they saw it, and the charge is from zero to its cost. It saves that charge, and changes nothing else about any fair.
-- A delete is accepted just if it's by the organizer, the fair's settings are as they saw them, and no call has left anything that canceling could still save.
-
-For who sees what (src/access.stet, src/crew.stet and src/privacy.stet):
-- The server only reads an arrangement for someone on its fair's crew. The code that checks the rules or a link may read any, so it's only tested that it shows none.
-- The six queries for a fair, its crew, arrangements, outlook, account and lists answer its crew. Anyone else who is signed in gets one fixed refusal, whether or not the fair exists.
-- Joining takes the current link, which works unless the crew is full. The crew's query shows it only to the organizer. It isn't proved that a link can't be guessed, or that a way of joining that's added later would ask for one.
-
-## What's checked at run time
-- A server that starts on rows from an upgrade or another release tests them for the points on saved rows above, and doesn't start if one is false. It's proved that this test misses nothing. It can't tell whether an upgrade changed a call or a cost, since it sees only the new rows.
-- That the queue holds an email about new work, once it's been added. The proof that one is waiting rests on this check.
-- That only what's canceled has a charge, and that it's no more than the cost. A row can't be made or read otherwise, and the account's proof rests on that.
-- That a reminder is still true, and its time hasn't been replaced, at the last moment before the mail relay accepts it.
-- Only staff can set someone else's name. That's checked on every change.
-
-## What's only tested
-- Everything on the page, including the drawing and where it's scrolled to, the question before an undo, and which quote it sends with a call. The tests read back figures and lines that were worked out by hand.
-- That a last free time has its year just when it's far from the fair, on the page and in emails.
-- The emails: that they're sent, and how soon, that nothing else sends one, who gets which list, its wording, and trying again when the mail relay fails.
-- Reminders: that they go on time, share an email, skip disabled accounts, reach fairs that an earlier release called, and aren't repeated by a restart or brought back by an undo. That a new time's reminders go, and that an email for the old time isn't counted as one of them. A plain model checks them and the account over random weeks.
-- That a wrong clock neither loses nor repeats a reminder. Another model checks that, with clocks that are ahead or behind, restarts and a relay that's down.
-- Which arrangements the account's lines name, that they go largest first, and that none is for zero. The name and charge that a list shows for a cancellation too.
-- That adding, editing and removing arrangements, and changing a fair or its crew, accept a valid request and save what was asked for. The limits of 500 arrangements and of 5,000 changes a day too.
-- The number and the total that a refused delete gives, and the wording of every refusal but an outsider's.
-- That taking someone off the crew keeps their ticks and charges. Only the step that gives their arrangements to the organizer is proved to.
-- That an old link stops working when it's replaced, or when someone is taken off the crew.
-- The names, the counts and the order of rows in a reply, and whether a list shows a row as lost, as free to cancel or as theirs to change.
-- That no other reply tells an outsider what's been arranged, and that only staff can tell what someone's email address is.
-- Accounts, people acting at once, lost replies, crashes and restarts.
-
 ## Reading the code
-NOTES.md has the rules and the open questions. Start at src/state.stet, which has the saved data, and then read rules, invariants, access and costs beside it. Only proofs use saved_rows, fixed_cost, list_proofs, ledger_proofs and privacy. The account is in ledger, since account is about signing in. Most other files in src/ export what the screens in site/src/ call. Most tests start from the fair in src/scene.tests.
+SPEC.md is the owner's brief, NOTES.md has the rest of the rules, and AGENTS.md says how to make a change. The server is in src/, the page is in site/src/, and both use share/.
 
-The page uses Stet's look, data tables, dialogs, menus, toasts and tooltips. It leaves out tabs, since each of a fair's sections has its own address and so is a link, and the combobox, since its two choices are short enough for a select. It leaves out relative_time, since the time that's left has to go by the server's clock. The question before an undo is a dialog and not `dialog.confirm`, whose question vanishes if someone else undoes the tick first. Stet has no part for charts, so the staircase is drawn by hand. The account, like the bill, is a sum in a fixed order, and so isn't a data table.
+Start at src/state.stet, which has the saved data, and then read rules, invariants, access and costs beside it. Most other files in src/ export what the screens call. A list is emailed by list_mail. For a reminder, alarms says when to look, reminders says what's owed, and reminder_mail sends it. Only proofs use saved_rows, fixed_cost, list_proofs, ledger_proofs and privacy. What the page titles "The losing plan's account" is the ledger in the code, where an account is always for signing in.
 
-Admins and staff only manage accounts, and can't see a fair unless they're on its crew. Any admin can demote or disable another.
+The page uses Stet's look, data tables, dialogs, menus, toasts and tooltips. It leaves out tabs, since each of a fair's sections has its own address and so is a link, and the combobox, since its two choices are short enough for a select. It leaves out relative_time, since the time that's left has to go by the server's clock. The question before an undo is a dialog and not `dialog.confirm`, whose question vanishes if someone else undoes the tick first. Stet has no part for charts, so the staircase is drawn by hand. The ledger, like the bill, is a sum in a fixed order, and so isn't a data table.
 
 ## Putting it online
 Stet's pages are experimental, and `stet doc KNOWN.pages` lists their known bugs.
 
-For a hosting service, run `stet release --verify --target x86_64-linux-gnu` and then `stet deploy docker`, which adds a Dockerfile and out/backup. Ship everything in out/, and give it these settings. `stet doc DEPLOY BACKUPS` has the rest. An earlier release may refuse this one's data, since it doesn't know of moved times or of when a reminder's alarm was set, so take a backup first.
+For a hosting service, run `stet release --verify --target x86_64-linux-gnu` and then `stet deploy docker`, which adds a Dockerfile and out/backup. Ship everything in out/, and give it the settings below. `stet doc DEPLOY BACKUPS` has the rest. Take a backup before an upgrade, since an earlier release may refuse a later one's data.
+
+- SMTP is the mail relay's HOST:PORT, and SMTP_LOGIN is user:password@HOST if it needs a login. MAIL_FROM is the sender's address, and SITE_URL is where a mail's links lead. **If SMTP, MAIL_FROM or SITE_URL is missing, the server still starts, but it sends nothing and lets nobody create an account.** It names the missing setting only in its log, so read that after the first start.
 - HOST=0.0.0.0 serves other machines, and PORT is 8080 by default. HOSTS lists the names that people call it by, separated by commas, such as notes.example.com or a router's nas.lan or nas.fritz.box. The server refuses any other, apart from an address or a local name such as localhost.
 - STET_BEHIND_PROXY=https says that a proxy in front of it handles TLS. With no proxy, as on a local network, set it to `none`. Passwords and cookies then travel unencrypted.
 - DATA is the folder that it saves in, which has to be on a disk that lasts. After the first start, set DATA_THERE=1, so that it won't start empty if that disk is missing. Back it up with `out/backup --from FOLDER --to NEW_FOLDER`, and never with cp.
-- ADMIN_EMAIL and ADMIN_PASSWORD add an admin. Use an address that's yours, since its mail can reset the password. If no admin can sign in, a new address adds another.
-- STET_MEMORY is the most memory that it may use. Near that, nobody can save anything, even a call. One account's fairs can take about 60 MB, so if strangers make many accounts, set `anyone_may_join` to false in share/joining.stet.
-- SMTP is the mail relay's HOST:PORT, and SMTP_LOGIN is user:password@HOST if it needs a login. MAIL_FROM is the sender's address, and SITE_URL is where a mail's links lead.
+- ADMIN_EMAIL and ADMIN_PASSWORD add an admin. Use an address that's yours, since its mail can reset the password. If no admin can sign in, a new address adds another. Admins and staff only manage accounts, and any admin can demote or disable another.
+- STET_MEMORY is the most memory that it may use. Near that, nobody can save anything, even a call. One account's fairs can take about 60 MB, and nothing limits the number of accounts. So if strangers make many, set `anyone_may_join` to false in share/joining.stet.
