@@ -31,7 +31,7 @@
 
 ### Reminding
 - Nobody is reminded of something that's canceled or no longer free to cancel, or of a time that has been replaced.
-- A reminder that's still owed isn't lost to a restart or a wrong clock. Once the clock is put right, it goes as usual, with no restart or edit.
+- Neither a restart nor a wrong clock loses a reminder that's still owed. Once the clock is put right, with no restart or edit, what's due and still in time goes within five minutes, and the rest goes as usual.
 - A reminder that's recorded as gone, or as dropped for a tick or a disabled account, isn't sent again, whatever happens to the clock, the server, the account or who holds which role. Only a change of time starts an arrangement's reminders afresh.
 - Undoing a tick doesn't bring back a reminder that fell due while it was canceled. A later one still goes.
 
@@ -83,7 +83,7 @@ The server doesn't start on rows from an upgrade that break one of these.
 - After the call, a losing arrangement that costs something and isn't canceled gets two reminders, headed "Cancel soon". One is due 24 hours before its last free time, to whoever looks after it, and the other two hours before, to them and the organizer.
 - One that fell due before the call is skipped, unless its time has moved since. While the server's clock is before the call's time, none is skipped for that, so one that had been skipped may go.
 - Each change of time starts both reminders afresh, even a change back to an earlier value. One that's already due goes at once, unless the new time has passed.
-- A reminder goes within five minutes of falling due, or of a wrong clock being put right. One that's held up is tried about every minute until the last free time, and so is one for a fair that an earlier release called.
+- A reminder goes within five minutes of falling due. One that's held up is tried about every minute until the last free time, and so is one for a fair that an earlier release called.
 - Who gets a reminder, and whether it's needed, are decided when it's sent. A person's reminders for one fair that are ready together share an email, which names each arrangement once. Nobody gets the two-hour one again by changing roles.
 - A reminder can arrive many times. A relay that takes it and never answers gets a copy at each try, and there's another if the server is killed before it has recorded the answer.
 

@@ -12,7 +12,8 @@ pub fn Terms.loss(self, weather: Weather, at: Moment) -> Int {
   if @need.is_needed_in(weather) or @is_free_at(at) { 0 } else { @cost.units }
 }
 
-// These two are SPEC.md's rule for the cost of a call, written without the helpers that the code uses.
+// These two are SPEC.md's rule for the cost of a call, written without the helpers that the code
+// uses.
 pub spec fn Terms.is_wasted(self, weather: Weather, at: Moment) -> Bool {
   is_unneeded = (@need == :dry and weather == :wet) or (@need == :wet and weather == :dry)
   is_unneeded and @free_until < at

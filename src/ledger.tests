@@ -94,7 +94,7 @@ test "a charge for canceling in time is lost since the call, until the tick is u
   })
 }
 
-test "the account appears with the call, even if the losing plan is empty" {
+test "the ledger appears with the call, even if the losing plan is empty" {
   play(() => {
     Scene { id, ann, .. } = empty_fair()
     tab = ann.open_tab("/fairs/{id}")

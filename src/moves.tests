@@ -15,7 +15,7 @@ import ./scene {
 
 with scenarios, test_tabs
 
-test "the list, the staircase, the account and the charge all go by a new time" {
+test "the list, the staircase, the ledger and the charge all go by a new time" {
   play(() => {
     Scene { id, cy, .. } = wet_fair()
     remark = "Its steps follow the times that have moved since. The cost of the call doesn't."
@@ -59,7 +59,7 @@ test "what was lost since the call is still to save once its time moves, on an o
   })
 }
 
-test "what's on the bill stays there when its time moves, and the account explains the difference" {
+test "what's on the bill stays there when its time moves, and the ledger explains the difference" {
   play(() => {
     Scene { id, ann, bo, .. } = spring_fair()
     wait_until(march(3, 13))

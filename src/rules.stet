@@ -111,8 +111,8 @@ pub fn confirmed_rows_keep_name_and_cost(before: State, after: State) -> Bool {
   after.arrangements.all_changes(before.arrangements, ((fair_id, _), old_row, new_row) => {
     (some(was), some(saved)) = (opened(old_row), opened(new_row)) else return true
     stays_confirmed = was.status == :confirmed and saved.status == :confirmed
-    is_same =
-      was.details.title == saved.details.title and was.details.terms.cost == saved.details.terms.cost
+    is_same = was.details.title == saved.details.title
+      and was.details.terms.cost == saved.details.terms.cost
     not stays_confirmed or is_same or losing_terms(after, fair_id, new_row) is not none
   })
 }
@@ -226,15 +226,18 @@ pub fn moves_restart_reminders(before: State, after: State, now: Moment) -> Bool
 }
 
 pub fn reminders_stay_settled(before: State, after: State) -> Bool {
-  after.settled_reminders.all_changes(before.settled_reminders, ((fair_id, id, _), old_row, new_row) => {
-    old_row is none
-      or old_row == new_row
-      or not after.fairs.has(fair_id)
-      or is_move(
-        after,
-        fair_id,
-        before.arrangements.get((fair_id, id)),
-        after.arrangements.get((fair_id, id)),
-      )
-  })
+  after.settled_reminders.all_changes(
+    before.settled_reminders,
+    ((fair_id, id, _), old_row, new_row) => {
+      old_row is none
+        or old_row == new_row
+        or not after.fairs.has(fair_id)
+        or is_move(
+          after,
+          fair_id,
+          before.arrangements.get((fair_id, id)),
+          after.arrangements.get((fair_id, id)),
+        )
+    },
+  )
 }

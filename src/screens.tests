@@ -24,7 +24,7 @@ test "every screen fits a phone, even with a long name and a large cost" {
   })
 }
 
-test "the account, a record and its form fit a phone, even with long names and large charges" {
+test "the ledger, a record and its form fit a phone, even with long names and large charges" {
   set_time_limit(120s)
   play(() => {
     Scene { id, ann, .. } = spring_fair()

@@ -74,7 +74,7 @@ fn emails_since(since: Checkpoint) -> List<Text> {
   reminders_since(since).map(it => Text(it["Mon 00:00 ".size..]))
 }
 
-test "the account and the reminders agree with a plain model all week" (acts: [Act; 24])
+test "the ledger and the reminders agree with a plain model all week" (acts: [Act; 24])
     with scenarios {
   set_time_limit(5m)
   play(() => {

@@ -45,7 +45,8 @@ pub fn Measures.new(fair: Details, ahead: Outlook) -> Measures {
     limit: if fair.loss_limit is some(most) and most.units <= top { most.units } else { none },
     now_x,
     opening_x: axes.x(columns, fair.opens),
-    label_room: words.money(top, fair.currency).char_count() * room_for_character + gap_after_amounts,
+    label_room: words.money(top, fair.currency).char_count() * room_for_character
+      + gap_after_amounts,
     narrowest,
     scroll_to_now: now_left - room_before_now,
     columns,

@@ -3,11 +3,11 @@ import ../../src/arrangements { Listed }
 import ../../src/fairs { Fair }
 
 pub table Standing | label: Str   | tone: Literal {
-  on_hold      | "On hold"    | ""
-  to_confirm   | "To confirm" | "warning"
-  confirmed    | "Confirmed"  | "success"
-  to_cancel    | "To cancel"  | "warning"
-  canceled     | "Canceled"   | ""
+  on_hold          | "On hold"    | ""
+  to_confirm       | "To confirm" | "warning"
+  confirmed        | "Confirmed"  | "success"
+  to_cancel        | "To cancel"  | "warning"
+  canceled         | "Canceled"   | ""
 }
 
 pub fn standing_of(fair: Fair, listed: Listed) -> Standing {
