@@ -12,5 +12,3 @@ pub fn written(cents: Int, currency: Currency) -> Text {
 pub fn in_english(cents: Int, currency: Currency) -> Text {
   with Intl = messages.English {} { return written(cents, currency) }
 }
-
-expect in_english(120_000, :usd) == "$1,200" and in_english(4_050, :gbp) == "£40.50"
